@@ -1,0 +1,30 @@
+// The settings of the simulated hardware. Every time is in microseconds.
+//
+// The ranges keep the arithmetic within 64 bits, and are far wider than a real coil's.
+
+import ./score
+
+pub type Width = Int where 1 <= it <= 10_000
+pub type Gap = Int where 0 <= it <= 1_000_000
+pub type Span = Int where 1 <= it <= 60_000_000
+
+// What one tower can do.
+pub data Limits {
+  // How long a pulse lasts at the highest velocity.
+  full_width: Width = 100,
+
+  // The least time from the end of one pulse to the start of the next.
+  rest: Gap = 150,
+
+  // The tower is on for at most `allowance` in any `window`.
+  window: Span = 50_000,
+  allowance: Span = 5000,
+
+  // A pulse that would have to wait longer than this is dropped.
+  max_nudge: Gap = 600,
+}
+
+// The width that a note's pulses have if nothing is in their way.
+internal fn Limits.width_for(self, velocity: score.Velocity) -> Width {
+  (@full_width * velocity).ceil_div(127)
+}

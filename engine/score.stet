@@ -1,0 +1,42 @@
+// Notes, and the times at which they ask for pulses.
+
+// A year is as long as a score's arithmetic has room for. See `Ticks`.
+pub const year = 365 * 24 * 3600 * 1_000_000
+
+// A time or a duration in a score, in microseconds.
+pub type Micros = Int where 0 <= it <= year
+
+// As in MIDI, 60 is middle C and 69 is the A at 440 Hz.
+pub type Key = Int where 0 <= it <= 127
+pub type Velocity = Int where 1 <= it <= 127
+pub type Part = melody | accompaniment
+
+pub data Note {
+  start: Micros,
+  length: Micros,
+  key: Key,
+  velocity: Velocity = 127,
+  part: Part = :melody,
+}
+
+// Whole microseconds would put high notes out of tune, so a note keeps time in 65,536ths of one.
+pub const ticks_per_micro = 1 << 16
+pub type Ticks = Int where 0 <= it <= 3 * year * ticks_per_micro
+pub type Period = Int where ticks_per_micro <= it <= 1_000_000 * ticks_per_micro
+
+const periods: List<Period> = List.filled_by(128, key => {
+  hertz = 440.0 * (F64(key - 69) / 12.0).exp2()
+  (1_000_000.0 * F64(ticks_per_micro) / hertz).round().to_int() else panic("a period is finite")
+})
+
+internal fn Note.end(self) -> Int { @start + @length }
+
+// The time from one pulse to the next, in ticks.
+internal fn Note.period(self) -> Period { periods[@key] }
+
+// The most pulses that the note asks for in a stretch of this many microseconds.
+internal fn Note.pulses_within(self, span: Micros) -> Size {
+  (min(span, @length) * ticks_per_micro).ceil_div(@period())
+}
+
+pub fn Note.pulse_count(self) -> Size { @pulses_within(@length) }

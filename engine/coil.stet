@@ -1,0 +1,113 @@
+// A tower's interlock. Whatever it's asked to fire, it keeps the tower's rest and heat allowance.
+
+import ./rig { Limits, Width }
+import ./ring { Ring }
+
+// A stretch of time for which a tower is switched on.
+pub data Burst { start: Int, width: Width }
+
+pub type Coil {
+  pub readonly limits: Limits,
+
+  // No pulse can start before this.
+  pub readonly ready: Int,
+
+  // The pulses that may still share a window with the next, and the sum of their widths.
+  recent: Ring<Burst>,
+  heat: Int,
+
+  cooled: ProofOnly<List<Burst>>,
+}
+  claim is_rested(@history(), @limits.rest)
+  claim is_within_allowance(@history(), @limits.window, @limits.allowance)
+  claim @heat == @recent.items().sum(burst => burst.width) and @heat <= @limits.allowance
+  claim every burst in @history() { burst.start + burst.width + @limits.rest <= @ready }
+  claim every burst in @cooled { burst.start + @limits.window <= @ready }
+
+pub fn Coil.new(limits: Limits) -> Coil {
+  claim result.limits == limits and result.history().size == 0
+
+  recent = Ring(limits.most_pulses(), Burst { start: 0, width: 1 })
+  Coil { limits, ready: 0, recent, heat: 0, cooled: proof_only([]) }
+}
+
+// Fires as much of a pulse as the allowance has room for, and returns its width. It returns none
+// if there's no room, or if the tower is still resting.
+pub fn Coil.fire(edit self, start: Int, wanted: Width) -> Width? {
+  claim @limits == old @limits
+  claim @history()
+    == if result is some(width) {
+      (old self).history() + [Burst { start, width }]
+    } else {
+      (old self).history()
+    }
+
+  if start < @ready { return none }
+  @cool_until(start)
+  width = try Width.of(min(wanted, @limits.allowance - @heat))
+  proof one_more_fits(@cooled, @recent.items(), Burst { start, width }, @limits)
+  @recent.push(Burst { start, width })
+  @heat += width
+  @ready = start + width + @limits.rest
+  width
+}
+
+fn Coil.cool_until(edit self, now: Int) {
+  require now >= @ready
+
+  claim @limits == old @limits and @ready == now and @history() == (old self).history()
+
+  @ready = now
+  while @recent.first() is some(oldest) and oldest.start + @limits.window <= now {
+    @recent.drop_first()
+    @heat -= oldest.width
+    @cooled = proof_only(@cooled + [oldest])
+  }
+}
+
+// Every pulse that the coil has fired.
+pub spec fn Coil.history(self) -> [Burst] { @cooled + @recent.items() }
+
+pub spec fn is_rested(bursts: [Burst], rest: Int) -> Bool {
+  every later in 0..bursts.size {
+    every earlier in 0..later {
+      bursts[earlier].start + bursts[earlier].width + rest <= bursts[later].start
+    }
+  }
+}
+
+// A pulse's whole width counts against each window that it starts in.
+pub spec fn is_within_allowance(bursts: [Burst], window: Int, allowance: Int) -> Bool {
+  every from: Int { heat_between(bursts, from, from + window) <= allowance }
+}
+
+pub spec fn heat_between(bursts: [Burst], from: Int, to: Int) -> Int {
+  bursts.sum(burst => if from <= burst.start < to { burst.width } else { 0 })
+}
+
+// A window that holds the new pulse holds none of the cooled ones, and no other window changes.
+proof fn one_more_fits(cooled: [Burst], recent: [Burst], new: Burst, limits: Limits) {
+  require is_within_allowance(cooled + recent, limits.window, limits.allowance)
+  require every burst in cooled { burst.start + limits.window <= new.start }
+  require recent.sum(burst => burst.width) + new.width <= limits.allowance
+
+  claim is_within_allowance(cooled + recent + [new], limits.window, limits.allowance)
+
+  prove every from: Int {
+    heat_between(cooled + recent + [new], from, from + limits.window) <= limits.allowance
+  } by {
+    heat_of_join(cooled + recent, [new], from, from + limits.window)
+    heat_of_join(cooled, recent, from, from + limits.window)
+    heat_bounds(cooled, from, from + limits.window)
+    heat_bounds(recent, from, from + limits.window)
+  }
+}
+
+proof fn heat_of_join(a: [Burst], b: [Burst], from: Int, to: Int) {
+  claim heat_between(a + b, from, to) == heat_between(a, from, to) + heat_between(b, from, to)
+}
+
+proof fn heat_bounds(bursts: [Burst], from: Int, to: Int) {
+  claim heat_between(bursts, from, to) <= bursts.sum(burst => burst.width)
+  claim if every burst in bursts { burst.start < from } { heat_between(bursts, from, to) == 0 }
+}

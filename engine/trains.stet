@@ -20,16 +20,28 @@ pub data Request {
 }
 
 // What's left of one note.
-type Train { next: Ticks, end: Ticks, period: Period, note: Size, width: Width, patience: Size }
+type Train {
+  next: Ticks = 0,
+  end: Ticks = 0,
+  period: Period = ticks_per_micro,
+  note: Size = 0,
+  width: Width = 1,
+  patience: Size = 0,
+
+  // The most heat that the note asks for in one window.
+  demand: Size = 0,
+}
 
 fn Train.new(numbered: Numbered, limits: Limits) -> Train {
   note = numbered.note
+  width = limits.width_for(note.velocity)
   Train {
     next: note.start * ticks_per_micro,
     end: note.end() * ticks_per_micro,
     period: note.period(),
     note: numbered.number,
-    width: limits.width_for(note.velocity),
+    width,
+    demand: width * note.pulses_within(limits.window),
     // A pulse that's more than half a period late would be heard as the next one coming early.
     patience: min(limits.max_nudge, note.period() / (2 * ticks_per_micro)),
   }
@@ -39,16 +51,17 @@ fn Train.is_before(self, other: Train) -> Bool {
   @next < other.next or (@next == other.next and @note < other.note)
 }
 
-const unused = Train { next: 0, end: 0, period: ticks_per_micro, note: 0, width: 1, patience: 0 }
-
 pub type Trains {
   // Every note, in order of its start. The first `started` of them have been put in the heap.
   queue: List<Train>,
   started: Size = 0,
 
   // A binary heap of the notes that are sounding, with the next pulse's note on top.
-  heap: [Train; max_voices] = [unused; max_voices],
+  heap: [Train; max_voices] = [Train {}; max_voices],
   size: Size = 0,
+
+  // The sum of the demands in the heap.
+  demand: Size = 0,
 } where size <= max_voices
 
 // No more than `max_voices` of the notes may sound at once.
@@ -56,7 +69,7 @@ pub fn Trains.new(notes: [Numbered], limits: Limits) -> Trains {
   var queue = notes.filter(each => each.note.length > 0).map(each => Train(each, limits))
   queue.sort_with((a, b) => a.is_before(b))
   var trains = Trains { queue }
-  trains.start_next_note()
+  trains.start_notes()
   trains
 }
 
@@ -66,6 +79,13 @@ pub fn Trains.peek(self) -> Request? {
   top = @heap[0]
   due = top.next / ticks_per_micro
   Request { note: top.note, due, latest: due + top.patience, width: top.width }
+}
+
+// Narrows a pulse in proportion, if the sounding notes ask for more heat in a window than `budget`.
+// Otherwise they'd spend it all early in each window and then fall silent, which sounds like a
+// stutter.
+pub fn Trains.paced(self, width: Width, budget: Size) -> Width {
+  if @demand <= budget { width } else { max(1, width * budget / @demand) }
 }
 
 // Moves past the pulse that `peek` returns.
@@ -78,30 +98,31 @@ pub fn Trains.advance(edit self) {
   train.next += train.period
   if train.next >= train.end {
     @size -= 1
+    @demand -= train.demand
     train = @heap[@size]
   }
 
   @sink_from_top(train)
-  @start_next_note()
+  @start_notes()
 }
 
-// A note only joins the heap once its first pulse is the next of all, so that it never needs the
-// place of a note that ends before it starts. It therefore always joins at the top.
-fn Trains.start_next_note(edit self) {
-  train = @queue.get(@started) else return
-  if @size > 0 and not train.is_before(@heap[0]) { return }
-  if @size == max_voices { panic("no more than max_voices notes sound at once") }
+// A note only joins the heap once every earlier pulse has gone, so that it never needs the place of
+// a note that ends before it starts. A chord's notes join together, and so are paced together.
+fn Trains.start_notes(edit self) {
+  while @queue.get(@started) is some(train) and (@size == 0 or train.next <= @heap[0].next) {
+    if @size == max_voices { panic("no more than max_voices notes sound at once") }
 
-  var at = @size
-  while at > 0 {
-    parent = (at - 1) / 2
-    @heap[at] = @heap[parent]
-    at = parent
+    var at = @size
+    while at > 0 and train.is_before(@heap[(at - 1) / 2]) {
+      @heap[at] = @heap[(at - 1) / 2]
+      at = (at - 1) / 2
+    }
+
+    @heap[at] = train
+    @size += 1
+    @demand += train.demand
+    @started += 1
   }
-
-  @heap[0] = train
-  @size += 1
-  @started += 1
 }
 
 // Replaces the top of the heap.

@@ -1,8 +1,8 @@
+import ./helpers { numbered }
 import ./score { Key }
 
 fn requests(notes: [Note]) -> List<Request> {
-  numbered = List.filled_by(notes.size, number => Numbered { number, note: notes[number] })
-  var trains = Trains(numbered, Limits {}), found = List<Request>()
+  var trains = Trains(numbered(notes), Limits {}), found = List<Request>()
   while trains.peek() is some(request) {
     found.push(request)
     trains.advance()

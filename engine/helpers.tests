@@ -1,0 +1,6 @@
+import ./score { Note }
+import ./trains { Numbered }
+
+pub fn numbered(notes: [Note]) -> List<Numbered> {
+  List.filled_by(notes.size, number => Numbered { number, note: notes[number] })
+}

@@ -1,0 +1,37 @@
+// Plans one tower's melody. It knows nothing of the accompaniment, which has to fit around it.
+
+import ./coil { Coil }
+import ./pulse { Pulse }
+import ./rig { Limits }
+import ./trains { Numbered, Trains }
+
+pub type Melody {
+  trains: Trains,
+
+  // Stands in for the tower, as it would be if it played nothing else.
+  rehearsal: Coil,
+
+  pub readonly dropped: Size = 0,
+}
+
+pub fn Melody.new(notes: [Numbered], limits: Limits) -> Melody {
+  Melody { trains: Trains(notes, limits), rehearsal: Coil(limits) }
+}
+
+// Returns the next pulse that can be played, and counts those before it that can't.
+pub fn Melody.next(edit self) -> Pulse? {
+  claim never allocates
+
+  while @trains.peek() is some(request) {
+    start = max(request.due, @rehearsal.ready)
+    paced = @trains.paced(request.width, @rehearsal.limits.allowance)
+    @trains.advance()
+    if start <= request.latest and @rehearsal.fire(start, paced) is some(width) {
+      return Pulse { request, part: :melody, start, width }
+    }
+
+    @dropped += 1
+  }
+
+  none
+}

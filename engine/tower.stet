@@ -1,0 +1,71 @@
+// Schedules one tower, by fitting its accompaniment into the gaps in its melody.
+
+import ./coil { Coil }
+import ./lookahead { Lookahead }
+import ./pulse { Pulse }
+import ./rig { Limits, Width }
+import ./score { Part }
+import ./trains { Numbered, Trains }
+
+pub type Tower {
+  pub readonly coil: Coil,
+  lookahead: Lookahead,
+  accompaniment: Trains,
+  accompaniment_dropped: Size = 0,
+}
+
+// No more than `max_voices` notes of either part may sound at once.
+pub fn Tower.new(notes: [Numbered], limits: Limits) -> Tower {
+  claim result.coil.limits == limits and result.coil.history().size == 0
+
+  Tower {
+    coil: Coil(limits),
+    lookahead: Lookahead(notes.filter(each => each.note.part is :melody), limits),
+    accompaniment: Trains(notes.filter(each => each.note.part is :accompaniment), limits),
+  }
+}
+
+// Fires the next pulse, or returns none if the notes are over.
+pub fn Tower.fire_next(edit self) -> Pulse? {
+  claim never allocates
+
+  pulse = try (@next_accompaniment() else @lookahead.next_melody())
+  @lookahead.move_to(pulse.start)
+  @lookahead.record(pulse)
+  if @coil.fire(pulse.start, pulse.width) != pulse.width {
+    panic("a pulse is only scheduled where the coil has room for it")
+  }
+
+  pulse
+}
+
+pub fn Tower.dropped(self, part: Part) -> Size {
+  match part {
+    :melody => @lookahead.dropped()
+    :accompaniment => @accompaniment_dropped
+  }
+}
+
+// Returns an accompaniment pulse, if one can be fired and rested from before the melody's next.
+fn Tower.next_accompaniment(edit self) -> Pulse? {
+  deadline = @lookahead.next_melody()?.start else Int.max_value()
+  while @accompaniment.peek() is some(request) {
+    start = max(request.due, @coil.ready)
+    if start <= request.latest {
+      if start >= deadline { return none }
+      @lookahead.move_to(start)
+      paced = @accompaniment.paced(request.width, @lookahead.budget())
+      if Width.of(min(paced, @lookahead.spare_heat())) is some(width) {
+        // It waits until after the melody's pulse, as a narrower one would change the note's tone.
+        if start + width + @coil.limits.rest > deadline { return none }
+        @accompaniment.advance()
+        return Pulse { request, part: :accompaniment, start, width }
+      }
+    }
+
+    @accompaniment.advance()
+    @accompaniment_dropped += 1
+  }
+
+  none
+}

@@ -15,3 +15,5 @@ pub type Limits = rig.Limits
 pub type Width = rig.Width
 pub type Gap = rig.Gap
 pub type Span = rig.Span
+pub type Rig = rig.Rig
+pub type Side = rig.Side

@@ -31,3 +31,14 @@ internal fn Limits.width_for(self, velocity: score.Velocity) -> Width {
 
 // The most pulses that can start in one window, given that each lasts a microsecond or more.
 internal fn Limits.most_pulses(self) -> Size { min(@allowance, @window.ceil_div(@rest + 1)) }
+
+pub type Side = left | right
+
+pub data Rig { left: Limits = Limits {}, right: Limits = Limits {} }
+
+pub fn Rig.limits(self, side: Side) -> Limits {
+  match side {
+    :left => @left
+    :right => @right
+  }
+}

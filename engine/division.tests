@@ -1,0 +1,48 @@
+import ./score { Key, Micros }
+
+fn note(part: Part, start: Micros, key: Key = 60) -> Note {
+  Note { start, length: 100_000, key, part }
+}
+
+fn sides(notes: [Note], rig: Rig = Rig {}) -> Text {
+  division = divide(notes, rig)
+  var text = ""
+  for number in 0..notes.size {
+    if division.left.any(each => each.number == number) { text.add("L") }
+    if division.right.any(each => each.number == number) { text.add("R") }
+    if division.left_out.has(number) { text.add("-") }
+  }
+
+  text
+}
+
+test "a lone melody stays on the left, and two at once take a tower each" {
+  expect sides([note(:melody, 200_000), note(:melody, 0), note(:melody, 100_000)]) == "LLL"
+  expect sides([note(:melody, 0), note(:melody, 50_000)]) == "LR"
+}
+
+test "accompaniment keeps clear of a melody that starts after it" {
+  expect sides([note(:accompaniment, 0), note(:melody, 90_000)]) == "RL"
+  expect sides([note(:accompaniment, 0), note(:melody, 100_000)]) == "LL"
+}
+
+test "a low chord shares one tower, away from a high melody" {
+  chord = [48, 52, 55].map(key => note(:accompaniment, 0, key))
+  expect sides(chord + [note(:melody, 0, 84)]) == "RRRL"
+}
+
+test "the melody goes to the tower with more heat to spare" {
+  expect sides([note(:melody, 0)], Rig { left: Limits { allowance: 1000 } }) == "R"
+}
+
+test "a seventeenth note of a part is left out, and takes nothing from the other part" {
+  notes = List.filled(17, note(:accompaniment, 0)) + List.filled(16, note(:melody, 0))
+  expect divide(notes, Rig {}).left_out == [16]
+  expect divide(notes + [note(:melody, 99_999), note(:melody, 100_000)], Rig {}).left_out
+    == [16, 33]
+}
+
+test "a note of no length takes no voice" {
+  silent = Note { start: 0, length: 0, key: 60 }
+  expect divide(List.filled(16, note(:melody, 0)) + [silent], Rig {}).left_out == []
+}

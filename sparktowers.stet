@@ -17,3 +17,4 @@ pub type Gap = rig.Gap
 pub type Span = rig.Span
 pub type Rig = rig.Rig
 pub type Side = rig.Side
+pub type Supply = rig.Supply

@@ -34,7 +34,16 @@ internal fn Limits.most_pulses(self) -> Size { min(@allowance, @window.ceil_div(
 
 pub type Side = left | right
 
-pub data Rig { left: Limits = Limits {}, right: Limits = Limits {} }
+// The power supply that the towers share. Its charge is measured in time at full strength.
+pub data Supply {
+  // What's stored for the melody, and as much again for the accompaniment.
+  reserve: Span = 4000,
+
+  // What's put back in each millisecond.
+  recharge: Span = 120,
+}
+
+pub data Rig { left: Limits = Limits {}, right: Limits = Limits {}, supply: Supply = Supply {} }
 
 pub fn Rig.limits(self, side: Side) -> Limits {
   match side {

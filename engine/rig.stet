@@ -7,6 +7,7 @@ import ./score
 pub type Width = Int where 1 <= it <= 10_000
 pub type Gap = Int where 0 <= it <= 1_000_000
 pub type Span = Int where 1 <= it <= 60_000_000
+pub type Meters = F64 where it > 0.0 and it.is_finite()
 
 // What one tower can do.
 pub data Limits {
@@ -22,6 +23,9 @@ pub data Limits {
 
   // A pulse that would have to wait longer than this is dropped.
   max_nudge: Gap = 600,
+
+  // The length of the spark from a pulse of full width and strength.
+  reach: Meters = 1.5,
 }
 
 // The width that a note's pulses have if nothing is in their way.

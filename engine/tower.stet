@@ -1,6 +1,6 @@
 // Schedules one tower, by fitting its accompaniment into the gaps in its melody.
 
-import ./coil { Coil }
+import ./coil { Burst, Coil }
 import ./lookahead { Lookahead }
 import ./pulse { Pulse }
 import ./rig { Limits, Width }
@@ -9,6 +9,10 @@ import ./trains { Numbered, Trains }
 
 pub type Tower {
   pub readonly coil: Coil,
+
+  // The pulse that `fire_next` will fire.
+  pub readonly upcoming: Pulse? = none,
+
   lookahead: Lookahead,
   accompaniment: Trains,
   accompaniment_dropped: Size = 0,
@@ -18,24 +22,35 @@ pub type Tower {
 pub fn Tower.new(notes: [Numbered], limits: Limits) -> Tower {
   claim result.coil.limits == limits and result.coil.history().size == 0
 
-  Tower {
+  var tower = Tower {
     coil: Coil(limits),
     lookahead: Lookahead(notes.filter(each => each.note.part is :melody), limits),
     accompaniment: Trains(notes.filter(each => each.note.part is :accompaniment), limits),
   }
+
+  tower.schedule()
+  tower
 }
 
 // Fires the next pulse, or returns none if the notes are over.
 pub fn Tower.fire_next(edit self) -> Pulse? {
   claim never allocates
+  claim @coil.limits == old @coil.limits
+  claim @coil.history()
+    == if result is some(pulse) {
+      (old @coil).history() + [Burst { start: pulse.start, width: pulse.width }]
+    } else {
+      (old @coil).history()
+    }
 
-  pulse = try (@next_accompaniment() else @lookahead.next_melody())
+  pulse = try @upcoming
   @lookahead.move_to(pulse.start)
   @lookahead.record(pulse)
   if @coil.fire(pulse.start, pulse.width) != pulse.width {
     panic("a pulse is only scheduled where the coil has room for it")
   }
 
+  @schedule()
   pulse
 }
 
@@ -44,6 +59,10 @@ pub fn Tower.dropped(self, part: Part) -> Size {
     :melody => @lookahead.dropped()
     :accompaniment => @accompaniment_dropped
   }
+}
+
+fn Tower.schedule(edit self) {
+  @upcoming = @next_accompaniment() else @lookahead.next_melody()
 }
 
 // Returns an accompaniment pulse, if one can be fired and rested from before the melody's next.

@@ -1,0 +1,24 @@
+// Laws about a whole performance. This file is only here for its proofs.
+
+import ./engine/coil { Burst, is_rested, is_within_allowance }
+import ./sparktowers { Note, Performance, Rig, Side }
+
+// The sparks that a caller gets from either tower keep its rest and its allowance, whatever the
+// score and the rig, and however far the performance has got.
+pub fn sparks_keep_the_limits(notes: [Note], rig: Rig, side: Side, count: Size) -> List<Burst> {
+  spec limits = rig.limits(side)
+
+  claim is_rested(result, limits.rest)
+  claim is_within_allowance(result, limits.window, limits.allowance)
+
+  var performance = Performance(notes, rig), bursts = List<Burst>()
+  for _ in 0..count {
+    invariant performance.limits(side) == limits and bursts == performance.history(side)
+
+    if performance.next() is some(spark) and spark.tower == side {
+      bursts.push(Burst { start: spark.start, width: spark.width })
+    }
+  }
+
+  bursts
+}

@@ -1,0 +1,89 @@
+// Checks the rules in NOTES.md on the sparks alone, with no thought for how they were scheduled.
+
+import sparktowers { Note, Side }
+import ./scenes { perform, scene }
+
+test "the scenes alter both parts in every way, and leave some pulses intact" {
+  tallies = List.filled_by(100, seed => perform(scene(u32(seed)).notes, scene(u32(seed)).rig).tally)
+  for counts in [tallies.map(each => each.melody), tallies.map(each => each.accompaniment)] {
+    expect counts.count(each => each.intact > 0) > 10
+    expect counts.count(each => each.nudged > 0) > 10
+    expect counts.count(each => each.narrowed > 0) > 10
+    expect counts.count(each => each.weakened > 0) > 10
+    expect counts.count(each => each.dropped > 0) > 10
+  }
+}
+
+test "a tower rests, and is within its allowance at every microsecond" (seed: u32) {
+  given = scene(seed)
+  sparks = perform(given.notes, given.rig).sparks
+  for side in Side.all {
+    limits = given.rig.limits(side)
+    var is_on = List<Bool>()
+    for spark in sparks.filter(each => each.tower == side) {
+      expect is_on.is_empty() or spark.start - is_on.size >= limits.rest
+      is_on.grow_to(spark.start, false)
+      is_on.grow_by(spark.width, true)
+    }
+
+    var heat = 0, hottest = 0
+    for now, on in is_on {
+      heat += Int(on) - Int(now >= limits.window and is_on[now - limits.window])
+      hottest = max(hottest, heat)
+    }
+
+    expect hottest <= limits.allowance
+  }
+}
+
+test "the melody can't tell that the accompaniment is there" (seed: u32) {
+  given = scene(seed)
+  muted =
+    given.notes.map(note => if note.part is :melody { note } else { Note { ..note, length: 0 } })
+  together = perform(given.notes, given.rig)
+  alone = perform(muted, given.rig)
+  expect together.sparks.filter(spark => spark.part is :melody) == alone.sparks
+  expect together.tally.melody == alone.tally.melody
+}
+
+test "every pulse stays near its own beat, whatever befell the ones before" (seed: u32) {
+  given = scene(seed)
+  var last_beat = List.filled(given.notes.size, -1.0)
+  for spark in perform(given.notes, given.rig).sparks {
+    note = given.notes[spark.note]
+    period = 1e6 / (440.0 * (F64(note.key - 69) / 12.0).exp2())
+    beat = (F64(spark.due - note.start) / period).round()
+    expect beat > last_beat[spark.note] and spark.due < note.start + note.length
+    last_beat[spark.note] = beat
+
+    // Times are rounded down to a microsecond.
+    expect -0.001 < F64(note.start) + beat * period - F64(spark.due) < 1.001
+    expect 0 <= spark.start - spark.due <= given.rig.limits(spark.tower).max_nudge
+    expect F64(spark.start - spark.due) <= period / 2.0
+  }
+}
+
+test "no run of sparks takes more than the supply stores and gains meanwhile" (seed: u32) {
+  given = scene(seed)
+  supply = given.rig.supply
+  sparks = perform(given.notes, given.rig).sparks
+  expect sparks.map(spark => spark.start).is_sorted()
+  for from, first in sparks {
+    var taken = 0
+    for spark in sparks[from..] {
+      taken += spark.width * spark.strength
+      expect taken <= 2 * supply.reserve * 1000 + (spark.start - first.start) * supply.recharge
+    }
+  }
+}
+
+test "every pulse is counted once" (seed: u32) {
+  given = scene(seed)
+  outcome = perform(given.notes, given.rig)
+  intact = outcome.sparks.count(spark => {
+    spark.start == spark.due and spark.width == spark.wanted_width and spark.strength == 1000
+  })
+
+  expect outcome.tally.melody.intact + outcome.tally.accompaniment.intact == intact
+  expect outcome.tally.altered() == given.notes.sum(note => note.pulse_count()) - intact
+}

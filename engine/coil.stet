@@ -24,10 +24,13 @@ pub type Coil {
   claim every burst in @history() { burst.start + burst.width + @limits.rest <= @ready }
   claim every burst in @cooled { burst.start + @limits.window <= @ready }
 
-pub fn Coil.new(limits: Limits) -> Coil {
+// No more than `room` pulses may be fired in one window.
+pub fn Coil.new(limits: Limits, room: Size) -> Coil {
+  require room > 0
+
   claim result.limits == limits and result.history().size == 0
 
-  recent = Ring(limits.most_pulses(), Burst { start: 0, width: 1 })
+  recent = Ring(room, Burst { start: 0, width: 1 })
   Coil { limits, ready: 0, recent, heat: 0, cooled: proof_only([]) }
 }
 

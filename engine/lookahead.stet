@@ -29,7 +29,8 @@ pub type Lookahead {
   accompaniment_heat: Size = 0,
 }
 
-pub fn Lookahead.new(notes: [Numbered], limits: Limits) -> Lookahead {
+// No more than `room` pulses, of either part, may be fired in one window.
+pub fn Lookahead.new(notes: [Numbered], limits: Limits, room: Size) -> Lookahead {
   var melody = Melody(notes, limits)
   beyond = melody.next()
   request = Request { note: 0, due: 0, latest: 0, width: 1 }
@@ -37,8 +38,8 @@ pub fn Lookahead.new(notes: [Numbered], limits: Limits) -> Lookahead {
     limits,
     melody,
     beyond,
-    coming: Ring(limits.most_pulses(), Pulse { request, part: :melody, start: 0, width: 1 }),
-    windows: Ring(limits.most_pulses(), Window { start: 0, offset: 0 }),
+    coming: Ring(room, Pulse { request, part: :melody, start: 0, width: 1 }),
+    windows: Ring(room, Window { start: 0, offset: 0 }),
   }
 }
 

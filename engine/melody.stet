@@ -3,7 +3,7 @@
 import ./coil { Coil }
 import ./pulse { Pulse }
 import ./rig { Limits }
-import ./trains { Numbered, Trains }
+import ./trains { Numbered, Trains, room_for }
 
 pub type Melody {
   trains: Trains,
@@ -15,7 +15,7 @@ pub type Melody {
 }
 
 pub fn Melody.new(notes: [Numbered], limits: Limits) -> Melody {
-  Melody { trains: Trains(notes, limits), rehearsal: Coil(limits) }
+  Melody { trains: Trains(notes, limits), rehearsal: Coil(limits, room_for(notes, limits)) }
 }
 
 // Returns the next pulse that can be played, and counts those before it that can't.

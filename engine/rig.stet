@@ -33,9 +33,6 @@ internal fn Limits.width_for(self, velocity: score.Velocity) -> Width {
   (@full_width * velocity).ceil_div(127)
 }
 
-// The most pulses that can start in one window, given that each lasts a microsecond or more.
-internal fn Limits.most_pulses(self) -> Size { min(@allowance, @window.ceil_div(@rest + 1)) }
-
 pub type Side = left | right
 
 // The power supply that the towers share. Its charge is measured in time at full strength.

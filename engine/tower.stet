@@ -5,7 +5,7 @@ import ./lookahead { Lookahead }
 import ./pulse { Pulse }
 import ./rig { Limits, Width }
 import ./score { Part }
-import ./trains { Numbered, Trains }
+import ./trains { Numbered, Trains, room_for }
 
 pub type Tower {
   pub readonly coil: Coil,
@@ -22,9 +22,10 @@ pub type Tower {
 pub fn Tower.new(notes: [Numbered], limits: Limits) -> Tower {
   claim result.coil.limits == limits and result.coil.history().size == 0
 
+  room = room_for(notes, limits)
   var tower = Tower {
-    coil: Coil(limits),
-    lookahead: Lookahead(notes.filter(each => each.note.part is :melody), limits),
+    coil: Coil(limits, room),
+    lookahead: Lookahead(notes.filter(each => each.note.part is :melody), limits, room),
     accompaniment: Trains(notes.filter(each => each.note.part is :accompaniment), limits),
   }
 

@@ -50,3 +50,18 @@ test "a hot melody is untouched by a chord, which gets the heat that's left" {
   middle = pulses.filter(pulse => 100_000 <= pulse.1 < 150_000)
   expect 4900 <= middle.sum(pulse => pulse.2) <= 5000
 }
+
+test "there's room to remember the densest pulses that the limits allow" {
+  part = each(Part.all)
+  rest = each(0, 1, 2, 6)
+  allowance = each(1, 5, 100)
+  limits = Limits { full_width: 1, rest, window: 20, allowance, max_nudge: 0 }
+  pulses = fired(List.filled_by(100, start => click(part, start)), limits)
+  expect pulses.count(pulse => pulse.1 < 20) == min(allowance, 19 / (rest + 1) + 1)
+}
+
+test "a short tune needs little memory, however long the window" {
+  limits = Limits { rest: 0, window: 60_000_000, allowance: 60_000_000 }
+  tune = Note { start: 0, length: 999_999, key: 69 }
+  expect room_for(numbered([tune]), limits) == 440 and fired([tune], limits).size == 440
+}

@@ -138,3 +138,11 @@ fn Trains.sink_from_top(edit self, train: Train) {
 
   @heap[at] = train
 }
+
+// How many pulses to keep room for: at least as many as these notes can fire in one window. Each
+// lasts a microsecond or more, and was due no more than a nudge before it fired.
+pub fn room_for(notes: [Numbered], limits: Limits) -> Size {
+  by_limits = min(limits.allowance, limits.window.ceil_div(limits.rest + 1))
+  by_notes = notes.sum(each => each.note.pulses_within(limits.window + limits.max_nudge))
+  by_notes.clamp(1, by_limits)
+}

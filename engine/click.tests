@@ -1,0 +1,30 @@
+fn samples(sample_rate: SampleRate, phase: Size) -> List<F64> {
+  click = Click(sample_rate)
+  var mix = List.filled(click.size, F32(0))
+  click.add_to(edit mix, phase, 1.0)
+  mix.map(sample => F64(sample))
+}
+
+// The middle of the click's spike, in samples.
+fn center(wave: [F64]) -> F64 {
+  var moment = 0.0, area = 0.0
+  for at, sample in wave {
+    moment += F64(at) * max(sample, 0.0)
+    area += max(sample, 0.0)
+  }
+
+  moment / area
+}
+
+test "a click starts and ends in silence, and leaves no offset" {
+  wave = samples(each(8000, 44_100, 384_000), each(0, 13, 31))
+  expect wave[0].abs() < 0.001 and wave[wave.size - 1].abs() < 0.001
+  expect math.sum(wave).abs() < 1e-5
+  expect wave.all(sample => sample <= 0.5) and wave.any(sample => sample > 0.4)
+}
+
+test "each phase is a 32nd of a sample later than the last" {
+  phase = each(1, 16, 31)
+  delay = center(samples(48_000, phase)) - center(samples(48_000, 0))
+  expect delay.is_near(F64(phase) / 32.0, 0.005)
+}

@@ -1,29 +1,41 @@
 // Simulates a pair of musical spark coils, which play notes as trains of short pulses.
+//
+// A Player turns a list of Notes into audio. A Performance gives the same show a Spark at a time.
 
 pub module
 
 import ./engine/charge
+import ./engine/click
+import ./engine/coil
 import ./engine/performance
+import ./engine/player
 import ./engine/rig
 import ./engine/score
 import ./engine/spark
-import ./engine/coil
 
+// The score.
 pub type Note = score.Note
 pub type Micros = score.Micros
 pub type Key = score.Key
 pub type Velocity = score.Velocity
 pub type Part = score.Part
 
+// The hardware.
+pub type Rig = rig.Rig
+pub type Side = rig.Side
 pub type Limits = rig.Limits
+pub type Supply = rig.Supply
 pub type Width = rig.Width
 pub type Gap = rig.Gap
 pub type Span = rig.Span
-pub type Rig = rig.Rig
-pub type Side = rig.Side
-pub type Supply = rig.Supply
 pub type Meters = rig.Meters
 
+// Audio.
+pub type Player = player.Player
+pub type Block = player.Block
+pub type SampleRate = click.SampleRate
+
+// Sparks.
 pub type Performance = performance.Performance
 pub type Spark = spark.Spark
 pub type Strength = charge.Strength

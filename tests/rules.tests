@@ -1,6 +1,6 @@
 // Checks the rules in NOTES.md on the sparks alone, with no thought for how they were scheduled.
 
-import sparktowers { Note, Side }
+import sparktowers { Note, Player, Rig, SampleRate, Side }
 import ./scenes { perform, scene }
 
 test "the scenes alter both parts in every way, and leave some pulses intact" {
@@ -86,4 +86,14 @@ test "every pulse is counted once" (seed: u32) {
 
   expect outcome.tally.melody.intact + outcome.tally.accompaniment.intact == intact
   expect outcome.tally.altered() == given.notes.sum(note => note.pulse_count()) - intact
+}
+
+// These are drawn from the whole of each range, so a note may last a year.
+test "any rig starts to play any score" (notes: List<Note>, rig: Rig, sample_rate: SampleRate) {
+  set_time_limit(120s)
+
+  var player = Player(notes, rig, sample_rate), left = [F32(0); 256], right = [F32(0); 256]
+  block = player.play(edit left, edit right)
+  expect left.all(sample => sample.abs() <= 1.0) and right.all(sample => sample.abs() <= 1.0)
+  expect block.longest_left <= rig.left.reach and block.longest_right <= rig.right.reach
 }

@@ -1,0 +1,77 @@
+// Plays long, dense shows through the built package, checks them, and prints how long they took.
+
+import random
+import sparktowers { Limits, Note, Part, Performance, Player, Rig, Side }
+
+const second = 1_000_000
+
+// Each voice plays random notes, one after another, for the whole show.
+fn dense_score(minutes: Size, melody_voices: Size, accompaniment_voices: Size) -> List<Note> {
+  show_length = minutes * 60 * second
+  var rng = random.new(1), notes = List<Note>()
+  for voice in 0..melody_voices + accompaniment_voices {
+    part: Part = if voice < melody_voices { :melody } else { :accompaniment }
+    lowest = if part is :melody { 60 } else { 36 }
+    var start = 0
+    while start < show_length {
+      length = min(50_000 + rng.below(400_000), show_length - start)
+      key = lowest + rng.below(30)
+      notes.push(Note { start, length, key, velocity: 40 + rng.below(88), part })
+      start += length
+    }
+  }
+
+  notes
+}
+
+// Returns the count of altered pulses.
+fn play_audio(notes: [Note], rig: Rig) -> Int {
+  began = Clock.monotonic()
+  var player = Player(notes, rig), left = [F32(0); 256], right = [F32(0); 256], altered = 0
+  ready = Clock.monotonic()
+  while not player.is_finished() { altered += player.play(edit left, edit right).altered }
+  Console.print("  set up in {ready - began}, and played in {Clock.monotonic() - ready}")
+  altered
+}
+
+// Checks the rest and the allowance from the sparks alone, and returns how many were intact.
+fn check_sparks(notes: [Note], rig: Rig, side: Side) -> Int {
+  limits = rig.limits(side)
+  var performance = Performance(notes, rig), recent = Deque<(Int, Int)>()
+  var heat = 0, rested_at = 0, intact = 0
+  while performance.next() is some(spark) {
+    if spark.tower != side { continue }
+    while recent.first() is some((start, width)) and start + limits.window <= spark.start {
+      heat -= width
+      _ = recent.pop_front()
+    }
+
+    recent.push_back((spark.start, spark.width))
+    heat += spark.width
+    if heat > limits.allowance { panic("a tower overheated") }
+    if spark.start < rested_at { panic("a tower wasn't rested") }
+    rested_at = spark.start + spark.width + limits.rest
+    intact += Int(not spark.is_altered())
+  }
+
+  intact
+}
+
+fn run_show(title: Str, notes: [Note], rig: Rig) {
+  pulses = notes.sum(note => note.pulse_count())
+  Console.print("{title}: {notes.size.with_commas()} notes, {pulses.with_commas()} pulses")
+  altered = play_audio(notes, rig)
+  intact = check_sparks(notes, rig, :left) + check_sparks(notes, rig, :right)
+  if altered + intact != pulses { panic("a pulse wasn't counted exactly once") }
+}
+
+fn main() {
+  run_show("an hour of 6 voices", dense_score(60, 2, 4), Rig {})
+  run_show("5 minutes of all 32 voices", dense_score(5, 16, 16), Rig {})
+
+  slow_to_cool = Limits { window: 60 * second, allowance: 3 * second }
+  run_show("10 minutes with the longest window", dense_score(10, 2, 4), Rig {
+    left: slow_to_cool,
+    right: slow_to_cool,
+  })
+}

@@ -13,3 +13,14 @@
 5. The towers never take more from the supply than it has.
 6. Every pulse that's nudged, narrowed, weakened or dropped is counted, once.
 7. Playing allocates nothing, and sounds the same however it's cut into blocks.
+
+## Other rules that a user would notice
+- A note asks for a pulse at its start and once each period after it, but not at its end. A note of no length does nothing.
+- A note stays on one tower: the one that would be under less strain, in time or heat, while it sounds. The left wins a tie. Each tower has 8 voices for each part.
+- A pulse is only ever nudged later, and by no more than half of its note's period.
+- Within a part, pulses go in the order that they're due, and then in the order of their notes in the score.
+- Notes that ask for too much heat are all narrowed in proportion, so that they get quieter and don't stutter.
+- A pulse's heat is its width, however weak it is. One that finds the supply empty still counts as fired, with a spark of no length.
+- A spark's length goes as the square root of its width times its strength, and its click is as loud as it's long.
+- The towers start cold, and the supply full.
+- A dropped pulse is counted as soon as that's decided, which can be before it's due. A left-out note's are counted from the start. The count is exact once the show has finished.

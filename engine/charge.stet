@@ -48,6 +48,10 @@ pub fn Charge.draw(edit self, part: Part, width: Width) -> Strength {
   claim @melody == old @melody - if part is :melody { width * result } else { 0 }
   claim @accompaniment == old @accompaniment - if part is :melody { 0 } else { width * result }
 
+  // A pulse is only weakened if its reserve is under half full, or can't pay for it.
+  spec before = if part is :melody { old @melody } else { old @accompaniment }
+  claim (result == 1000) == (before >= @supply.reserve * 500 and before >= width * 1000)
+
   edit stored = if part is :melody { @melody } else { @accompaniment }
   var strength = full_strength
   if 2 * stored < capacity(@supply) { strength = 2 * stored / @supply.reserve }

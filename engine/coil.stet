@@ -45,6 +45,9 @@ pub fn Coil.fire(edit self, start: Int, wanted: Width) -> Width? {
       (old self).history()
     }
 
+  // A pulse that's rested for, and fits beside the recent ones, is fired whole.
+  claim if start >= old @ready and old @heat + wanted <= @limits.allowance { result == wanted }
+
   if start < @ready { return none }
   @cool_until(start)
   width = try Width.of(min(wanted, @limits.allowance - @heat))
@@ -59,6 +62,7 @@ fn Coil.cool_until(edit self, now: Int) {
   require now >= @ready
 
   claim @limits == old @limits and @ready == now and @history() == (old self).history()
+  claim @heat <= old @heat
 
   @ready = now
   while @recent.first() is some(oldest) and oldest.start + @limits.window <= now {

@@ -99,22 +99,4 @@ proof fn one_more_fits(cooled: [Burst], recent: [Burst], new: Burst, limits: Lim
   require recent.sum(burst => burst.width) + new.width <= limits.allowance
 
   claim is_within_allowance(cooled + recent + [new], limits.window, limits.allowance)
-
-  prove every from: Int {
-    heat_between(cooled + recent + [new], from, from + limits.window) <= limits.allowance
-  } by {
-    heat_of_join(cooled + recent, [new], from, from + limits.window)
-    heat_of_join(cooled, recent, from, from + limits.window)
-    heat_bounds(cooled, from, from + limits.window)
-    heat_bounds(recent, from, from + limits.window)
-  }
-}
-
-proof fn heat_of_join(a: [Burst], b: [Burst], from: Int, to: Int) {
-  claim heat_between(a + b, from, to) == heat_between(a, from, to) + heat_between(b, from, to)
-}
-
-proof fn heat_bounds(bursts: [Burst], from: Int, to: Int) {
-  claim heat_between(bursts, from, to) <= bursts.sum(burst => burst.width)
-  claim if every burst in bursts { burst.start < from } { heat_between(bursts, from, to) == 0 }
 }

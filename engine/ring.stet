@@ -52,7 +52,7 @@ pub fn Ring.drop_first(edit self) {
 pub fn Ring.drop_last(edit self) {
   require @size > 0
 
-  claim identical(@items(), (old self).items()[..@size])
+  claim identical(@items(), (old self).items()[..old @size - 1])
 
   @size -= 1
 }

@@ -53,7 +53,7 @@ test "blocks of any size give the clicks laid end to end in one buffer" (
     :fastest => 384_000
   }
 
-  given = scene(seed)
+  given = scene(seed, :crowded)
   outcome = perform(given.notes, given.rig)
   block_size = 1 + Int(size) * Int(size) / 16
   heard = record(Player(given.notes, given.rig, sample_rate), block_size)

@@ -4,7 +4,7 @@
 import sparktowers { Counts, Limits, Part, Rig, Side, Spark }
 import ../engine/division { divide }
 import ../engine/trains { Numbered }
-import ./scenes { perform, scene }
+import ./scenes { Texture, perform, scene }
 
 const ticks = 65_536
 
@@ -133,7 +133,7 @@ fn count(sparks: [Spark], asked: Int) -> Counts {
 }
 
 test "a performance agrees with the plain scheduler" (seed: u32) {
-  given = scene(seed)
+  given = scene(seed, each(Texture.all))
   division = divide(given.notes, given.rig)
   var sparks = List<Spark>(), melody_asked = 0, accompaniment_asked = 0
   for side in Side.all {

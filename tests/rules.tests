@@ -1,10 +1,11 @@
 // Checks the rules in NOTES.md on the sparks alone, with no thought for how they were scheduled.
 
-import sparktowers { Note, Player, Rig, SampleRate, Side }
-import ./scenes { perform, scene }
+import sparktowers { Note, Performance, Player, Rig, SampleRate, Side }
+import ./scenes { Texture, perform, scene }
 
-test "the scenes alter both parts in every way, and leave some pulses intact" {
-  tallies = List.filled_by(100, seed => perform(scene(u32(seed)).notes, scene(u32(seed)).rig).tally)
+test "crowded scenes alter both parts in every way, and leave some pulses intact" {
+  scenes = List.filled_by(100, seed => scene(u32(seed), :crowded))
+  tallies = scenes.map(given => perform(given.notes, given.rig).tally)
   for counts in [tallies.map(each => each.melody), tallies.map(each => each.accompaniment)] {
     expect counts.count(each => each.intact > 0) > 10
     expect counts.count(each => each.nudged > 0) > 10
@@ -15,7 +16,7 @@ test "the scenes alter both parts in every way, and leave some pulses intact" {
 }
 
 test "a tower rests, and is within its allowance at every microsecond" (seed: u32) {
-  given = scene(seed)
+  given = scene(seed, each(Texture.all))
   sparks = perform(given.notes, given.rig).sparks
   for side in Side.all {
     limits = given.rig.limits(side)
@@ -37,7 +38,7 @@ test "a tower rests, and is within its allowance at every microsecond" (seed: u3
 }
 
 test "the melody can't tell that the accompaniment is there" (seed: u32) {
-  given = scene(seed)
+  given = scene(seed, each(Texture.all))
   muted =
     given.notes.map(note => if note.part is :melody { note } else { Note { ..note, length: 0 } })
   together = perform(given.notes, given.rig)
@@ -47,7 +48,7 @@ test "the melody can't tell that the accompaniment is there" (seed: u32) {
 }
 
 test "every pulse stays near its own beat, whatever befell the ones before" (seed: u32) {
-  given = scene(seed)
+  given = scene(seed, each(Texture.all))
   var last_beat = List.filled(given.notes.size, -1.0)
   for spark in perform(given.notes, given.rig).sparks {
     note = given.notes[spark.note]
@@ -64,7 +65,7 @@ test "every pulse stays near its own beat, whatever befell the ones before" (see
 }
 
 test "no run of sparks takes more than the supply stores and gains meanwhile" (seed: u32) {
-  given = scene(seed)
+  given = scene(seed, each(Texture.all))
   supply = given.rig.supply
   sparks = perform(given.notes, given.rig).sparks
   expect sparks.map(spark => spark.start).is_sorted()
@@ -78,7 +79,7 @@ test "no run of sparks takes more than the supply stores and gains meanwhile" (s
 }
 
 test "every pulse is counted once" (seed: u32) {
-  given = scene(seed)
+  given = scene(seed, each(Texture.all))
   outcome = perform(given.notes, given.rig)
   intact = outcome.sparks.count(spark => {
     spark.start == spark.due and spark.width == spark.wanted_width and spark.strength == 1000
@@ -96,4 +97,30 @@ test "any rig starts to play any score" (notes: List<Note>, rig: Rig, sample_rat
   block = player.play(edit left, edit right)
   expect left.all(sample => sample.abs() <= 1.0) and right.all(sample => sample.abs() <= 1.0)
   expect block.longest_left <= rig.left.reach and block.longest_right <= rig.right.reach
+}
+
+test "any rig gets through thousands of sparks of any score" (notes: List<Note>, rig: Rig) {
+  set_time_limit(120s)
+
+  // The notes are brought together, since two that are drawn from a whole year seldom meet.
+  together = notes.map(note => {
+    Note { ..note, start: note.start % 100_000, length: note.length % 2_000_000 }
+  })
+
+  var performance = Performance(together, rig), fired = 0
+  while fired < 5000 and performance.next() is not none { fired += 1 }
+  tally = performance.tally()
+  counted = tally.melody.intact + tally.accompaniment.intact + tally.altered()
+  asked = together.sum(note => note.pulse_count())
+  expect if performance.next_start() is none { counted == asked } else { counted < asked }
+}
+
+test "a nudge can carry one more of a note's pulses into a window" {
+  notes = [
+    Note { start: 0, length: 200_000, key: 62 },
+    Note { start: 0, length: 100_000, key: 76, part: :accompaniment },
+    Note { start: 0, length: 100_000, key: 54 },
+  ]
+
+  expect perform(notes, Rig {}).sparks.size == 59 + 66 + 19
 }

@@ -1,11 +1,21 @@
-// Short, crowded scores on cramped rigs, where every rule has work to do.
+// Random scores and rigs.
 
 import random
 import sparktowers { Limits, Note, Performance, Rig, Spark, Supply, Tally }
 
 pub data Scene { notes: List<Note>, rig: Rig }
 
-pub fn scene(seed: u32) -> Scene {
+pub type Texture = crowded | sparse
+
+pub fn scene(seed: u32, texture: Texture) -> Scene {
+  match texture {
+    :crowded => crowded_scene(seed)
+    :sparse => sparse_scene(seed)
+  }
+}
+
+// A short score on a cramped rig, where every rule has work to do.
+fn crowded_scene(seed: u32) -> Scene {
   var rng = random.new(seed)
   supply = Supply { reserve: 1 + rng.below(400), recharge: 1 + rng.below(100) }
   rig = Rig { left: random_limits(edit rng), right: random_limits(edit rng), supply }
@@ -33,6 +43,30 @@ fn random_limits(edit rng: random.Rng) -> Limits {
     max_nudge: rng.below(4) * rng.below(300),
     reach: 0.5 + rng.float(),
   }
+}
+
+// A few notes that are held for many windows, with heat to spare. Nearly every pulse is fired, so
+// nudges pack a window with as many pulses as a tower keeps room for.
+fn sparse_scene(seed: u32) -> Scene {
+  var rng = random.new(seed)
+  window = 500 + rng.below(3000)
+  limits = Limits {
+    full_width: 20 + rng.below(100),
+    rest: rng.below(200),
+    window,
+    allowance: window / 4 + rng.below(window),
+    max_nudge: rng.below(1000),
+  }
+
+  notes = List.filled_by(2 + rng.below(3), _ => Note {
+    start: rng.below(2) * rng.below(10_000),
+    length: 20_000 + rng.below(20_000),
+    key: 66 + rng.below(24),
+    part: if rng.below(2) == 0 { :melody } else { :accompaniment },
+  })
+
+  supply = Supply { recharge: 20 + rng.below(200) }
+  Scene { notes, rig: Rig { left: limits, right: limits, supply } }
 }
 
 pub data Outcome { sparks: List<Spark>, tally: Tally }

@@ -111,6 +111,8 @@ fn Block.record(edit self, spark: Spark) {
 
 // Converts microseconds to 32nds of a frame. Whole seconds are taken apart, so as not to overflow.
 fn position_of(micros: Size, sample_rate: SampleRate) -> Size {
+  claim result == micros * sample_rate * 32 / 1_000_000
+
   per_second = sample_rate * phases
   micros / 1_000_000 * per_second + micros % 1_000_000 * per_second / 1_000_000
 }

@@ -31,6 +31,14 @@ fn play_audio(notes: [Note], rig: Rig) -> Int {
   ready = Clock.monotonic()
   while not player.is_finished() { altered += player.play(edit left, edit right).altered }
   Console.print("  set up in {ready - began}, and played in {Clock.monotonic() - ready}")
+
+  // The audio ends in the block where the last click, of 192 frames, dies away.
+  var performance = Performance(notes, rig), last_start = 0
+  while performance.next() is some(spark) { last_start = spark.start }
+  if player.frame != (last_start * 48_000 / second + 192).round_up(256) {
+    panic("the audio drifted away from the score")
+  }
+
   altered
 }
 

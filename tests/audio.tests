@@ -78,6 +78,17 @@ test "blocks of any size give the clicks laid end to end in one buffer" (
   }
 }
 
+test "a click is heard at its time in the score, however late that is" {
+  sample_rate = each(8000, 11_025)
+  seconds = [0, 1, 2, 61]
+  notes = seconds.map(second => Note { start: second * 1_000_000 + 40_000, length: 1, key: 60 })
+  heard = record(Player(notes, Rig {}, sample_rate), 1000).left
+
+  // A click peaks four samples after it starts, at these rates.
+  peaks = List.filled_by(heard.size, frame => frame).filter(frame => heard[frame] > 0.4)
+  expect peaks == seconds.map(second => second * sample_rate + sample_rate / 25 + 4)
+}
+
 test "an empty score is finished at once, and plays silence" {
   var player = Player([]), left = [F32(9); 4], right = [F32(9); 4]
   expect player.is_finished()

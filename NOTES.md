@@ -16,7 +16,7 @@
 
 ## Other rules that a user would notice
 - A note asks for a pulse at its start and once each period after it, but not at its end. A note of no length does nothing.
-- A note stays on one tower: the one that would be under less strain, in time or heat, while it sounds. The left wins a tie. Each tower has 8 voices for each part.
+- A note stays on one tower: the one that would be under less strain, in time or heat, while it sounds. The left wins a tie, and strains within a part in ten billion are tied. Each tower has 8 voices for each part.
 - A pulse is only ever nudged later, and by no more than half of its note's period.
 - Within a part, pulses go in the order that they're due, and then in the order of their notes in the score.
 - Notes that ask for too much heat are all narrowed in proportion, so that they get quieter and don't stutter.

@@ -40,7 +40,8 @@ fn divide_part(queue: [Numbered], part: Part, take left: Diary, take right: Diar
     right.move_to(note.start)
     fits_left = left.has_voice_for(part)
     fits_right = right.has_voice_for(part)
-    if fits_left and (not fits_right or left.strain_with(note) <= right.strain_with(note)) {
+    if fits_left
+        and (not fits_right or is_at_most(left.strain_with(note), right.strain_with(note))) {
       left.sounding.push(note)
       division.left.push(each)
     } else if fits_right {
@@ -53,6 +54,9 @@ fn divide_part(queue: [Numbered], part: Part, take left: Diary, take right: Diar
 
   division
 }
+
+// Two strains that are equal can be rounded differently, as their notes are added in another order.
+fn is_at_most(strain: F64, other: F64) -> Bool { strain <= other * (1.0 + 1e-10) }
 
 // What one tower has to play, as seen from a moment that moves forward through the score.
 type Diary {

@@ -35,6 +35,15 @@ test "the melody goes to the tower with more heat to spare" {
   expect sides([note(:melody, 0)], Rig { left: Limits { allowance: 1000 } }) == "R"
 }
 
+test "a note goes to the tower with more time to spare, if heat is plentiful" {
+  slow = Limits { rest: 400, allowance: 50_000 }
+  expect sides([note(:melody, 0)], Rig { left: slow, right: Limits { allowance: 25_000 } }) == "R"
+}
+
+test "the left wins a tie, in whatever order the towers were given their notes" {
+  expect sides([60, 69, 69, 60, 60].map(key => note(:melody, 0, key))) == "LRLRL"
+}
+
 test "a seventeenth note of a part is left out, and takes nothing from the other part" {
   notes = List.filled(17, note(:accompaniment, 0)) + List.filled(16, note(:melody, 0))
   expect divide(notes, Rig {}).left_out == [16]

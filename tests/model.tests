@@ -1,12 +1,56 @@
 // A plain scheduler, with no heap, rings or lookahead, to compare the real one with. It lists every
-// pulse, and adds up each window afresh. Only the division of notes comes from the real code.
+// pulse, and adds up each window afresh. It calls none of the real code.
 
-import sparktowers { Counts, Limits, Part, Rig, Side, Spark }
-import ../engine/division { divide }
-import ../engine/trains { Numbered }
-import ./scenes { Texture, perform, scene }
+import math
+import random
+import sparktowers { Counts, Limits, Note, Part, Rig, Side, Spark }
+import ./scenes { Scene, Texture, perform, scene }
 
 const ticks = 65_536
+
+data Numbered { number: Int, note: Note }
+
+fn period_of(note: Note) -> Int {
+  hertz = 440.0 * (F64(note.key - 69) / 12.0).exp2()
+  (1e6 * F64(ticks) / hertz).round().to_int() else panic("it's finite")
+}
+
+fn width_of(note: Note, limits: Limits) -> Int { (limits.full_width * note.velocity + 126) / 127 }
+
+// The share of a tower's time or heat that its notes would take, added up while `new` sounds.
+fn strain(held: [Note], new: Note, limits: Limits) -> F64 {
+  math.sum((held + [new]).map(note => {
+    width = width_of(note, limits)
+    pulses_per_micro = F64(ticks) / F64(period_of(note))
+    of_time = pulses_per_micro * F64(width + limits.rest)
+    of_heat = pulses_per_micro * F64(width) / (F64(limits.allowance) / F64(limits.window))
+    overlap = min(note.start + note.length, new.start + new.length) - max(note.start, new.start)
+    max(of_time, of_heat) * F64(max(overlap, 0))
+  }))
+}
+
+// Each note's tower, or none if it isn't played.
+fn towers_for(notes: [Numbered], rig: Rig) -> List<Side?> {
+  var towers = List<Side?>.filled(notes.size, none)
+  for new in notes.sorted_by(entry => (entry.note.part is :accompaniment, entry.note.start)) {
+    var least = F64.infinity()
+    for side in Side.all {
+      held = notes.filter(entry => towers[entry.number] == side).map(entry => entry.note)
+      voices = held.count(note => {
+        note.part == new.note.part and note.start + note.length > new.note.start
+      })
+
+      // A difference that's only rounding is a tie.
+      here = strain(held, new.note, rig.limits(side))
+      if new.note.length > 0 and voices < 8 and here * (1.0 + 1e-12) < least {
+        towers[new.number] = side
+        least = here
+      }
+    }
+  }
+
+  towers
+}
 
 // A pulse as its note asks for it.
 data Wish { time: Int, note: Int, period: Int, width: Int, demand: Int }
@@ -15,9 +59,8 @@ fn wishes(notes: [Numbered], part: Part, limits: Limits) -> List<Wish> {
   var found = List<Wish>()
   for entry in notes.filter(entry => entry.note.part == part) {
     note = entry.note
-    hertz = 440.0 * (F64(note.key - 69) / 12.0).exp2()
-    period = (1e6 * F64(ticks) / hertz).round().to_int() else panic("it's finite")
-    width = (limits.full_width * note.velocity + 126) / 127
+    period = period_of(note)
+    width = width_of(note, limits)
     var times = List<Int>()
     while times.size * period < note.length * ticks { times.push(times.size * period) }
     demand = width * times.count(time => time < limits.window * ticks)
@@ -132,19 +175,15 @@ fn count(sparks: [Spark], asked: Int) -> Counts {
   }
 }
 
-test "a performance agrees with the plain scheduler" (seed: u32) {
-  given = scene(seed, each(Texture.all))
-  division = divide(given.notes, given.rig)
-  var sparks = List<Spark>(), melody_asked = 0, accompaniment_asked = 0
+fn expect_agreement(given: Scene) {
+  notes = List.filled_by(given.notes.size, number => Numbered { number, note: given.notes[number] })
+  towers = towers_for(notes, given.rig)
+  var sparks = List<Spark>()
   for side in Side.all {
-    notes = if side is :left { division.left } else { division.right }
+    held = notes.filter(entry => towers[entry.number] == side)
     limits = given.rig.limits(side)
-    melody = wishes(notes, :melody, limits)
-    accompaniment = wishes(notes, :accompaniment, limits)
-    fixed = place(melody, [], side, :melody, limits)
-    sparks.append(place(accompaniment, fixed, side, :accompaniment, limits))
-    melody_asked += melody.size
-    accompaniment_asked += accompaniment.size
+    fixed = place(wishes(held, :melody, limits), [], side, :melody, limits)
+    sparks.append(place(wishes(held, :accompaniment, limits), fixed, side, :accompaniment, limits))
   }
 
   sparks.sort_by(spark => spark.start)
@@ -152,7 +191,28 @@ test "a performance agrees with the plain scheduler" (seed: u32) {
 
   real = perform(given.notes, given.rig)
   expect real.sparks == sparks
-  expect real.tally.melody == count(sparks.filter(spark => spark.part is :melody), melody_asked)
-  expect real.tally.accompaniment
-    == count(sparks.filter(spark => spark.part is :accompaniment), accompaniment_asked)
+  for part in Part.all {
+    asked = wishes(notes, part, given.rig.left).size
+    counts = if part is :melody { real.tally.melody } else { real.tally.accompaniment }
+    expect counts == count(sparks.filter(spark => spark.part == part), asked)
+  }
+}
+
+test "a performance agrees with the plain scheduler" (seed: u32) {
+  expect_agreement(scene(seed, each(Texture.all)))
+}
+
+// With twin towers and few kinds of note, strains often tie. There are also too many for the
+// voices.
+test "big chords on twin towers agree with the plain scheduler" (seed: u32) {
+  var rng = random.new(seed)
+  notes = List.filled_by(rng.below(60), _ => Note {
+    start: rng.below(2) * 1000,
+    length: (1 + rng.below(3)) * 1000,
+    key: 60 + rng.below(3),
+    part: if rng.below(2) == 0 { :melody } else { :accompaniment },
+  })
+
+  limits = Limits { allowance: each(5000, 50_000) }
+  expect_agreement(Scene { notes, rig: Rig { left: limits, right: limits } })
 }

@@ -1,6 +1,6 @@
 // Laws about a whole performance. This file is only here for its proofs.
 
-import ./engine/coil { Burst, is_rested, is_within_allowance }
+import ./engine/coil { Burst, is_rested, is_within_allowance, time_on, time_on_is_within_allowance }
 import ./sparktowers { Note, Performance, Rig, Side }
 
 // The sparks that a caller gets from either tower keep its rest and its allowance, whatever the
@@ -10,6 +10,9 @@ pub fn sparks_keep_the_limits(notes: [Note], rig: Rig, side: Side, count: Size) 
 
   claim is_rested(result, limits.rest)
   claim is_within_allowance(result, limits.window, limits.allowance)
+  claim every from: Int {
+    time_on(result, from, from + limits.window) <= limits.allowance
+  }
 
   var performance = Performance(notes, rig), bursts = List<Burst>()
   for _ in 0..count {
@@ -18,6 +21,12 @@ pub fn sparks_keep_the_limits(notes: [Note], rig: Rig, side: Side, count: Size) 
     if performance.next() is some(spark) and spark.tower == side {
       bursts.push(Burst { start: spark.start, width: spark.width })
     }
+  }
+
+  prove every from: Int {
+    time_on(bursts, from, from + limits.window) <= limits.allowance
+  } by {
+    time_on_is_within_allowance(bursts, limits, from)
   }
 
   bursts

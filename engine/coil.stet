@@ -100,3 +100,48 @@ proof fn one_more_fits(cooled: [Burst], recent: [Burst], new: Burst, limits: Lim
 
   claim is_within_allowance(cooled + recent + [new], limits.window, limits.allowance)
 }
+
+// How long the tower is on between two moments. A pulse that runs over either is cut short.
+pub spec fn time_on(bursts: [Burst], from: Int, to: Int) -> Int {
+  bursts.sum(burst => max(0, min(burst.start + burst.width, to) - max(burst.start, from)))
+}
+
+// Counting a pulse where it starts is enough. If a window opens during a pulse, the window that
+// opens with that pulse is at least as hot.
+pub proof fn time_on_is_within_allowance(bursts: [Burst], limits: Limits, from: Int) {
+  require is_rested(bursts, limits.rest),
+    is_within_allowance(bursts, limits.window, limits.allowance)
+  require Int.min_value() <= from <= Int.max_value()
+
+  claim time_on(bursts, from, from + limits.window) <= limits.allowance
+
+  spec to = from + limits.window
+  if bursts.find_where(burst => burst.start < from < burst.start + burst.width) is some(cut) {
+    spec opens = bursts[cut].start
+    prove every i in 0..cut { bursts[i].start + bursts[i].width <= opens }
+    prove every i in cut + 1..bursts.size { bursts[i].start >= from }
+    on_for_no_longer_than(bursts, limits.rest, opens + limits.window, to)
+    prove time_on(bursts, opens, from) >= from - opens
+    prove time_on(bursts, opens, to) == time_on(bursts, opens, from) + time_on(bursts, from, to)
+    prove time_on(bursts, opens, to)
+      == time_on(bursts, opens, opens + limits.window) + time_on(bursts, opens + limits.window, to)
+    prove time_on(bursts, opens, opens + limits.window)
+      <= heat_between(bursts, opens, opens + limits.window)
+  } else {
+    prove time_on(bursts, from, to) <= heat_between(bursts, from, to)
+  }
+}
+
+// Pulses don't overlap.
+proof fn on_for_no_longer_than(bursts: [Burst], rest: Int, from: Int, to: Int) {
+  require rest >= 0, is_rested(bursts, rest)
+
+  claim time_on(bursts, from, to) <= max(0, to - from)
+
+  if bursts.last() is some(last) {
+    spec earlier = bursts[..bursts.size - 1]
+    on_for_no_longer_than(earlier, rest, from, min(to, last.start))
+    prove every burst in earlier { burst.start + burst.width <= last.start }
+    prove time_on(earlier, from, to) == time_on(earlier, from, min(to, last.start))
+  }
+}

@@ -5,7 +5,8 @@
 
 import ./rig { Limits, Rig }
 import ./score { Note, Part, ticks_per_micro }
-import ./trains { Numbered, max_voices }
+import ./train { Numbered }
+import ./voices { max_voices }
 
 pub data Division {
   left: List<Numbered>,

@@ -9,7 +9,7 @@ import ./melody { Melody }
 import ./pulse { Pulse }
 import ./rig { Limits }
 import ./ring { Ring }
-import ./trains { Numbered, Request }
+import ./train { Numbered, Request }
 
 // The window that starts on a fired pulse. Its heat is `offset + accompaniment_heat`, so that an
 // accompaniment pulse heats every open window with one addition.

@@ -3,7 +3,8 @@
 import ./coil { Coil }
 import ./pulse { Pulse }
 import ./rig { Limits }
-import ./trains { Numbered, Trains, room_for }
+import ./train { Numbered }
+import ./trains { Trains, room_for }
 
 pub type Melody {
   trains: Trains,

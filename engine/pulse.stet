@@ -1,6 +1,6 @@
 import ./rig { Width }
 import ./score { Part }
-import ./trains { Request }
+import ./train { Request }
 
 // A request that has been given a place on a tower.
 pub data Pulse { request: Request, part: Part, start: Int, width: Width }

@@ -5,7 +5,8 @@ import ./lookahead { Lookahead }
 import ./pulse { Pulse }
 import ./rig { Limits, Width }
 import ./score { Part }
-import ./trains { Numbered, Trains, room_for }
+import ./train { Numbered }
+import ./trains { Trains, room_for }
 
 pub type Tower {
   pub readonly coil: Coil,

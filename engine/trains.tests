@@ -1,5 +1,6 @@
 import ./helpers { numbered }
-import ./score { Key }
+import ./score { Key, Note }
+import ./voices { max_voices }
 
 fn requests(notes: [Note]) -> List<Request> {
   var trains = Trains(numbered(notes), Limits {}), found = List<Request>()

@@ -45,6 +45,8 @@ pub fn Coil.fire(edit self, start: Int, wanted: Width) -> Width? {
       (old self).history()
     }
 
+  claim if result is some(width) { width <= wanted }
+
   // A pulse that's rested for, and fits beside the recent ones, is fired whole.
   claim if start >= old @ready and old @heat + wanted <= @limits.allowance { result == wanted }
 

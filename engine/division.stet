@@ -17,6 +17,8 @@ pub data Division {
 }
 
 pub fn divide(notes: [Note], rig: Rig) -> Division {
+  claim are_in(result.left, notes) and are_in(result.right, notes)
+
   var queue = List.filled_by(notes.size, number => Numbered { number, note: notes[number] })
   queue.retain(each => each.note.length > 0)
   queue.sort_by_int(each => each.note.start)
@@ -32,7 +34,15 @@ pub fn divide(notes: [Note], rig: Rig) -> Division {
   }
 }
 
+// Whether each of these is the note at its number in the score.
+pub spec fn are_in(held: [Numbered], score: [Note]) -> Bool {
+  every each in held { score.get(each.number) == each.note }
+}
+
 fn divide_part(queue: [Numbered], part: Part, take left: Diary, take right: Diary) -> Division {
+  claim every each in result.left { queue.has(each) }
+  claim every each in result.right { queue.has(each) }
+
   var division = Division { left: [], right: [], left_out: [] }
   for each in queue {
     note = each.note

@@ -16,7 +16,7 @@ import ./train { Numbered, Request }
 data Window { start: Int, offset: Int }
 
 pub type Lookahead {
-  limits: Limits,
+  pub readonly limits: Limits,
   melody: Melody,
 
   // The melody that starts within a window from now, the sum of its widths, and the pulse after it.
@@ -28,9 +28,18 @@ pub type Lookahead {
   windows: Ring<Window>,
   accompaniment_heat: Size = 0,
 }
+  claim @melody.limits() == @limits
+  claim every pulse in @coming.items() { pulse.is_from(@notes(), @limits) }
+  claim if @beyond is some(pulse) { pulse.is_from(@notes(), @limits) }
+
+pub spec fn Lookahead.notes(self) -> [Numbered] { @melody.notes() }
 
 // No more than `room` pulses, of either part, may be fired in one window.
 pub fn Lookahead.new(notes: [Numbered], limits: Limits, room: Size) -> Lookahead {
+  proved require every each in notes { each.note.part is :melody }
+
+  claim result.notes() == notes and result.limits == limits
+
   var melody = Melody(notes, limits)
   beyond = melody.next()
   request = Request { note: 0, due: 0, latest: 0, width: 1 }
@@ -43,12 +52,18 @@ pub fn Lookahead.new(notes: [Numbered], limits: Limits, room: Size) -> Lookahead
   }
 }
 
-pub fn Lookahead.next_melody(self) -> Pulse? { @coming.first() else @beyond }
+pub fn Lookahead.next_melody(self) -> Pulse? {
+  claim if result is some(pulse) { pulse.is_from(@notes(), @limits) }
+
+  @coming.first() else @beyond
+}
 
 pub fn Lookahead.dropped(self) -> Size { @melody.dropped }
 
 // `now` may never go back, or pass the start of the next melody pulse.
 pub fn Lookahead.move_to(edit self, now: Int) {
+  claim @notes() == (old self).notes() and @limits == old @limits
+
   while @beyond is some(pulse) and pulse.start < now + @limits.window {
     @coming.push(pulse)
     @coming_heat += pulse.width
@@ -71,6 +86,8 @@ pub fn Lookahead.spare_heat(self) -> Size {
 
 // Takes account of a pulse that starts now. If it's melody, it has to be `next_melody`.
 pub fn Lookahead.record(edit self, pulse: Pulse) {
+  claim @notes() == (old self).notes() and @limits == old @limits
+
   offset = @coming_heat - @accompaniment_heat
   while @windows.last() is some(newest) and newest.offset <= offset { @windows.drop_last() }
   @windows.push(Window { start: pulse.start, offset })

@@ -14,14 +14,24 @@ pub type Melody {
 
   pub readonly dropped: Size = 0,
 }
+  claim @trains.limits == @limits() and every each in @notes() { each.note.part is :melody }
+
+pub spec fn Melody.notes(self) -> [Numbered] { @trains.notes }
+pub spec fn Melody.limits(self) -> Limits { @rehearsal.limits }
 
 pub fn Melody.new(notes: [Numbered], limits: Limits) -> Melody {
+  proved require every each in notes { each.note.part is :melody }
+
+  claim result.notes() == notes and result.limits() == limits
+
   Melody { trains: Trains(notes, limits), rehearsal: Coil(limits, room_for(notes, limits)) }
 }
 
 // Returns the next pulse that can be played, and counts those before it that can't.
 pub fn Melody.next(edit self) -> Pulse? {
   claim never allocates
+  claim @notes() == (old self).notes() and @limits() == (old self).limits()
+  claim if result is some(pulse) { pulse.is_from(@notes(), @limits()) }
 
   while @trains.peek() is some(request) {
     start = max(request.due, @rehearsal.ready)

@@ -2,7 +2,7 @@
 
 import ./charge { Charge, full_strength }
 import ./coil { Burst }
-import ./division { divide }
+import ./division { are_in, divide }
 import ./rig { Limits, Rig, Side }
 import ./score { Note, Part }
 import ./spark { Spark, Tally }
@@ -21,10 +21,19 @@ pub type Performance {
 
   // The positions of the notes that aren't played, because 16 of their part were already sounding.
   pub readonly left_out: List<Size>,
+
+  // What the performance was made from, and every spark that `next` has returned.
+  pub readonly score: ProofOnly<List<Note>>,
+  pub readonly rig: ProofOnly<Rig>,
+  pub readonly sparks: ProofOnly<List<Spark>>,
 }
+  claim @left.coil.limits == @rig.left and @right.coil.limits == @rig.right
+  claim are_in(@left.notes, @score) and are_in(@right.notes, @score)
+  claim every spark in @sparks { spark.keeps_time(@score, @rig) }
 
 // The notes can be in any order. This takes all of the memory that the performance will need.
 pub fn Performance.new(notes: [Note], rig: Rig = Rig {}) -> Performance {
+  claim result.score == notes and result.rig == rig and result.sparks.size == 0
   claim every side: Side {
     result.limits(side) == rig.limits(side) and result.history(side).size == 0
   }
@@ -41,6 +50,9 @@ pub fn Performance.new(notes: [Note], rig: Rig = Rig {}) -> Performance {
     charge: Charge(rig.supply),
     counted,
     left_out: division.left_out,
+    score: proof_only(notes),
+    rig: proof_only(rig),
+    sparks: proof_only([]),
   }
 }
 
@@ -50,6 +62,8 @@ pub fn Performance.next_start(self) -> Int? { @tower(@next_side()).upcoming?.sta
 // Fires the next spark. Of two that start together, the left tower's is first.
 pub fn Performance.next(edit self) -> Spark? {
   claim never allocates
+  claim @score == old @score and @rig == old @rig
+  claim identical(@sparks, if result is some(spark) { old @sparks + [spark] } else { old @sparks })
   claim every side: Side { @limits(side) == (old self).limits(side) }
   claim every side: Side {
     @history(side)
@@ -78,6 +92,7 @@ pub fn Performance.next(edit self) -> Spark? {
   }
 
   @counted.of(pulse.part).add(spark)
+  @sparks = proof_only(@sparks + [spark])
   spark
 }
 

@@ -40,3 +40,12 @@ internal fn Note.pulses_within(self, span: Micros) -> Size {
 }
 
 pub fn Note.pulse_count(self) -> Size { @pulses_within(@length) }
+
+// Whether a time is a whole number of periods after the note's start, and before its end. It's
+// rounded down to a microsecond.
+pub spec fn Note.has_beat_at(self, time: Int) -> Bool {
+  any beat: Size {
+    beat * @period() < @length * ticks_per_micro
+      and time == @start + beat * @period() / ticks_per_micro
+  }
+}

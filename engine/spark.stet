@@ -1,8 +1,8 @@
 // What comes out of a performance.
 
 import ./charge { Strength, full_strength }
-import ./rig { Side, Width }
-import ./score { Part }
+import ./rig { Rig, Side, Width }
+import ./score { Note, Part, ticks_per_micro }
 
 // A pulse that was fired. Its times are in microseconds.
 pub data Spark {
@@ -25,6 +25,19 @@ pub fn Spark.is_nudged(self) -> Bool { @start != @due }
 pub fn Spark.is_narrowed(self) -> Bool { @width != @wanted_width }
 pub fn Spark.is_weakened(self) -> Bool { @strength != full_strength }
 pub fn Spark.is_altered(self) -> Bool { @is_nudged() or @is_narrowed() or @is_weakened() }
+
+// Whether the spark was due on a beat of its note, and was nudged no further from there than its
+// tower and its note allow. The beats come from the score alone, so no nudge can have moved them.
+pub spec fn Spark.keeps_time(self, score: [Note], rig: Rig) -> Bool {
+  opaque
+
+  note = score.get(@note) else return false
+  nudge = @start - @due
+  note.part == @part
+    and note.has_beat_at(@due)
+    and 0 <= nudge <= rig.limits(@tower).max_nudge
+    and 2 * nudge * ticks_per_micro <= note.period()
+}
 
 // What became of one part's pulses. Each is either intact or altered. An altered one was dropped,
 // or else was any or all of nudged, narrowed and weakened.

@@ -17,17 +17,27 @@ pub type Tower {
   lookahead: Lookahead,
   accompaniment: Trains,
   accompaniment_dropped: Size = 0,
+  pub readonly notes: ProofOnly<List<Numbered>>,
+}
+  claim @lookahead.limits == @coil.limits and @accompaniment.limits == @coil.limits
+  claim @lookahead.notes() == of_part(@notes, :melody)
+  claim @accompaniment.notes == of_part(@notes, :accompaniment)
+  claim if @upcoming is some(pulse) { pulse.is_from(@notes, @coil.limits) }
+
+spec fn of_part(notes: [Numbered], part: Part) -> [Numbered] {
+  notes.filter(each => each.note.part == part)
 }
 
 // No more than `max_voices` notes of either part may sound at once.
 pub fn Tower.new(notes: [Numbered], limits: Limits) -> Tower {
-  claim result.coil.limits == limits and result.coil.history().size == 0
+  claim result.coil.limits == limits and result.coil.history().size == 0 and result.notes == notes
 
   room = room_for(notes, limits)
   var tower = Tower {
     coil: Coil(limits, room),
     lookahead: Lookahead(notes.filter(each => each.note.part is :melody), limits, room),
     accompaniment: Trains(notes.filter(each => each.note.part is :accompaniment), limits),
+    notes: proof_only(notes),
   }
 
   tower.schedule()
@@ -37,7 +47,8 @@ pub fn Tower.new(notes: [Numbered], limits: Limits) -> Tower {
 // Fires the next pulse, or returns none if the notes are over.
 pub fn Tower.fire_next(edit self) -> Pulse? {
   claim never allocates
-  claim @coil.limits == old @coil.limits
+  claim @coil.limits == old @coil.limits and @notes == old @notes
+  claim if result is some(pulse) { pulse.is_from(@notes, @coil.limits) }
   claim @coil.history()
     == if result is some(pulse) {
       (old @coil).history() + [Burst { start: pulse.start, width: pulse.width }]
@@ -64,11 +75,16 @@ pub fn Tower.dropped(self, part: Part) -> Size {
 }
 
 fn Tower.schedule(edit self) {
+  claim identical(@coil, old @coil) and @notes == old @notes
+
   @upcoming = @next_accompaniment() else @lookahead.next_melody()
 }
 
 // Returns an accompaniment pulse, if one can be fired and rested from before the melody's next.
 fn Tower.next_accompaniment(edit self) -> Pulse? {
+  claim identical(@coil, old @coil) and @notes == old @notes
+  claim if result is some(pulse) { pulse.is_from(@notes, @coil.limits) }
+
   deadline = @lookahead.next_melody()?.start else Int.max_value()
   while @accompaniment.peek() is some(request) {
     start = max(request.due, @coil.ready)

@@ -14,6 +14,17 @@ pub data Request {
   width: Width,
 }
 
+// Whether this is one of the note's pulses, with the width and the patience that are due to it.
+pub spec fn Request.is_from(self, numbered: Numbered, limits: Limits) -> Bool {
+  opaque
+
+  note = numbered.note
+  @note == numbered.number
+    and note.has_beat_at(@due)
+    and @width == limits.width_for(note.velocity)
+    and @latest == @due + min(limits.max_nudge, note.period() / (2 * ticks_per_micro))
+}
+
 // What's left of one note.
 pub data Train {
   next: Ticks = 0,
@@ -42,6 +53,36 @@ pub fn Train.new(numbered: Numbered, limits: Limits) -> Train {
   }
 }
 
+// Whether this is the note's train, after some number of its pulses but not all of them.
+pub spec fn Train.is_from(self, numbered: Numbered, limits: Limits) -> Bool {
+  opaque
+
+  whole = Train(numbered, limits)
+  self == Train { ..whole, next: @next }
+    and @next < @end
+    and any beat: Size { @next == whole.next + beat * @period }
+}
+
+pub fn Train.request(self) -> Request {
+  due = @next / ticks_per_micro
+  Request { note: @note, due, latest: due + @patience, width: @width }
+}
+
 pub fn Train.is_before(self, other: Train) -> Bool {
   @next < other.next or (@next == other.next and @note < other.note)
+}
+
+pub proof fn starts_on_its_beat(numbered: Numbered, limits: Limits) {
+  require numbered.note.length > 0
+
+  claim Train(numbered, limits).is_from(numbered, limits)
+}
+
+pub proof fn stays_on_its_beat(train: Train, numbered: Numbered, limits: Limits) {
+  require train.is_from(numbered, limits)
+
+  claim train.request().is_from(numbered, limits)
+  claim if train.next + train.period < train.end {
+    Train { ..train, next: train.next + train.period }.is_from(numbered, limits)
+  }
 }

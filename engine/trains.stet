@@ -3,8 +3,7 @@
 // Nothing here is told what became of a pulse, which is why a nudge can't shift the later ones.
 
 import ./rig { Limits, Width }
-import ./score { ticks_per_micro }
-import ./train { Numbered, Request, Train }
+import ./train { Numbered, Request, Train, starts_on_its_beat, stays_on_its_beat }
 import ./voices { Voices }
 
 pub type Trains {
@@ -17,22 +16,49 @@ pub type Trains {
 
   // The sum of the demands in the heap.
   demand: Size = 0,
+
+  pub readonly notes: ProofOnly<List<Numbered>>,
+  pub readonly limits: ProofOnly<Limits>,
+}
+  claim are_from(@queue, @notes, @limits) and are_from(@heap.items(), @notes, @limits)
+
+spec fn are_from(trains: [Train], notes: [Numbered], limits: Limits) -> Bool {
+  every train in trains {
+    any each in notes { train.is_from(each, limits) }
+  }
 }
 
 // No more than `max_voices` of the notes may sound at once.
 pub fn Trains.new(notes: [Numbered], limits: Limits) -> Trains {
+  claim result.notes == notes and result.limits == limits
+
+  prove every each in notes {
+    if each.note.length > 0 { Train(each, limits).is_from(each, limits) }
+  } by {
+    starts_on_its_beat(each, limits)
+  }
+
   var queue = notes.filter(each => each.note.length > 0).map(each => Train(each, limits))
   queue.sort_with((a, b) => a.is_before(b))
-  var trains = Trains { queue }
+  var trains = Trains { queue, notes: proof_only(notes), limits: proof_only(limits) }
   trains.start_notes()
   trains
 }
 
 // Returns the earliest pulse that's left. Of two that tie, it's the one with the lower note number.
 pub fn Trains.peek(self) -> Request? {
+  claim if result is some(request) {
+    any each in @notes { request.is_from(each, @limits) }
+  }
+
   top = try @heap.top()
-  due = top.next / ticks_per_micro
-  Request { note: top.note, due, latest: due + top.patience, width: top.width }
+  prove every each in @notes {
+    if top.is_from(each, @limits) { top.request().is_from(each, @limits) }
+  } by {
+    stays_on_its_beat(top, each, @limits)
+  }
+
+  top.request()
 }
 
 // Narrows a pulse in proportion, if the sounding notes ask for more heat in a window than `budget`.
@@ -47,8 +73,13 @@ pub fn Trains.advance(edit self) {
   require @peek() is not none
 
   claim never allocates
+  claim @notes == old @notes and @limits == old @limits
 
   var train = @heap.top() else panic("a pulse is left")
+  proof if @notes.first_where(each => train.is_from(each, @limits)) is some(source) {
+    stays_on_its_beat(train, source, @limits)
+  }
+
   train.next += train.period
   if train.next < train.end {
     @heap.replace_top(train)
@@ -63,6 +94,8 @@ pub fn Trains.advance(edit self) {
 // A note only joins the heap once every earlier pulse has gone, so that it never needs the place of
 // a note that ends before it starts. A chord's notes join together, and so are paced together.
 fn Trains.start_notes(edit self) {
+  claim @notes == old @notes and @limits == old @limits
+
   while @queue.get(@started) is some(train) {
     if @heap.top() is some(top) and top.next < train.next { return }
     @heap.push(train)

@@ -94,6 +94,11 @@ pub spec fn heat_between(bursts: [Burst], from: Int, to: Int) -> Int {
   bursts.sum(burst => if from <= burst.start < to { burst.width } else { 0 })
 }
 
+// The most pulses that the limits let start in one window. Each lasts a microsecond or more.
+pub spec fn most_by_limits(limits: Limits) -> Int {
+  min(limits.allowance, (limits.window + limits.rest) / (limits.rest + 1))
+}
+
 // A window that holds the new pulse holds none of the cooled ones, and no other window changes.
 proof fn one_more_fits(cooled: [Burst], recent: [Burst], new: Burst, limits: Limits) {
   require is_within_allowance(cooled + recent, limits.window, limits.allowance)

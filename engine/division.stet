@@ -5,7 +5,8 @@
 
 import ./rig { Limits, Rig }
 import ./score { Note, Part, ticks_per_micro }
-import ./train { Numbered }
+import ./train { Numbered, of_part }
+import ./trains { fit_the_voices }
 import ./voices { max_voices }
 
 pub data Division {
@@ -18,15 +19,16 @@ pub data Division {
 
 pub fn divide(notes: [Note], rig: Rig) -> Division {
   claim are_in(result.left, notes) and are_in(result.right, notes)
+  claim every part: Part {
+    fit_the_voices(of_part(result.left, part)) and fit_the_voices(of_part(result.right, part))
+  }
 
-  var queue = List.filled_by(notes.size, number => Numbered { number, note: notes[number] })
-  queue.retain(each => each.note.length > 0)
-  queue.sort_by_int(each => each.note.start)
-
-  melody = divide_part(queue, :melody, Diary(rig.left, []), Diary(rig.right, []))
+  melody = divide_part(queue_of(notes, :melody), :melody, Diary(rig.left, []), Diary(rig.right, []))
   left = Diary(rig.left, melody.left)
   right = Diary(rig.right, melody.right)
-  accompaniment = divide_part(queue, :accompaniment, left, right)
+  accompaniment = divide_part(queue_of(notes, :accompaniment), :accompaniment, left, right)
+  proof parts_come_apart(melody.left, accompaniment.left)
+  proof parts_come_apart(melody.right, accompaniment.right)
   Division {
     left: melody.left + accompaniment.left,
     right: melody.right + accompaniment.right,
@@ -39,23 +41,49 @@ pub spec fn are_in(held: [Numbered], score: [Note]) -> Bool {
   every each in held { score.get(each.number) == each.note }
 }
 
+// One part's notes, in order of their starts.
+fn queue_of(notes: [Note], part: Part) -> List<Numbered> {
+  claim are_in(result, notes) and is_queue(result, part)
+
+  var queue = List.filled_by(notes.size, number => Numbered { number, note: notes[number] })
+  queue.retain(each => each.note.part == part and each.note.length > 0)
+  queue.sort_by_int(each => each.note.start)
+  queue
+}
+
+spec fn is_queue(queue: [Numbered], part: Part) -> Bool {
+  (every each in queue { each.note.part == part })
+    and every at in 1..queue.size { queue[at - 1].note.start <= queue[at].note.start }
+}
+
 fn divide_part(queue: [Numbered], part: Part, take left: Diary, take right: Diary) -> Division {
+  proved require is_queue(queue, part)
+
+  claim fit_the_voices(result.left) and fit_the_voices(result.right)
   claim every each in result.left { queue.has(each) }
   claim every each in result.right { queue.has(each) }
 
   var division = Division { left: [], right: [], left_out: [] }
-  for each in queue {
+  for at, each in queue {
+    spec now = if at == 0 { 0 } else { queue[at - 1].note.start }
+
+    invariant every held in division.left { queue.has(held) }
+    invariant every held in division.right { queue.has(held) }
+    invariant fit_the_voices(division.left) and fit_the_voices(division.right)
+    invariant left.knows_of(division.left, part, now) and right.knows_of(division.right, part, now)
+
     note = each.note
-    if note.part != part { continue }
     left.move_to(note.start)
     right.move_to(note.start)
     fits_left = left.has_voice_for(part)
     fits_right = right.has_voice_for(part)
     if fits_left
         and (not fits_right or is_at_most(left.strain_with(note), right.strain_with(note))) {
+      proof takes_a_free_voice(left, division.left, each)
       left.sounding.push(note)
       division.left.push(each)
     } else if fits_right {
+      proof takes_a_free_voice(right, division.right, each)
       right.sounding.push(note)
       division.right.push(each)
     } else {
@@ -84,7 +112,17 @@ fn Diary.new(limits: Limits, booked: [Numbered]) -> Diary {
 }
 
 fn Diary.move_to(edit self, now: Int) {
+  claim every part: Part {
+    every time: Int {
+      if time >= now { @voices_at(part, time) >= (old self).voices_at(part, time) }
+    }
+  }
+
   while @booked.get(@started) is some(note) and note.start <= now {
+    invariant every part: Part {
+      every time: Int { @voices_at(part, time) >= (old self).voices_at(part, time) }
+    }
+
     @sounding.push(note)
     @started += 1
   }
@@ -116,4 +154,43 @@ fn Diary.strain_during(self, note: Note, during: Note) -> F64 {
   overlap = min(note.end(), during.end()) - max(note.start, during.start)
   pulses = F64(overlap * ticks_per_micro) / F64(note.period())
   pulses * max(time_taken, time_to_cool)
+}
+
+spec fn Diary.voices_at(self, part: Part, time: Int) -> Int {
+  @sounding.count(note => note.part == part and time < note.end())
+}
+
+// Whether the diary has as many notes sounding as the tower does, from now on.
+spec fn Diary.knows_of(self, held: [Numbered], part: Part, now: Int) -> Bool {
+  every time: Int {
+    if time >= now {
+      held.count(each => time < each.note.end()) <= @voices_at(part, time)
+    }
+  }
+}
+
+proof fn takes_a_free_voice(diary: Diary, held: [Numbered], new: Numbered) {
+  require fit_the_voices(held),
+    diary.has_voice_for(new.note.part),
+    diary.knows_of(held, new.note.part, new.note.start)
+
+  claim fit_the_voices(held + [new])
+
+  prove every time: Int {
+    if time >= new.note.start {
+      held.count(each => each.note.start <= time < each.note.end()) < max_voices
+    }
+  } by {
+    prove held.count(each => each.note.start <= time < each.note.end())
+      <= held.count(each => time < each.note.end())
+    prove diary.voices_at(new.note.part, time) < max_voices
+  }
+}
+
+proof fn parts_come_apart(melody: [Numbered], accompaniment: [Numbered]) {
+  require every each in melody { each.note.part is :melody }
+  require every each in accompaniment { each.note.part is :accompaniment }
+
+  claim of_part(melody + accompaniment, :melody) == melody
+  claim of_part(melody + accompaniment, :accompaniment) == accompaniment
 }

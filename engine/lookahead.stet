@@ -10,6 +10,7 @@ import ./pulse { Pulse }
 import ./rig { Limits }
 import ./ring { Ring }
 import ./train { Numbered, Request }
+import ./trains { fit_the_voices }
 
 // The window that starts on a fired pulse. Its heat is `offset + accompaniment_heat`, so that an
 // accompaniment pulse heats every open window with one addition.
@@ -36,6 +37,7 @@ pub spec fn Lookahead.notes(self) -> [Numbered] { @melody.notes() }
 
 // No more than `room` pulses, of either part, may be fired in one window.
 pub fn Lookahead.new(notes: [Numbered], limits: Limits, room: Size) -> Lookahead {
+  proved require fit_the_voices(notes)
   proved require every each in notes { each.note.part is :melody }
 
   claim result.notes() == notes and result.limits == limits

@@ -4,7 +4,7 @@ import ./coil { Coil }
 import ./pulse { Pulse }
 import ./rig { Limits }
 import ./train { Numbered }
-import ./trains { Trains, room_for }
+import ./trains { Trains, fit_the_voices, room_for }
 
 pub type Melody {
   trains: Trains,
@@ -14,12 +14,14 @@ pub type Melody {
 
   pub readonly dropped: Size = 0,
 }
+  claim @trains.is_settled()
   claim @trains.limits == @limits() and every each in @notes() { each.note.part is :melody }
 
 pub spec fn Melody.notes(self) -> [Numbered] { @trains.notes }
 pub spec fn Melody.limits(self) -> Limits { @rehearsal.limits }
 
 pub fn Melody.new(notes: [Numbered], limits: Limits) -> Melody {
+  proved require fit_the_voices(notes)
   proved require every each in notes { each.note.part is :melody }
 
   claim result.notes() == notes and result.limits() == limits

@@ -5,8 +5,8 @@ import ./lookahead { Lookahead }
 import ./pulse { Pulse }
 import ./rig { Limits, Width }
 import ./score { Part }
-import ./train { Numbered }
-import ./trains { Trains, room_for }
+import ./train { Numbered, of_part }
+import ./trains { Trains, fit_the_voices, room_for }
 
 pub type Tower {
   pub readonly coil: Coil,
@@ -21,15 +21,12 @@ pub type Tower {
 }
   claim @lookahead.limits == @coil.limits and @accompaniment.limits == @coil.limits
   claim @lookahead.notes() == of_part(@notes, :melody)
-  claim @accompaniment.notes == of_part(@notes, :accompaniment)
+  claim @accompaniment.notes == of_part(@notes, :accompaniment) and @accompaniment.is_settled()
   claim if @upcoming is some(pulse) { pulse.is_from(@notes, @coil.limits) }
 
-spec fn of_part(notes: [Numbered], part: Part) -> [Numbered] {
-  notes.filter(each => each.note.part == part)
-}
-
-// No more than `max_voices` notes of either part may sound at once.
 pub fn Tower.new(notes: [Numbered], limits: Limits) -> Tower {
+  proved require every part: Part { fit_the_voices(of_part(notes, part)) }
+
   claim result.coil.limits == limits and result.coil.history().size == 0 and result.notes == notes
 
   room = room_for(notes, limits)

@@ -1,10 +1,14 @@
 // One note's train of pulses.
 
-import ./rig { Limits, Width }
-import ./score { Note, Period, Ticks, ticks_per_micro }
+import ./rig { Gap, Limits, Width }
+import ./score { Micros, Note, Part, Period, Ticks, ticks_per_micro, year }
 
 // A note, with its position in the caller's list.
 pub data Numbered { number: Size, note: Note }
+
+pub spec fn of_part(notes: [Numbered], part: Part) -> [Numbered] {
+  notes.filter(each => each.note.part == part)
+}
 
 // A pulse that a note asks for.
 pub data Request {
@@ -25,6 +29,9 @@ pub spec fn Request.is_from(self, numbered: Numbered, limits: Limits) -> Bool {
     and @latest == @due + min(limits.max_nudge, note.period() / (2 * ticks_per_micro))
 }
 
+// The widest pulse, once in each microsecond of the longest window.
+pub type Demand = Int where 0 <= it <= 10_000 * 60_000_000
+
 // What's left of one note.
 pub data Train {
   next: Ticks = 0,
@@ -32,10 +39,10 @@ pub data Train {
   period: Period = ticks_per_micro,
   note: Size = 0,
   width: Width = 1,
-  patience: Size = 0,
+  patience: Gap = 0,
 
   // The most heat that the note asks for in one window.
-  demand: Size = 0,
+  demand: Demand = 0,
 }
 
 pub fn Train.new(numbered: Numbered, limits: Limits) -> Train {
@@ -53,14 +60,32 @@ pub fn Train.new(numbered: Numbered, limits: Limits) -> Train {
   }
 }
 
-// Whether this is the note's train, after some number of its pulses but not all of them.
+// Whether this is the note's train, after some number of its pulses.
 pub spec fn Train.is_from(self, numbered: Numbered, limits: Limits) -> Bool {
   opaque
 
   whole = Train(numbered, limits)
-  self == Train { ..whole, next: @next }
-    and @next < @end
-    and any beat: Size { @next == whole.next + beat * @period }
+  self == Train { ..whole, next: @next } and any beat: Size { @next == whole.next + beat * @period }
+}
+
+pub spec fn Train.has_pulses(self) -> Bool { @next < @end <= 2 * year * ticks_per_micro }
+
+// How many of the pulses that are left are due in a stretch of time, in microseconds.
+pub spec fn Train.pulses_between(self, from: Int, to: Int) -> Int {
+  opaque
+
+  claim result >= 0
+
+  max(0, @pulses_before(to) - @pulses_before(from))
+}
+
+spec fn Train.pulses_before(self, time: Int) -> Int {
+  periods_in(min(time * ticks_per_micro, @end) - @next, @period)
+}
+
+// How many periods start within this many ticks.
+spec fn periods_in(ticks: Int, period: Period) -> Int {
+  if ticks <= 0 { 0 } else { (ticks - 1) / period + 1 }
 }
 
 pub fn Train.request(self) -> Request {
@@ -79,10 +104,48 @@ pub proof fn starts_on_its_beat(numbered: Numbered, limits: Limits) {
 }
 
 pub proof fn stays_on_its_beat(train: Train, numbered: Numbered, limits: Limits) {
-  require train.is_from(numbered, limits)
+  require train.is_from(numbered, limits), train.has_pulses()
 
   claim train.request().is_from(numbered, limits)
   claim if train.next + train.period < train.end {
     Train { ..train, next: train.next + train.period }.is_from(numbered, limits)
   }
+}
+
+// Moving a train on takes away its first pulse, and no other.
+pub proof fn loses_one_pulse(train: Train, from: Int, to: Int) {
+  require train.has_pulses()
+
+  spec rest = Train { ..train, next: train.next + train.period }
+  claim rest.pulses_between(from, to)
+    == train.pulses_between(from, to) - Int(from <= train.request().due < to)
+  claim if rest.next >= rest.end { rest.pulses_between(from, to) == 0 }
+
+  one_period_less(min(from * ticks_per_micro, train.end) - train.next, train.period)
+  one_period_less(min(to * ticks_per_micro, train.end) - train.next, train.period)
+}
+
+pub proof fn has_its_notes_pulses(numbered: Numbered, limits: Limits) {
+  claim Train(numbered, limits).pulses_between(0, 2 * year) == numbered.note.pulse_count()
+}
+
+pub proof fn is_never_denser(numbered: Numbered, limits: Limits, from: Int, span: Micros) {
+  spec train = Train(numbered, limits)
+  claim train.pulses_between(from, from + span) <= numbered.note.pulses_within(span)
+
+  spec before = max(0, min(from * ticks_per_micro, train.end) - train.next)
+  spec after = min((from + span) * ticks_per_micro, train.end) - train.next
+  spec most = min(span, numbered.note.length) * ticks_per_micro
+  prove numbered.note.pulses_within(span) == periods_in(most, train.period)
+  periods_add_up(before, most, after, train.period)
+}
+
+proof fn one_period_less(ticks: Int, period: Period) {
+  claim periods_in(ticks - period, period) == periods_in(ticks, period) - Int(ticks > 0)
+}
+
+proof fn periods_add_up(first: Int, second: Int, whole: Int, period: Period) {
+  require whole <= first + second
+
+  claim periods_in(whole, period) <= periods_in(first, period) + periods_in(second, period)
 }

@@ -2,9 +2,16 @@
 //
 // Nothing here is told what became of a pulse, which is why a nudge can't shift the later ones.
 
+part proofs/trains
+
 import ./rig { Limits, Width }
-import ./train { Numbered, Request, Train, starts_on_its_beat, stays_on_its_beat }
-import ./voices { Voices }
+import ./coil { most_by_limits }
+import ./score { Ticks, ticks_per_micro, year }
+import ./train {
+  Numbered, Request, Train, has_its_notes_pulses, is_never_denser, loses_one_pulse,
+  starts_on_its_beat, stays_on_its_beat,
+}
+import ./voices { Voices, max_voices }
 
 pub type Trains {
   // Every note, in order of its start. The first `started` of them have been put in the heap.
@@ -21,16 +28,57 @@ pub type Trains {
   pub readonly limits: ProofOnly<Limits>,
 }
   claim are_from(@queue, @notes, @limits) and are_from(@heap.items(), @notes, @limits)
+  claim @started <= @queue.size and @demand == @heap.items().sum(train => train.demand)
+  claim every later in 0..@queue.size {
+    every earlier in 0..later { @queue[earlier].next <= @queue[later].next }
+  }
+  claim never_crowd(@queue)
+  claim every time: Ticks {
+    lasting_past(@heap.items(), time) <= lasting_past(@queue[..@started], time)
+  }
+  claim every from: Int {
+    near(@queue, from, @limits) <= most_by_notes(@notes, @limits)
+  }
 
-spec fn are_from(trains: [Train], notes: [Numbered], limits: Limits) -> Bool {
-  every train in trains {
-    any each in notes { train.is_from(each, limits) }
+// Whether no more than `max_voices` of the notes sound at once.
+pub spec fn fit_the_voices(notes: [Numbered]) -> Bool {
+  every time: Int {
+    notes.count(each => each.note.start <= time < each.note.end()) <= max_voices
   }
 }
 
-// No more than `max_voices` of the notes may sound at once.
+// How many pulses are left.
+pub spec fn Trains.pending(self) -> Int {
+  opaque
+
+  claim result >= 0
+
+  @pending_between(0, 2 * year)
+}
+
+// How many of the pulses that have gone could have been fired in the window that starts at `from`.
+pub spec fn Trains.passed_near(self, from: Int) -> Int {
+  opaque
+
+  claim if Int.min_value() <= from <= Int.max_value() { result <= most_by_notes(@notes, @limits) }
+
+  near(@queue, from, @limits) - @pending_between(from - @limits.max_nudge, from + @limits.window)
+}
+
+// Whether the next pulse is on top of the heap, as it is between any two public calls.
+pub spec fn Trains.is_settled(self) -> Bool {
+  opaque
+
+  waiting = @queue.get(@started) else return true
+  @heap.items().first() is some(top) and top.next < waiting.next
+}
+
 pub fn Trains.new(notes: [Numbered], limits: Limits) -> Trains {
-  claim result.notes == notes and result.limits == limits
+  proved require fit_the_voices(notes)
+
+  claim result.notes == notes and result.limits == limits and result.is_settled()
+  claim result.pending() == pulses_in(notes)
+  claim every from: Int { result.passed_near(from) == 0 }
 
   prove every each in notes {
     if each.note.length > 0 { Train(each, limits).is_from(each, limits) }
@@ -39,7 +87,9 @@ pub fn Trains.new(notes: [Numbered], limits: Limits) -> Trains {
   }
 
   var queue = notes.filter(each => each.note.length > 0).map(each => Train(each, limits))
+  spec unsorted = queue
   queue.sort_with((a, b) => a.is_before(b))
+  proof queue_has_the_notes(notes, limits, unsorted, queue)
   var trains = Trains { queue, notes: proof_only(notes), limits: proof_only(limits) }
   trains.start_notes()
   trains
@@ -50,6 +100,12 @@ pub fn Trains.peek(self) -> Request? {
   claim if result is some(request) {
     any each in @notes { request.is_from(each, @limits) }
   }
+
+  claim if result is some(request) {
+    0 <= request.due < 2 * year and request.due <= request.latest <= request.due + @limits.max_nudge
+  }
+
+  claim if result is none and @is_settled() { @pending() == 0 }
 
   top = try @heap.top()
   prove every each in @notes {
@@ -65,21 +121,35 @@ pub fn Trains.peek(self) -> Request? {
 // Otherwise they'd spend it all early in each window and then fall silent, which sounds like a
 // stutter.
 pub fn Trains.paced(self, width: Width, budget: Size) -> Width {
+  claim result <= width
+
   if @demand <= budget { width } else { max(1, width * budget / @demand) }
 }
 
 // Moves past the pulse that `peek` returns.
 pub fn Trains.advance(edit self) {
   require @peek() is not none
+  proved require @is_settled()
 
   claim never allocates
-  claim @notes == old @notes and @limits == old @limits
-
-  var train = @heap.top() else panic("a pulse is left")
-  proof if @notes.first_where(each => train.is_from(each, @limits)) is some(source) {
-    stays_on_its_beat(train, source, @limits)
+  claim never panics
+  claim terminates
+  claim @notes == old @notes and @limits == old @limits and @is_settled()
+  claim @pending() == (old self).pending() - 1
+  claim if (old self).peek() is some(gone) {
+    every from: Int {
+      @passed_near(from)
+        == (old self).passed_near(from)
+          + Int(from - @limits.max_nudge <= gone.due < from + @limits.window)
+    }
   }
 
+  claim if (old self).peek() is some(gone) and @peek() is some(next) { gone.due <= next.due }
+
+  var train = @heap.top() else panic("a pulse is left")
+  spec gone = train
+  spec others = @heap.items()[1..]
+  prove @heap.items() == [gone] + others
   train.next += train.period
   if train.next < train.end {
     @heap.replace_top(train)
@@ -88,16 +158,51 @@ pub fn Trains.advance(edit self) {
     @demand -= train.demand
   }
 
+  proof stay_on_their_beats(gone, others, @heap.items(), @notes, @limits)
+  prove every time: Ticks {
+    lasting_past(@heap.items(), time) <= lasting_past((old @heap).items(), time)
+  } by {
+    lasts_no_longer(gone, others, @heap.items(), time)
+  }
+
+  prove every other in @heap.items() { gone.next <= other.next }
+  proof top_moves_on(gone, others, @heap.items(), 0, 2 * year)
+  prove every from: Int {
+    near(@heap.items(), from, @limits)
+      == near((old @heap).items(), from, @limits)
+        - Int(from - @limits.max_nudge <= gone.request().due < from + @limits.window)
+  } by {
+    top_moves_on(gone, others, @heap.items(), from - @limits.max_nudge, from + @limits.window)
+  }
+
+  prove @demand == @heap.items().sum(other => other.demand)
+  prove @is_all_after(gone.next)
   @start_notes()
 }
 
 // A note only joins the heap once every earlier pulse has gone, so that it never needs the place of
 // a note that ends before it starts. A chord's notes join together, and so are paced together.
 fn Trains.start_notes(edit self) {
-  claim @notes == old @notes and @limits == old @limits
+  claim never panics
+  claim terminates
+  claim @notes == old @notes and @limits == old @limits and @is_settled()
+  claim @pending() == (old self).pending()
+  claim every from: Int { @passed_near(from) == (old self).passed_near(from) }
+  claim every time: Ticks {
+    if (old self).is_all_after(time) { @is_all_after(time) }
+  }
 
   while @queue.get(@started) is some(train) {
+    invariant @pending() == (old self).pending()
+    invariant every from: Int { @passed_near(from) == (old self).passed_near(from) }
+    invariant every time: Ticks {
+      if (old self).is_all_after(time) { @is_all_after(time) }
+    }
+
+    decreases @queue.size - @started
+
     if @heap.top() is some(top) and top.next < train.next { return }
+    proof has_a_voice(@queue, @started, @heap.items())
     @heap.push(train)
     @demand += train.demand
     @started += 1
@@ -107,7 +212,15 @@ fn Trains.start_notes(edit self) {
 // How many pulses to keep room for: at least as many as these notes can fire in one window. Each
 // lasts a microsecond or more, and was due no more than a nudge before it fired.
 pub fn room_for(notes: [Numbered], limits: Limits) -> Size {
+  claim result >= 1 and result >= min(most_by_limits(limits), most_by_notes(notes, limits))
+
   by_limits = min(limits.allowance, limits.window.ceil_div(limits.rest + 1))
   by_notes = notes.sum(each => each.note.pulses_within(limits.window + limits.max_nudge))
   by_notes.clamp(1, by_limits)
 }
+
+pub spec fn most_by_notes(notes: [Numbered], limits: Limits) -> Int {
+  notes.sum(each => each.note.pulses_within(limits.window + limits.max_nudge))
+}
+
+pub spec fn pulses_in(notes: [Numbered]) -> Int { notes.sum(each => each.note.pulse_count()) }

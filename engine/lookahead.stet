@@ -9,8 +9,9 @@ import ./melody { Melody }
 import ./pulse { Pulse }
 import ./rig { Limits }
 import ./ring { Ring }
+import ./score { max_pulses }
 import ./train { Numbered, Request }
-import ./trains { fit_the_voices }
+import ./trains { fit_the_voices, pulses_in }
 
 // The window that starts on a fired pulse. Its heat is `offset + accompaniment_heat`, so that an
 // accompaniment pulse heats every open window with one addition.
@@ -37,7 +38,7 @@ pub spec fn Lookahead.notes(self) -> [Numbered] { @melody.notes() }
 
 // No more than `room` pulses, of either part, may be fired in one window.
 pub fn Lookahead.new(notes: [Numbered], limits: Limits, room: Size) -> Lookahead {
-  proved require fit_the_voices(notes)
+  proved require fit_the_voices(notes) and pulses_in(notes) <= max_pulses
   proved require every each in notes { each.note.part is :melody }
 
   claim result.notes() == notes and result.limits == limits

@@ -1,10 +1,11 @@
 // Plans one tower's melody. It knows nothing of the accompaniment, which has to fit around it.
 
-import ./coil { Coil }
+import ./coil { Coil, count_between, most_by_limits }
 import ./pulse { Pulse }
 import ./rig { Limits }
+import ./score { max_pulses }
 import ./train { Numbered }
-import ./trains { Trains, fit_the_voices, room_for }
+import ./trains { Trains, fit_the_voices, most_by_notes, pulses_in, room_for }
 
 pub type Melody {
   trains: Trains,
@@ -15,16 +16,25 @@ pub type Melody {
   pub readonly dropped: Size = 0,
 }
   claim @trains.is_settled()
+  claim @dropped + @pending() + @rehearsal.history().size == pulses_in(@notes()) <= max_pulses
+  claim @rehearsal.room() >= min(most_by_limits(@limits()), most_by_notes(@notes(), @limits()))
+  claim every from: Int {
+    count_between(@rehearsal.history(), from, from + @limits().window) <= @trains.passed_near(from)
+  }
   claim @trains.limits == @limits() and every each in @notes() { each.note.part is :melody }
 
 pub spec fn Melody.notes(self) -> [Numbered] { @trains.notes }
 pub spec fn Melody.limits(self) -> Limits { @rehearsal.limits }
 
+// How many pulses have yet to be planned or dropped.
+pub spec fn Melody.pending(self) -> Int { @trains.pending() }
+
 pub fn Melody.new(notes: [Numbered], limits: Limits) -> Melody {
-  proved require fit_the_voices(notes)
+  proved require fit_the_voices(notes) and pulses_in(notes) <= max_pulses
   proved require every each in notes { each.note.part is :melody }
 
   claim result.notes() == notes and result.limits() == limits
+  claim result.dropped == 0 and result.pending() == pulses_in(notes)
 
   Melody { trains: Trains(notes, limits), rehearsal: Coil(limits, room_for(notes, limits)) }
 }
@@ -32,10 +42,16 @@ pub fn Melody.new(notes: [Numbered], limits: Limits) -> Melody {
 // Returns the next pulse that can be played, and counts those before it that can't.
 pub fn Melody.next(edit self) -> Pulse? {
   claim never allocates
+  claim never panics
+  claim terminates
+  claim @dropped >= old @dropped and (result is not none or @pending() == 0)
+  claim @dropped + @pending() + Int(result is not none) == old @dropped + (old self).pending()
   claim @notes() == (old self).notes() and @limits() == (old self).limits()
   claim if result is some(pulse) { pulse.is_from(@notes(), @limits()) }
 
   while @trains.peek() is some(request) {
+    decreases @pending()
+
     start = max(request.due, @rehearsal.ready)
     paced = @trains.paced(request.width, @rehearsal.limits.allowance)
     @trains.advance()

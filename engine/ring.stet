@@ -7,7 +7,7 @@ pub type Ring<T: Plain> { slots: List<T>, head: Size, pub readonly size: Size }
 pub fn Ring.new(capacity: Size, filler: T) -> Ring<T> {
   require capacity > 0
 
-  claim result.items().size == 0
+  claim result.items().size == 0 and result.capacity() == capacity
 
   Ring { slots: List.filled(capacity, filler), head: 0, size: 0 }
 }
@@ -18,6 +18,8 @@ pub spec fn Ring.items(self) -> [T] {
 
   (@slots[@head..] + @slots[..@head])[..@size]
 }
+
+pub spec fn Ring.capacity(self) -> Int { @slots.size }
 
 pub fn Ring.first(self) -> T? {
   claim identical(result, @items().first())

@@ -6,6 +6,9 @@ pub const year = 365 * 24 * 3600 * 1_000_000
 // A time or a duration in a score, in microseconds.
 pub type Micros = Int where 0 <= it <= year
 
+// A score may ask for as many pulses as a count can hold.
+pub const max_pulses = 1 << 56
+
 // As in MIDI, 60 is middle C and 69 is the A at 440 Hz.
 pub type Key = Int where 0 <= it <= 127
 pub type Velocity = Int where 1 <= it <= 127

@@ -127,6 +127,15 @@ pub spec fn count_between(bursts: [Burst], from: Int, to: Int) -> Int {
   bursts.count(burst => from <= burst.start < to)
 }
 
+// Whether a coil with this much room would fire all of these whole.
+pub spec fn are_playable(bursts: [Burst], limits: Limits, room: Int) -> Bool {
+  opaque
+
+  is_rested(bursts, limits.rest)
+    and is_within_allowance(bursts, limits.window, limits.allowance)
+    and every from: Int { count_between(bursts, from, from + limits.window) <= room }
+}
+
 // The most pulses that the limits let start in one window. Each lasts a microsecond or more.
 pub spec fn most_by_limits(limits: Limits) -> Int {
   min(limits.allowance, (limits.window + limits.rest) / (limits.rest + 1))

@@ -1,7 +1,7 @@
 // Plans one tower's melody. It knows nothing of the accompaniment, which has to fit around it.
 
-import ./coil { Coil, count_between, most_by_limits }
-import ./pulse { Pulse }
+import ./coil { Burst, Coil, count_between, is_rested, is_within_allowance, most_by_limits }
+import ./pulse { Pulse, bursts_of }
 import ./rig { Limits }
 import ./score { max_pulses }
 import ./train { Numbered }
@@ -26,6 +26,8 @@ pub type Melody {
 pub spec fn Melody.notes(self) -> [Numbered] { @trains.notes }
 pub spec fn Melody.limits(self) -> Limits { @rehearsal.limits }
 
+pub spec fn Melody.history(self) -> [Burst] { @rehearsal.history() }
+
 // How many pulses have yet to be planned or dropped.
 pub spec fn Melody.pending(self) -> Int { @trains.pending() }
 
@@ -48,6 +50,12 @@ pub fn Melody.next(edit self) -> Pulse? {
   claim @dropped + @pending() + Int(result is not none) == old @dropped + (old self).pending()
   claim @notes() == (old self).notes() and @limits() == (old self).limits()
   claim if result is some(pulse) { pulse.is_from(@notes(), @limits()) }
+  claim @history()
+    == if result is some(pulse) {
+      (old self).history() + [pulse.burst()]
+    } else {
+      (old self).history()
+    }
 
   while @trains.peek() is some(request) {
     decreases @pending()
@@ -63,4 +71,41 @@ pub fn Melody.next(edit self) -> Pulse? {
   }
 
   none
+}
+
+// The pulses that `next` will return, from now until the end.
+pub spec fn Melody.plan(self) -> [Pulse] {
+  opaque
+
+  decreases @pending()
+
+  var later = self
+  pulse = later.next() else return []
+  [pulse] + later.plan()
+}
+
+pub proof fn plan_keeps_the_limits(melody: Melody) {
+  decreases melody.pending()
+
+  spec limits = melody.limits()
+  spec whole = melody.history() + bursts_of(melody.plan())
+  claim every pulse in melody.plan() { pulse.is_from(melody.notes(), limits) }
+  claim is_rested(whole, limits.rest)
+    and is_within_allowance(whole, limits.window, limits.allowance)
+  claim every from: Int {
+    count_between(whole, from, from + limits.window) <= most_by_notes(melody.notes(), limits)
+  }
+
+  unfold melody.plan()
+  if melody.plan().size > 0 {
+    spec later = melody.moved_on()
+    plan_keeps_the_limits(later)
+    prove whole == later.history() + bursts_of(later.plan())
+  }
+}
+
+spec fn Melody.moved_on(self) -> Melody {
+  var later = self
+  _ = later.next()
+  later
 }

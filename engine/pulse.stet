@@ -1,3 +1,4 @@
+import ./coil { Burst, last_start }
 import ./rig { Limits, Width }
 import ./score { Part }
 import ./train { Numbered, Request }
@@ -5,9 +6,16 @@ import ./train { Numbered, Request }
 // A request that has been given a place on a tower.
 pub data Pulse { request: Request, part: Part, start: Int, width: Width }
 
+pub spec fn Pulse.burst(self) -> Burst { Burst { start: @start, width: @width } }
+pub spec fn bursts_of(pulses: [Pulse]) -> [Burst] { pulses.map(pulse => pulse.burst()) }
+
 // Whether one of these notes asked for the pulse, and it's no later or wider than that allows.
 pub spec fn Pulse.is_from(self, notes: [Numbered], limits: Limits) -> Bool {
   opaque
+
+  claim if result {
+    0 <= @start <= last_start and any each in notes { each.note.part == @part }
+  }
 
   @request.due <= @start <= @request.latest
     and @width <= @request.width

@@ -22,6 +22,10 @@ pub data Request {
 pub spec fn Request.is_from(self, numbered: Numbered, limits: Limits) -> Bool {
   opaque
 
+  claim if result {
+    0 <= @due < 2 * year and @due <= @latest <= @due + limits.max_nudge
+  }
+
   note = numbered.note
   @note == numbered.number
     and note.has_beat_at(@due)

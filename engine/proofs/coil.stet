@@ -51,7 +51,20 @@ proof fn on_for_no_longer_than(bursts: [Burst], rest: Int, from: Int, to: Int) {
   }
 }
 
-pub proof fn limits_bound_the_count(bursts: [Burst], limits: Limits, from: Int) {
+pub proof fn room_is_enough(bursts: [Burst], limits: Limits, room: Int, most: Int) {
+  require is_rested(bursts, limits.rest),
+    is_within_allowance(bursts, limits.window, limits.allowance)
+  require every from: Int { count_between(bursts, from, from + limits.window) <= most }
+  require room >= min(most_by_limits(limits), most)
+
+  claim are_playable(bursts, limits, room)
+
+  prove every from: Int { count_between(bursts, from, from + limits.window) <= room } by {
+    limits_bound_the_count(bursts, limits, from)
+  }
+}
+
+proof fn limits_bound_the_count(bursts: [Burst], limits: Limits, from: Int) {
   require is_rested(bursts, limits.rest),
     heat_between(bursts, from, from + limits.window) <= limits.allowance
 

@@ -5,13 +5,19 @@
 // windows that start on a pulse can be the hottest, and a monotonic queue finds it in constant
 // time, amortized.
 
-import ./melody { Melody }
-import ./pulse { Pulse }
+part proofs/lookahead
+
+import ./coil {
+  Burst, are_playable, count_between, heat_between, is_rested, last_start, most_by_limits,
+  room_is_enough,
+}
+import ./melody { Melody, plan_keeps_the_limits }
+import ./pulse { Pulse, bursts_of }
 import ./rig { Limits }
 import ./ring { Ring }
 import ./score { max_pulses }
 import ./train { Numbered, Request }
-import ./trains { fit_the_voices, pulses_in }
+import ./trains { fit_the_voices, most_by_notes, pulses_in }
 
 // The window that starts on a fired pulse. Its heat is `offset + accompaniment_heat`, so that an
 // accompaniment pulse heats every open window with one addition.
@@ -29,22 +35,65 @@ pub type Lookahead {
   // The open windows that may yet be the hottest. Each is older and hotter than the next.
   windows: Ring<Window>,
   accompaniment_heat: Size = 0,
+
+  pub readonly now: ProofOnly<Int> = proof_only(0),
+  pub readonly fired: ProofOnly<List<Burst>> = proof_only([]),
 }
-  claim @melody.limits() == @limits
-  claim every pulse in @coming.items() { pulse.is_from(@notes(), @limits) }
-  claim if @beyond is some(pulse) { pulse.is_from(@notes(), @limits) }
+  claim @melody.limits() == @limits and @coming.capacity() == @windows.capacity()
+  claim every pulse in @to_come() {
+    pulse.is_from(@notes(), @limits) and pulse.part is :melody and @now <= pulse.start
+  }
+  claim are_playable(@booked(), @limits, @room())
+  claim 0 <= @now <= last_start and every burst in @fired { burst.start <= @now }
+  claim every pulse in @coming.items() { pulse.start < @now + @limits.window }
+  claim @coming_heat == @coming.items().sum(pulse => pulse.width)
+  claim @beyond is not none or @melody.pending() == 0
+  claim @accompaniment_heat <= if @fired.last() is some(last) { last.start + last.width } else { 0 }
+  claim are_open(@windows.items(), @now, @limits.window)
+  claim are_hottest(@windows.items(), @accompaniment_heat, @fired, @booked(), @now, @limits.window)
 
 pub spec fn Lookahead.notes(self) -> [Numbered] { @melody.notes() }
+pub spec fn Lookahead.room(self) -> Int { @coming.capacity() }
+
+// All of the melody that hasn't been fired, whether or not it has been planned yet.
+pub spec fn Lookahead.to_come(self) -> [Pulse] { @coming.items() + starting_with(@beyond, @melody) }
+
+// What the tower would fire in the whole show, if it took no more accompaniment.
+pub spec fn Lookahead.booked(self) -> [Burst] { @fired + bursts_of(@to_come()) }
+
+// How many of the melody's pulses have yet to be fired or dropped.
+pub spec fn Lookahead.pending(self) -> Int {
+  @coming.size + Int(@beyond is not none) + @melody.pending()
+}
+
+// Whether the melody is planned a whole window ahead, and nothing has been fired yet at this
+// moment.
+pub spec fn Lookahead.is_ready(self) -> Bool {
+  (@beyond is not some(pulse) or @now + @limits.window <= pulse.start)
+    and every burst in @fired { burst.start < @now }
+}
 
 // No more than `room` pulses, of either part, may be fired in one window.
 pub fn Lookahead.new(notes: [Numbered], limits: Limits, room: Size) -> Lookahead {
   proved require fit_the_voices(notes) and pulses_in(notes) <= max_pulses
   proved require every each in notes { each.note.part is :melody }
+  proved require room >= min(most_by_limits(limits), most_by_notes(notes, limits))
 
-  claim result.notes() == notes and result.limits == limits
+  claim result.notes() == notes and result.limits == limits and result.room() == room
+  claim result.now == 0 and result.fired.size == 0
+  claim result.to_come() == Melody(notes, limits).plan()
+  claim result.dropped() + result.pending() == pulses_in(notes)
+  claim every from: Int {
+    count_between(result.booked(), from, from + limits.window) <= most_by_notes(notes, limits)
+  }
 
   var melody = Melody(notes, limits)
+  spec plan = melody.plan()
+  proof plan_keeps_the_limits(melody)
+  prove melody.history() + bursts_of(plan) == bursts_of(plan)
+  proof room_is_enough(bursts_of(plan), limits, room, most_by_notes(notes, limits))
   beyond = melody.next()
+  prove starting_with(beyond, melody) == plan
   request = Request { note: 0, due: 0, latest: 0, width: 1 }
   Lookahead {
     limits,
@@ -56,7 +105,8 @@ pub fn Lookahead.new(notes: [Numbered], limits: Limits, room: Size) -> Lookahead
 }
 
 pub fn Lookahead.next_melody(self) -> Pulse? {
-  claim if result is some(pulse) { pulse.is_from(@notes(), @limits) }
+  claim result == @to_come().first()
+  claim result is not none or @pending() == 0
 
   @coming.first() else @beyond
 }
@@ -65,34 +115,191 @@ pub fn Lookahead.dropped(self) -> Size { @melody.dropped }
 
 // `now` may never go back, or pass the start of the next melody pulse.
 pub fn Lookahead.move_to(edit self, now: Int) {
-  claim @notes() == (old self).notes() and @limits == old @limits
+  proved require @now <= now <= last_start and every burst in @fired { burst.start < now }
+  proved require if @to_come().first() is some(pulse) { now <= pulse.start }
 
+  claim never panics
+  claim terminates
+  claim @notes() == (old self).notes() and @limits == old @limits and @room() == (old self).room()
+  claim @now == now and @is_ready() and @fired == old @fired and @to_come() == (old self).to_come()
+  claim @dropped() >= (old self).dropped()
+    and @dropped() + @pending() == (old self).dropped() + (old self).pending()
+
+  spec to_come = @to_come()
+  spec booked = @booked()
+  proof are_in_order(@fired, to_come, @limits, @room())
   while @beyond is some(pulse) and pulse.start < now + @limits.window {
+    invariant @coming.items() + starting_with(@beyond, @melody) == to_come
+    invariant every planned in @coming.items() { planned.start < now + @limits.window }
+    invariant @coming_heat == @coming.items().sum(planned => planned.width)
+    invariant @beyond is not none or @melody.pending() == 0
+    invariant @melody.notes() == (old self).notes() and @melody.limits() == @limits
+    invariant @coming.capacity() == (old self).room() and @melody.dropped >= (old self).dropped()
+    invariant @melody.dropped + @coming.size + Int(@beyond is not none) + @melody.pending()
+      == (old self).dropped() + (old self).pending()
+    decreases @melody.pending() + Int(@beyond is not none)
+
+    spec planner = @melody
+    prove to_come == @coming.items() + [pulse] + planner.plan()
+    proof fit_in_a_window(
+      @fired,
+      @coming.items() + [pulse],
+      planner.plan(),
+      now,
+      @limits,
+      @coming.capacity(),
+    )
     @coming.push(pulse)
     @coming_heat += pulse.width
     @beyond = @melody.next()
+    prove starting_with(@beyond, @melody) == planner.plan()
   }
 
+  proof stay_hottest(
+    @windows.items(),
+    @accompaniment_heat,
+    @fired,
+    booked,
+    @now,
+    now,
+    @limits.window,
+  )
   while @windows.first() is some(oldest) and oldest.start + @limits.window <= now {
+    invariant are_open(@windows.items(), @now, @limits.window)
+      and @windows.capacity() == (old self).room()
+    invariant are_hottest(
+      @windows.items(),
+      @accompaniment_heat,
+      @fired,
+      booked,
+      now,
+      @limits.window,
+    )
+    decreases @windows.size
+
+    proof oldest_can_go(@windows.items(), @accompaniment_heat, @fired, booked, now, @limits.window)
     @windows.drop_first()
   }
+
+  @now = proof_only(now)
 }
 
 // What the melody leaves of the allowance, in the window that starts now.
-pub fn Lookahead.budget(self) -> Size { @limits.allowance - @coming_heat }
+pub fn Lookahead.budget(self) -> Size {
+  claim never panics
+  claim result <= @limits.allowance
+
+  proof fit_in_a_window(
+    @fired,
+    @coming.items(),
+    starting_with(@beyond, @melody),
+    @now,
+    @limits,
+    @room(),
+  )
+  @limits.allowance - @coming_heat
+}
 
 // The widest accompaniment pulse that can start now and leave the melody all that it planned on.
 pub fn Lookahead.spare_heat(self) -> Size {
+  proved require @is_ready()
+
+  claim never panics
+  claim every from: Int {
+    if @now - @limits.window < from <= @now {
+      heat_between(@booked(), from, from + @limits.window) + result <= @limits.allowance
+    }
+  }
+
+  proof coming_fill_the_window(
+    @fired,
+    @coming.items(),
+    starting_with(@beyond, @melody),
+    @now,
+    @limits,
+    @room(),
+  )
+  proof first_is_hottest(
+    @windows.items(),
+    @accompaniment_heat,
+    @fired,
+    bursts_of(@to_come()),
+    @now,
+    @limits,
+    @room(),
+  )
   hottest = @windows.first() else return @budget()
   min(@budget(), @limits.allowance - (hottest.offset + @accompaniment_heat))
 }
 
 // Takes account of a pulse that starts now. If it's melody, it has to be `next_melody`.
 pub fn Lookahead.record(edit self, pulse: Pulse) {
-  claim @notes() == (old self).notes() and @limits == old @limits
+  proved require @is_ready() and pulse.start == @now
+  proved require if pulse.part is :melody {
+    @to_come().first() == pulse
+  } else {
+    are_playable(@fired + [pulse.burst()] + bursts_of(@to_come()), @limits, @room())
+  }
+
+  claim never panics
+  claim terminates
+  claim @notes() == (old self).notes() and @limits == old @limits and @room() == (old self).room()
+  claim @now == old @now and @fired == old @fired + [pulse.burst()]
+  claim @to_come()
+    == if pulse.part is :melody { (old self).to_come()[1..] } else { (old self).to_come() }
+  claim @dropped() == (old self).dropped()
+    and @pending() == (old self).pending() - Int(pulse.part is :melody)
+
+  spec ahead = bursts_of(@to_come())
+  spec later = if pulse.part is :melody { @to_come()[1..] } else { @to_come() }
+  spec added = if pulse.part is :melody { 0 } else { pulse.width }
+  spec windows = @windows.items()
+  prove if pulse.part is :melody { ahead == [pulse.burst()] + bursts_of(later) }
+  prove if pulse.part is :melody {
+    @fired + ahead == @fired + [pulse.burst()] + bursts_of(later)
+  }
+
+  proof coming_fill_the_window(
+    @fired,
+    @coming.items(),
+    starting_with(@beyond, @melody),
+    @now,
+    @limits,
+    @room(),
+  )
+  proof has_a_place(
+    windows,
+    @accompaniment_heat,
+    @fired,
+    ahead,
+    pulse.burst(),
+    bursts_of(later),
+    @limits,
+    @room(),
+  )
 
   offset = @coming_heat - @accompaniment_heat
-  while @windows.last() is some(newest) and newest.offset <= offset { @windows.drop_last() }
+  while @windows.last() is some(newest) and newest.offset <= offset {
+    invariant @windows.size <= windows.size and @windows.items() == windows[..@windows.size]
+    invariant @windows.capacity() == (old self).room()
+    invariant every at in @windows.size..windows.size { windows[at].offset <= offset }
+    decreases @windows.size
+
+    @windows.drop_last()
+  }
+
+  proof takes_its_place(
+    windows,
+    @windows.size,
+    Window { start: pulse.start, offset },
+    @accompaniment_heat,
+    added,
+    @fired,
+    ahead,
+    pulse.burst(),
+    bursts_of(later),
+    @limits.window,
+  )
   @windows.push(Window { start: pulse.start, offset })
 
   match pulse.part {
@@ -102,4 +309,7 @@ pub fn Lookahead.record(edit self, pulse: Pulse) {
     }
     :accompaniment => @accompaniment_heat += pulse.width
   }
+
+  prove @coming.items() + starting_with(@beyond, @melody) == later
+  @fired = proof_only(@fired + [pulse.burst()])
 }

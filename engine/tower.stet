@@ -1,12 +1,18 @@
 // Schedules one tower, by fitting its accompaniment into the gaps in its melody.
 
-import ./coil { Burst, Coil }
-import ./lookahead { Lookahead }
-import ./pulse { Pulse }
+part proofs/tower
+
+import ./coil {
+  Burst, Coil, are_playable, count_between, heat_between, is_rested, is_within_allowance,
+  last_start, most_by_limits, room_is_enough,
+}
+import ./lookahead { Lookahead, are_in_order }
+import ./melody { Melody }
+import ./pulse { Pulse, bursts_of }
 import ./rig { Limits, Width }
-import ./score { Part }
+import ./score { Part, max_pulses }
 import ./train { Numbered, of_part }
-import ./trains { Trains, fit_the_voices, room_for }
+import ./trains { Trains, fit_the_voices, most_by_notes, pulses_in, room_for }
 
 pub type Tower {
   pub readonly coil: Coil,
@@ -22,13 +28,45 @@ pub type Tower {
   claim @lookahead.limits == @coil.limits and @accompaniment.limits == @coil.limits
   claim @lookahead.notes() == of_part(@notes, :melody)
   claim @accompaniment.notes == of_part(@notes, :accompaniment) and @accompaniment.is_settled()
-  claim if @upcoming is some(pulse) { pulse.is_from(@notes, @coil.limits) }
+  claim @lookahead.fired == @coil.history() and @lookahead.room() == @coil.room()
+  claim @coil.room() >= min(
+    most_by_limits(@coil.limits),
+    most_by_notes(@lookahead.notes(), @coil.limits)
+      + most_by_notes(@accompaniment.notes, @coil.limits),
+  )
+  claim are_few_enough(@lookahead.booked(), extra(@upcoming), @lookahead.notes(), @accompaniment)
+  claim @all_dropped() + @pending() + @coil.history().size == pulses_in(@notes) <= max_pulses
+  claim if @to_come().first() is some(pulse) { @coil.ready <= pulse.start }
+  claim if @accompaniment.peek() is some(request) {
+    @lookahead.now <= max(request.due, @coil.ready)
+  }
+  claim if @upcoming is some(pulse) {
+    pulse.is_from(@notes, @coil.limits) and can_follow(pulse, @lookahead, @coil.ready)
+  }
+
+// The melody that the tower has yet to fire.
+pub spec fn Tower.to_come(self) -> [Pulse] { @lookahead.to_come() }
+
+// How many pulses have yet to be fired or dropped.
+pub spec fn Tower.pending(self) -> Int {
+  @lookahead.pending() + @accompaniment.pending() + extra(@upcoming).size
+}
+
+pub spec fn Tower.all_dropped(self) -> Int { @lookahead.dropped() + @accompaniment_dropped }
+
+// Whether the tower has chosen its next pulse, if it has any, as it has between two public calls.
+pub spec fn Tower.is_scheduled(self) -> Bool {
+  @upcoming is not none or (@pending() == 0 and @to_come().size == 0)
+}
 
 pub fn Tower.new(notes: [Numbered], limits: Limits) -> Tower {
   proved require every part: Part { fit_the_voices(of_part(notes, part)) }
+  proved require pulses_in(notes) <= max_pulses
 
   claim result.coil.limits == limits and result.coil.history().size == 0 and result.notes == notes
+  claim result.is_scheduled() and result.to_come() == Melody(of_part(notes, :melody), limits).plan()
 
+  proof parts_add_up(notes, limits)
   room = room_for(notes, limits)
   var tower = Tower {
     coil: Coil(limits, room),
@@ -44,8 +82,12 @@ pub fn Tower.new(notes: [Numbered], limits: Limits) -> Tower {
 // Fires the next pulse, or returns none if the notes are over.
 pub fn Tower.fire_next(edit self) -> Pulse? {
   claim never allocates
-  claim @coil.limits == old @coil.limits and @notes == old @notes
-  claim if result is some(pulse) { pulse.is_from(@notes, @coil.limits) }
+  claim never panics
+  claim terminates
+  claim @coil.limits == old @coil.limits and @notes == old @notes and result == old @upcoming
+  claim @all_dropped() >= (old self).all_dropped()
+  claim if result is none { identical(self, old self) } else { @is_scheduled() }
+  claim if result is some(pulse) and @upcoming is some(next) { pulse.start < next.start }
   claim @coil.history()
     == if result is some(pulse) {
       (old @coil).history() + [Burst { start: pulse.start, width: pulse.width }]
@@ -53,13 +95,39 @@ pub fn Tower.fire_next(edit self) -> Pulse? {
       (old @coil).history()
     }
 
+  // The melody is fired just as it was planned, and accompaniment leaves that plan alone.
+  claim (old self).to_come()
+    == if result is some(pulse) and pulse.part is :melody {
+      [pulse] + @to_come()
+    } else {
+      @to_come()
+    }
+
   pulse = try @upcoming
+  spec booked = @lookahead.booked()
+  @upcoming = none
   @lookahead.move_to(pulse.start)
   @lookahead.record(pulse)
+  proof is_let_through(
+    @coil.history(),
+    pulse.burst(),
+    @lookahead.to_come(),
+    @coil.limits,
+    @coil.room(),
+  )
   if @coil.fire(pulse.start, pulse.width) != pulse.width {
     panic("a pulse is only scheduled where the coil has room for it")
   }
 
+  proof are_still_few_enough(
+    booked,
+    pulse,
+    @lookahead.booked(),
+    old @lookahead.fired,
+    (old self).to_come(),
+    @lookahead.notes(),
+    @accompaniment,
+  )
   @schedule()
   pulse
 }
@@ -72,34 +140,75 @@ pub fn Tower.dropped(self, part: Part) -> Size {
 }
 
 fn Tower.schedule(edit self) {
-  claim identical(@coil, old @coil) and @notes == old @notes
+  proved require @upcoming is none
 
-  @upcoming = @next_accompaniment() else @lookahead.next_melody()
+  claim never panics
+  claim terminates
+  claim identical(@coil, old @coil) and @notes == old @notes and @to_come() == (old self).to_come()
+  claim @is_scheduled() and @all_dropped() >= (old self).all_dropped()
+
+  @schedule_accompaniment()
+  if @upcoming is none and @lookahead.next_melody() is some(pulse) {
+    proof is_from_the_whole(pulse, @notes, @coil.limits)
+    @upcoming = pulse
+  }
 }
 
-// Returns an accompaniment pulse, if one can be fired and rested from before the melody's next.
-fn Tower.next_accompaniment(edit self) -> Pulse? {
-  claim identical(@coil, old @coil) and @notes == old @notes
-  claim if result is some(pulse) { pulse.is_from(@notes, @coil.limits) }
+// Chooses an accompaniment pulse, if one can be fired and rested from before the melody's next.
+fn Tower.schedule_accompaniment(edit self) {
+  proved require @upcoming is none
+
+  claim never panics
+  claim terminates
+  claim identical(@coil, old @coil) and @notes == old @notes and @to_come() == (old self).to_come()
+  claim @all_dropped() >= (old self).all_dropped()
+  claim @upcoming is not none or @to_come().size > 0 or @accompaniment.pending() == 0
 
   deadline = @lookahead.next_melody()?.start else Int.max_value()
   while @accompaniment.peek() is some(request) {
+    invariant @lookahead.to_come() == (old self).to_come() and @lookahead.fired == @coil.history()
+    invariant @lookahead.limits == @coil.limits and @accompaniment.limits == @coil.limits
+    invariant @lookahead.notes() == of_part(@notes, :melody) and @lookahead.room() == @coil.room()
+    invariant @accompaniment.notes == of_part(@notes, :accompaniment)
+      and @accompaniment.is_settled()
+    invariant are_few_enough((old @lookahead).booked(), [], @lookahead.notes(), @accompaniment)
+    invariant @lookahead.dropped() + @accompaniment_dropped >= (old self).all_dropped()
+    invariant @lookahead.dropped()
+        + @accompaniment_dropped
+        + @lookahead.pending()
+        + @accompaniment.pending()
+        + @coil.history().size
+      == pulses_in(@notes)
+    invariant if @accompaniment.peek() is some(next) {
+      @lookahead.now <= max(next.due, @coil.ready)
+    }
+
+    decreases @accompaniment.pending()
+
     start = max(request.due, @coil.ready)
     if start <= request.latest {
-      if start >= deadline { return none }
+      if start >= deadline { return }
       @lookahead.move_to(start)
       paced = @accompaniment.paced(request.width, @lookahead.budget())
       if Width.of(min(paced, @lookahead.spare_heat())) is some(width) {
         // It waits until after the melody's pulse, as a narrower one would change the note's tone.
-        if start + width + @coil.limits.rest > deadline { return none }
+        if start + width + @coil.limits.rest > deadline { return }
         @accompaniment.advance()
-        return Pulse { request, part: :accompaniment, start, width }
+        pulse = Pulse { request, part: :accompaniment, start, width }
+        prove pulse.is_from(@notes, @coil.limits)
+        prove are_few_enough(
+          @lookahead.booked(),
+          [pulse.burst()],
+          @lookahead.notes(),
+          @accompaniment,
+        )
+        proof fits_in(@lookahead, pulse.burst(), @accompaniment)
+        @upcoming = pulse
+        return
       }
     }
 
     @accompaniment.advance()
     @accompaniment_dropped += 1
   }
-
-  none
 }

@@ -46,7 +46,7 @@ spec fn is_outlasted(windows: [Window], from: Int, offset: Int) -> Bool {
   any window in windows { from <= window.start and offset <= window.offset }
 }
 
-proof fn are_in_order(fired: [Burst], to_come: [Pulse], limits: Limits, room: Int) {
+pub proof fn are_in_order(fired: [Burst], to_come: [Pulse], limits: Limits, room: Int) {
   require are_playable(fired + bursts_of(to_come), limits, room)
 
   claim every pulse in to_come { to_come[0].start <= pulse.start }

@@ -22,5 +22,6 @@
 - Notes that ask for too much heat are all narrowed in proportion, so that they get quieter and don't stutter.
 - A pulse's heat is its width, however weak it is. One that finds the supply empty still counts as fired, with a spark of no length.
 - A spark's length goes as the square root of its width times its strength, and its click is as loud as it's long.
+- A score may ask for up to 2^56 pulses, which is over 180,000 notes of the top key that each last a year. Setting up a larger one panics.
 - The towers start cold, and the supply full.
 - A dropped pulse is counted as soon as that's decided, which can be before it's due. A left-out note's are counted from the start. The count is exact once the show has finished.

@@ -1,7 +1,8 @@
 // Laws about a whole performance. This file is only here for its proofs.
 
-import ./engine/coil { Burst, is_rested, is_within_allowance, time_on, time_on_is_within_allowance }
-import ./sparktowers { Note, Performance, Rig, Side, Spark }
+import ./engine/coil { Burst, is_rested, is_within_allowance, time_on }
+import ./engine/performance { history_keeps_the_limits }
+import ./sparktowers { Note, Performance, Rig, Side, Spark, Tally }
 
 // The sparks that a caller gets from either tower keep its rest and its allowance, whatever the
 // score and the rig, and however far the performance has got.
@@ -23,12 +24,7 @@ pub fn sparks_keep_the_limits(notes: [Note], rig: Rig, side: Side, count: Size) 
     }
   }
 
-  prove every from: Int {
-    time_on(bursts, from, from + limits.window) <= limits.allowance
-  } by {
-    time_on_is_within_allowance(bursts, limits, from)
-  }
-
+  proof history_keeps_the_limits(performance, side)
   bursts
 }
 
@@ -45,4 +41,23 @@ pub fn nudges_shift_nothing(notes: [Note], rig: Rig, count: Size) -> List<Spark>
   }
 
   sparks
+}
+
+// Once a performance has been set up, it always gets to its end. Each pulse that the score asks for
+// has then been counted once, as what became of it.
+pub fn every_show_ends_with_every_pulse_counted(edit performance: Performance) -> Tally {
+  claim never panics
+  claim terminates
+  claim performance.score == old performance.score and performance.next_start() is none
+  claim result.describes(performance.sparks)
+  claim result.total() == performance.score.sum(note => note.pulse_count())
+
+  while performance.next_start() is not none {
+    invariant performance.score == old performance.score
+    decreases performance.pending()
+
+    _ = performance.next()
+  }
+
+  performance.tally()
 }

@@ -6,7 +6,7 @@
 import ./rig { Limits, Rig }
 import ./score { Note, Part, ticks_per_micro }
 import ./train { Numbered, of_part }
-import ./trains { fit_the_voices }
+import ./trains { fit_the_voices, pulses_in }
 import ./voices { max_voices }
 
 pub data Division {
@@ -14,11 +14,16 @@ pub data Division {
   right: List<Numbered>,
 
   // The notes that started while both towers' voices for their part were all in use.
-  left_out: List<Size>,
+  left_out: List<Numbered>,
+}
+
+pub spec fn Division.pulses(self) -> Int {
+  pulses_in(@left) + pulses_in(@right) + pulses_in(@left_out)
 }
 
 pub fn divide(notes: [Note], rig: Rig) -> Division {
   claim are_in(result.left, notes) and are_in(result.right, notes)
+  claim result.pulses() == notes.sum(note => note.pulse_count())
   claim every part: Part {
     fit_the_voices(of_part(result.left, part)) and fit_the_voices(of_part(result.right, part))
   }
@@ -27,12 +32,14 @@ pub fn divide(notes: [Note], rig: Rig) -> Division {
   left = Diary(rig.left, melody.left)
   right = Diary(rig.right, melody.right)
   accompaniment = divide_part(queue_of(notes, :accompaniment), :accompaniment, left, right)
+  prove notes.sum(note => note.pulse_count())
+    == pulses_of(notes, :melody) + pulses_of(notes, :accompaniment)
   proof parts_come_apart(melody.left, accompaniment.left)
   proof parts_come_apart(melody.right, accompaniment.right)
   Division {
     left: melody.left + accompaniment.left,
     right: melody.right + accompaniment.right,
-    left_out: (melody.left_out + accompaniment.left_out).sorted(),
+    left_out: (melody.left_out + accompaniment.left_out).sorted_by(each => each.number),
   }
 }
 
@@ -44,11 +51,20 @@ pub spec fn are_in(held: [Numbered], score: [Note]) -> Bool {
 // One part's notes, in order of their starts.
 fn queue_of(notes: [Note], part: Part) -> List<Numbered> {
   claim are_in(result, notes) and is_queue(result, part)
+  claim pulses_in(result) == pulses_of(notes, part)
 
   var queue = List.filled_by(notes.size, number => Numbered { number, note: notes[number] })
+  spec all = queue
+  prove all.map(each => each.note) == notes
   queue.retain(each => each.note.part == part and each.note.length > 0)
+  prove pulses_in(queue)
+    == all.sum(each => if each.note.part == part { each.note.pulse_count() } else { 0 })
   queue.sort_by_int(each => each.note.start)
   queue
+}
+
+spec fn pulses_of(notes: [Note], part: Part) -> Int {
+  notes.sum(note => if note.part == part { note.pulse_count() } else { 0 })
 }
 
 spec fn is_queue(queue: [Numbered], part: Part) -> Bool {
@@ -60,6 +76,7 @@ fn divide_part(queue: [Numbered], part: Part, take left: Diary, take right: Diar
   proved require is_queue(queue, part)
 
   claim fit_the_voices(result.left) and fit_the_voices(result.right)
+  claim result.pulses() == pulses_in(queue)
   claim every each in result.left { queue.has(each) }
   claim every each in result.right { queue.has(each) }
 
@@ -67,6 +84,7 @@ fn divide_part(queue: [Numbered], part: Part, take left: Diary, take right: Diar
   for at, each in queue {
     spec now = if at == 0 { 0 } else { queue[at - 1].note.start }
 
+    invariant division.pulses() == pulses_in(queue[..at])
     invariant every held in division.left { queue.has(held) }
     invariant every held in division.right { queue.has(held) }
     invariant fit_the_voices(division.left) and fit_the_voices(division.right)
@@ -87,7 +105,7 @@ fn divide_part(queue: [Numbered], part: Part, take left: Diary, take right: Diar
       right.sounding.push(note)
       division.right.push(each)
     } else {
-      division.left_out.push(each.number)
+      division.left_out.push(each)
     }
   }
 

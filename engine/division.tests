@@ -10,11 +10,13 @@ fn sides(notes: [Note], rig: Rig = Rig {}) -> Text {
   for number in 0..notes.size {
     if division.left.any(each => each.number == number) { text.add("L") }
     if division.right.any(each => each.number == number) { text.add("R") }
-    if division.left_out.has(number) { text.add("-") }
+    if division.left_out.any(each => each.number == number) { text.add("-") }
   }
 
   text
 }
+
+fn left_out(notes: [Note]) -> List<Size> { divide(notes, Rig {}).left_out.map(each => each.number) }
 
 test "a lone melody stays on the left, and two at once take a tower each" {
   expect sides([note(:melody, 200_000), note(:melody, 0), note(:melody, 100_000)]) == "LLL"
@@ -46,12 +48,11 @@ test "the left wins a tie, in whatever order the towers were given their notes" 
 
 test "a seventeenth note of a part is left out, and takes nothing from the other part" {
   notes = List.filled(17, note(:accompaniment, 0)) + List.filled(16, note(:melody, 0))
-  expect divide(notes, Rig {}).left_out == [16]
-  expect divide(notes + [note(:melody, 99_999), note(:melody, 100_000)], Rig {}).left_out
-    == [16, 33]
+  expect left_out(notes) == [16]
+  expect left_out(notes + [note(:melody, 99_999), note(:melody, 100_000)]) == [16, 33]
 }
 
 test "a note of no length takes no voice" {
   silent = Note { start: 0, length: 0, key: 60 }
-  expect divide(List.filled(16, note(:melody, 0)) + [silent], Rig {}).left_out == []
+  expect left_out(List.filled(16, note(:melody, 0)) + [silent]) == []
 }

@@ -1,12 +1,19 @@
 // Plays a score on both towers and their supply, a spark at a time.
 
+part proofs/performance
+
 import ./charge { Charge, full_strength }
-import ./coil { Burst }
+import ./coil {
+  Burst, is_rested, is_within_allowance, last_start, time_on, time_on_is_within_allowance,
+}
 import ./division { are_in, divide }
+import ./pulse { Pulse }
 import ./rig { Limits, Rig, Side }
-import ./score { Note, Part }
+import ./score { Note, max_pulses }
 import ./spark { Spark, Tally }
 import ./tower { Tower }
+import ./train { Numbered }
+import ./trains { pulses_in }
 
 pub type Performance {
   left: Tower,
@@ -30,18 +37,42 @@ pub type Performance {
   claim @left.coil.limits == @rig.left and @right.coil.limits == @rig.right
   claim are_in(@left.notes, @score) and are_in(@right.notes, @score)
   claim every spark in @sparks { spark.keeps_time(@score, @rig) }
+  claim @left.is_scheduled() and @right.is_scheduled() and @now >= 0
+  claim if @left.upcoming is some(pulse) { @now <= pulse.start }
+  claim if @right.upcoming is some(pulse) { @now <= pulse.start }
+  claim @counted.describes(@sparks)
+  claim @counted.total() + @all_dropped() + @pending()
+    == @score.sum(note => note.pulse_count())
+    <= max_pulses
+
+// How many pulses have yet to be fired or dropped.
+pub spec fn Performance.pending(self) -> Int { @left.pending() + @right.pending() }
+
+spec fn Performance.all_dropped(self) -> Int { @left.all_dropped() + @right.all_dropped() }
+
+// How many pulses have been altered so far.
+pub spec fn Performance.altered(self) -> Int {
+  @counted.melody.altered + @counted.accompaniment.altered + @all_dropped()
+}
 
 // The notes can be in any order. This takes all of the memory that the performance will need.
 pub fn Performance.new(notes: [Note], rig: Rig = Rig {}) -> Performance {
+  require notes.sum(note => note.pulse_count()) <= max_pulses
+
   claim result.score == notes and result.rig == rig and result.sparks.size == 0
   claim every side: Side {
     result.limits(side) == rig.limits(side) and result.history(side).size == 0
   }
 
   division = divide(notes, rig)
+  prove pulses_in(division.left) >= 0
+    and pulses_in(division.right) >= 0
+    and pulses_in(division.left_out) >= 0
   var counted = Tally {}
-  for number in division.left_out {
-    counted.of(notes[number].part).add_dropped(notes[number].pulse_count())
+  for at, each in division.left_out {
+    invariant counted.describes([]) and counted.total() == pulses_in(division.left_out[..at])
+
+    counted.of(each.note.part).add_dropped(each.note.pulse_count())
   }
 
   Performance {
@@ -49,7 +80,7 @@ pub fn Performance.new(notes: [Note], rig: Rig = Rig {}) -> Performance {
     right: Tower(division.right, rig.right),
     charge: Charge(rig.supply),
     counted,
-    left_out: division.left_out,
+    left_out: division.left_out.map(each => each.number),
     score: proof_only(notes),
     rig: proof_only(rig),
     sparks: proof_only([]),
@@ -57,11 +88,23 @@ pub fn Performance.new(notes: [Note], rig: Rig = Rig {}) -> Performance {
 }
 
 // When the next spark starts, in microseconds, or none if there are no more.
-pub fn Performance.next_start(self) -> Int? { @tower(@next_side()).upcoming?.start }
+pub fn Performance.next_start(self) -> Int? {
+  claim never panics
+  claim if result is some(start) { 0 <= start <= last_start } else { @pending() == 0 }
+
+  @tower(@next_side()).upcoming?.start
+}
 
 // Fires the next spark. Of two that start together, the left tower's is first.
 pub fn Performance.next(edit self) -> Spark? {
   claim never allocates
+  claim never panics
+  claim terminates
+  claim result?.start == (old self).next_start() and @altered() >= (old self).altered()
+  claim if result is some(spark) {
+    @pending() < (old self).pending() and spark.start <= (@next_start() else spark.start)
+  }
+
   claim @score == old @score and @rig == old @rig
   claim identical(@sparks, if result is some(spark) { old @sparks + [spark] } else { old @sparks })
   claim every side: Side { @limits(side) == (old self).limits(side) }
@@ -75,7 +118,8 @@ pub fn Performance.next(edit self) -> Spark? {
   }
 
   side = @next_side()
-  pulse = try @tower(side).fire_next()
+  edit tower = if side is :left { @left } else { @right }
+  pulse = try tower.fire_next()
   @charge.wait(pulse.start - @now)
   @now = pulse.start
   strength = @charge.draw(pulse.part, pulse.width)
@@ -88,10 +132,11 @@ pub fn Performance.next(edit self) -> Spark? {
     start: pulse.start,
     width: pulse.width,
     strength,
-    length: spark_length(@limits(side), pulse.width * strength),
+    length: spark_length(tower.coil.limits, pulse.width * strength),
   }
 
-  @counted.of(pulse.part).add(spark)
+  proof is_on_time(spark, pulse, tower.notes, @score, @rig)
+  @counted.add(spark, @sparks)
   @sparks = proof_only(@sparks + [spark])
   spark
 }
@@ -100,12 +145,15 @@ pub fn Performance.next(edit self) -> Spark? {
 // decided, which can be before it's due.
 pub fn Performance.tally(self) -> Tally {
   claim never allocates
+  claim never panics
+  claim terminates
+  claim result.describes(@sparks)
+    and result.melody.altered + result.accompaniment.altered == @altered()
+  claim result.total() + @pending() == @score.sum(note => note.pulse_count())
 
   var tally = @counted
-  for part in Part.all {
-    tally.of(part).add_dropped(@left.dropped(part) + @right.dropped(part))
-  }
-
+  tally.melody.add_dropped(@left.dropped(:melody) + @right.dropped(:melody))
+  tally.accompaniment.add_dropped(@left.dropped(:accompaniment) + @right.dropped(:accompaniment))
   tally
 }
 
@@ -114,7 +162,7 @@ pub fn Performance.limits(self, side: Side) -> Limits { @tower(side).coil.limits
 // Every pulse that a tower has fired.
 pub spec fn Performance.history(self, side: Side) -> [Burst] { @tower(side).coil.history() }
 
-fn Performance.tower(self, side: Side) -> edit Tower {
+fn Performance.tower(self, side: Side) -> read Tower {
   if side is :left { @left } else { @right }
 }
 

@@ -60,3 +60,11 @@ test "the latest and longest notes keep time" {
   var endless = Performance([Note { start: year, length: year, key: 127 }])
   expect endless.next()?.start == year
 }
+
+test "a score may ask for as many pulses as a count can hold" {
+  endless = Note { start: 0, length: year, key: 127 }
+  most = max_pulses / endless.pulse_count()
+  var performance = Performance(List.filled(most, endless))
+  expect performance.next() is not none and performance.left_out.size == most - 16
+  expect performance.tally().altered() >= (most - 16) * endless.pulse_count()
+}

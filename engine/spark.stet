@@ -2,7 +2,7 @@
 
 import ./charge { Strength, full_strength }
 import ./rig { Rig, Side, Width }
-import ./score { Note, Part, ticks_per_micro }
+import ./score { Note, Part, max_pulses, ticks_per_micro }
 
 // A pulse that was fired. Its times are in microseconds.
 pub data Spark {
@@ -50,6 +50,24 @@ pub data Counts {
   dropped: Size = 0,
 }
 
+// Whether these are the counts of a part's sparks, and of some number of dropped pulses.
+pub spec fn Counts.describe(self, sparks: [Spark], part: Part) -> Bool {
+  claim if result {
+    max(@nudged, max(@narrowed, @weakened)) + @dropped <= @altered
+  }
+
+  @nudged == sparks.count(spark => spark.part == part and spark.start != spark.due)
+    and @narrowed == sparks.count(spark => spark.part == part and spark.width != spark.wanted_width)
+    and @weakened == sparks.count(spark => spark.part == part and spark.strength != 1000)
+    and @intact == sparks.count(spark => {
+      spark.part == part
+        and spark.start == spark.due
+        and spark.width == spark.wanted_width
+        and spark.strength == 1000
+    })
+    and @intact + @altered == sparks.count(spark => spark.part == part) + @dropped
+}
+
 internal fn Counts.add(edit self, spark: Spark) {
   @intact += Int(not spark.is_altered())
   @altered += Int(spark.is_altered())
@@ -65,9 +83,31 @@ internal fn Counts.add_dropped(edit self, pulses: Size) {
 
 pub data Tally { melody: Counts = Counts {}, accompaniment: Counts = Counts {} }
 
+pub spec fn Tally.describes(self, sparks: [Spark]) -> Bool {
+  opaque
+
+  @melody.describe(sparks, :melody) and @accompaniment.describe(sparks, :accompaniment)
+}
+
+// How many pulses have been fired or dropped.
+pub spec fn Tally.total(self) -> Int {
+  @melody.intact + @melody.altered + @accompaniment.intact + @accompaniment.altered
+}
+
 // The pulses of both parts that were nudged, narrowed, weakened or dropped.
 pub fn Tally.altered(self) -> Size { @melody.altered + @accompaniment.altered }
 
 internal fn Tally.of(self, part: Part) -> edit Counts {
   if part is :melody { @melody } else { @accompaniment }
+}
+
+// Counts a spark that follows these.
+internal fn Tally.add(edit self, spark: Spark, earlier: ProofOnly<List<Spark>>) {
+  proved require @describes(earlier) and @total() < max_pulses
+
+  claim never panics
+  claim @describes(earlier + [spark]) and @total() == (old self).total() + 1
+  claim @melody.altered + @accompaniment.altered >= old @melody.altered + old @accompaniment.altered
+
+  @of(spark.part).add(spark)
 }

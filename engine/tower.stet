@@ -49,6 +49,8 @@ pub spec fn Tower.to_come(self) -> [Pulse] { @lookahead.to_come() }
 
 // How many pulses have yet to be fired or dropped.
 pub spec fn Tower.pending(self) -> Int {
+  claim result >= 0
+
   @lookahead.pending() + @accompaniment.pending() + extra(@upcoming).size
 }
 
@@ -64,6 +66,7 @@ pub fn Tower.new(notes: [Numbered], limits: Limits) -> Tower {
   proved require pulses_in(notes) <= max_pulses
 
   claim result.coil.limits == limits and result.coil.history().size == 0 and result.notes == notes
+  claim result.all_dropped() + result.pending() == pulses_in(notes)
   claim result.is_scheduled() and result.to_come() == Melody(of_part(notes, :melody), limits).plan()
 
   proof parts_add_up(notes, limits)
@@ -86,6 +89,8 @@ pub fn Tower.fire_next(edit self) -> Pulse? {
   claim terminates
   claim @coil.limits == old @coil.limits and @notes == old @notes and result == old @upcoming
   claim @all_dropped() >= (old self).all_dropped()
+  claim @all_dropped() + @pending() + Int(result is not none)
+    == (old self).all_dropped() + (old self).pending()
   claim if result is none { identical(self, old self) } else { @is_scheduled() }
   claim if result is some(pulse) and @upcoming is some(next) { pulse.start < next.start }
   claim @coil.history()

@@ -1,6 +1,8 @@
 // Laws about a whole performance. This file is only here for its proofs.
 
 import ./engine/coil { Burst, is_rested, is_within_allowance, time_on }
+import ./engine/division { numbered }
+import ./engine/train { of_part }
 import ./engine/performance { history_keeps_the_limits }
 import ./sparktowers { Note, Performance, Rig, Side, Spark, Tally }
 
@@ -49,15 +51,39 @@ pub fn every_show_ends_with_every_pulse_counted(edit performance: Performance) -
   claim never panics
   claim terminates
   claim performance.score == old performance.score and performance.next_start() is none
+  claim identical(performance.melody(), (old performance).melody())
   claim result.describes(performance.sparks)
   claim result.total() == performance.score.sum(note => note.pulse_count())
 
   while performance.next_start() is not none {
     invariant performance.score == old performance.score
+    invariant identical(performance.melody(), (old performance).melody())
     decreases performance.pending()
 
     _ = performance.next()
   }
 
   performance.tally()
+}
+
+// Two scores that have the same melody notes, at the same positions in their lists, give the very
+// same melody sparks, whatever accompaniment either has or lacks.
+pub fn accompaniment_gives_way(
+  notes: [Note],
+  other: [Note],
+  rig: Rig,
+) -> (Performance, Performance) {
+  proved require of_part(numbered(notes), :melody) == of_part(numbered(other), :melody)
+
+  claim result.0.next_start() is none and result.1.next_start() is none
+  claim identical(
+    result.0.sparks.filter(spark => spark.part is :melody),
+    result.1.sparks.filter(spark => spark.part is :melody),
+  )
+
+  var first = Performance(notes, rig), second = Performance(other, rig)
+  prove identical(first.melody(), second.melody())
+  _ = every_show_ends_with_every_pulse_counted(edit first)
+  _ = every_show_ends_with_every_pulse_counted(edit second)
+  (first, second)
 }

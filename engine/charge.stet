@@ -51,11 +51,20 @@ pub fn Charge.draw(edit self, part: Part, width: Width) -> Strength {
   // A pulse is only weakened if its reserve is under half full, or can't pay for it.
   spec before = if part is :melody { old @melody } else { old @accompaniment }
   claim (result == 1000) == (before >= @supply.reserve * 500 and before >= width * 1000)
+  claim result == strength_from(before, width, @supply)
 
   edit stored = if part is :melody { @melody } else { @accompaniment }
-  var strength = full_strength
-  if 2 * stored < capacity(@supply) { strength = 2 * stored / @supply.reserve }
-  if width * strength > stored { strength = stored / width }
+  strength = strength_from(stored, width, @supply)
   stored -= width * strength
+  strength
+}
+
+pub fn strength_from(stored: Size, width: Width, supply: Supply) -> Strength {
+  claim never panics
+  claim width * result <= stored
+
+  var strength = full_strength
+  if 2 * stored < capacity(supply) { strength = 2 * stored / supply.reserve }
+  if width * strength > stored { strength = stored / width }
   strength
 }

@@ -24,14 +24,18 @@ pub spec fn Division.pulses(self) -> Int {
 pub fn divide(notes: [Note], rig: Rig) -> Division {
   claim are_in(result.left, notes) and are_in(result.right, notes)
   claim result.pulses() == notes.sum(note => note.pulse_count())
+  spec alone = divide_melody(notes_of(notes, :melody), rig)
+  claim of_part(result.left, :melody) == alone.left
+    and of_part(result.right, :melody) == alone.right
   claim every part: Part {
     fit_the_voices(of_part(result.left, part)) and fit_the_voices(of_part(result.right, part))
   }
 
-  melody = divide_part(queue_of(notes, :melody), :melody, Diary(rig.left, []), Diary(rig.right, []))
+  melody = divide_melody(notes_of(notes, :melody), rig)
   left = Diary(rig.left, melody.left)
   right = Diary(rig.right, melody.right)
-  accompaniment = divide_part(queue_of(notes, :accompaniment), :accompaniment, left, right)
+  accompaniment =
+    divide_part(queue_of(notes_of(notes, :accompaniment)), :accompaniment, left, right)
   prove notes.sum(note => note.pulse_count())
     == pulses_of(notes, :melody) + pulses_of(notes, :accompaniment)
   proof parts_come_apart(melody.left, accompaniment.left)
@@ -48,19 +52,43 @@ pub spec fn are_in(held: [Numbered], score: [Note]) -> Bool {
   every each in held { score.get(each.number) == each.note }
 }
 
-// One part's notes, in order of their starts.
-fn queue_of(notes: [Note], part: Part) -> List<Numbered> {
-  claim are_in(result, notes) and is_queue(result, part)
-  claim pulses_in(result) == pulses_of(notes, part)
+// One part's notes, with their positions in the score.
+pub fn notes_of(notes: [Note], part: Part) -> List<Numbered> {
+  claim result == of_part(numbered(notes), part)
+  claim are_in(result, notes) and pulses_in(result) == pulses_of(notes, part)
 
-  var queue = List.filled_by(notes.size, number => Numbered { number, note: notes[number] })
-  spec all = queue
-  prove all.map(each => each.note) == notes
-  queue.retain(each => each.note.part == part and each.note.length > 0)
-  prove pulses_in(queue)
+  var all = List.filled_by(notes.size, number => Numbered { number, note: notes[number] })
+  prove all == numbered(notes) and all.map(each => each.note) == notes
+  prove pulses_in(of_part(all, part))
     == all.sum(each => if each.note.part == part { each.note.pulse_count() } else { 0 })
-  queue.sort_by_int(each => each.note.start)
-  queue
+  all.retain(each => each.note.part == part)
+  all
+}
+
+pub spec fn numbered(notes: [Note]) -> [Numbered] {
+  range_list(0, notes.size).map(number => Numbered { number, note: notes[number] })
+}
+
+pub fn divide_melody(take melody: List<Numbered>, rig: Rig) -> Division {
+  proved require every each in melody { each.note.part is :melody }
+
+  claim fit_the_voices(result.left) and fit_the_voices(result.right)
+  claim result.pulses() == pulses_in(old melody)
+  claim every each in result.left { (old melody).has(each) }
+  claim every each in result.right { (old melody).has(each) }
+
+  divide_part(queue_of(melody), :melody, Diary(rig.left, []), Diary(rig.right, []))
+}
+
+// The notes that sound, in order of their starts.
+fn queue_of(take notes: List<Numbered>) -> List<Numbered> {
+  claim every at in 1..result.size { result[at - 1].note.start <= result[at].note.start }
+  claim every each in result { (old notes).has(each) }
+  claim pulses_in(result) == pulses_in(old notes)
+
+  notes.retain(each => each.note.length > 0)
+  notes.sort_by_int(each => each.note.start)
+  notes
 }
 
 spec fn pulses_of(notes: [Note], part: Part) -> Int {

@@ -2,11 +2,12 @@
 
 part proofs/performance
 
-import ./charge { Charge, full_strength }
+import ./charge { Charge, Strength, full_strength, strength_from }
 import ./coil {
   Burst, is_rested, is_within_allowance, last_start, time_on, time_on_is_within_allowance,
 }
-import ./division { are_in, divide }
+import ./division { are_in, divide, divide_melody, notes_of }
+import ./melody { Melody }
 import ./pulse { Pulse }
 import ./rig { Limits, Rig, Side }
 import ./score { Note, max_pulses }
@@ -37,13 +38,25 @@ pub type Performance {
   claim @left.coil.limits == @rig.left and @right.coil.limits == @rig.right
   claim are_in(@left.notes, @score) and are_in(@right.notes, @score)
   claim every spark in @sparks { spark.keeps_time(@score, @rig) }
-  claim @left.is_scheduled() and @right.is_scheduled() and @now >= 0
+  claim @left.is_scheduled()
+    and @right.is_scheduled()
+    and @now >= 0
+    and @charge.supply == @rig.supply
   claim if @left.upcoming is some(pulse) { @now <= pulse.start }
   claim if @right.upcoming is some(pulse) { @now <= pulse.start }
   claim @counted.describes(@sparks)
   claim @counted.total() + @all_dropped() + @pending()
     == @score.sum(note => note.pulse_count())
     <= max_pulses
+
+// The melody's sparks in the whole show: those that have been fired, and then those that will be.
+pub spec fn Performance.melody(self) -> [Spark] {
+  @sparks.filter(spark => spark.part is :melody) + @melody_to_come()
+}
+
+pub spec fn Performance.melody_to_come(self) -> [Spark] {
+  powered(@left.to_come(), @right.to_come(), @charge.melody, @now, @rig)
+}
 
 // How many pulses have yet to be fired or dropped.
 pub spec fn Performance.pending(self) -> Int { @left.pending() + @right.pending() }
@@ -59,6 +72,18 @@ pub spec fn Performance.altered(self) -> Int {
 pub fn Performance.new(notes: [Note], rig: Rig = Rig {}) -> Performance {
   require notes.sum(note => note.pulse_count()) <= max_pulses
 
+  // Nothing but the melody's notes and the rig goes into the melody's sparks.
+  spec alone = divide_melody(notes_of(notes, :melody), rig)
+  claim identical(
+    result.melody(),
+    powered(
+      Melody(alone.left, rig.left).plan(),
+      Melody(alone.right, rig.right).plan(),
+      rig.supply.reserve * 1000,
+      0,
+      rig,
+    ),
+  )
   claim result.score == notes and result.rig == rig and result.sparks.size == 0
   claim every side: Side {
     result.limits(side) == rig.limits(side) and result.history(side).size == 0
@@ -91,6 +116,7 @@ pub fn Performance.new(notes: [Note], rig: Rig = Rig {}) -> Performance {
 pub fn Performance.next_start(self) -> Int? {
   claim never panics
   claim if result is some(start) { 0 <= start <= last_start } else { @pending() == 0 }
+  claim result is not none or @melody_to_come().size == 0
 
   @tower(@next_side()).upcoming?.start
 }
@@ -105,6 +131,7 @@ pub fn Performance.next(edit self) -> Spark? {
     @pending() < (old self).pending() and spark.start <= (@next_start() else spark.start)
   }
 
+  claim identical(@melody(), (old self).melody())
   claim @score == old @score and @rig == old @rig
   claim identical(@sparks, if result is some(spark) { old @sparks + [spark] } else { old @sparks })
   claim every side: Side { @limits(side) == (old self).limits(side) }
@@ -123,18 +150,18 @@ pub fn Performance.next(edit self) -> Spark? {
   @charge.wait(pulse.start - @now)
   @now = pulse.start
   strength = @charge.draw(pulse.part, pulse.width)
-  spark = Spark {
-    tower: side,
-    note: pulse.request.note,
-    part: pulse.part,
-    due: pulse.request.due,
-    wanted_width: pulse.request.width,
-    start: pulse.start,
-    width: pulse.width,
-    strength,
-    length: spark_length(tower.coil.limits, pulse.width * strength),
-  }
-
+  spark = spark_of(pulse, strength, side, tower.coil.limits)
+  proof keeps_the_melody(
+    (old @left).to_come(),
+    (old @right).to_come(),
+    @left.to_come(),
+    @right.to_come(),
+    pulse,
+    side,
+    old @charge.melody,
+    old @now,
+    @rig,
+  )
   proof is_on_time(spark, pulse, tower.notes, @score, @rig)
   @counted.add(spark, @sparks)
   @sparks = proof_only(@sparks + [spark])
@@ -169,6 +196,20 @@ fn Performance.tower(self, side: Side) -> read Tower {
 fn Performance.next_side(self) -> Side {
   right = @right.upcoming else return :left
   if @left.upcoming is some(left) and left.start <= right.start { :left } else { :right }
+}
+
+fn spark_of(pulse: Pulse, strength: Strength, tower: Side, limits: Limits) -> Spark {
+  Spark {
+    tower,
+    note: pulse.request.note,
+    part: pulse.part,
+    due: pulse.request.due,
+    wanted_width: pulse.request.width,
+    start: pulse.start,
+    width: pulse.width,
+    strength,
+    length: spark_length(limits, pulse.width * strength),
+  }
 }
 
 // A spark's length goes as the square root of its energy, as a real coil's roughly does.

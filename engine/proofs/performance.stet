@@ -31,3 +31,85 @@ pub proof fn history_keeps_the_limits(performance: Performance, side: Side) {
 
   cases side
 }
+
+// The sparks that two towers' plans would make with no accompaniment, from a reserve that holds
+// `stored` at the time `now`.
+spec fn powered(left: [Pulse], right: [Pulse], stored: Int, now: Int, rig: Rig) -> [Spark] {
+  opaque
+
+  decreases left.size + right.size
+
+  if left.size + right.size == 0 { return [] }
+  side: Side = if right.size == 0 or (left.size > 0 and left[0].start <= right[0].start) {
+    :left
+  } else {
+    :right
+  }
+
+  pulse = if side is :left { left[0] } else { right[0] }
+  charged = recharged(stored, pulse.start - now, rig)
+  strength = strength_from(charged, pulse.width, rig.supply)
+  kept = charged - pulse.width * strength
+  [spark_of(pulse, strength, side, rig.limits(side))]
+    + if side is :left {
+      powered(left[1..], right, kept, pulse.start, rig)
+    } else {
+      powered(left, right[1..], kept, pulse.start, rig)
+    }
+}
+
+spec fn recharged(stored: Int, micros: Int, rig: Rig) -> Size {
+  max(0, min(stored + micros * rig.supply.recharge, rig.supply.reserve * 1000))
+}
+
+// Firing the earliest pulse takes the melody's next spark if it's melody, and changes nothing if
+// not.
+proof fn keeps_the_melody(
+  left: [Pulse],
+  right: [Pulse],
+  left_after: [Pulse],
+  right_after: [Pulse],
+  pulse: Pulse,
+  side: Side,
+  stored: Size,
+  now: Int,
+  rig: Rig,
+) {
+  spec is_melody = pulse.part is :melody
+
+  require left == if is_melody and side is :left { [pulse] + left_after } else { left_after }
+  require right == if is_melody and side is :right { [pulse] + right_after } else { right_after }
+  require now <= pulse.start, right.size == 0 or pulse.start <= right[0].start
+  require left.size == 0 or pulse.start + Int(side is :right) <= left[0].start
+
+  spec charged = recharged(stored, pulse.start - now, rig)
+  spec strength = strength_from(charged, pulse.width, rig.supply)
+  claim identical(
+    powered(left, right, stored, now, rig),
+    if is_melody {
+      [spark_of(pulse, strength, side, rig.limits(side))]
+        + powered(left_after, right_after, charged - pulse.width * strength, pulse.start, rig)
+    } else {
+      powered(left_after, right_after, charged, pulse.start, rig)
+    },
+  )
+
+  unfold powered(left, right, stored, now, rig)
+  if not is_melody {
+    unfold powered(left, right, charged, pulse.start, rig)
+    if left.size > 0 {
+      waits_add_up(stored, pulse.start - now, left[0].start - pulse.start, rig)
+    }
+
+    if right.size > 0 {
+      waits_add_up(stored, pulse.start - now, right[0].start - pulse.start, rig)
+    }
+  }
+}
+
+proof fn waits_add_up(stored: Size, first: Int, second: Int, rig: Rig) {
+  require first >= 0, second >= 0
+
+  claim recharged(recharged(stored, first, rig), second, rig)
+    == recharged(stored, first + second, rig)
+}

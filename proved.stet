@@ -2,6 +2,7 @@
 
 import ./engine/coil { Burst, is_rested, is_within_allowance, time_on }
 import ./engine/division { numbered }
+import ./engine/spark { are_paid_for }
 import ./engine/train { of_part }
 import ./engine/performance { history_keeps_the_limits }
 import ./sparktowers { Note, Performance, Rig, Side, Spark, Tally }
@@ -86,4 +87,9 @@ pub fn accompaniment_gives_way(
   _ = every_show_ends_with_every_pulse_counted(edit first)
   _ = every_show_ends_with_every_pulse_counted(edit second)
   (first, second)
+}
+
+// No run of sparks takes more from the supply than it has.
+pub proof fn the_supply_is_never_overdrawn(performance: Performance) {
+  claim are_paid_for(performance.sparks, performance.rig.supply)
 }

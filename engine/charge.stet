@@ -68,3 +68,6 @@ pub fn strength_from(stored: Size, width: Width, supply: Supply) -> Strength {
   if width * strength > stored { strength = stored / width }
   strength
 }
+
+// What both reserves hold.
+pub spec fn Charge.total(self) -> Int { @melody + @accompaniment }

@@ -9,9 +9,9 @@ import ./coil {
 import ./division { are_in, divide, divide_melody, notes_of }
 import ./melody { Melody }
 import ./pulse { Pulse }
-import ./rig { Limits, Rig, Side }
+import ./rig { Limits, Rig, Side, Supply }
 import ./score { Note, max_pulses }
-import ./spark { Spark, Tally }
+import ./spark { Spark, Tally, are_paid_for, charge_for }
 import ./tower { Tower }
 import ./train { Numbered }
 import ./trains { pulses_in }
@@ -44,6 +44,8 @@ pub type Performance {
     and @charge.supply == @rig.supply
   claim if @left.upcoming is some(pulse) { @now <= pulse.start }
   claim if @right.upcoming is some(pulse) { @now <= pulse.start }
+  claim are_paid_for(@sparks, @rig.supply)
+    and is_left_over(@charge.total(), @sparks, @now, @rig.supply)
   claim @counted.describes(@sparks)
   claim @counted.total() + @all_dropped() + @pending()
     == @score.sum(note => note.pulse_count())
@@ -162,6 +164,7 @@ pub fn Performance.next(edit self) -> Spark? {
     old @now,
     @rig,
   )
+  proof pays_for(spark, @sparks, (old @charge).total(), old @now, @charge.total(), @rig.supply)
   proof is_on_time(spark, pulse, tower.notes, @score, @rig)
   @counted.add(spark, @sparks)
   @sparks = proof_only(@sparks + [spark])

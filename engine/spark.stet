@@ -1,7 +1,7 @@
 // What comes out of a performance.
 
 import ./charge { Strength, full_strength }
-import ./rig { Rig, Side, Width }
+import ./rig { Rig, Side, Supply, Width }
 import ./score { Note, Part, max_pulses, ticks_per_micro }
 
 // A pulse that was fired. Its times are in microseconds.
@@ -38,6 +38,20 @@ pub spec fn Spark.keeps_time(self, score: [Note], rig: Rig) -> Bool {
     and 0 <= nudge <= rig.limits(@tower).max_nudge
     and 2 * nudge * ticks_per_micro <= note.period()
 }
+
+// Whether each run of sparks took no more than a full supply holds, and gained meanwhile.
+pub spec fn are_paid_for(sparks: [Spark], supply: Supply) -> Bool {
+  opaque
+
+  every last in 0..sparks.size {
+    every first in 0..=last {
+      charge_for(sparks[first..last + 1])
+        <= 2 * supply.reserve * 1000 + (sparks[last].start - sparks[first].start) * supply.recharge
+    }
+  }
+}
+
+pub spec fn charge_for(sparks: [Spark]) -> Int { sparks.sum(spark => spark.width * spark.strength) }
 
 // What became of one part's pulses. Each is either intact or altered. An altered one was dropped,
 // or else was any or all of nudged, narrowed and weakened.

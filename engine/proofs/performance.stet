@@ -113,3 +113,47 @@ proof fn waits_add_up(stored: Size, first: Int, second: Int, rig: Rig) {
   claim recharged(recharged(stored, first, rig), second, rig)
     == recharged(stored, first + second, rig)
 }
+
+// Whether the supply holds no more than it could have, given what each run of sparks until now
+// took.
+spec fn is_left_over(stored: Int, sparks: [Spark], now: Int, supply: Supply) -> Bool {
+  opaque
+
+  every first in 0..sparks.size {
+    charge_for(sparks[first..]) + stored
+      <= 2 * supply.reserve * 1000 + (now - sparks[first].start) * supply.recharge
+  }
+}
+
+proof fn pays_for(
+  spark: Spark,
+  earlier: [Spark],
+  before: Int,
+  then: Int,
+  after: Int,
+  supply: Supply,
+) {
+  spec charged = after + spark.width * spark.strength
+
+  require are_paid_for(earlier, supply), is_left_over(before, earlier, then, supply), after >= 0
+  require charged <= 2 * supply.reserve * 1000,
+    charged <= before + (spark.start - then) * supply.recharge
+
+  spec sparks = earlier + [spark]
+  claim are_paid_for(sparks, supply) and is_left_over(after, sparks, spark.start, supply)
+
+  unfold is_left_over(before, earlier, then, supply)
+  prove every first in 0..sparks.size {
+    charge_for(sparks[first..]) + after
+      <= 2 * supply.reserve * 1000 + (spark.start - sparks[first].start) * supply.recharge
+  } by {
+    prove identical(sparks[first..], earlier[first..] + [spark])
+  }
+
+  unfold are_paid_for(earlier, supply)
+  prove every last in 0..earlier.size {
+    every first in 0..=last { identical(sparks[first..last + 1], earlier[first..last + 1]) }
+  }
+
+  unfold are_paid_for(sparks, supply)
+}

@@ -2,10 +2,11 @@
 
 import ./engine/coil { Burst, is_rested, is_within_allowance, time_on }
 import ./engine/division { numbered }
-import ./engine/spark { are_paid_for }
+import ./engine/spark { are_paid_for, bursts_on }
+import ./engine/player { frame_at }
 import ./engine/train { of_part }
-import ./engine/performance { history_keeps_the_limits }
-import ./sparktowers { Note, Performance, Rig, Side, Spark, Tally }
+import ./engine/performance { goes_on_from, history_keeps_the_limits, next_to_come }
+import ./sparktowers { Note, Performance, Player, Rig, SampleRate, Side, Spark, Tally }
 
 // The sparks that a caller gets from either tower keep its rest and its allowance, whatever the
 // score and the rig, and however far the performance has got.
@@ -51,17 +52,17 @@ pub fn nudges_shift_nothing(notes: [Note], rig: Rig, count: Size) -> List<Spark>
 pub fn every_show_ends_with_every_pulse_counted(edit performance: Performance) -> Tally {
   claim never panics
   claim terminates
-  claim performance.score == old performance.score and performance.next_start() is none
-  claim identical(performance.melody(), (old performance).melody())
+  claim goes_on_from(performance, old performance) and performance.next_start() is none
   claim result.describes(performance.sparks)
   claim result.total() == performance.score.sum(note => note.pulse_count())
 
   while performance.next_start() is not none {
-    invariant performance.score == old performance.score
-    invariant identical(performance.melody(), (old performance).melody())
+    invariant goes_on_from(performance, old performance)
     decreases performance.pending()
 
-    _ = performance.next()
+    spec before = performance
+    spark = performance.next() else panic("a spark was announced")
+    prove identical(before.to_come(), [spark] + performance.to_come())
   }
 
   performance.tally()
@@ -92,4 +93,71 @@ pub fn accompaniment_gives_way(
 // No run of sparks takes more from the supply than it has.
 pub proof fn the_supply_is_never_overdrawn(performance: Performance) {
   claim are_paid_for(performance.sparks, performance.rig.supply)
+}
+
+// A Player keeps the same rules, in blocks of any sizes and however far it has got.
+pub fn a_player_keeps_the_rules(
+  notes: [Note],
+  rig: Rig,
+  sample_rate: SampleRate,
+  blocks: [Size],
+  side: Side,
+) -> Player {
+  spec limits = rig.limits(side)
+
+  claim is_rested(bursts_on(side, result.performance.sparks), limits.rest)
+  claim every from: Int {
+    time_on(bursts_on(side, result.performance.sparks), from, from + limits.window)
+      <= limits.allowance
+  }
+
+  claim every spark in result.performance.sparks { spark.keeps_time(notes, rig) }
+  claim are_paid_for(result.performance.sparks, rig.supply)
+
+  player = played(notes, rig, sample_rate, blocks)
+  proof history_keeps_the_limits(player.performance, side)
+  player
+}
+
+// A Player fires the very sparks that a Performance returns, so its melody is as independent of the
+// accompaniment. It has fired just those that start in the frames that it has played.
+pub fn a_player_gives_the_same_show(
+  notes: [Note],
+  rig: Rig,
+  sample_rate: SampleRate,
+  blocks: [Size],
+) -> (Player, Performance) {
+  claim result.1.next_start() is none and result.0.performance.sparks.is_prefix_of(result.1.sparks)
+  claim every spark in result.0.performance.sparks {
+    frame_at(spark.start, sample_rate) < blocks.sum()
+  }
+
+  claim if result.1.sparks.get(result.0.performance.sparks.size) is some(next) {
+    frame_at(next.start, sample_rate) >= blocks.sum()
+  }
+
+  player = played(notes, rig, sample_rate, blocks)
+  var whole = Performance(notes, rig)
+  _ = every_show_ends_with_every_pulse_counted(edit whole)
+  proof next_to_come(whole)
+  proof next_to_come(player.performance)
+  prove identical(whole.sparks, player.performance.sparks + player.performance.to_come())
+  (player, whole)
+}
+
+fn played(notes: [Note], rig: Rig, sample_rate: SampleRate, blocks: [Size]) -> Player {
+  claim goes_on_from(result.performance, Performance(notes, rig))
+  claim result.sample_rate == sample_rate and result.frame == blocks.sum()
+
+  var player = Player(notes, rig, sample_rate)
+  spec start = player.performance
+  for at, size in blocks {
+    invariant goes_on_from(player.performance, start)
+    invariant player.sample_rate == sample_rate and player.frame == blocks[..at].sum()
+
+    var left = List.filled(size, F32(0)), right = List.filled(size, F32(0))
+    _ = player.play(edit left, edit right)
+  }
+
+  player
 }

@@ -20,6 +20,7 @@ pub type Click {
   // A row of `size` samples for each phase.
   rows: List<F32>,
 }
+  claim @rows.size == phases * @size and @size <= 1536
 
 pub fn Click.new(sample_rate: SampleRate) -> Click {
   size = (sample_rate * 4 / 1000).round_up(16)  // About 4 ms, in whole vectors.
@@ -31,6 +32,8 @@ pub fn Click.new(sample_rate: SampleRate) -> Click {
 
   var rows = List<F32>()
   for phase in 0..phases {
+    invariant rows.size == phase * size
+
     times = List.filled_by(size, at => F64(at) - lead - F64(phase) / F64(phases))
     spike = times.map(time => (-0.5 * (time / spread).powi(2)).exp())
     dip = times.map(time => (pi * time.clamp(0.0, dip_size) / dip_size).sin().powi(2))
@@ -44,6 +47,8 @@ pub fn Click.new(sample_rate: SampleRate) -> Click {
 // Adds a click that starts `phase` 32nds of a sample after the start of `mix`.
 pub simd fn Click.add_to(self, edit mix: [F32], phase: Size, loudness: F32) {
   require phase < phases, mix.size >= @size
+
+  claim never panics
 
   row = @rows[phase * @size..][..@size]
   for at, sample in row { mix[at] += loudness * sample }

@@ -11,7 +11,7 @@ import ./melody { Melody }
 import ./pulse { Pulse }
 import ./rig { Limits, Rig, Side, Supply }
 import ./score { Note, max_pulses }
-import ./spark { Spark, Tally, are_paid_for, charge_for }
+import ./spark { Spark, Tally, are_paid_for, bursts_on, charge_for }
 import ./tower { Tower }
 import ./train { Numbered }
 import ./trains { pulses_in }
@@ -46,10 +46,37 @@ pub type Performance {
   claim if @right.upcoming is some(pulse) { @now <= pulse.start }
   claim are_paid_for(@sparks, @rig.supply)
     and is_left_over(@charge.total(), @sparks, @now, @rig.supply)
+  claim @left.coil.history() == bursts_on(:left, @sparks)
+    and @right.coil.history() == bursts_on(:right, @sparks)
   claim @counted.describes(@sparks)
   claim @counted.total() + @all_dropped() + @pending()
     == @score.sum(note => note.pulse_count())
     <= max_pulses
+
+// The sparks that `next` will return, from now until the end.
+pub spec fn Performance.to_come(self) -> [Spark] {
+  opaque
+
+  decreases @pending()
+
+  (fired, later) = @stepped() else return []
+  spark = fired else return []
+  [spark] + later.to_come()
+}
+
+// `next`, on a copy. It's only here for proofs, which can't call a method that edits.
+fn Performance.stepped(take self) -> (Spark?, Performance)? {
+  claim if result is some((spark, _)) { spark?.start == (old self).next_start() }
+  claim if result is some((spark, later)) and spark is not none {
+    later.pending() < (old self).pending()
+  }
+
+  spark = @next()
+  (spark, self)
+}
+
+// Every spark in the show, whether or not it has been fired yet.
+pub spec fn Performance.show(self) -> [Spark] { @sparks + @to_come() }
 
 // The melody's sparks in the whole show: those that have been fired, and then those that will be.
 pub spec fn Performance.melody(self) -> [Spark] {
@@ -61,13 +88,28 @@ pub spec fn Performance.melody_to_come(self) -> [Spark] {
 }
 
 // How many pulses have yet to be fired or dropped.
-pub spec fn Performance.pending(self) -> Int { @left.pending() + @right.pending() }
+pub spec fn Performance.pending(self) -> Int {
+  claim result >= 0
+
+  @left.pending() + @right.pending()
+}
 
 spec fn Performance.all_dropped(self) -> Int { @left.all_dropped() + @right.all_dropped() }
 
 // How many pulses have been altered so far.
 pub spec fn Performance.altered(self) -> Int {
+  claim 0 <= result <= max_pulses
+
   @counted.melody.altered + @counted.accompaniment.altered + @all_dropped()
+}
+
+// Whether a performance is another one, at the same point or further on.
+pub spec fn goes_on_from(now: Performance, then: Performance) -> Bool {
+  now.score == then.score
+    and now.rig == then.rig
+    and now.altered() >= then.altered()
+    and identical(now.show(), then.show())
+    and identical(now.melody(), then.melody())
 }
 
 // The notes can be in any order. This takes all of the memory that the performance will need.
@@ -165,6 +207,7 @@ pub fn Performance.next(edit self) -> Spark? {
     @rig,
   )
   proof pays_for(spark, @sparks, (old @charge).total(), old @now, @charge.total(), @rig.supply)
+  proof is_on_one_tower(spark, @sparks)
   proof is_on_time(spark, pulse, tower.notes, @score, @rig)
   @counted.add(spark, @sparks)
   @sparks = proof_only(@sparks + [spark])

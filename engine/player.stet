@@ -1,7 +1,7 @@
 // Turns a performance into stereo audio, with a channel for each tower.
 
 import ./click { Click, SampleRate, phases }
-import ./performance { Performance }
+import ./performance { Performance, goes_on_from }
 import ./rig { Rig }
 import ./score { Note }
 import ./spark { Spark }
@@ -37,9 +37,20 @@ pub type Player {
   silent_from: Size = 0,
   altered_reported: Size = 0,
 }
+  claim @left_page.size == page_size + @click.size and @right_page.size == @left_page.size
+  claim @altered_reported <= @performance.altered()
+
+  // A spark is fired in the block that holds its time, and neither before nor after.
+  claim every spark in @performance.sparks { frame_at(spark.start, @sample_rate) < @frame }
+  claim if @performance.next_start() is some(start) { @frame <= frame_at(start, @sample_rate) }
+
+pub spec fn frame_at(micros: Int, sample_rate: Int) -> Int { micros * sample_rate / 1_000_000 }
 
 // The notes can be in any order. This takes all of the memory that playing will need.
 pub fn Player.new(notes: [Note], rig: Rig = Rig {}, sample_rate: SampleRate = 48_000) -> Player {
+  claim identical(result.performance, Performance(notes, rig))
+  claim result.sample_rate == sample_rate and result.frame == 0
+
   click = Click(sample_rate)
   Player {
     performance: Performance(notes, rig),
@@ -53,20 +64,33 @@ pub fn Player.new(notes: [Note], rig: Rig = Rig {}, sample_rate: SampleRate = 48
 
 // Fills both channels with the next samples, from -1 to 1. After the last spark it plays silence.
 pub fn Player.play(edit self, edit left: [F32], edit right: [F32]) -> Block {
-  require left.size == right.size
+  require left.size == right.size, @frame + left.size <= 1 << 56
 
   claim never allocates
   claim never frees
+  claim never panics
+  claim terminates
+  claim @frame == old @frame + left.size and @sample_rate == old @sample_rate
+  claim goes_on_from(@performance, old @performance)
+
+  // Each altered pulse is reported in just one block.
+  claim old @altered_reported + result.altered == @altered_reported == @performance.altered()
 
   var block = Block {}, done = 0
   while done < left.size {
+    invariant 0 <= done <= left.size
+      and @frame == old @frame + done
+      and @sample_rate == old @sample_rate
+    invariant goes_on_from(@performance, old @performance)
+      and @altered_reported == old @altered_reported
+    decreases left.size - done
+
     from = @frame % page_size
     count = min(left.size - done, page_size - from)
     @mix_until(@frame + count, edit block)
     copy_clipped(@left_page[from..from + count], edit left[done..done + count])
     copy_clipped(@right_page[from..from + count], edit right[done..done + count])
     done += count
-    @frame += count
     if from + count == page_size {
       turn_page(edit @left_page)
       turn_page(edit @right_page)
@@ -82,26 +106,46 @@ pub fn Player.play(edit self, edit left: [F32], edit right: [F32]) -> Block {
 // Whether the last click has died away, and every altered pulse has been reported in a block.
 pub fn Player.is_finished(self) -> Bool {
   claim never allocates
+  claim never panics
 
   @performance.next_start() is none
     and @frame >= @silent_from
     and @altered_reported == @performance.tally().altered()
 }
 
-// Mixes in the sparks that start before the frame `end`, which is at most the end of the page.
+// Moves on to the frame `end`, at most the end of the page, and mixes in the sparks on the way.
 fn Player.mix_until(edit self, end: Size, edit block: Block) {
+  proved require @frame <= end <= (@frame / page_size + 1) * page_size
+
+  claim never panics
+  claim terminates
+  claim @frame == end
+    and @sample_rate == old @sample_rate
+    and @altered_reported == old @altered_reported
+  claim goes_on_from(@performance, old @performance)
+
   while @performance.next_start() is some(start) {
+    invariant goes_on_from(@performance, old @performance)
+    invariant every spark in @performance.sparks { frame_at(spark.start, @sample_rate) < end }
+    invariant @left_page.size == page_size + @click.size and @right_page.size == @left_page.size
+    decreases @performance.pending()
+
     position = position_of(start, @sample_rate)
     frame = position / phases
-    if frame >= end { return }
+    prove frame == frame_at(start, @sample_rate)
+    if frame >= end { break }
 
+    spec before = @performance
     spark = @performance.next() else panic("a spark was announced")
+    prove identical(before.to_come(), [spark] + @performance.to_come())
     edit page = if spark.tower is :left { @left_page } else { @right_page }
     loudness = F32(spark.length / @longest_reach)
     @click.add_to(edit page[frame % page_size..], position % phases, loudness)
     @silent_from = frame + @click.size
     block.record(spark)
   }
+
+  @frame = end
 }
 
 fn Block.record(edit self, spark: Spark) {

@@ -1,6 +1,7 @@
 // What comes out of a performance.
 
 import ./charge { Strength, full_strength }
+import ./coil { Burst }
 import ./rig { Rig, Side, Supply, Width }
 import ./score { Note, Part, max_pulses, ticks_per_micro }
 
@@ -37,6 +38,13 @@ pub spec fn Spark.keeps_time(self, score: [Note], rig: Rig) -> Bool {
     and note.has_beat_at(@due)
     and 0 <= nudge <= rig.limits(@tower).max_nudge
     and 2 * nudge * ticks_per_micro <= note.period()
+}
+
+// When each of one tower's sparks had it switched on.
+pub spec fn bursts_on(side: Side, sparks: [Spark]) -> [Burst] {
+  sparks
+    .filter(spark => spark.tower == side)
+    .map(spark => Burst { start: spark.start, width: spark.width })
 }
 
 // Whether each run of sparks took no more than a full supply holds, and gained meanwhile.

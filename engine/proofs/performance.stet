@@ -18,9 +18,18 @@ proof fn is_on_time(spark: Spark, pulse: Pulse, notes: [Numbered], score: [Note]
   }
 }
 
+proof fn is_on_one_tower(spark: Spark, earlier: [Spark]) {
+  claim every side: Side {
+    bursts_on(side, earlier + [spark])
+      == bursts_on(side, earlier)
+        + if side == spark.tower { [Burst { start: spark.start, width: spark.width }] } else { [] }
+  }
+}
+
 pub proof fn history_keeps_the_limits(performance: Performance, side: Side) {
   spec bursts = performance.history(side)
   spec limits = performance.limits(side)
+  claim bursts == bursts_on(side, performance.sparks) and limits == performance.rig.limits(side)
   claim is_rested(bursts, limits.rest)
     and is_within_allowance(bursts, limits.window, limits.allowance)
   claim every from: Int {
@@ -156,4 +165,10 @@ proof fn pays_for(
   }
 
   unfold are_paid_for(sparks, supply)
+}
+
+pub proof fn next_to_come(performance: Performance) {
+  claim if performance.to_come().first() is some(spark) { performance.next_start() == spark.start }
+
+  unfold performance.to_come()
 }

@@ -2,10 +2,10 @@
 
 import ./engine/coil { Burst, is_rested, is_within_allowance, time_on }
 import ./engine/division { numbered }
-import ./engine/spark { are_paid_for, bursts_on }
-import ./engine/player { frame_at }
-import ./engine/train { of_part }
 import ./engine/performance { goes_on_from, history_keeps_the_limits, next_to_come }
+import ./engine/player { frame_at }
+import ./engine/spark { are_paid_for, bursts_on }
+import ./engine/train { of_part }
 import ./sparktowers { Note, Performance, Player, Rig, SampleRate, Side, Spark, Tally }
 
 // The sparks that a caller gets from either tower keep its rest and its allowance, whatever the
@@ -57,7 +57,6 @@ pub fn every_show_ends_with_every_pulse_counted(edit performance: Performance) -
   claim result.total() == performance.score.sum(note => note.pulse_count())
 
   while performance.next_start() is not none {
-    invariant goes_on_from(performance, old performance)
     decreases performance.pending()
 
     spec before = performance
@@ -84,7 +83,6 @@ pub fn accompaniment_gives_way(
   )
 
   var first = Performance(notes, rig), second = Performance(other, rig)
-  prove identical(first.melody(), second.melody())
   _ = every_show_ends_with_every_pulse_counted(edit first)
   _ = every_show_ends_with_every_pulse_counted(edit second)
   (first, second)
@@ -140,7 +138,6 @@ pub fn a_player_gives_the_same_show(
   var whole = Performance(notes, rig)
   _ = every_show_ends_with_every_pulse_counted(edit whole)
   proof next_to_come(whole)
-  proof next_to_come(player.performance)
   prove identical(whole.sparks, player.performance.sparks + player.performance.to_come())
   (player, whole)
 }
@@ -150,11 +147,7 @@ fn played(notes: [Note], rig: Rig, sample_rate: SampleRate, blocks: [Size]) -> P
   claim result.sample_rate == sample_rate and result.frame == blocks.sum()
 
   var player = Player(notes, rig, sample_rate)
-  spec start = player.performance
-  for at, size in blocks {
-    invariant goes_on_from(player.performance, start)
-    invariant player.sample_rate == sample_rate and player.frame == blocks[..at].sum()
-
+  for size in blocks {
     var left = List.filled(size, F32(0)), right = List.filled(size, F32(0))
     _ = player.play(edit left, edit right)
   }

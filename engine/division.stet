@@ -40,6 +40,19 @@ pub fn divide(notes: [Note], rig: Rig) -> Division {
     == pulses_of(notes, :melody) + pulses_of(notes, :accompaniment)
   proof parts_come_apart(melody.left, accompaniment.left)
   proof parts_come_apart(melody.right, accompaniment.right)
+
+  // Adding up each list in turn keeps the proof short.
+  proof {
+    prove pulses_in(melody.left_out + accompaniment.left_out)
+      == pulses_in(melody.left_out) + pulses_in(accompaniment.left_out)
+    prove pulses_in(melody.left + accompaniment.left)
+      == pulses_in(melody.left) + pulses_in(accompaniment.left)
+    prove pulses_in(melody.right + accompaniment.right)
+      == pulses_in(melody.right) + pulses_in(accompaniment.right)
+    prove melody.pulses() == pulses_of(notes, :melody)
+    prove accompaniment.pulses() == pulses_of(notes, :accompaniment)
+  }
+
   Division {
     left: melody.left + accompaniment.left,
     right: melody.right + accompaniment.right,
@@ -59,8 +72,6 @@ pub fn notes_of(notes: [Note], part: Part) -> List<Numbered> {
 
   var all = List.filled_by(notes.size, number => Numbered { number, note: notes[number] })
   prove all == numbered(notes) and all.map(each => each.note) == notes
-  prove pulses_in(of_part(all, part))
-    == all.sum(each => if each.note.part == part { each.note.pulse_count() } else { 0 })
   all.retain(each => each.note.part == part)
   all
 }
@@ -165,10 +176,6 @@ fn Diary.move_to(edit self, now: Int) {
   }
 
   while @booked.get(@started) is some(note) and note.start <= now {
-    invariant every part: Part {
-      every time: Int { @voices_at(part, time) >= (old self).voices_at(part, time) }
-    }
-
     @sounding.push(note)
     @started += 1
   }
@@ -221,16 +228,6 @@ proof fn takes_a_free_voice(diary: Diary, held: [Numbered], new: Numbered) {
     diary.knows_of(held, new.note.part, new.note.start)
 
   claim fit_the_voices(held + [new])
-
-  prove every time: Int {
-    if time >= new.note.start {
-      held.count(each => each.note.start <= time < each.note.end()) < max_voices
-    }
-  } by {
-    prove held.count(each => each.note.start <= time < each.note.end())
-      <= held.count(each => time < each.note.end())
-    prove diary.voices_at(new.note.part, time) < max_voices
-  }
 }
 
 proof fn parts_come_apart(melody: [Numbered], accompaniment: [Numbered]) {

@@ -132,11 +132,6 @@ pub fn Lookahead.move_to(edit self, now: Int) {
     invariant @coming.items() + starting_with(@beyond, @melody) == to_come
     invariant every planned in @coming.items() { planned.start < now + @limits.window }
     invariant @coming_heat == @coming.items().sum(planned => planned.width)
-    invariant @beyond is not none or @melody.pending() == 0
-    invariant @melody.notes() == (old self).notes() and @melody.limits() == @limits
-    invariant @coming.capacity() == (old self).room() and @melody.dropped >= (old self).dropped()
-    invariant @melody.dropped + @coming.size + Int(@beyond is not none) + @melody.pending()
-      == (old self).dropped() + (old self).pending()
     decreases @melody.pending() + Int(@beyond is not none)
 
     spec planner = @melody
@@ -255,9 +250,6 @@ pub fn Lookahead.record(edit self, pulse: Pulse) {
   spec added = if pulse.part is :melody { 0 } else { pulse.width }
   spec windows = @windows.items()
   prove if pulse.part is :melody { ahead == [pulse.burst()] + bursts_of(later) }
-  prove if pulse.part is :melody {
-    @fired + ahead == @fired + [pulse.burst()] + bursts_of(later)
-  }
 
   proof coming_fill_the_window(
     @fired,
@@ -281,7 +273,6 @@ pub fn Lookahead.record(edit self, pulse: Pulse) {
   offset = @coming_heat - @accompaniment_heat
   while @windows.last() is some(newest) and newest.offset <= offset {
     invariant @windows.size <= windows.size and @windows.items() == windows[..@windows.size]
-    invariant @windows.capacity() == (old self).room()
     invariant every at in @windows.size..windows.size { windows[at].offset <= offset }
     decreases @windows.size
 

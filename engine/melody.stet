@@ -96,7 +96,6 @@ pub proof fn plan_keeps_the_limits(melody: Melody) {
     count_between(whole, from, from + limits.window) <= most_by_notes(melody.notes(), limits)
   }
 
-  unfold melody.plan()
   if melody.plan().size > 0 {
     spec later = melody.moved_on()
     plan_keeps_the_limits(later)

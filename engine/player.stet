@@ -81,8 +81,6 @@ pub fn Player.play(edit self, edit left: [F32], edit right: [F32]) -> Block {
     invariant 0 <= done <= left.size
       and @frame == old @frame + done
       and @sample_rate == old @sample_rate
-    invariant goes_on_from(@performance, old @performance)
-      and @altered_reported == old @altered_reported
     decreases left.size - done
 
     from = @frame % page_size
@@ -125,14 +123,10 @@ fn Player.mix_until(edit self, end: Size, edit block: Block) {
   claim goes_on_from(@performance, old @performance)
 
   while @performance.next_start() is some(start) {
-    invariant goes_on_from(@performance, old @performance)
-    invariant every spark in @performance.sparks { frame_at(spark.start, @sample_rate) < end }
-    invariant @left_page.size == page_size + @click.size and @right_page.size == @left_page.size
     decreases @performance.pending()
 
     position = position_of(start, @sample_rate)
     frame = position / phases
-    prove frame == frame_at(start, @sample_rate)
     if frame >= end { break }
 
     spec before = @performance

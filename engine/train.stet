@@ -124,9 +124,6 @@ pub proof fn loses_one_pulse(train: Train, from: Int, to: Int) {
   claim rest.pulses_between(from, to)
     == train.pulses_between(from, to) - Int(from <= train.request().due < to)
   claim if rest.next >= rest.end { rest.pulses_between(from, to) == 0 }
-
-  one_period_less(min(from * ticks_per_micro, train.end) - train.next, train.period)
-  one_period_less(min(to * ticks_per_micro, train.end) - train.next, train.period)
 }
 
 pub proof fn has_its_notes_pulses(numbered: Numbered, limits: Limits) {
@@ -137,19 +134,6 @@ pub proof fn is_never_denser(numbered: Numbered, limits: Limits, from: Int, span
   spec train = Train(numbered, limits)
   claim train.pulses_between(from, from + span) <= numbered.note.pulses_within(span)
 
-  spec before = max(0, min(from * ticks_per_micro, train.end) - train.next)
-  spec after = min((from + span) * ticks_per_micro, train.end) - train.next
   spec most = min(span, numbered.note.length) * ticks_per_micro
   prove numbered.note.pulses_within(span) == periods_in(most, train.period)
-  periods_add_up(before, most, after, train.period)
-}
-
-proof fn one_period_less(ticks: Int, period: Period) {
-  claim periods_in(ticks - period, period) == periods_in(ticks, period) - Int(ticks > 0)
-}
-
-proof fn periods_add_up(first: Int, second: Int, whole: Int, period: Period) {
-  require whole <= first + second
-
-  claim periods_in(whole, period) <= periods_in(first, period) + periods_in(second, period)
 }

@@ -4,8 +4,8 @@
 
 part proofs/trains
 
-import ./rig { Limits, Width }
 import ./coil { most_by_limits }
+import ./rig { Limits, Width }
 import ./score { Ticks, ticks_per_micro, year }
 import ./train {
   Numbered, Request, Train, has_its_notes_pulses, is_never_denser, loses_one_pulse,
@@ -176,7 +176,6 @@ pub fn Trains.advance(edit self) {
   }
 
   prove @demand == @heap.items().sum(other => other.demand)
-  prove @is_all_after(gone.next)
   @start_notes()
 }
 

@@ -38,7 +38,6 @@ pub fn Voices.push(edit self, train: Train) {
 
   var at = @size
   while at > 0 and train.is_before(@slots[(at - 1) / 2]) {
-    invariant 0 <= at <= @size and @size == old @size
     invariant is_permutation(
       @slots[..@size + 1].with_item_at(at, train),
       (old self).items() + [train],

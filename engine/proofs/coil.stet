@@ -23,10 +23,10 @@ pub proof fn time_on_is_within_allowance(bursts: [Burst], limits: Limits, from: 
   spec to = from + limits.window
   if bursts.find_where(burst => burst.start < from < burst.start + burst.width) is some(cut) {
     spec opens = bursts[cut].start
-    prove every i in 0..cut { bursts[i].start + bursts[i].width <= opens }
-    prove every i in cut + 1..bursts.size { bursts[i].start >= from }
-    on_for_no_longer_than(bursts, limits.rest, opens + limits.window, to)
+
+    // The earlier window gains this much at its start, and loses no more than that at its end.
     prove time_on(bursts, opens, from) >= from - opens
+    on_for_no_longer_than(bursts, limits.rest, opens + limits.window, to)
     prove time_on(bursts, opens, to) == time_on(bursts, opens, from) + time_on(bursts, from, to)
     prove time_on(bursts, opens, to)
       == time_on(bursts, opens, opens + limits.window) + time_on(bursts, opens + limits.window, to)
@@ -46,8 +46,6 @@ proof fn on_for_no_longer_than(bursts: [Burst], rest: Int, from: Int, to: Int) {
   if bursts.last() is some(last) {
     spec earlier = bursts[..bursts.size - 1]
     on_for_no_longer_than(earlier, rest, from, min(to, last.start))
-    prove every burst in earlier { burst.start + burst.width <= last.start }
-    prove time_on(earlier, from, to) == time_on(earlier, from, min(to, last.start))
   }
 }
 
@@ -70,9 +68,6 @@ proof fn limits_bound_the_count(bursts: [Burst], limits: Limits, from: Int) {
 
   claim count_between(bursts, from, from + limits.window) <= most_by_limits(limits)
 
-  prove count_between(bursts, from, from + limits.window)
-    <= heat_between(bursts, from, from + limits.window)
-
   are_spread_out(bursts, limits.rest, from, from + limits.window)
 }
 
@@ -83,13 +78,7 @@ proof fn are_spread_out(bursts: [Burst], rest: Int, from: Int, to: Int) {
 
   if bursts.last() is some(last) {
     spec earlier = bursts[..bursts.size - 1]
-    prove every burst in earlier { burst.start < last.start - rest }
     are_spread_out(earlier, rest, from, min(to, last.start - rest))
-    prove count_between(earlier, from, to)
-      == count_between(earlier, from, min(to, last.start - rest))
-    prove count_between(bursts, from, to)
-      == count_between(earlier, from, to) + Int(from <= last.start < to)
-    if last.start < from { prove count_between(earlier, from, to) == 0 }
   }
 }
 

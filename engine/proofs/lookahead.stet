@@ -50,10 +50,6 @@ pub proof fn are_in_order(fired: [Burst], to_come: [Pulse], limits: Limits, room
   require are_playable(fired + bursts_of(to_come), limits, room)
 
   claim every pulse in to_come { to_come[0].start <= pulse.start }
-
-  spec booked = fired + bursts_of(to_come)
-  prove is_rested(booked, limits.rest)
-  prove every at in 0..to_come.size { booked[fired.size + at].start == to_come[at].start }
 }
 
 proof fn fit_in_a_window(
@@ -96,11 +92,8 @@ proof fn coming_fill_the_window(
     <= limits.allowance
 
   spec to = now + limits.window
-  fit_in_a_window(fired, coming, rest, now, limits, room)
   prove booked == fired + bursts_of(coming) + bursts_of(rest)
-  are_in_order(fired + bursts_of(coming), rest, limits, room)
   prove heat_between(fired, now, to) == 0 and heat_between(bursts_of(rest), now, to) == 0
-  prove heat_between(bursts_of(coming), now, to) == coming.sum(pulse => pulse.width)
 }
 
 proof fn stay_hottest(
@@ -130,21 +123,6 @@ proof fn oldest_can_go(
     windows[0].start + span <= now
 
   claim are_hottest(windows[1..], base, fired, booked, now, span)
-
-  unfold are_hottest(windows, base, fired, booked, now, span)
-  unfold are_hottest(windows[1..], base, fired, booked, now, span)
-}
-
-// A window that opens after the last fired pulse is no hotter than the one that opens now.
-proof fn holds_only_melody(fired: [Burst], ahead: [Burst], from: Int, now: Int, span: Int) {
-  require from <= now, every burst in fired { burst.start < from }
-  require every burst in ahead { now <= burst.start }
-
-  claim heat_between(fired + ahead, from, from + span)
-    <= heat_between(fired + ahead, now, now + span)
-
-  prove heat_between(fired, from, from + span) == 0
-  prove heat_between(ahead, from, from + span) <= heat_between(ahead, now, now + span)
 }
 
 proof fn first_is_hottest(
@@ -168,15 +146,7 @@ proof fn first_is_hottest(
     if now - span < from <= now {
       heat_between(booked, from, from + span) <= max(hottest, heat_between(booked, now, now + span))
     }
-  } by {
-    unfold are_hottest(windows, base, fired, booked, now, span)
-    if every burst in fired { burst.start < from } {
-      holds_only_melody(fired, ahead, from, now, span)
-    }
   }
-
-  unfold are_hottest(windows, base, fired, booked, now, span)
-  unfold are_playable(booked, limits, room)
 }
 
 proof fn has_a_place(
@@ -201,16 +171,9 @@ proof fn has_a_place(
   claim if fired.last() is some(last) { last.start + last.width <= new.start }
 
   spec from = new.start + 1 - span
-  spec booked = fired + [new] + later
-  unfold are_hottest(windows, base, fired, fired + ahead, new.start, span)
-  unfold are_playable(booked, limits, room)
   prove windows.count(window => from <= window.start) == windows.size
   prove fired.count(burst => from <= burst.start) == count_between(fired, from, from + span)
-  prove count_between(fired, from, from + span) < count_between(booked, from, from + span)
-  prove fired.count(burst => new.start <= burst.start) == 0
   prove windows.count(window => new.start <= window.start) == 0
-  prove booked[fired.size] == new
-    and if fired.size > 0 { booked[fired.size - 1] == fired[fired.size - 1] }
 }
 
 // A new pulse's window replaces those at the end of the queue that are no hotter. `added` is the
@@ -244,7 +207,6 @@ proof fn takes_its_place(
   claim are_open(queue, now, span)
     and are_hottest(queue, base + added, fired + [new], after, now, span)
 
-  unfold are_hottest(windows, base, fired, before, now, span)
   prove every from: Int {
     if now - span < from <= now {
       heat_between(after, from, from + span) == heat_between(before, from, from + span) + added
@@ -261,23 +223,4 @@ proof fn takes_its_place(
     prove windows[..kept].count(each => from <= each.start)
       <= windows.count(each => from <= each.start)
   }
-
-  prove every from: Int {
-    if now - span < from <= now {
-      is_outlasted(queue, from, heat_between(after, from, from + span) - (base + added))
-    }
-  } by {
-    spec offset = heat_between(before, from, from + span) - base
-    prove queue[kept] == window
-    if every burst in fired { burst.start < from } {
-      holds_only_melody(fired, ahead, from, now, span)
-    } else {
-      prove is_outlasted(windows, from, offset)
-      if windows.find_where(each => from <= each.start and offset <= each.offset) is some(at) {
-        prove at >= kept or queue[at] == windows[at]
-      }
-    }
-  }
-
-  unfold are_hottest(queue, base + added, fired + [new], after, now, span)
 }

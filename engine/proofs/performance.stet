@@ -8,14 +8,6 @@ proof fn is_on_time(spark: Spark, pulse: Pulse, notes: [Numbered], score: [Note]
   require spark.part == pulse.part, spark.start == pulse.start
 
   claim spark.keeps_time(score, rig)
-
-  spec limits = rig.limits(spark.tower)
-  unfold pulse.is_from(notes, limits)
-  if notes.first_where(each => each.note.part == pulse.part and pulse.request.is_from(each, limits))
-      is some(source) {
-    unfold pulse.request.is_from(source, limits)
-    unfold spark.keeps_time(score, rig)
-  }
 }
 
 proof fn is_on_one_tower(spark: Spark, earlier: [Spark]) {
@@ -37,8 +29,6 @@ pub proof fn history_keeps_the_limits(performance: Performance, side: Side) {
   } by {
     time_on_is_within_allowance(bursts, limits, from)
   }
-
-  cases side
 }
 
 // The sparks that two towers' plans would make with no accompaniment, from a reserve that holds
@@ -103,9 +93,7 @@ proof fn keeps_the_melody(
     },
   )
 
-  unfold powered(left, right, stored, now, rig)
   if not is_melody {
-    unfold powered(left, right, charged, pulse.start, rig)
     if left.size > 0 {
       waits_add_up(stored, pulse.start - now, left[0].start - pulse.start, rig)
     }
@@ -150,25 +138,8 @@ proof fn pays_for(
 
   spec sparks = earlier + [spark]
   claim are_paid_for(sparks, supply) and is_left_over(after, sparks, spark.start, supply)
-
-  unfold is_left_over(before, earlier, then, supply)
-  prove every first in 0..sparks.size {
-    charge_for(sparks[first..]) + after
-      <= 2 * supply.reserve * 1000 + (spark.start - sparks[first].start) * supply.recharge
-  } by {
-    prove identical(sparks[first..], earlier[first..] + [spark])
-  }
-
-  unfold are_paid_for(earlier, supply)
-  prove every last in 0..earlier.size {
-    every first in 0..=last { identical(sparks[first..last + 1], earlier[first..last + 1]) }
-  }
-
-  unfold are_paid_for(sparks, supply)
 }
 
 pub proof fn next_to_come(performance: Performance) {
   claim if performance.to_come().first() is some(spark) { performance.next_start() == spark.start }
-
-  unfold performance.to_come()
 }

@@ -53,9 +53,6 @@ proof fn is_from_the_whole(pulse: Pulse, notes: [Numbered], limits: Limits) {
   require pulse.is_from(of_part(notes, :melody), limits)
 
   claim pulse.is_from(notes, limits)
-
-  unfold pulse.is_from(of_part(notes, :melody), limits)
-  unfold pulse.is_from(notes, limits)
 }
 
 proof fn fits_in(lookahead: Lookahead, new: Burst, accompaniment: Trains) {
@@ -91,8 +88,6 @@ proof fn rests_between(fired: [Burst], new: Burst, ahead: [Burst], rest: Int) {
   require every burst in ahead { new.start + new.width + rest <= burst.start }
 
   claim is_rested(fired + [new] + ahead, rest)
-
-  prove every at in 0..ahead.size { (fired + ahead)[fired.size + at] == ahead[at] }
 }
 
 proof fn is_let_through(fired: [Burst], new: Burst, to_come: [Pulse], limits: Limits, room: Int) {
@@ -105,11 +100,7 @@ proof fn is_let_through(fired: [Burst], new: Burst, to_come: [Pulse], limits: Li
   claim if to_come.first() is some(next) { new.start + new.width + limits.rest <= next.start }
 
   spec booked = fired + [new] + bursts_of(to_come)
-  unfold are_playable(booked, limits, room)
-  prove count_between(booked, from, from + limits.window) <= room
   prove heat_between(booked, from, from + limits.window) <= limits.allowance
-  prove booked[fired.size] == new
-    and if to_come.size > 0 { booked[fired.size + 1] == to_come[0].burst() }
 }
 
 proof fn are_still_few_enough(
@@ -130,6 +121,4 @@ proof fn are_still_few_enough(
   require are_few_enough(before, extra(pulse), melody, accompaniment)
 
   claim are_few_enough(after, [], melody, accompaniment)
-
-  prove if pulse.part is :melody { after == before }
 }

@@ -95,13 +95,9 @@ proof fn stay_on_their_beats(
 
   claim are_from(heap, notes, limits)
 
-  prove ([top] + others)[0] == top
-
   if notes.first_where(each => top.is_from(each, limits)) is some(source) {
     stays_on_its_beat(top, source, limits)
   }
-
-  prove are_from(after_top(top, others), notes, limits)
 }
 
 proof fn top_moves_on(top: Train, others: [Train], heap: [Train], from: Int, to: Int) {
@@ -114,6 +110,7 @@ proof fn top_moves_on(top: Train, others: [Train], heap: [Train], from: Int, to:
   claim between(heap, from, to)
     == between([top] + others, from, to) - Int(from <= top.request().due < to)
 
+  // The other trains are only reordered.
   loses_one_pulse(top, from, to)
 }
 
@@ -141,5 +138,4 @@ proof fn has_a_voice(queue: [Train], started: Size, heap: [Train]) {
 
   prove lasting_past(heap, time) == heap.size
   prove lasting_past(queue[..started], time) == sounding_at(queue[..started], time)
-  prove sounding_at(queue[..started], time) < sounding_at(queue, time)
 }

@@ -27,6 +27,9 @@ pub fn Charge.wait(edit self, micros: Size) {
   // No charge comes from nowhere.
   claim @melody + @accompaniment <= old @melody + old @accompaniment + micros * @supply.recharge
 
+  // None is lost either, until both reserves are full.
+  claim @total() == min((old self).total() + micros * @supply.recharge, 2 * @supply.reserve * 1000)
+
   // The melody gets all that it has room for, whatever the accompaniment has used.
   claim @melody == min(old @melody + micros * @supply.recharge, @supply.reserve * 1000)
 

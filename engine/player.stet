@@ -105,6 +105,9 @@ pub fn Player.play(edit self, edit left: [F32], edit right: [F32]) -> Block {
 pub fn Player.is_finished(self) -> Bool {
   claim never allocates
   claim never panics
+  claim if result {
+    @performance.pending() == 0 and @altered_reported == @performance.altered()
+  }
 
   @performance.next_start() is none
     and @frame >= @silent_from

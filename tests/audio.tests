@@ -59,7 +59,12 @@ test "blocks of any size give the clicks laid end to end in one buffer" (
   heard = record(Player(given.notes, given.rig, sample_rate), block_size)
   expect heard.blocks.sum(block => block.altered) == outcome.tally.altered()
 
+  // The audio ends with the block in which the last click does.
   click = Click(sample_rate)
+  end = outcome.sparks.last().map(spark => spark.start * sample_rate / 1_000_000 + click.size)
+    else 0
+  expect heard.left.size == end.round_up(block_size)
+
   for side in Side.all {
     var mix = List.filled(heard.left.size, F32(0)), longest = List.filled(heard.blocks.size, 0.0)
     for spark in outcome.sparks.filter(spark => spark.tower == side) {

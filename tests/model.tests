@@ -140,17 +140,18 @@ fn place(all: [Wish], fixed: [Spark], tower: Side, part: Part, limits: Limits) -
   sparks
 }
 
-// Gives each spark its strength and length, recharging a microsecond at a time.
+// Gives each spark its strength and length, recharging a microsecond at a time until full.
 fn power(edit sparks: List<Spark>, rig: Rig) {
   full = rig.supply.reserve * 1000
   var stored = [full, full], now = 0
   for edit spark in sparks {
-    while now < spark.start {
+    while now < spark.start and stored != [full, full] {
       stored[0] += rig.supply.recharge
       stored = [min(stored[0], full), min(stored[1] + max(stored[0] - full, 0), full)]
       now += 1
     }
 
+    now = spark.start
     edit own = stored[if spark.part is :melody { 0 } else { 1 }]
     spark.strength = min(1000, min(1000 * own / (full / 2), own / spark.width))
     own -= spark.width * spark.strength
@@ -214,5 +215,20 @@ test "big chords on twin towers agree with the plain scheduler" (seed: u32) {
   })
 
   limits = Limits { allowance: each(5000, 50_000) }
+  expect_agreement(Scene { notes, rig: Rig { left: limits, right: limits } })
+}
+
+test "low notes that last for seconds, in long windows, agree with the plain scheduler" (
+  seed: u32,
+) {
+  var rng = random.new(seed)
+  notes = List.filled_by(rng.below(8), _ => Note {
+    start: rng.below(4_000_000),
+    length: rng.below(4_000_000),
+    key: rng.below(12),
+    part: if rng.below(2) == 0 { :melody } else { :accompaniment },
+  })
+
+  limits = Limits { window: 1 + rng.below(3_000_000), allowance: 1 + rng.below(3000) }
   expect_agreement(Scene { notes, rig: Rig { left: limits, right: limits } })
 }

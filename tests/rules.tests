@@ -1,6 +1,6 @@
 // Checks the rules in NOTES.md on the sparks alone, with no thought for how they were scheduled.
 
-import sparktowers { Note, Performance, Player, Rig, SampleRate, Side }
+import sparktowers { Note, Performance, Player, Rig, SampleRate, Side, Spark }
 import ./scenes { Texture, perform, scene }
 
 test "crowded scenes alter both parts in every way, and leave some pulses intact" {
@@ -45,6 +45,11 @@ test "the melody can't tell that the accompaniment is there" (seed: u32) {
   alone = perform(muted, given.rig)
   expect together.sparks.filter(spark => spark.part is :melody) == alone.sparks
   expect together.tally.melody == alone.tally.melody
+
+  // Taking the accompaniment out of the list changes only the notes' numbers.
+  numbers = List.filled_by(muted.size, at => at).filter(at => muted[at].part is :melody)
+  solo = perform(numbers.map(at => muted[at]), given.rig)
+  expect solo.sparks.map(spark => Spark { ..spark, note: numbers[spark.note] }) == alone.sparks
 }
 
 test "every pulse stays near its own beat, whatever befell the ones before" (seed: u32) {

@@ -58,16 +58,21 @@ Each number's range is in its type. Check one from outside with `Key.of(n)`, `Mi
 On one core, an hour of six voices (7.4 million pulses) plays in about a second, and all 32 voices play some 600 times faster than real time. test/long_show.stet measures this. The melody is planned a window ahead, so with a window of many seconds, the first block takes longer than the rest.
 
 ## How sure it is
-**Proved, for every score and rig:**
-- The sparks that a `Performance` returns for a tower are always at least its rest apart, and those that start in any one window add up to no more than its allowance (proved.stet). An interlock checks this on every pulse, and would panic rather than let a bad one through. That the scheduler never trips it is only tested.
-- `Player.play` never allocates or frees memory, and `Performance.next` never allocates.
-- One draw on the supply takes exactly the pulse's charge, from its own part's reserve. One recharge fills the melody's reserve first, and adds no more than the rate allows. That these add up over a show is only tested.
+**Proved, for every score and rig.** The laws are in proved.stet, and hold for a `Player` as they do for a `Performance`.
+- **Rest and heat.** A tower's sparks are at least its rest apart. It's on for no longer than its allowance in any window, even one that cuts through a pulse.
+- **A show doesn't stop short.** Once it's set up, playing never panics, every call returns, and a `Performance` comes to its last spark. So the interlock, which still checks each pulse, never trips. `play` does have to be given two buffers of the same size, and at most 2^56 frames in all.
+- **Accompaniment gives way.** Two scores with the same melody notes, at the same positions in their lists, give the very same melody sparks, whatever their accompaniment.
+- **A nudge shifts nothing else.** Every spark is due a whole number of periods after its note's start, and before its end. It starts no earlier than that, and no later than `max_nudge` and half a period allow.
+- **The supply.** No run of sparks takes more than both reserves hold, plus what's put back meanwhile.
+- **The counts.** Each part's counts of intact, nudged, narrowed and weakened pulses are those of its sparks. At the end, the sparks and the dropped pulses add up to just what the score asked for.
+- **Blocks.** A `Player` fires the same sparks as a `Performance`, for blocks of any sizes, and each in the block that holds its time.
+- **Memory.** `Player.play` never allocates or frees, and `Performance.next` never allocates.
 
-**Only tested,** on crowded random scores, and against a plain scheduler in tests/model.tests:
-- A tower's time on is within the allowance when a window cuts through a pulse, too.
-- The melody's sparks are the same with and without accompaniment.
-- A nudge never shifts the later pulses of its note.
-- Each pulse is counted once, and is altered just as the plain scheduler would alter it.
-- The audio has a click for each spark, and is the same for any size of block.
+**Only tested.** The proofs would allow a scheduler that dropped pulses for no reason. They end at the sparks, and take each key's period from the code's own table. So these are left to tests:
+- Which tower gets each note, and that a pulse is altered only when and as much as it has to be. tests/model.tests compares every spark and count with a plain scheduler that shares no code with the real one, on crowded, sparse and slow random scores. That also covers a spark's wanted width, its length, and which part a dropped pulse is counted for.
+- That each key is in tune, which is tried for all 128.
+- That the melody's counts don't depend on the accompaniment, and nor do its sparks if taking the accompaniment out renumbers the notes.
+- The audio: it has a click for each spark, at that spark's time, ends after the last, and is the same for any size of block.
+- That setting up succeeds. It's checked at run time that a score asks for at most 2^56 pulses.
 
-The division of notes between the towers, and the pitch that's heard, are tested by examples. The sound and the sparks' lengths are plausible, but weren't measured against a real coil.
+The sound and the sparks' lengths are plausible, but weren't measured against a real coil.

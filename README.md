@@ -75,4 +75,6 @@ On one core, an hour of six voices (7.4 million pulses) plays in about a second,
 - The audio: it has a click for each spark, at that spark's time, ends after the last, and is the same for any size of block.
 - That setting up succeeds. It's checked at run time that a score asks for at most 2^56 pulses.
 
+slow/importer.sh checks that a program which imports the package can be proved too. That takes a minute or two the first time.
+
 The sound and the sparks' lengths are plausible, but weren't measured against a real coil.

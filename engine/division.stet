@@ -77,7 +77,13 @@ pub fn notes_of(notes: [Note], part: Part) -> List<Numbered> {
 }
 
 pub spec fn numbered(notes: [Note]) -> [Numbered] {
-  range_list(0, notes.size).map(number => Numbered { number, note: notes[number] })
+  require notes.size <= 1 << 56
+
+  claim result.size == notes.size
+  claim every number, each in result { each.number == number and each.note == notes[number] }
+
+  last = notes.last() else return []
+  numbered(notes[..notes.size - 1]) + [Numbered { number: notes.size - 1, note: last }]
 }
 
 pub fn divide_melody(take melody: List<Numbered>, rig: Rig) -> Division {

@@ -114,8 +114,6 @@ pub spec fn goes_on_from(now: Performance, then: Performance) -> Bool {
 
 // The notes can be in any order. This takes all of the memory that the performance will need.
 pub fn Performance.new(notes: [Note], rig: Rig = Rig {}) -> Performance {
-  require notes.sum(note => note.pulse_count()) <= max_pulses
-
   // Nothing but the melody's notes and the rig goes into the melody's sparks.
   spec alone = divide_melody(notes_of(notes, :melody), rig)
   claim identical(
@@ -131,6 +129,11 @@ pub fn Performance.new(notes: [Note], rig: Rig = Rig {}) -> Performance {
   claim result.score == notes and result.rig == rig and result.sparks.size == 0
   claim every side: Side {
     result.limits(side) == rig.limits(side) and result.history(side).size == 0
+  }
+
+  // As a `require`, this would warn each caller that it takes a pass over the notes.
+  if notes.sum(note => note.pulse_count()) > max_pulses {
+    panic("a score asks for at most 2^56 pulses")
   }
 
   division = divide(notes, rig)

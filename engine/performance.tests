@@ -68,3 +68,9 @@ test "a score may ask for as many pulses as a count can hold" {
   expect performance.next() is not none and performance.left_out.size == most - 16
   expect performance.tally().altered() >= (most - 16) * endless.pulse_count()
 }
+
+test "a repeated note that lasts a whole number of periods doesn't collide with itself" {
+  (_, tally) =
+    perform(List.filled_by(8, i => Note { start: i * 500_000, length: 500_000, key: 57 }))
+  expect tally.melody == Counts { intact: 8 * 110 }
+}

@@ -27,9 +27,10 @@ pub const ticks_per_micro = 1 << 16
 pub type Ticks = Int where 0 <= it <= 3 * year * ticks_per_micro
 pub type Period = Int where ticks_per_micro <= it <= 1_000_000 * ticks_per_micro
 
+// These are rounded up, or a beat that belongs at a note's end could fall just inside the note.
 const periods: List<Period> = List.filled_by(128, key => {
   hertz = 440.0 * (F64(key - 69) / 12.0).exp2()
-  (1_000_000.0 * F64(ticks_per_micro) / hertz).round().to_int() else panic("a period is finite")
+  (1_000_000.0 * F64(ticks_per_micro) / hertz).ceil().to_int() else panic("a period is finite")
 })
 
 internal fn Note.end(self) -> Int { @start + @length }

@@ -12,7 +12,7 @@ data Numbered { number: Int, note: Note }
 
 fn period_of(note: Note) -> Int {
   hertz = 440.0 * (F64(note.key - 69) / 12.0).exp2()
-  (1e6 * F64(ticks) / hertz).round().to_int() else panic("it's finite")
+  (1e6 * F64(ticks) / hertz).ceil().to_int() else panic("it's finite")
 }
 
 fn width_of(note: Note, limits: Limits) -> Int { (limits.full_width * note.velocity + 126) / 127 }

@@ -74,3 +74,15 @@ test "a repeated note that lasts a whole number of periods doesn't collide with 
     perform(List.filled_by(8, i => Note { start: i * 500_000, length: 500_000, key: 57 }))
   expect tally.melody == Counts { intact: 8 * 110 }
 }
+
+test "a trill that's too hot is narrowed, and doesn't stutter" {
+  trill = List.filled_by(80, i => Note { start: i * 25_000, length: 24_500, key: 96 + i % 2 * 2 })
+  expect perform(trill).1.melody.dropped == 0
+}
+
+test "every note of a hot scale is heard, in a window that holds several" {
+  limits = Limits { window: 1_000_000, allowance: 50_000 }
+  scale = List.filled_by(32, i => Note { start: i * 125_000, length: 120_000, key: 84 + i % 8 })
+  (sparks, _) = perform(scale, Rig { left: limits, right: limits })
+  expect Set.of(sparks.map(spark => spark.note)).size == 32
+}

@@ -1,6 +1,7 @@
 // Checks the rules in NOTES.md on the sparks alone, with no thought for how they were scheduled.
 
-import sparktowers { Note, Performance, Player, Rig, SampleRate, Side, Spark }
+import random
+import sparktowers { Limits, Note, Part, Performance, Player, Rig, SampleRate, Side, Spark }
 import ./scenes { Texture, perform, scene }
 
 test "crowded scenes alter both parts in every way, and leave some pulses intact" {
@@ -80,6 +81,42 @@ test "no run of sparks takes more than the supply stores and gains meanwhile" (s
       taken += spark.width * spark.strength
       expect taken <= 2 * supply.reserve * 1000 + (spark.start - first.start) * supply.recharge
     }
+  }
+}
+
+// One note after another, far enough apart that no pulse is nudged.
+fn random_line(edit rng: random.Rng, part: Part) -> List<Note> {
+  var notes = List<Note>(), start = 0
+  for _ in 0..1 + rng.below(20) {
+    length = 1 + rng.below(if rng.below(4) == 0 { 40_000 } else { 8000 })
+    notes.push(Note { start, length, key: 60 + rng.below(40), velocity: 32 + rng.below(96), part })
+    start += length + 250 + rng.below(2) * rng.below(10_000)
+  }
+
+  notes
+}
+
+test "heat costs a line no pulses, and narrows only its hot passages, in proportion" (seed: u32) {
+  var rng = random.new(seed)
+  notes = random_line(edit rng, each(Part.all))
+  window = 1 + rng.below(if rng.below(2) == 0 { 10_000 } else { 200_000 })
+  cool = Limits { window, allowance: 60_000_000 }
+  asked = perform(notes, Rig { left: cool, right: cool }).sparks
+
+  // What's asked for in the window that starts on each pulse.
+  heats = asked.map(first => {
+    asked.filter(spark => 0 <= spark.due - first.due < window).sum(spark => spark.wanted_width)
+  })
+
+  hottest = heats.max() else panic("there's a note")
+  limits = Limits { window, allowance: hottest * (10 + rng.below(110)) / 100 }
+  sparks = perform(notes, Rig { left: limits, right: limits }).sparks
+  expect sparks.size == notes.sum(note => note.pulse_count())
+
+  hot_starts = List.filled_by(asked.size, at => at).filter(at => heats[at] > limits.allowance)
+  for spark in sparks {
+    expect spark.width >= min(spark.wanted_width, spark.wanted_width * limits.allowance / hottest)
+    expect spark.is_narrowed() == hot_starts.any(at => 0 <= spark.due - asked[at].due < window)
   }
 }
 

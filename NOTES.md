@@ -19,7 +19,7 @@
 - A note stays on one tower: the one that would be under less strain, in time or heat, while it sounds. The left wins a tie, and strains within a part in ten billion are tied. Each tower has 8 voices for each part.
 - A pulse is only ever nudged later, and by no more than half of its note's period.
 - Within a part, pulses go in the order that they're due, and then in the order of their notes in the score.
-- Notes that ask for too much heat are all narrowed in proportion, so that they get quieter and don't stutter.
+- Notes that ask for too much heat are all narrowed in proportion, so that they get quieter and don't stutter, however short they are. A pulse gets the least share of any window that it's in, so the notes up to a window before and after a hot passage are quieter too. A share can outlast its window by a sixteenth.
 - A pulse's heat is its width, however weak it is. One that finds the supply empty still counts as fired, with a spark of no length.
 - A spark's length goes as the square root of its width times its strength, and its click is as loud as it's long.
 - A score may ask for up to 2^56 pulses, which is over 180,000 notes of the top key that each last a year. Setting up a larger one panics.

@@ -34,7 +34,7 @@ To hear the demo, build it with `stet build demo/main.stet -o tmp/demo` and run 
 | It's | When |
 |-|-|
 | nudged later | its tower is firing or resting, or it's accompaniment and the melody is about to fire |
-| narrowed | its tower's notes ask for more heat than the allowance |
+| narrowed | it's in a window where its tower's notes ask for more heat than the allowance |
 | weakened | its part's reserve in the supply is less than half full, or holds less than the pulse needs |
 | dropped | it can't be nudged far enough, there's no heat left, or its note starts while 16 of its part are sounding. `performance.left_out` lists such notes |
 
@@ -55,7 +55,7 @@ Pass your own as in `Player(notes, Rig { left: Limits { allowance: 2500 } }, 44_
 
 Each number's range is in its type. Check one from outside with `Key.of(n)`, `Micros.of(n)` and so on.
 
-On one core, an hour of six voices (7.4 million pulses) plays in about a second, and all 32 voices play some 600 times faster than real time. test/long_show.stet measures this. The melody is planned a window ahead, so with a window of many seconds, the first block takes longer than the rest.
+On one core, an hour of six voices (7.4 million pulses) plays in about a second and a half, and all 32 voices play some 350 times faster than real time. test/long_show.stet measures this. The melody is planned a window ahead, so with a window of many seconds, the first block takes longer than the rest.
 
 ## How sure it is
 **Proved, for every score and rig.** The laws are in proved.stet, and hold for a `Player` as they do for a `Performance`.

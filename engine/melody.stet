@@ -1,14 +1,16 @@
 // Plans one tower's melody. It knows nothing of the accompaniment, which has to fit around it.
 
 import ./coil { Burst, Coil, count_between, is_rested, is_within_allowance, most_by_limits }
+import ./pacer { Pacer }
 import ./pulse { Pulse, bursts_of }
-import ./rig { Limits }
+import ./rig { Limits, Width }
 import ./score { max_pulses }
 import ./train { Numbered }
 import ./trains { Trains, fit_the_voices, most_by_notes, pulses_in, room_for }
 
 pub type Melody {
   trains: Trains,
+  pacer: Pacer,
 
   // Stands in for the tower, as it would be if it played nothing else.
   rehearsal: Coil,
@@ -38,7 +40,12 @@ pub fn Melody.new(notes: [Numbered], limits: Limits) -> Melody {
   claim result.notes() == notes and result.limits() == limits
   claim result.dropped == 0 and result.pending() == pulses_in(notes)
 
-  Melody { trains: Trains(notes, limits), rehearsal: Coil(limits, room_for(notes, limits)) }
+  trains = Trains(notes, limits)
+  Melody {
+    pacer: Pacer(trains, limits.window),
+    trains,
+    rehearsal: Coil(limits, room_for(notes, limits)),
+  }
 }
 
 // Returns the next pulse that can be played, and counts those before it that can't.
@@ -61,9 +68,14 @@ pub fn Melody.next(edit self) -> Pulse? {
     decreases @pending()
 
     start = max(request.due, @rehearsal.ready)
-    paced = @trains.paced(request.width, @rehearsal.limits.allowance)
+    paced: Width? = if start <= request.latest {
+      @pacer.width_for(request, @trains, @rehearsal.limits.allowance)
+    } else {
+      none
+    }
+
     @trains.advance()
-    if start <= request.latest and @rehearsal.fire(start, paced) is some(width) {
+    if paced is some(wanted) and @rehearsal.fire(start, wanted) is some(width) {
       return Pulse { request, part: :melody, start, width }
     }
 

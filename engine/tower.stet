@@ -8,6 +8,7 @@ import ./coil {
 }
 import ./lookahead { Lookahead, are_in_order }
 import ./melody { Melody }
+import ./pacer { Pacer }
 import ./pulse { Pulse, bursts_of }
 import ./rig { Limits, Width }
 import ./score { Part, max_pulses }
@@ -22,6 +23,7 @@ pub type Tower {
 
   lookahead: Lookahead,
   accompaniment: Trains,
+  accompaniment_pacer: Pacer,
   accompaniment_dropped: Size = 0,
   pub readonly notes: ProofOnly<List<Numbered>>,
 }
@@ -71,10 +73,12 @@ pub fn Tower.new(notes: [Numbered], limits: Limits) -> Tower {
 
   proof parts_add_up(notes, limits)
   room = room_for(notes, limits)
+  accompaniment = Trains(notes.filter(each => each.note.part is :accompaniment), limits)
   var tower = Tower {
     coil: Coil(limits, room),
     lookahead: Lookahead(notes.filter(each => each.note.part is :melody), limits, room),
-    accompaniment: Trains(notes.filter(each => each.note.part is :accompaniment), limits),
+    accompaniment_pacer: Pacer(accompaniment, limits.window),
+    accompaniment,
     notes: proof_only(notes),
   }
 
@@ -194,7 +198,7 @@ fn Tower.schedule_accompaniment(edit self) {
     if start <= request.latest {
       if start >= deadline { return }
       @lookahead.move_to(start)
-      paced = @accompaniment.paced(request.width, @lookahead.budget())
+      paced = @accompaniment_pacer.width_for(request, @accompaniment, @lookahead.budget())
       if Width.of(min(paced, @lookahead.spare_heat())) is some(width) {
         // It waits until after the melody's pulse, as a narrower one would change the note's tone.
         if start + width + @coil.limits.rest > deadline { return }

@@ -33,9 +33,6 @@ pub spec fn Request.is_from(self, numbered: Numbered, limits: Limits) -> Bool {
     and @latest == @due + min(limits.max_nudge, note.period() / (2 * ticks_per_micro))
 }
 
-// The widest pulse, once in each microsecond of the longest window.
-pub type Demand = Int where 0 <= it <= 10_000 * 60_000_000
-
 // What's left of one note.
 pub data Train {
   next: Ticks = 0,
@@ -44,21 +41,16 @@ pub data Train {
   note: Size = 0,
   width: Width = 1,
   patience: Gap = 0,
-
-  // The most heat that the note asks for in one window.
-  demand: Demand = 0,
 }
 
 pub fn Train.new(numbered: Numbered, limits: Limits) -> Train {
   note = numbered.note
-  width = limits.width_for(note.velocity)
   Train {
     next: note.start * ticks_per_micro,
     end: note.end() * ticks_per_micro,
     period: note.period(),
     note: numbered.number,
-    width,
-    demand: width * note.pulses_within(limits.window),
+    width: limits.width_for(note.velocity),
     // A pulse that's more than half a period late would be heard as the next one coming early.
     patience: min(limits.max_nudge, note.period() / (2 * ticks_per_micro)),
   }

@@ -5,7 +5,7 @@
 part proofs/trains
 
 import ./coil { most_by_limits }
-import ./rig { Limits, Width }
+import ./rig { Limits }
 import ./score { Ticks, ticks_per_micro, year }
 import ./train {
   Numbered, Request, Train, has_its_notes_pulses, is_never_denser, loses_one_pulse,
@@ -21,14 +21,14 @@ pub type Trains {
   // The notes that are sounding.
   heap: Voices = Voices(),
 
-  // The sum of the demands in the heap.
-  demand: Size = 0,
+  // The sum of the widths of the pulses that have gone. It wraps, as only differences are used.
+  pub readonly asked: u64 = 0,
 
   pub readonly notes: ProofOnly<List<Numbered>>,
   pub readonly limits: ProofOnly<Limits>,
 }
   claim are_from(@queue, @notes, @limits) and are_from(@heap.items(), @notes, @limits)
-  claim @started <= @queue.size and @demand == @heap.items().sum(train => train.demand)
+  claim @started <= @queue.size
   claim every later in 0..@queue.size {
     every earlier in 0..later { @queue[earlier].next <= @queue[later].next }
   }
@@ -117,15 +117,6 @@ pub fn Trains.peek(self) -> Request? {
   top.request()
 }
 
-// Narrows a pulse in proportion, if the sounding notes ask for more heat in a window than `budget`.
-// Otherwise they'd spend it all early in each window and then fall silent, which sounds like a
-// stutter.
-pub fn Trains.paced(self, width: Width, budget: Size) -> Width {
-  claim result <= width
-
-  if @demand <= budget { width } else { max(1, width * budget / @demand) }
-}
-
 // Moves past the pulse that `peek` returns.
 pub fn Trains.advance(edit self) {
   require @peek() is not none
@@ -150,13 +141,9 @@ pub fn Trains.advance(edit self) {
   spec gone = train
   spec others = @heap.items()[1..]
   prove @heap.items() == [gone] + others
+  @asked = @asked +% u64(train.width)
   train.next += train.period
-  if train.next < train.end {
-    @heap.replace_top(train)
-  } else {
-    @heap.drop_top()
-    @demand -= train.demand
-  }
+  if train.next < train.end { @heap.replace_top(train) } else { @heap.drop_top() }
 
   proof stay_on_their_beats(gone, others, @heap.items(), @notes, @limits)
   prove every time: Ticks {
@@ -175,12 +162,11 @@ pub fn Trains.advance(edit self) {
     top_moves_on(gone, others, @heap.items(), from - @limits.max_nudge, from + @limits.window)
   }
 
-  prove @demand == @heap.items().sum(other => other.demand)
   @start_notes()
 }
 
 // A note only joins the heap once every earlier pulse has gone, so that it never needs the place of
-// a note that ends before it starts. A chord's notes join together, and so are paced together.
+// a note that ends before it starts.
 fn Trains.start_notes(edit self) {
   claim never panics
   claim terminates
@@ -203,7 +189,6 @@ fn Trains.start_notes(edit self) {
     if @heap.top() is some(top) and top.next < train.next { return }
     proof has_a_voice(@queue, @started, @heap.items())
     @heap.push(train)
-    @demand += train.demand
     @started += 1
   }
 }

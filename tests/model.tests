@@ -53,7 +53,7 @@ fn towers_for(notes: [Numbered], rig: Rig) -> List<Side?> {
 }
 
 // A pulse as its note asks for it.
-data Wish { time: Int, note: Int, period: Int, width: Int, demand: Int }
+data Wish { time: Int, note: Int, period: Int, width: Int }
 
 fn wishes(notes: [Numbered], part: Part, limits: Limits) -> List<Wish> {
   var found = List<Wish>()
@@ -63,27 +63,28 @@ fn wishes(notes: [Numbered], part: Part, limits: Limits) -> List<Wish> {
     width = width_of(note, limits)
     var times = List<Int>()
     while times.size * period < note.length * ticks { times.push(times.size * period) }
-    demand = width * times.count(time => time < limits.window * ticks)
     for time in times {
-      found.push(Wish {
-        time: note.start * ticks + time,
-        note: entry.number,
-        period,
-        width,
-        demand,
-      })
+      found.push(Wish { time: note.start * ticks + time, note: entry.number, period, width })
     }
   }
 
   found.sorted_by(wish => (wish.time, wish.note))
 }
 
-// Shares the budget among the notes that have started, and still have a pulse to come.
-fn paced(all: [Wish], at: Int, budget: Int) -> Int {
-  started = Set.of(all.filter(wish => wish.time <= all[at].time).map(wish => wish.note))
-  left = all[at..].filter(wish => started.has(wish.note))
-  demand = Map.of(left, wish => (wish.note, wish.demand)).values().sum()
-  (all[at].width * budget / demand).clamp(1, all[at].width)
+// A window that opens when a pulse is due, and whose pulses ask for more than its budget.
+data Crowded { from: Int, budget: Int, demand: Int }
+
+// The least width that a pulse is left by the windows that are open, and by any others that opened
+// in the same sixteenth of a window as one of those.
+fn paced(wish: Wish, crowded: [Crowded], limits: Limits) -> Int {
+  slice = (limits.window + 15) / 16
+  open = crowded.filter(window => wish.time / ticks < window.from + limits.window)
+  slices = Set.of(open.map(window => window.from / slice))
+  widths = crowded
+    .filter(window => slices.has(window.from / slice))
+    .map(window => wish.width * window.budget / window.demand)
+
+  max(1, widths.min() else wish.width)
 }
 
 fn heat(sparks: [Spark], from: Int, limits: Limits) -> Int {
@@ -99,20 +100,24 @@ fn spare_heat(sparks: [Spark], start: Int, limits: Limits) -> Int {
 
 // Places one part's pulses in order, around those that are fixed already.
 fn place(all: [Wish], fixed: [Spark], tower: Side, part: Part, limits: Limits) -> List<Spark> {
-  var sparks = copy fixed, start = 0
+  var sparks = copy fixed, start = 0, crowded = List<Crowded>()
   for at, wish in all {
     due = wish.time / ticks
+    in_window = all[at..].filter(later => later.time / ticks < due + limits.window)
+    demand = in_window.sum(later => later.width)
     start = max(start, due)
     while start - due <= min(limits.max_nudge, wish.period / ticks / 2) {
-      budget = limits.allowance - heat(fixed, start, limits)
-      width = min(paced(all, at, budget), spare_heat(sparks, start, limits))
-      obstacle = fixed.first_where(other => {
-        is_busy = other.start <= start
-        is_too_close = width > 0 and other.start < start + width + limits.rest
-        start < other.start + other.width + limits.rest and (is_busy or is_too_close)
-      })
+      busy = fixed.first_where(other => 0 <= start - other.start < other.width + limits.rest)
+      if busy is some(other) {
+        start = other.start + other.width + limits.rest
+        continue
+      }
 
-      if obstacle is some(other) {
+      budget = limits.allowance - heat(fixed, start, limits)
+      if demand > budget { crowded.push(Crowded { from: due, budget, demand }) }
+      width = min(paced(wish, crowded, limits), spare_heat(sparks, start, limits))
+      obstacle = fixed.first_where(other => 0 < other.start - start < width + limits.rest)
+      if width > 0 and obstacle is some(other) {
         start = other.start + other.width + limits.rest
         continue
       }

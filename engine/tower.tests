@@ -65,3 +65,10 @@ test "a short tune needs little memory, however long the window" {
   tune = Note { start: 0, length: 999_999, key: 69 }
   expect room_for(numbered([tune]), limits) == 440 and fired([tune], limits).size == 440
 }
+
+test "accompaniment that follows the melody shares out the heat that it left" {
+  limits = Limits { window: 1_000_000, allowance: 25_000 }
+  tune = Note { start: 0, length: 200_000, key: 81 }
+  bass = Note { start: 201_000, length: 1_000_000, key: 57, part: :accompaniment }
+  expect fired([tune, bass], limits).count(pulse => pulse.0 is :accompaniment) == 220
+}

@@ -96,18 +96,20 @@ fn random_line(edit rng: random.Rng, part: Part) -> List<Note> {
   notes
 }
 
+// What's asked for in the window that starts on each pulse.
+fn heats_asked(sparks: [Spark], window: Int) -> List<Int> {
+  sparks.map(first => {
+    sparks.filter(spark => 0 <= spark.due - first.due < window).sum(spark => spark.wanted_width)
+  })
+}
+
 test "heat costs a line no pulses, and narrows only its hot passages, in proportion" (seed: u32) {
   var rng = random.new(seed)
   notes = random_line(edit rng, each(Part.all))
   window = 1 + rng.below(if rng.below(2) == 0 { 10_000 } else { 200_000 })
   cool = Limits { window, allowance: 60_000_000 }
   asked = perform(notes, Rig { left: cool, right: cool }).sparks
-
-  // What's asked for in the window that starts on each pulse.
-  heats = asked.map(first => {
-    asked.filter(spark => 0 <= spark.due - first.due < window).sum(spark => spark.wanted_width)
-  })
-
+  heats = heats_asked(asked, window)
   hottest = heats.max() else panic("there's a note")
   limits = Limits { window, allowance: hottest * (10 + rng.below(110)) / 100 }
   sparks = perform(notes, Rig { left: limits, right: limits }).sparks
@@ -118,6 +120,29 @@ test "heat costs a line no pulses, and narrows only its hot passages, in proport
     expect spark.width >= min(spark.wanted_width, spark.wanted_width * limits.allowance / hottest)
     expect spark.is_narrowed() == hot_starts.any(at => 0 <= spark.due - asked[at].due < window)
   }
+}
+
+test "heat costs accompaniment no pulses, wherever the melody falls, if it leaves some" (
+  seed: u32,
+) {
+  var rng = random.new(seed)
+  melody = random_line(edit rng, :melody)
+  accompaniment = random_line(edit rng, :accompaniment)
+  window = 1 + rng.below(if rng.below(2) == 0 { 10_000 } else { 200_000 })
+  hottest = [melody, accompaniment].map(line => {
+    heats_asked(perform(line, Rig {}).sparks, window).max() else panic("there's a note")
+  })
+
+  // Every note goes to the left tower. With no rest, a nudge always finds a pulse its place.
+  allowance = hottest[0] + hottest[1] * (10 + rng.below(110)) / 100
+  rig = Rig {
+    left: Limits { rest: 0, window, allowance },
+    right: Limits { window: 60_000_000, allowance: 1 },
+  }
+
+  outcome = perform(melody + accompaniment, rig)
+  expect outcome.sparks.all(spark => spark.tower is :left)
+  expect outcome.tally.accompaniment.dropped == 0
 }
 
 test "every pulse is counted once" (seed: u32) {

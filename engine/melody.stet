@@ -3,7 +3,7 @@
 import ./coil { Burst, Coil, count_between, is_rested, is_within_allowance, most_by_limits }
 import ./pacer { Pacer }
 import ./pulse { Pulse, bursts_of }
-import ./rig { Limits, Width }
+import ./rig { Limits }
 import ./score { max_pulses }
 import ./train { Numbered }
 import ./trains { Trains, fit_the_voices, most_by_notes, pulses_in, room_for }
@@ -68,14 +68,13 @@ pub fn Melody.next(edit self) -> Pulse? {
     decreases @pending()
 
     start = max(request.due, @rehearsal.ready)
-    paced: Width? = if start <= request.latest {
-      @pacer.width_for(request, @trains, @rehearsal.limits.allowance)
-    } else {
-      none
+    is_in_time = start <= request.latest
+    if is_in_time {
+      @pacer.open_window(start, @trains, @rehearsal.limits.allowance)
     }
 
     @trains.advance()
-    if paced is some(wanted) and @rehearsal.fire(start, wanted) is some(width) {
+    if is_in_time and @rehearsal.fire(start, @pacer.paced(request.width)) is some(width) {
       return Pulse { request, part: :melody, start, width }
     }
 

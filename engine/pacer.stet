@@ -1,17 +1,16 @@
 // Narrows a part's pulses in proportion, wherever they ask for too much heat. Otherwise they'd
 // spend it all early in a window and then fall silent, which sounds like a stutter.
 //
-// Each pulse opens a window. If that window's pulses ask for more than its budget, they all get the
-// same share of their widths. A pulse is in many windows, and gets the least of their shares.
+// A window opens wherever a pulse starts. If the part asks for more than its budget there, each of
+// its pulses gets the same share of its width. A pulse is in many windows, and gets the least.
 
+import ./coil { last_start }
 import ./rig { Span, Width }
-import ./score { year }
-import ./train { Request }
 import ./trains { Trains }
 
 type Budget = Int where 0 <= it <= 60_000_000
 
-// The pulses that are due before `until` may have `budget / demand` of their widths.
+// The pulses that start before `until` may have `budget / demand` of their widths.
 data Share { budget: Budget = 1, demand: u64 = 1, until: Int = 0 } where u64(budget) <= demand
 
 // Windows that open in the same sixteenth of a window are kept as one, with the least share and the
@@ -38,26 +37,33 @@ pub fn Pacer.new(take trains: Trains, window: Span) -> Pacer {
   Pacer { window, ahead: trains }
 }
 
-// The width for `request`, which is the next pulse of `trains`. `budget` is the heat that their
-// part may have in the window that it opens.
-pub fn Pacer.width_for(edit self, request: Request, trains: Trains, budget: Budget) -> Width {
-  proved require 0 <= request.due < 2 * year
+// Opens a window on the pulses that `trains` has left. `budget` is the heat that they may have in
+// it. `now` never goes back.
+pub fn Pacer.open_window(edit self, now: Int, trains: Trains, budget: Budget) {
+  proved require 0 <= now <= last_start
 
   claim never panics
   claim terminates
-  claim result <= request.width
 
-  until = request.due + @window
-  while @ahead.peek() is some(later) and later.due < until {
+  until = now + @window
+  while @ahead.peek() is some(request) and request.due < until {
     decreases @ahead.pending()
 
     @ahead.advance()
   }
 
   demand = @ahead.asked -% trains.asked
-  if demand > u64(budget) { @keep(Share { budget, demand, until }, request.due) }
-  if @least.until <= request.due { @least = @least_at(request.due) }
-  @least.of(request.width)
+  if demand > u64(budget) { @keep(Share { budget, demand, until }, now) }
+  if @least.until <= now { @least = @least_at(now) }
+}
+
+// Narrows a pulse that starts as the latest window opens. None can be under a microsecond wide.
+pub fn Pacer.paced(self, width: Width) -> Width {
+  claim never panics
+  claim result <= width
+
+  if u64(@least.budget) == @least.demand { return width }
+  max(1, Int(u64(width * @least.budget) / @least.demand))
 }
 
 fn Pacer.keep(edit self, share: Share, now: Size) {
@@ -77,11 +83,4 @@ fn Pacer.least_at(self, now: Size) -> Share {
 
 fn Share.is_under(self, other: Share) -> Bool {
   i128(@budget) * i128(other.demand) < i128(other.budget) * i128(@demand)
-}
-
-// No pulse can be narrower than a microsecond.
-fn Share.of(self, width: Width) -> Width {
-  claim result <= width
-
-  if u64(@budget) == @demand { width } else { max(1, Int(u64(width * @budget) / @demand)) }
 }

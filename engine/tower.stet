@@ -116,6 +116,12 @@ pub fn Tower.fire_next(edit self) -> Pulse? {
   spec booked = @lookahead.booked()
   @upcoming = none
   @lookahead.move_to(pulse.start)
+
+  // Accompaniment that follows the melody shares windows with it. Its own opened as it was placed.
+  if pulse.part is :melody {
+    @accompaniment_pacer.open_window(pulse.start, @accompaniment, @lookahead.budget())
+  }
+
   @lookahead.record(pulse)
   proof is_let_through(
     @coil.history(),
@@ -198,7 +204,8 @@ fn Tower.schedule_accompaniment(edit self) {
     if start <= request.latest {
       if start >= deadline { return }
       @lookahead.move_to(start)
-      paced = @accompaniment_pacer.width_for(request, @accompaniment, @lookahead.budget())
+      @accompaniment_pacer.open_window(start, @accompaniment, @lookahead.budget())
+      paced = @accompaniment_pacer.paced(request.width)
       if Width.of(min(paced, @lookahead.spare_heat())) is some(width) {
         // It waits until after the melody's pulse, as a narrower one would change the note's tone.
         if start + width + @coil.limits.rest > deadline { return }

@@ -71,14 +71,23 @@ fn wishes(notes: [Numbered], part: Part, limits: Limits) -> List<Wish> {
   found.sorted_by(wish => (wish.time, wish.note))
 }
 
-// A window that opens when a pulse is due, and whose pulses ask for more than its budget.
-data Crowded { from: Int, budget: Int, demand: Int }
+// The heat that a part may have in a window, and what its pulses that are left ask for there.
+data Window { from: Int, budget: Int, demand: Int }
 
-// The least width that a pulse is left by the windows that are open, and by any others that opened
-// in the same sixteenth of a window as one of those.
-fn paced(wish: Wish, crowded: [Crowded], limits: Limits) -> Int {
+fn window_at(from: Int, left: [Wish], fixed: [Spark], limits: Limits) -> Window {
+  Window {
+    from,
+    budget: limits.allowance - heat(fixed, from, limits),
+    demand: left.filter(wish => wish.time / ticks < from + limits.window).sum(wish => wish.width),
+  }
+}
+
+// The least width that a pulse is left by the crowded windows that it starts in, and by any others
+// that opened in the same sixteenth of a window as one of those.
+fn paced(wish: Wish, start: Int, windows: [Window], limits: Limits) -> Int {
   slice = (limits.window + 15) / 16
-  open = crowded.filter(window => wish.time / ticks < window.from + limits.window)
+  crowded = windows.filter(window => window.demand > window.budget)
+  open = crowded.filter(window => start < window.from + limits.window)
   slices = Set.of(open.map(window => window.from / slice))
   widths = crowded
     .filter(window => slices.has(window.from / slice))
@@ -100,24 +109,28 @@ fn spare_heat(sparks: [Spark], start: Int, limits: Limits) -> Int {
 
 // Places one part's pulses in order, around those that are fixed already.
 fn place(all: [Wish], fixed: [Spark], tower: Side, part: Part, limits: Limits) -> List<Spark> {
-  var sparks = copy fixed, start = 0, crowded = List<Crowded>()
+  var sparks = copy fixed, start = 0, windows = List<Window>(), passed = 0
   for at, wish in all {
     due = wish.time / ticks
-    in_window = all[at..].filter(later => later.time / ticks < due + limits.window)
-    demand = in_window.sum(later => later.width)
     start = max(start, due)
     while start - due <= min(limits.max_nudge, wish.period / ticks / 2) {
+      while fixed.get(passed) is some(other) and other.start <= start {
+        windows.push(window_at(other.start, all[at..], fixed, limits))
+        passed += 1
+      }
+
       busy = fixed.first_where(other => 0 <= start - other.start < other.width + limits.rest)
       if busy is some(other) {
         start = other.start + other.width + limits.rest
         continue
       }
 
-      budget = limits.allowance - heat(fixed, start, limits)
-      if demand > budget { crowded.push(Crowded { from: due, budget, demand }) }
-      width = min(paced(wish, crowded, limits), spare_heat(sparks, start, limits))
+      windows.push(window_at(start, all[at..], fixed, limits))
+      width = min(paced(wish, start, windows, limits), spare_heat(sparks, start, limits))
       obstacle = fixed.first_where(other => 0 < other.start - start < width + limits.rest)
       if width > 0 and obstacle is some(other) {
+        windows.push(window_at(other.start, all[at..], fixed, limits))
+        passed += 1
         start = other.start + other.width + limits.rest
         continue
       }

@@ -33,7 +33,7 @@ To hear the demo, build it with `stet build demo/main.stet -o tmp/demo` and run 
 ## What happens to a pulse
 | It's | When |
 |-|-|
-| nudged later | its tower is firing or resting, or it's accompaniment and the melody is about to fire |
+| nudged later | its tower is firing or resting, an earlier pulse of its part is still waiting, or it's accompaniment and the melody is about to fire |
 | narrowed | it's in a window where its tower's notes ask for more heat than the allowance |
 | weakened | its part's reserve in the supply is less than half full, or holds less than the pulse needs |
 | dropped | it can't be nudged far enough, there's no heat left, or its note starts while 16 of its part are sounding. `performance.left_out` lists such notes |
@@ -55,7 +55,7 @@ Pass your own as in `Player(notes, Rig { left: Limits { allowance: 2500 } }, 44_
 
 Each number's range is in its type. Check one from outside with `Key.of(n)`, `Micros.of(n)` and so on.
 
-On one core, an hour of six voices (7.4 million pulses) plays in about a second and a half, and all 32 voices play some 350 times faster than real time. test/long_show.stet measures this. The melody is planned a window ahead, so with a window of many seconds, the first block takes longer than the rest.
+On one core, an hour of six voices (7.4 million pulses) plays in about two seconds, and all 32 voices play some 300 times faster than real time. test/long_show.stet measures this. The towers look a window ahead, so with a window of many seconds, the first block takes longer than the rest, as does the first after a long silence.
 
 ## How sure it is
 **Proved, for every score and rig.** The laws are in proved.stet, and hold for a `Player` as they do for a `Performance`.
@@ -69,8 +69,9 @@ On one core, an hour of six voices (7.4 million pulses) plays in about a second 
 - **Memory.** `Player.play` never allocates or frees, and `Performance.next` never allocates.
 
 **Only tested.** The proofs would allow a scheduler that dropped pulses for no reason. They end at the sparks, and take each key's period from the code's own table. So these are left to tests:
-- Which tower gets each note, and that a pulse is altered only when and as much as it has to be. tests/model.tests compares every spark and count with a plain scheduler that shares no code with the real one, on crowded, sparse and slow random scores. That also covers a spark's wanted width, its length, and which part a dropped pulse is counted for.
-- That each key is in tune, which is tried for all 128.
+- Which tower gets each note, and that a pulse is altered only for the reasons above. Another schedule might alter fewer. tests/model.tests compares every spark and count with a plain scheduler that shares no code with the real one, on crowded, sparse and slow random scores. That also covers a spark's wanted width, its length, and which part a dropped pulse is counted for.
+- That notes which are too hot get quieter and don't stutter.
+- That each key is in tune, and has no pulse at a note's end, which are tried for all 128.
 - That the melody's counts don't depend on the accompaniment, and nor do its sparks if taking the accompaniment out renumbers the notes.
 - The audio: it has a click for each spark, at that spark's time, ends after the last, and is the same for any size of block.
 - That setting up succeeds. It's checked at run time that a score asks for at most 2^56 pulses.

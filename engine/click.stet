@@ -10,7 +10,7 @@ pub type SampleRate = Int where 8000 <= it <= 384_000
 
 pub const phases = 32
 
-// The peak of the loudest click. The two channels can be added together and still fit.
+// The peak of the loudest click. One from each channel can be added together and still fit.
 const peak = 0.5
 
 pub type Click {

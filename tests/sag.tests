@@ -1,0 +1,37 @@
+// What a sagging melody does to the accompaniment.
+
+import sparktowers { Counts, Note, Rig, Supply }
+import ./scenes { Outcome, perform }
+
+const bass = Note { start: 1_000_000, length: 500_000, key: 43, part: :accompaniment }
+
+fn bass_strengths(outcome: Outcome) -> List<Int> {
+  outcome.sparks.filter(spark => spark.part is :accompaniment).map(spark => spark.strength)
+}
+
+test "a bass note that joins a sagging melody sags with it" {
+  melody = [84, 79].map(key => Note { start: 0, length: 2_000_000, key })
+  outcome = perform(melody + [bass], Rig {})
+  strengths = bass_strengths(outcome)
+  expect strengths.size == 49 and outcome.tally.accompaniment.weakened == 49
+  expect strengths[..3] == [661, 651, 641] and strengths.max() == 668 and strengths.last() == 462
+  expect outcome.sparks.filter(spark => spark.part is :melody) == perform(melody, Rig {}).sparks
+}
+
+test "a bass note sags with a melody on the other tower" {
+  melody = Note { start: 0, length: 2_000_000, key: 81 }
+  outcome = perform([melody, bass], Rig { supply: Supply { recharge: 60 } })
+  strengths = bass_strengths(outcome)
+  expect strengths[..3] == [647, 681, 680] and strengths.max() == 681 and strengths.last() == 442
+  expect outcome.tally.accompaniment == Counts { altered: 49, weakened: 49 }
+}
+
+test "a melody that doesn't sag leaves the bass alone" {
+  expect perform([Note { start: 0, length: 2_000_000, key: 69 }, bass], Rig {}).tally.altered() == 0
+}
+
+test "a bass note sags after the melody has stopped, until the melody's reserve recovers" {
+  melody = [84, 79].map(key => Note { start: 0, length: 1_000_000, key })
+  outcome = perform(melody + [Note { ..bass, start: 1_001_000 }], Rig {})
+  expect bass_strengths(outcome) == [739] + List.filled(48, 1000)
+}

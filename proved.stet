@@ -4,7 +4,7 @@ import ./engine/coil { Burst, is_rested, is_within_allowance, time_on }
 import ./engine/division { numbered }
 import ./engine/performance { goes_on_from, history_keeps_the_limits, next_to_come }
 import ./engine/player { frame_at }
-import ./engine/spark { are_paid_for, bursts_on }
+import ./engine/spark { are_paid_for, bursts_on, sag_with_the_melody }
 import ./engine/train { of_part }
 import ./sparktowers { Note, Performance, Player, Rig, SampleRate, Side, Spark, Tally }
 
@@ -93,6 +93,11 @@ pub proof fn the_supply_is_never_overdrawn(performance: Performance) {
   claim are_paid_for(performance.sparks, performance.rig.supply)
 }
 
+// Accompaniment is never stronger than a melody pulse of its width would be at that moment.
+pub proof fn accompaniment_sags_with_the_melody(performance: Performance) {
+  claim sag_with_the_melody(performance.sparks, performance.rig.supply)
+}
+
 // A Player keeps the same rules, in blocks of any sizes and however far it has got.
 pub fn a_player_keeps_the_rules(
   notes: [Note],
@@ -111,6 +116,7 @@ pub fn a_player_keeps_the_rules(
 
   claim every spark in result.performance.sparks { spark.keeps_time(notes, rig) }
   claim are_paid_for(result.performance.sparks, rig.supply)
+  claim sag_with_the_melody(result.performance.sparks, rig.supply)
 
   player = played(notes, rig, sample_rate, blocks)
   proof history_keeps_the_limits(player.performance, side)

@@ -11,7 +11,7 @@ import ./melody { Melody }
 import ./pulse { Pulse }
 import ./rig { Limits, Rig, Side, Supply }
 import ./score { Note, max_pulses }
-import ./spark { Spark, Tally, are_paid_for, bursts_on, charge_for }
+import ./spark { Spark, Tally, are_paid_for, bursts_on, charge_for, melody_reserve, sag_with_the_melody }
 import ./tower { Tower }
 import ./train { Numbered }
 import ./trains { pulses_in }
@@ -46,6 +46,9 @@ pub type Performance {
   claim if @right.upcoming is some(pulse) { @now <= pulse.start }
   claim are_paid_for(@sparks, @rig.supply)
     and is_left_over(@charge.total(), @sparks, @now, @rig.supply)
+  claim sag_with_the_melody(@sparks, @rig.supply)
+  claim @charge.melody == melody_reserve(@sparks, @now, @rig.supply)
+    and (@sparks.last()?.start else 0) == @now
   claim @left.coil.history() == bursts_on(:left, @sparks)
     and @right.coil.history() == bursts_on(:right, @sparks)
   claim @counted.describes(@sparks)
@@ -210,6 +213,7 @@ pub fn Performance.next(edit self) -> Spark? {
     @rig,
   )
   proof pays_for(spark, @sparks, (old @charge).total(), old @now, @charge.total(), @rig.supply)
+  proof sags_too(spark, @sparks, @rig.supply)
   proof is_on_one_tower(spark, @sparks)
   proof is_on_time(spark, pulse, tower.notes, @score, @rig)
   @counted.add(spark, @sparks)

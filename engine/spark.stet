@@ -1,6 +1,6 @@
 // What comes out of a performance.
 
-import ./charge { Strength, full_strength }
+import ./charge { Strength, full_strength, strength_from }
 import ./coil { Burst }
 import ./rig { Rig, Side, Supply, Width }
 import ./score { Note, Part, max_pulses, ticks_per_micro }
@@ -60,6 +60,27 @@ pub spec fn are_paid_for(sparks: [Spark], supply: Supply) -> Bool {
 }
 
 pub spec fn charge_for(sparks: [Spark]) -> Int { sparks.sum(spark => spark.width * spark.strength) }
+
+// Whether each melody spark has the strength that the melody's reserve gave it, and no
+// accompaniment is stronger than a melody pulse of its width would have been in its place.
+pub spec fn sag_with_the_melody(sparks: [Spark], supply: Supply) -> Bool {
+  opaque
+
+  every at, spark in sparks {
+    spec stored = melody_reserve(sparks[..at], spark.start, supply)
+    spec as_melody = strength_from(stored, spark.width, supply)
+    if spark.part is :melody { spark.strength == as_melody } else { spark.strength <= as_melody }
+  }
+}
+
+// What the melody's reserve holds at the time `now`, after these sparks.
+pub spec fn melody_reserve(sparks: [Spark], now: Int, supply: Supply) -> Size {
+  full = supply.reserve * 1000
+  last = sparks.last() else return full
+  before = melody_reserve(sparks[..sparks.size - 1], last.start, supply)
+  taken = if last.part is :melody { last.width * last.strength } else { 0 }
+  max(0, min(before - taken + (now - last.start) * supply.recharge, full))
+}
 
 // What became of one part's pulses. Each is either intact or altered. An altered one was dropped,
 // or else was any or all of nudged, narrowed and weakened.

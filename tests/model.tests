@@ -170,9 +170,10 @@ fn power(edit sparks: List<Spark>, rig: Rig) {
     }
 
     now = spark.start
-    edit own = stored[if spark.part is :melody { 0 } else { 1 }]
-    spark.strength = min(1000, min(1000 * own / (full / 2), own / spark.width))
-    own -= spark.width * spark.strength
+    offers = stored.map(held => min(1000, min(1000 * held / (full / 2), held / spark.width)))
+    own = if spark.part is :melody { 0 } else { 1 }
+    spark.strength = min(offers[own], offers[0])
+    stored[own] -= spark.width * spark.strength
     limits = rig.limits(spark.tower)
     share = F64(spark.width * spark.strength) / F64(limits.full_width * 1000)
     spark.length = limits.reach * share.sqrt()

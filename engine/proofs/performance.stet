@@ -140,6 +140,15 @@ proof fn pays_for(
   claim are_paid_for(sparks, supply) and is_left_over(after, sparks, spark.start, supply)
 }
 
+proof fn sags_too(spark: Spark, earlier: [Spark], supply: Supply) {
+  spec as_melody = strength_from(melody_reserve(earlier, spark.start, supply), spark.width, supply)
+
+  require sag_with_the_melody(earlier, supply), spark.strength <= as_melody
+  require spark.part is :accompaniment or spark.strength == as_melody
+
+  claim sag_with_the_melody(earlier + [spark], supply)
+}
+
 pub proof fn next_to_come(performance: Performance) {
   claim if performance.to_come().first() is some(spark) { performance.next_start() == spark.start }
 }

@@ -4,7 +4,6 @@
 - **How far does accompaniment give way?** It's taken in the strictest sense: the melody can't tell that the accompaniment is there. So accompaniment never borrows heat or charge that the melody might want, even if it goes silent as a result.
 - **What is heat?** It's taken to be the time that a tower is switched on. Each tower has its own allowance and one length of window, and only the supply is shared.
 - **What are the towers' numbers?** The spec gives none, so they're all settings, with defaults that suit a medium-sized show coil.
-- **May the melody use the accompaniment's half of the supply?** It may not. So with a recharge of 60, a held key 81 is weakened while a bass note that joins it has 21 pulses at full strength. The alternative is to let the melody take that charge first.
 - **Should a tune take turns on the towers?** A note's tower is chosen only by what sounds with it, so a lone melody stays on the left, and is narrowed there while the right is cold. Taking turns would make short, hot notes louder, but the tune would jump from side to side.
 - **Should a block's count be of its own pulses?** `Block.altered` includes drops that were decided early. A note that's left out in the fifth minute shows in the first block, and a melody's drops up to a window early. The alternative is to hold each drop until it's due.
 - **Is a spark of no length a dropped pulse?** It's counted as weakened. So with a recharge of 80, a bass note under a held key 81 has 489 of its 655 pulses silent, and none dropped.
@@ -17,6 +16,7 @@
 5. The towers never take more from the supply than it has.
 6. Every pulse that's nudged, narrowed, weakened or dropped is counted, once.
 7. Playing allocates nothing, and sounds the same however it's cut into blocks.
+8. An accompaniment pulse is never stronger than a melody pulse of its width would be at that moment, whether or not a melody note is sounding.
 
 ## Other rules that a user would notice
 - A note asks for a pulse at its start and once each period after it, but not at its end. A note of no length does nothing.
@@ -26,6 +26,7 @@
 - Notes that ask for too much heat are all narrowed in proportion, so that they get quieter and don't stutter, however short they are. A pulse gets the least share of any window that it's in, so the notes up to a window before and after a hot passage are quieter too. A share can outlast its window by a sixteenth. Pulses that will be dropped for want of time still count as asking.
 - No pulse is narrowed to under a microsecond. Where its share is less than that, notes can still run out of heat and fall silent.
 - A pulse's heat is its width, however weak it is. One that finds the supply empty still counts as fired, with a spark of no length.
+- An accompaniment pulse has the lesser of the strengths that its own reserve and the melody's would give it. It pays from its own, and only for the strength that it gets. The melody never uses the accompaniment's reserve.
 - A spark's length goes as the square root of its width times its strength, and its click is as loud as it's long.
 - A score may ask for up to 2^56 pulses, which is over 180,000 notes of the top key that each last a year. Setting up a larger one panics.
 - The towers start cold, and the supply full.

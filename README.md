@@ -35,7 +35,7 @@ To hear the demo, build it with `stet build demo/main.stet -o tmp/demo` and run 
 |-|-|
 | nudged later | its tower is firing or resting, an earlier pulse of its part is still waiting, or it's accompaniment and the melody is about to fire |
 | narrowed | it's in a window where its tower's notes ask for more heat than the allowance |
-| weakened | its part's reserve in the supply is less than half full, or holds less than the pulse needs |
+| weakened | its part's reserve in the supply, or the melody's, is less than half full, or holds less than the pulse needs |
 | dropped | it can't be nudged far enough, there's no heat left, or its note starts while 16 of its part are sounding. `performance.left_out` lists such notes |
 
 `tally()` counts each of these for each part. The accompaniment only gets the time, heat and charge that the melody leaves, so the melody plays exactly as it would alone.
@@ -62,6 +62,7 @@ On one core, an hour of six voices (7.4 million pulses) plays in about two secon
 - **Rest and heat.** A tower's sparks are at least its rest apart. It's on for no longer than its allowance in any window, even one that cuts through a pulse.
 - **A show doesn't stop short.** Once it's set up, playing never panics, every call returns, and a `Performance` comes to its last spark. So the interlock, which still checks each pulse, never trips. `play` does have to be given two buffers of the same size, and at most 2^56 frames in all.
 - **Accompaniment gives way.** Two scores with the same melody notes, at the same positions in their lists, give the very same melody sparks, whatever their accompaniment.
+- **Accompaniment sags with the melody.** No accompaniment spark is stronger than a melody spark of its width would have been in its place.
 - **A nudge shifts nothing else.** Every spark is due a whole number of periods after its note's start, and before its end. It starts no earlier than that, and no later than `max_nudge` and half a period allow.
 - **The supply.** No run of sparks takes more than both reserves hold, plus what's put back meanwhile.
 - **The counts.** Each part's counts of intact, nudged, narrowed and weakened pulses are those of its sparks. At the end, the sparks and the dropped pulses add up to just what the score asked for.

@@ -1,7 +1,8 @@
 // The charge in the shared supply.
 //
 // Each part has a reserve, which both towers draw on. The charger fills the melody's first, and the
-// accompaniment's only with what overflows, so accompaniment can never make the melody sag.
+// accompaniment's only with what overflows, so accompaniment can never make the melody sag. When
+// the melody does sag, accompaniment sags with it.
 
 import ./rig { Supply, Width }
 import ./score { Part }
@@ -44,20 +45,24 @@ pub fn Charge.wait(edit self, micros: Size) {
   @accompaniment += gained - to_melody
 }
 
-// Powers a pulse, and returns its strength. That's full until the part's reserve is half empty,
-// and then falls with it.
+// Powers a pulse, and returns its strength. That's full until the part's reserve or the melody's is
+// half empty, and then falls with the emptier one.
 pub fn Charge.draw(edit self, part: Part, width: Width) -> Strength {
   // A pulse is paid for in full, and from its own part's reserve.
   claim @melody == old @melody - if part is :melody { width * result } else { 0 }
   claim @accompaniment == old @accompaniment - if part is :melody { 0 } else { width * result }
 
-  // A pulse is only weakened if its reserve is under half full, or can't pay for it.
-  spec before = if part is :melody { old @melody } else { old @accompaniment }
-  claim (result == 1000) == (before >= @supply.reserve * 500 and before >= width * 1000)
-  claim result == strength_from(before, width, @supply)
+  // A pulse is only weakened if its reserve or the melody's is under half full, or couldn't pay for
+  // it.
+  spec own = if part is :melody { old @melody } else { old @accompaniment }
+  spec least = min(own, old @melody)
+  claim (result == 1000) == (least >= @supply.reserve * 500 and least >= width * 1000)
+  claim result
+    == min(strength_from(own, width, @supply), strength_from(old @melody, width, @supply))
 
+  as_melody = strength_from(@melody, width, @supply)
   edit stored = if part is :melody { @melody } else { @accompaniment }
-  strength = strength_from(stored, width, @supply)
+  strength = min(strength_from(stored, width, @supply), as_melody)
   stored -= width * strength
   strength
 }

@@ -19,6 +19,12 @@ test "accompaniment isn't recharged until the melody's reserve is full" {
   expect charge.draw(:accompaniment, 10) == 200
 }
 
+test "accompaniment sags with the melody, and pays only for what it gets" {
+  var charge = Charge(supply)
+  expect charge.draw(:melody, 800) == 1000 and charge.draw(:accompaniment, 100) == 400
+  expect charge.melody == 200_000 and charge.accompaniment == 960_000
+}
+
 test "the longest silence fills the fastest supply, and no more" {
   fast = Supply { reserve: 60_000_000, recharge: 60_000_000 }
   var charge = Charge(fast)

@@ -11,7 +11,9 @@ import ./melody { Melody }
 import ./pulse { Pulse }
 import ./rig { Limits, Rig, Side, Supply }
 import ./score { Note, max_pulses }
-import ./spark { Spark, Tally, are_paid_for, bursts_on, charge_for, melody_reserve, sag_with_the_melody }
+import ./spark {
+  Spark, Tally, are_paid_for, bursts_on, charge_for, melody_reserve, sag_with_the_melody,
+}
 import ./tower { Tower }
 import ./train { Numbered }
 import ./trains { pulses_in }

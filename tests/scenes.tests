@@ -76,3 +76,19 @@ pub fn perform(notes: [Note], rig: Rig) -> Outcome {
   while performance.next() is some(spark) { sparks.push(spark) }
   Outcome { sparks, tally: performance.tally() }
 }
+
+// When each pulse that was never fired was due, in order.
+pub fn drops_in(notes: [Note], sparks: [Spark]) -> List<Int> {
+  fired = Set.of(sparks.map(spark => (spark.note, spark.due)))
+  var drops = List<Int>()
+  for number, note in notes {
+    hertz = 440.0 * (F64(note.key - 69) / 12.0).exp2()
+    period = (65_536e6 / hertz).ceil().to_int() else panic("it's finite")
+    for beat in 0..(note.length * 65_536).ceil_div(period) {
+      due = note.start + beat * period / 65_536
+      if not fired.has((number, due)) { drops.push(due) }
+    }
+  }
+
+  drops.sorted()
+}

@@ -45,6 +45,11 @@ internal fn Note.pulses_within(self, span: Micros) -> Size {
 
 pub fn Note.pulse_count(self) -> Size { @pulses_within(@length) }
 
+// How many of the note's pulses are due before a time.
+internal fn Note.pulses_before(self, time: Int) -> Size {
+  if time <= @start { 0 } else { @pulses_within(min(time - @start, @length)) }
+}
+
 // Whether a time is a whole number of periods after the note's start, and before its end. It's
 // rounded down to a microsecond.
 pub spec fn Note.has_beat_at(self, time: Int) -> Bool {

@@ -5,7 +5,6 @@
 - **What is heat?** It's taken to be the time that a tower is switched on. Each tower has its own allowance and one length of window, and only the supply is shared.
 - **What are the towers' numbers?** The spec gives none, so they're all settings, with defaults that suit a medium-sized show coil.
 - **Should a tune take turns on the towers?** A note's tower is chosen only by what sounds with it, so a lone melody stays on the left, and is narrowed there while the right is cold. Taking turns would make short, hot notes louder, but the tune would jump from side to side.
-- **Should a block's count be of its own pulses?** `Block.altered` includes drops that were decided early. A note that's left out in the fifth minute shows in the first block, and a melody's drops up to a window early. The alternative is to hold each drop until it's due.
 - **Is a spark of no length a dropped pulse?** It's counted as weakened. So with a recharge of 80, a bass note under a held key 81 has 489 of its 655 pulses silent, and none dropped.
 
 ## Rules that must always hold
@@ -17,6 +16,7 @@
 6. Every pulse that's nudged, narrowed, weakened or dropped is counted, once.
 7. Playing allocates nothing, and sounds the same however it's cut into blocks.
 8. An accompaniment pulse is never stronger than a melody pulse of its width would be at that moment, whether or not a melody note is sounding.
+9. No block reports a pulse before it's due, and every altered pulse is reported in exactly one block.
 
 ## Other rules that a user would notice
 - A note asks for a pulse at its start and once each period after it, but not at its end. A note of no length does nothing.
@@ -30,4 +30,3 @@
 - A spark's length goes as the square root of its width times its strength, and its click is as loud as it's long.
 - A score may ask for up to 2^56 pulses, which is over 180,000 notes of the top key that each last a year. Setting up a larger one panics.
 - The towers start cold, and the supply full.
-- A dropped pulse is counted as soon as that's decided, which can be before it's due. A left-out note's are counted from the start. The count is exact once the show has finished.

@@ -40,6 +40,11 @@ To hear the demo, build it with `stet build demo/main.stet -o tmp/demo` and run 
 
 `tally()` counts each of these for each part. The accompaniment only gets the time, heat and charge that the melody leaves, so the melody plays exactly as it would alone.
 
+### Finding the bars that suffer
+`Block.altered` counts a pulse that's fired in the block that holds its start. It counts a dropped one, of either part or of a left-out note, no earlier than it's due. That can be late by at most `max_nudge + full_width + rest`, on whichever tower's sum is larger, which is 850 µs on the default rig. A player isn't finished until it has counted the last drop, so a show may end in silence. The blocks add up to the final tally.
+
+A tally that's read in mid-show holds the sparks that have been fired, and every drop that has been decided, even if it isn't due yet. A left-out note's pulses are all there from the start. The towers decide others as they plan, which is a window ahead, or further across a silence. So a tally can be well ahead of the blocks, and is never behind them.
+
 ## The rig
 Pass your own as in `Player(notes, Rig { left: Limits { allowance: 2500 } }, 44_100)`. Times are in microseconds.
 

@@ -113,6 +113,13 @@ pub fn Lookahead.next_melody(self) -> Pulse? {
 
 pub fn Lookahead.dropped(self) -> Size { @melody.dropped }
 
+// How many of the melody's pulses are due before `now`, and have yet to be fired or dropped.
+pub fn Lookahead.backlog(self, now: Size) -> Size {
+  var count = 0
+  while @coming.get(count) is some(pulse) and pulse.request.due < now { count += 1 }
+  count + Int(@beyond is some(pulse) and pulse.request.due < now) + @melody.backlog(now)
+}
+
 // `now` may never go back, or pass the start of the next melody pulse.
 pub fn Lookahead.move_to(edit self, now: Int) {
   proved require @now <= now <= last_start and every burst in @fired { burst.start < now }

@@ -84,6 +84,9 @@ pub fn Melody.next(edit self) -> Pulse? {
   none
 }
 
+// How many pulses are due before `now`, and have yet to be planned or dropped.
+pub fn Melody.backlog(self, now: Size) -> Size { @trains.backlog(now) }
+
 // The pulses that `next` will return, from now until the end.
 pub spec fn Melody.plan(self) -> [Pulse] {
   opaque

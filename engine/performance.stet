@@ -224,7 +224,7 @@ pub fn Performance.next(edit self) -> Spark? {
 }
 
 // Counts what has become of the pulses so far. A dropped pulse is counted as soon as that's
-// decided, which can be before it's due.
+// decided, which can be long before it's due. A Player's blocks wait until it is.
 pub fn Performance.tally(self) -> Tally {
   claim never allocates
   claim never panics
@@ -237,6 +237,11 @@ pub fn Performance.tally(self) -> Tally {
   tally.melody.add_dropped(@left.dropped(:melody) + @right.dropped(:melody))
   tally.accompaniment.add_dropped(@left.dropped(:accompaniment) + @right.dropped(:accompaniment))
   tally
+}
+
+// How many pulses are due before `now`, and have yet to be fired or dropped.
+internal fn Performance.backlog(self, now: Size) -> Size {
+  @left.backlog(now) + @right.backlog(now)
 }
 
 pub fn Performance.limits(self, side: Side) -> Limits { @tower(side).coil.limits }

@@ -5,6 +5,7 @@ import ./performance { Performance, goes_on_from }
 import ./rig { Rig }
 import ./score { Note }
 import ./spark { Spark }
+import ./timetable { Timetable }
 
 // Clicks are mixed into a page of this many frames, with room after it for those that run over.
 const page_size = 1024
@@ -15,7 +16,8 @@ pub data Block {
   longest_left: F64 = 0.0,
   longest_right: F64 = 0.0,
 
-  // How much the performance's count of altered pulses has grown since the last block.
+  // The altered pulses that started in this block, and the dropped ones that were due in it. A drop
+  // that wasn't decided by the end of its block is counted in a later one.
   altered: Size = 0,
 }
 
@@ -26,6 +28,7 @@ pub type Player {
   // How many frames have been played.
   pub readonly frame: Size = 0,
 
+  timetable: Timetable,
   click: Click,
   left_page: List<F32>,
   right_page: List<F32>,
@@ -55,6 +58,7 @@ pub fn Player.new(notes: [Note], rig: Rig = Rig {}, sample_rate: SampleRate = 48
   Player {
     performance: Performance(notes, rig),
     sample_rate,
+    timetable: Timetable(notes),
     left_page: List.filled(page_size + click.size, F32(0)),
     right_page: List.filled(page_size + click.size, F32(0)),
     click,
@@ -74,7 +78,7 @@ pub fn Player.play(edit self, edit left: [F32], edit right: [F32]) -> Block {
   claim goes_on_from(@performance, old @performance)
 
   // Each altered pulse is reported in just one block.
-  claim old @altered_reported + result.altered == @altered_reported == @performance.altered()
+  claim old @altered_reported + result.altered == @altered_reported
 
   var block = Block {}, done = 0
   while done < left.size {
@@ -95,7 +99,12 @@ pub fn Player.play(edit self, edit left: [F32], edit right: [F32]) -> Block {
     }
   }
 
-  altered = @performance.tally().altered()
+  // The tally has drops that aren't due yet. But each pulse that is due has been fired intact, or
+  // is still waiting, or else was altered.
+  now = time_of(@frame, @sample_rate)
+  tally = @performance.tally()
+  intact = tally.melody.intact + tally.accompaniment.intact
+  altered = @timetable.move_to(now) - intact - @performance.backlog(now)
   block.altered = altered - @altered_reported
   @altered_reported = altered
   block
@@ -156,6 +165,11 @@ fn position_of(micros: Size, sample_rate: SampleRate) -> Size {
 
   per_second = sample_rate * phases
   micros / 1_000_000 * per_second + micros % 1_000_000 * per_second / 1_000_000
+}
+
+// The first microsecond that isn't in an earlier frame.
+fn time_of(frame: Size, sample_rate: SampleRate) -> Size {
+  frame / sample_rate * 1_000_000 + (frame % sample_rate * 1_000_000).ceil_div(sample_rate)
 }
 
 // Only a rig with almost no rest can pile up clicks until they clip.

@@ -33,6 +33,12 @@ pub fn Ring.last(self) -> T? {
   if @size == 0 { none } else { @slots[@slot_of(@size - 1)] }
 }
 
+pub fn Ring.get(self, position: Size) -> T? {
+  claim identical(result, @items().get(position))
+
+  if position >= @size { none } else { @slots[@slot_of(position)] }
+}
+
 pub fn Ring.push(edit self, item: T) {
   require not @is_full()
 

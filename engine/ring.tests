@@ -16,6 +16,7 @@ test "a ring behaves like a list" (steps: List<Step>) {
     }
 
     expect ring.first() == model.first() and ring.last() == model.last()
+    for position in 0..4 { expect ring.get(position) == model.get(position) }
     expect ring.is_full() == (model.size == 3)
   }
 }

@@ -154,6 +154,13 @@ pub fn Tower.dropped(self, part: Part) -> Size {
   }
 }
 
+// How many pulses are due before `now`, and have yet to be fired or dropped.
+pub fn Tower.backlog(self, now: Size) -> Size {
+  // A melody pulse stays in the lookahead until it's fired.
+  is_waiting = @upcoming is some(pulse) and pulse.part is :accompaniment and pulse.request.due < now
+  @lookahead.backlog(now) + @accompaniment.backlog(now) + Int(is_waiting)
+}
+
 fn Tower.schedule(edit self) {
   proved require @upcoming is none
 

@@ -84,6 +84,12 @@ spec fn periods_in(ticks: Int, period: Period) -> Int {
   if ticks <= 0 { 0 } else { (ticks - 1) / period + 1 }
 }
 
+// How many of the pulses that are left are due before `now`.
+pub fn Train.backlog(self, now: Size) -> Size {
+  // No note lasts beyond two years, and a later time might not fit in ticks.
+  max(0, min(min(now, 2 * year) * ticks_per_micro, @end) - @next).ceil_div(@period)
+}
+
 pub fn Train.request(self) -> Request {
   due = @next / ticks_per_micro
   Request { note: @note, due, latest: due + @patience, width: @width }

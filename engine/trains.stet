@@ -165,6 +165,17 @@ pub fn Trains.advance(edit self) {
   @start_notes()
 }
 
+// How many of the pulses that are left are due before `now`.
+pub fn Trains.backlog(self, now: Size) -> Size {
+  var count = @heap.backlog(now)
+  for train in @queue[@started..] {
+    if train.request().due >= now { break }
+    count += train.backlog(now)
+  }
+
+  count
+}
+
 // A note only joins the heap once every earlier pulse has gone, so that it never needs the place of
 // a note that ends before it starts.
 fn Trains.start_notes(edit self) {

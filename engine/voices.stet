@@ -29,6 +29,8 @@ pub fn Voices.top(self) -> Train? {
   if @size == 0 { none } else { @slots[0] }
 }
 
+pub fn Voices.backlog(self, now: Size) -> Size { @slots[..@size].sum(train => train.backlog(now)) }
+
 pub fn Voices.push(edit self, train: Train) {
   require @size < max_voices
 

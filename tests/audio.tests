@@ -1,7 +1,7 @@
 import math { tau }
 import sparktowers { Block, Limits, Note, Player, Rig, SampleRate, Side, Supply }
 import ../engine/click { Click }
-import ./scenes { perform, scene }
+import ./scenes { drops_in, perform, scene }
 
 data Recording { left: List<F32>, right: List<F32>, blocks: List<Block> }
 
@@ -59,11 +59,13 @@ test "blocks of any size give the clicks laid end to end in one buffer" (
   heard = record(Player(given.notes, given.rig, sample_rate), block_size)
   expect heard.blocks.sum(block => block.altered) == outcome.tally.altered()
 
-  // The audio ends with the block in which the last click does.
+  // The audio ends with the block in which the last click does, or the last drop is due.
   click = Click(sample_rate)
   end = outcome.sparks.last().map(spark => spark.start * sample_rate / 1_000_000 + click.size)
     else 0
-  expect heard.left.size == end.round_up(block_size)
+  last_drop = drops_in(given.notes, outcome.sparks).last()
+  counted_by = last_drop.map(due => due * sample_rate / 1_000_000 + 1) else 0
+  expect heard.left.size == max(end, counted_by).round_up(block_size)
 
   for side in Side.all {
     var mix = List.filled(heard.left.size, F32(0)), longest = List.filled(heard.blocks.size, 0.0)

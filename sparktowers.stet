@@ -42,5 +42,6 @@ pub type Strength = charge.Strength
 pub type Tally = spark.Tally
 pub type Counts = spark.Counts
 
-// For a caller's own claims about `Performance.history`.
+// For a caller's own claims about `Performance.history` and `Performance.altered_before`.
 pub type Burst = coil.Burst
+pub type Time = score.Time

@@ -4,9 +4,9 @@
 // divided first, so that the accompaniment has no say in where it goes.
 
 import ./rig { Limits, Rig }
-import ./score { Note, Part, ticks_per_micro }
+import ./score { Note, Part, Time, asked_before, ticks_per_micro }
 import ./train { Numbered, of_part }
-import ./trains { fit_the_voices, pulses_in }
+import ./trains { fit_the_voices, pulses_before, pulses_in }
 import ./voices { max_voices }
 
 pub data Division {
@@ -21,9 +21,14 @@ pub spec fn Division.pulses(self) -> Int {
   pulses_in(@left) + pulses_in(@right) + pulses_in(@left_out)
 }
 
+pub spec fn Division.pulses_before(self, time: Time) -> Int {
+  pulses_before(@left, time) + pulses_before(@right, time) + pulses_before(@left_out, time)
+}
+
 pub fn divide(notes: [Note], rig: Rig) -> Division {
   claim are_in(result.left, notes) and are_in(result.right, notes)
   claim result.pulses() == notes.sum(note => note.pulse_count())
+  claim every time: Time { result.pulses_before(time) == asked_before(notes, time) }
   spec alone = divide_melody(notes_of(notes, :melody), rig)
   claim of_part(result.left, :melody) == alone.left
     and of_part(result.right, :melody) == alone.right
@@ -53,11 +58,19 @@ pub fn divide(notes: [Note], rig: Rig) -> Division {
     prove accompaniment.pulses() == pulses_of(notes, :accompaniment)
   }
 
-  Division {
+  spec parts = (melody, accompaniment)
+  whole = Division {
     left: melody.left + accompaniment.left,
     right: melody.right + accompaniment.right,
     left_out: (melody.left_out + accompaniment.left_out).sorted_by(each => each.number),
   }
+
+  prove every time: Time { whole.pulses_before(time) == asked_before(notes, time) } by {
+    parts_make_the_score(notes, time)
+    parts_make_the_whole(parts.0, parts.1, whole, time)
+  }
+
+  whole
 }
 
 // Whether each of these is the note at its number in the score.
@@ -91,6 +104,10 @@ pub fn divide_melody(take melody: List<Numbered>, rig: Rig) -> Division {
 
   claim fit_the_voices(result.left) and fit_the_voices(result.right)
   claim result.pulses() == pulses_in(old melody)
+  claim every time: Time {
+    result.pulses_before(time) == pulses_before(old melody, time)
+  }
+
   claim every each in result.left { (old melody).has(each) }
   claim every each in result.right { (old melody).has(each) }
 
@@ -102,6 +119,9 @@ fn queue_of(take notes: List<Numbered>) -> List<Numbered> {
   claim every at in 1..result.size { result[at - 1].note.start <= result[at].note.start }
   claim every each in result { (old notes).has(each) }
   claim pulses_in(result) == pulses_in(old notes)
+  claim every time: Time {
+    pulses_before(result, time) == pulses_before(old notes, time)
+  }
 
   notes.retain(each => each.note.length > 0)
   notes.sort_by_int(each => each.note.start)
@@ -122,6 +142,7 @@ fn divide_part(queue: [Numbered], part: Part, take left: Diary, take right: Diar
 
   claim fit_the_voices(result.left) and fit_the_voices(result.right)
   claim result.pulses() == pulses_in(queue)
+  claim every time: Time { result.pulses_before(time) == pulses_before(queue, time) }
   claim every each in result.left { queue.has(each) }
   claim every each in result.right { queue.has(each) }
 
@@ -130,6 +151,10 @@ fn divide_part(queue: [Numbered], part: Part, take left: Diary, take right: Diar
     spec now = if at == 0 { 0 } else { queue[at - 1].note.start }
 
     invariant division.pulses() == pulses_in(queue[..at])
+    invariant every time: Time {
+      division.pulses_before(time) == pulses_before(queue[..at], time)
+    }
+
     invariant every held in division.left { queue.has(held) }
     invariant every held in division.right { queue.has(held) }
     invariant fit_the_voices(division.left) and fit_the_voices(division.right)
@@ -242,4 +267,21 @@ proof fn parts_come_apart(melody: [Numbered], accompaniment: [Numbered]) {
 
   claim of_part(melody + accompaniment, :melody) == melody
   claim of_part(melody + accompaniment, :accompaniment) == accompaniment
+}
+
+proof fn parts_make_the_score(notes: [Note], time: Time) {
+  require notes.size <= 1 << 56
+
+  claim asked_before(notes, time)
+    == pulses_before(of_part(numbered(notes), :melody), time)
+      + pulses_before(of_part(numbered(notes), :accompaniment), time)
+
+  prove numbered(notes).map(each => each.note) == notes
+}
+
+proof fn parts_make_the_whole(first: Division, second: Division, whole: Division, time: Time) {
+  require whole.left == first.left + second.left, whole.right == first.right + second.right
+  require is_permutation(whole.left_out, first.left_out + second.left_out)
+
+  claim whole.pulses_before(time) == first.pulses_before(time) + second.pulses_before(time)
 }

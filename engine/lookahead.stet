@@ -12,12 +12,12 @@ import ./coil {
   room_is_enough,
 }
 import ./melody { Melody, plan_keeps_the_limits }
-import ./pulse { Pulse, bursts_of }
+import ./pulse { Pulse, bursts_of, due_between }
 import ./rig { Limits }
 import ./ring { Ring }
-import ./score { max_pulses }
+import ./score { Time, last_time, max_pulses }
 import ./train { Numbered, Request }
-import ./trains { fit_the_voices, most_by_notes, pulses_in }
+import ./trains { fit_the_voices, most_by_notes, pulses_before, pulses_in }
 
 // The window that starts on a fired pulse. Its heat is `offset + accompaniment_heat`, so that an
 // accompaniment pulse heats every open window with one addition.
@@ -48,6 +48,8 @@ pub type Lookahead {
   claim every pulse in @coming.items() { pulse.start < @now + @limits.window }
   claim @coming_heat == @coming.items().sum(pulse => pulse.width)
   claim @beyond is not none or @melody.pending() == 0
+  claim are_due_in_order(@coming.items(), @beyond, @melody)
+  claim @melody.pending() + @coming.size + Int(@beyond is not none) <= max_pulses
   claim @accompaniment_heat <= if @fired.last() is some(last) { last.start + last.width } else { 0 }
   claim are_open(@windows.items(), @now, @limits.window)
   claim are_hottest(@windows.items(), @accompaniment_heat, @fired, @booked(), @now, @limits.window)
@@ -64,6 +66,13 @@ pub spec fn Lookahead.booked(self) -> [Burst] { @fired + bursts_of(@to_come()) }
 // How many of the melody's pulses have yet to be fired or dropped.
 pub spec fn Lookahead.pending(self) -> Int {
   @coming.size + Int(@beyond is not none) + @melody.pending()
+}
+
+// How many of those are due in a stretch of time.
+pub spec fn Lookahead.pending_between(self, from: Time, to: Time) -> Int {
+  @coming.items().count(pulse => from <= pulse.request.due < to)
+    + due_between(@beyond, from, to)
+    + @melody.pending_between(from, to)
 }
 
 // Whether the melody is planned a whole window ahead, and nothing has been fired yet at this
@@ -83,6 +92,12 @@ pub fn Lookahead.new(notes: [Numbered], limits: Limits, room: Size) -> Lookahead
   claim result.now == 0 and result.fired.size == 0
   claim result.to_come() == Melody(notes, limits).plan()
   claim result.dropped() + result.pending() == pulses_in(notes)
+  claim every from: Time {
+    every to in from..=last_time {
+      result.pending_between(from, to) <= pulses_before(notes, to) - pulses_before(notes, from)
+    }
+  }
+
   claim every from: Int {
     count_between(result.booked(), from, from + limits.window) <= most_by_notes(notes, limits)
   }
@@ -114,9 +129,24 @@ pub fn Lookahead.next_melody(self) -> Pulse? {
 pub fn Lookahead.dropped(self) -> Size { @melody.dropped }
 
 // How many of the melody's pulses are due before `now`, and have yet to be fired or dropped.
-pub fn Lookahead.backlog(self, now: Size) -> Size {
+pub fn Lookahead.backlog(self, now: Time) -> Size {
+  claim never panics
+  claim terminates
+  claim result == @pending_between(0, now) <= @pending()
+  claim if now == last_time { result == @pending() }
+  claim if @to_come().first() is not some(pulse) or now <= pulse.request.due { result == 0 }
+
+  prove every pulse in @to_come() { 0 <= pulse.request.due < last_time }
   var count = 0
-  while @coming.get(count) is some(pulse) and pulse.request.due < now { count += 1 }
+  while @coming.get(count) is some(pulse) and pulse.request.due < now {
+    invariant count <= @coming.size
+    invariant every early in @coming.items()[..count] { early.request.due < now }
+    decreases @coming.size - count
+
+    count += 1
+  }
+
+  proof are_due_first(@coming.items(), count, now)
   count + Int(@beyond is some(pulse) and pulse.request.due < now) + @melody.backlog(now)
 }
 
@@ -131,6 +161,11 @@ pub fn Lookahead.move_to(edit self, now: Int) {
   claim @now == now and @is_ready() and @fired == old @fired and @to_come() == (old self).to_come()
   claim @dropped() >= (old self).dropped()
     and @dropped() + @pending() == (old self).dropped() + (old self).pending()
+  claim every from: Time {
+    every to in from..=last_time {
+      @pending_between(from, to) <= (old self).pending_between(from, to)
+    }
+  }
 
   spec to_come = @to_come()
   spec booked = @booked()
@@ -139,6 +174,16 @@ pub fn Lookahead.move_to(edit self, now: Int) {
     invariant @coming.items() + starting_with(@beyond, @melody) == to_come
     invariant every planned in @coming.items() { planned.start < now + @limits.window }
     invariant @coming_heat == @coming.items().sum(planned => planned.width)
+    invariant are_due_in_order(@coming.items(), @beyond, @melody)
+    invariant every from: Time {
+      every to in from..=last_time {
+        @coming.items().count(planned => from <= planned.request.due < to)
+            + due_between(@beyond, from, to)
+            + @melody.pending_between(from, to)
+          <= (old self).pending_between(from, to)
+      }
+    }
+
     decreases @melody.pending() + Int(@beyond is not none)
 
     spec planner = @melody
@@ -251,6 +296,12 @@ pub fn Lookahead.record(edit self, pulse: Pulse) {
     == if pulse.part is :melody { (old self).to_come()[1..] } else { (old self).to_come() }
   claim @dropped() == (old self).dropped()
     and @pending() == (old self).pending() - Int(pulse.part is :melody)
+  claim every from: Time {
+    every to: Time {
+      @pending_between(from, to) + Int(pulse.part is :melody and from <= pulse.request.due < to)
+        == (old self).pending_between(from, to)
+    }
+  }
 
   spec ahead = bursts_of(@to_come())
   spec later = if pulse.part is :melody { @to_come()[1..] } else { @to_come() }

@@ -2,11 +2,11 @@
 
 import ./coil { Burst, Coil, count_between, is_rested, is_within_allowance, most_by_limits }
 import ./pacer { Pacer }
-import ./pulse { Pulse, bursts_of }
+import ./pulse { Pulse, bursts_of, due_between }
 import ./rig { Limits }
-import ./score { max_pulses }
+import ./score { Time, last_time, max_pulses }
 import ./train { Numbered }
-import ./trains { Trains, fit_the_voices, most_by_notes, pulses_in, room_for }
+import ./trains { Trains, fit_the_voices, most_by_notes, pulses_before, pulses_in, room_for }
 
 pub type Melody {
   trains: Trains,
@@ -33,12 +33,26 @@ pub spec fn Melody.history(self) -> [Burst] { @rehearsal.history() }
 // How many pulses have yet to be planned or dropped.
 pub spec fn Melody.pending(self) -> Int { @trains.pending() }
 
+pub spec fn Melody.pending_between(self, from: Time, to: Time) -> Int {
+  @trains.pending_before(to) - @trains.pending_before(from)
+}
+
+// Whether none of those is due before a time.
+pub spec fn Melody.is_all_from(self, time: Int) -> Bool {
+  @trains.peek() is not some(request) or time <= request.due
+}
+
 pub fn Melody.new(notes: [Numbered], limits: Limits) -> Melody {
   proved require fit_the_voices(notes) and pulses_in(notes) <= max_pulses
   proved require every each in notes { each.note.part is :melody }
 
   claim result.notes() == notes and result.limits() == limits
   claim result.dropped == 0 and result.pending() == pulses_in(notes)
+  claim every from: Time {
+    every to: Time {
+      result.pending_between(from, to) == pulses_before(notes, to) - pulses_before(notes, from)
+    }
+  }
 
   trains = Trains(notes, limits)
   Melody {
@@ -57,6 +71,18 @@ pub fn Melody.next(edit self) -> Pulse? {
   claim @dropped + @pending() + Int(result is not none) == old @dropped + (old self).pending()
   claim @notes() == (old self).notes() and @limits() == (old self).limits()
   claim if result is some(pulse) { pulse.is_from(@notes(), @limits()) }
+  claim every from: Time {
+    every to in from..=last_time {
+      @pending_between(from, to) + due_between(result, from, to)
+        <= (old self).pending_between(from, to)
+    }
+  }
+
+  // Pulses come in the order that they're due.
+  claim if result is some(pulse) {
+    @is_all_from(pulse.request.due) and not (old self).is_all_from(pulse.request.due + 1)
+  }
+
   claim @history()
     == if result is some(pulse) {
       (old self).history() + [pulse.burst()]
@@ -65,6 +91,13 @@ pub fn Melody.next(edit self) -> Pulse? {
     }
 
   while @trains.peek() is some(request) {
+    invariant every from: Time {
+      every to in from..=last_time {
+        @pending_between(from, to) <= (old self).pending_between(from, to)
+      }
+    }
+
+    invariant @trains.peek() is not some(next) or not (old self).is_all_from(next.due + 1)
     decreases @pending()
 
     start = max(request.due, @rehearsal.ready)
@@ -85,7 +118,15 @@ pub fn Melody.next(edit self) -> Pulse? {
 }
 
 // How many pulses are due before `now`, and have yet to be planned or dropped.
-pub fn Melody.backlog(self, now: Size) -> Size { @trains.backlog(now) }
+pub fn Melody.backlog(self, now: Time) -> Size {
+  claim never panics
+  claim terminates
+  claim result == @pending_between(0, now) <= @pending()
+  claim if now == last_time { result == @pending() }
+  claim if @is_all_from(now) or @pending() == 0 { result == 0 }
+
+  @trains.backlog(now)
+}
 
 // The pulses that `next` will return, from now until the end.
 pub spec fn Melody.plan(self) -> [Pulse] {

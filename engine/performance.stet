@@ -10,13 +10,14 @@ import ./division { are_in, divide, divide_melody, notes_of }
 import ./melody { Melody }
 import ./pulse { Pulse }
 import ./rig { Limits, Rig, Side, Supply }
-import ./score { Note, max_pulses }
+import ./score { Note, Time, asked_before, last_time, max_pulses, pulses_only_add_up }
 import ./spark {
   Spark, Tally, are_paid_for, bursts_on, charge_for, melody_reserve, sag_with_the_melody,
+  unfired_between,
 }
 import ./tower { Tower }
 import ./train { Numbered }
-import ./trains { pulses_in }
+import ./trains { pulses_before, pulses_in }
 
 pub type Performance {
   left: Tower,
@@ -57,6 +58,11 @@ pub type Performance {
   claim @counted.total() + @all_dropped() + @pending()
     == @score.sum(note => note.pulse_count())
     <= max_pulses
+
+  // No stretch of time has more pulses, fired or pending, than the score asks for in it.
+  claim every from: Time {
+    every to in from..=last_time { @dropped_between(from, to) >= 0 }
+  }
 
 // The sparks that `next` will return, from now until the end.
 pub spec fn Performance.to_come(self) -> [Spark] {
@@ -108,11 +114,31 @@ pub spec fn Performance.altered(self) -> Int {
   @counted.melody.altered + @counted.accompaniment.altered + @all_dropped()
 }
 
+// The same, leaving out the drops that aren't due before a time.
+pub spec fn Performance.altered_before(self, time: Time) -> Int {
+  @sparks.count(spark => spark.is_altered()) + @dropped_before(time)
+}
+
+pub spec fn Performance.dropped_before(self, time: Time) -> Int {
+  opaque
+
+  @dropped_between(0, time)
+}
+
+// How many of the pulses that are due in a stretch of time have been dropped so far.
+spec fn Performance.dropped_between(self, from: Time, to: Time) -> Int {
+  unfired_between(@score, @sparks, from, to)
+    - @left.pending_between(from, to)
+    - @right.pending_between(from, to)
+}
+
 // Whether a performance is another one, at the same point or further on.
 pub spec fn goes_on_from(now: Performance, then: Performance) -> Bool {
   now.score == then.score
     and now.rig == then.rig
     and now.altered() >= then.altered()
+    and then.sparks.is_prefix_of(now.sparks)
+    and (every time: Time { now.dropped_before(time) >= then.dropped_before(time) })
     and identical(now.show(), then.show())
     and identical(now.melody(), then.melody())
 }
@@ -132,6 +158,7 @@ pub fn Performance.new(notes: [Note], rig: Rig = Rig {}) -> Performance {
     ),
   )
   claim result.score == notes and result.rig == rig and result.sparks.size == 0
+  claim notes.sum(note => note.pulse_count()) <= max_pulses
   claim every side: Side {
     result.limits(side) == rig.limits(side) and result.history(side).size == 0
   }
@@ -145,6 +172,14 @@ pub fn Performance.new(notes: [Note], rig: Rig = Rig {}) -> Performance {
   prove pulses_in(division.left) >= 0
     and pulses_in(division.right) >= 0
     and pulses_in(division.left_out) >= 0
+  prove every from: Time {
+    every to in from..=last_time {
+      pulses_before(division.left_out, from) <= pulses_before(division.left_out, to)
+    }
+  } by {
+    only_add_up(division.left_out, from, to)
+  }
+
   var counted = Tally {}
   for at, each in division.left_out {
     invariant counted.describes([]) and counted.total() == pulses_in(division.left_out[..at])
@@ -183,6 +218,7 @@ pub fn Performance.next(edit self) -> Spark? {
     @pending() < (old self).pending() and spark.start <= (@next_start() else spark.start)
   }
 
+  claim every time: Time { @dropped_before(time) >= (old self).dropped_before(time) }
   claim identical(@melody(), (old self).melody())
   claim @score == old @score and @rig == old @rig
   claim identical(@sparks, if result is some(spark) { old @sparks + [spark] } else { old @sparks })
@@ -216,6 +252,7 @@ pub fn Performance.next(edit self) -> Spark? {
   )
   proof pays_for(spark, @sparks, (old @charge).total(), old @now, @charge.total(), @rig.supply)
   proof sags_too(spark, @sparks, @rig.supply)
+  proof is_due_once(spark, @sparks, @score)
   proof is_on_one_tower(spark, @sparks)
   proof is_on_time(spark, pulse, tower.notes, @score, @rig)
   @counted.add(spark, @sparks)
@@ -240,7 +277,15 @@ pub fn Performance.tally(self) -> Tally {
 }
 
 // How many pulses are due before `now`, and have yet to be fired or dropped.
-internal fn Performance.backlog(self, now: Size) -> Size {
+internal fn Performance.backlog(self, now: Time) -> Size {
+  claim never panics
+  claim terminates
+  claim result == unfired_between(@score, @sparks, 0, now) - @dropped_before(now)
+  claim if now == last_time { result == @pending() }
+  claim if @next_start() is not some(start) or now + @rig.longest_wait() <= start + 1 {
+    result == 0
+  }
+
   @left.backlog(now) + @right.backlog(now)
 }
 

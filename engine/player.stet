@@ -1,9 +1,11 @@
 // Turns a performance into stereo audio, with a channel for each tower.
 
 import ./click { Click, SampleRate, phases }
-import ./performance { Performance, goes_on_from }
+import ./performance {
+  Performance, altered_grows, are_due_before, are_intact_or_altered, goes_on_from,
+}
 import ./rig { Rig }
-import ./score { Note }
+import ./score { Note, Time, last_time }
 import ./spark { Spark }
 import ./timetable { Timetable }
 
@@ -41,7 +43,8 @@ pub type Player {
   altered_reported: Size = 0,
 }
   claim @left_page.size == page_size + @click.size and @right_page.size == @left_page.size
-  claim @altered_reported <= @performance.altered()
+  claim @altered_reported <= @performance.altered_before(@timetable.now)
+  claim @timetable.score == @performance.score and @timetable.now <= time_of(@frame, @sample_rate)
 
   // A spark is fired in the block that holds its time, and neither before nor after.
   claim every spark in @performance.sparks { frame_at(spark.start, @sample_rate) < @frame }
@@ -78,7 +81,8 @@ pub fn Player.play(edit self, edit left: [F32], edit right: [F32]) -> Block {
   claim goes_on_from(@performance, old @performance)
 
   // Each altered pulse is reported in just one block.
-  claim old @altered_reported + result.altered == @altered_reported
+  claim old @altered_reported + result.altered == @altered_reported <= @performance.altered()
+  claim @altered_reported == @performance.altered_before(time_of(@frame, @sample_rate))
 
   var block = Block {}, done = 0
   while done < left.size {
@@ -104,6 +108,9 @@ pub fn Player.play(edit self, edit left: [F32], edit right: [F32]) -> Block {
   now = time_of(@frame, @sample_rate)
   tally = @performance.tally()
   intact = tally.melody.intact + tally.accompaniment.intact
+  proof are_intact_or_altered(tally, @performance.sparks)
+  proof are_due_before(@performance.sparks, now, @performance.score, @performance.rig)
+  proof altered_grows(@performance, @timetable.now, now)
   altered = @timetable.move_to(now) - intact - @performance.backlog(now)
   block.altered = altered - @altered_reported
   @altered_reported = altered
@@ -132,6 +139,7 @@ fn Player.mix_until(edit self, end: Size, edit block: Block) {
   claim @frame == end
     and @sample_rate == old @sample_rate
     and @altered_reported == old @altered_reported
+  claim identical(@timetable, old @timetable)
   claim goes_on_from(@performance, old @performance)
 
   while @performance.next_start() is some(start) {
@@ -167,9 +175,13 @@ fn position_of(micros: Size, sample_rate: SampleRate) -> Size {
   micros / 1_000_000 * per_second + micros % 1_000_000 * per_second / 1_000_000
 }
 
-// The first microsecond that isn't in an earlier frame.
-fn time_of(frame: Size, sample_rate: SampleRate) -> Size {
-  frame / sample_rate * 1_000_000 + (frame % sample_rate * 1_000_000).ceil_div(sample_rate)
+// The first microsecond that isn't in an earlier frame, or the time by which every pulse is due.
+fn time_of(frame: Size, sample_rate: SampleRate) -> Time {
+  claim never panics
+  claim result == min((frame * 1_000_000 + sample_rate - 1) / sample_rate, last_time)
+
+  rest = (frame % sample_rate * 1_000_000).ceil_div(sample_rate)
+  min(frame / sample_rate * 1_000_000 + rest, last_time)
 }
 
 // Only a rig with almost no rest can pile up clicks until they clip.

@@ -1,6 +1,6 @@
 import ./coil { Burst, last_start }
 import ./rig { Limits, Width }
-import ./score { Part }
+import ./score { Part, last_time }
 import ./train { Numbered, Request }
 
 // A request that has been given a place on a tower.
@@ -9,12 +9,20 @@ pub data Pulse { request: Request, part: Part, start: Int, width: Width }
 pub spec fn Pulse.burst(self) -> Burst { Burst { start: @start, width: @width } }
 pub spec fn bursts_of(pulses: [Pulse]) -> [Burst] { pulses.map(pulse => pulse.burst()) }
 
+// 1 if there's a pulse and it's due in this stretch of time, and 0 if not.
+pub spec fn due_between(pulse: Pulse?, from: Int, to: Int) -> Int {
+  Int(pulse is some(given) and from <= given.request.due < to)
+}
+
 // Whether one of these notes asked for the pulse, and it's no later or wider than that allows.
 pub spec fn Pulse.is_from(self, notes: [Numbered], limits: Limits) -> Bool {
   opaque
 
   claim if result {
-    0 <= @start <= last_start and any each in notes { each.note.part == @part }
+    0 <= @start <= last_start
+      and 0 <= @request.due < last_time
+      and @request.due <= @start <= @request.due + limits.max_nudge
+      and any each in notes { each.note.part == @part }
   }
 
   @request.due <= @start <= @request.latest

@@ -33,6 +33,9 @@ internal fn Limits.width_for(self, velocity: score.Velocity) -> Width {
   (@full_width * velocity).ceil_div(127)
 }
 
+// The longest that a pulse can be kept waiting, before it's either fired or dropped.
+pub spec fn Limits.longest_wait(self) -> Int { @max_nudge + @full_width + @rest }
+
 pub type Side = left | right
 
 // The power supply that the towers share. Its charge is measured in time at full strength.
@@ -52,3 +55,5 @@ pub fn Rig.limits(self, side: Side) -> Limits {
     :right => @right
   }
 }
+
+pub spec fn Rig.longest_wait(self) -> Int { max(@left.longest_wait(), @right.longest_wait()) }

@@ -6,6 +6,10 @@ pub const year = 365 * 24 * 3600 * 1_000_000
 // A time or a duration in a score, in microseconds.
 pub type Micros = Int where 0 <= it <= year
 
+// A moment in a show. Every pulse is due before the last of these.
+pub const last_time = 2 * year
+pub type Time = Int where 0 <= it <= last_time
+
 // A score may ask for as many pulses as a count can hold.
 pub const max_pulses = 1 << 56
 
@@ -46,7 +50,7 @@ internal fn Note.pulses_within(self, span: Micros) -> Size {
 pub fn Note.pulse_count(self) -> Size { @pulses_within(@length) }
 
 // How many of the note's pulses are due before a time.
-internal fn Note.pulses_before(self, time: Int) -> Size {
+internal fn Note.pulses_before(self, time: Time) -> Size {
   if time <= @start { 0 } else { @pulses_within(min(time - @start, @length)) }
 }
 
@@ -57,4 +61,15 @@ pub spec fn Note.has_beat_at(self, time: Int) -> Bool {
     beat * @period() < @length * ticks_per_micro
       and time == @start + beat * @period() / ticks_per_micro
   }
+}
+
+// How many of the score's pulses are due before a time.
+pub spec fn asked_before(score: [Note], time: Time) -> Int {
+  score.sum(note => note.pulses_before(time))
+}
+
+pub proof fn pulses_only_add_up(note: Note, from: Time, to: Time) {
+  require from <= to
+
+  claim note.pulses_before(from) <= note.pulses_before(to) <= note.pulse_count()
 }

@@ -3,7 +3,7 @@
 import ./charge { Strength, full_strength, strength_from }
 import ./coil { Burst }
 import ./rig { Rig, Side, Supply, Width }
-import ./score { Note, Part, max_pulses, ticks_per_micro }
+import ./score { Note, Part, Time, asked_before, max_pulses, ticks_per_micro }
 
 // A pulse that was fired. Its times are in microseconds.
 pub data Spark {
@@ -80,6 +80,15 @@ pub spec fn melody_reserve(sparks: [Spark], now: Int, supply: Supply) -> Size {
   before = melody_reserve(sparks[..sparks.size - 1], last.start, supply)
   taken = if last.part is :melody { last.width * last.strength } else { 0 }
   max(0, min(before - taken + (now - last.start) * supply.recharge, full))
+}
+
+// How many more pulses the score asks for in a stretch of time than these sparks were due in it.
+pub spec fn unfired_between(score: [Note], sparks: [Spark], from: Time, to: Time) -> Int {
+  opaque
+
+  asked_before(score, to)
+    - asked_before(score, from)
+    - sparks.count(spark => from <= spark.due < to)
 }
 
 // What became of one part's pulses. Each is either intact or altered. An altered one was dropped,

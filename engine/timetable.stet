@@ -1,6 +1,6 @@
 // Counts the pulses that a score has asked for so far, whatever became of them.
 
-import ./score { Note }
+import ./score { Note, Time, asked_before, max_pulses, pulses_only_add_up }
 
 pub type Timetable {
   // The first `ended` are over. Those from `started` on have yet to start, and are in order.
@@ -10,30 +10,81 @@ pub type Timetable {
 
   // The pulses of the notes that are over.
   ended_pulses: Size = 0,
+
+  pub readonly score: ProofOnly<List<Note>>,
+  pub readonly now: ProofOnly<Time> = proof_only(0),
 }
+  claim @ended <= @started <= @notes.size and is_permutation(@notes, @score)
+  claim @score.sum(note => note.pulse_count()) <= max_pulses
+  claim every note in @notes[..@ended] { note.end() <= @now }
+  claim @ended_pulses == @notes[..@ended].sum(note => note.pulse_count())
+  claim every later in @started..@notes.size {
+    every earlier in @started..later { @notes[earlier].start <= @notes[later].start }
+  }
 
 pub fn Timetable.new(notes: [Note]) -> Timetable {
+  proved require notes.sum(note => note.pulse_count()) <= max_pulses
+
+  claim result.score == notes and result.now == 0
+
   var queue = copy notes
   queue.sort_by_int(note => note.start)
-  Timetable { notes: queue }
+  Timetable { notes: queue, score: proof_only(notes) }
 }
 
 // Returns how many pulses are due before `now`, which never goes back. It only looks at the notes
 // that have sounded since the last call.
-pub fn Timetable.move_to(edit self, now: Size) -> Size {
-  while @notes.get(@started) is some(note) and note.start < now { @started += 1 }
+pub fn Timetable.move_to(edit self, now: Time) -> Size {
+  proved require @now <= now
+
+  claim never panics
+  claim terminates
+  claim result == asked_before(@score, now) and @score == old @score and @now == now
+
+  while @notes.get(@started) is some(note) and note.start < now {
+    decreases @notes.size - @started
+
+    @started += 1
+  }
 
   var sounding_pulses = 0
   for at in @ended..@started {
+    invariant @ended <= at and is_permutation(@notes, @score)
+    invariant @notes[@started..] == (old @notes)[@started..]
+    invariant every note in @notes[..@ended] { note.end() <= now }
+    invariant @ended_pulses == @notes[..@ended].sum(note => note.pulse_count())
+    invariant @ended_pulses + sounding_pulses == asked_before(@notes[..at], now)
+
+    spec before = @notes
     note = @notes[at]
+    proof fit_in_a_count(@notes, at + 1, now)
+    prove asked_before(@notes[..at + 1], now)
+      == asked_before(@notes[..at], now) + note.pulses_before(now)
     if note.end() > now {
       sounding_pulses += note.pulses_before(now)
     } else {
       @ended_pulses += note.pulse_count()
       @notes.swap(@ended, at)
+      prove is_permutation(@notes[..at + 1], before[..at + 1])
       @ended += 1
     }
   }
 
+  proof fit_in_a_count(@notes, @started, now)
+  prove every note in @notes[@started..] { note.pulses_before(now) == 0 }
+  prove asked_before(@notes, now) == asked_before(@notes[..@started], now)
+  @now = proof_only(now)
   @ended_pulses + sounding_pulses
+}
+
+proof fn fit_in_a_count(notes: [Note], count: Size, time: Time) {
+  require count <= notes.size
+
+  claim asked_before(notes[..count], time) <= notes.sum(note => note.pulse_count())
+
+  prove every note in notes { note.pulses_before(time) <= note.pulse_count() } by {
+    pulses_only_add_up(note, time, time)
+  }
+
+  prove asked_before(notes[..count], time) <= asked_before(notes, time)
 }

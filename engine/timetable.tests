@@ -2,7 +2,7 @@ import ./score { Key, year }
 
 test "a pulse is counted from the microsecond after it's due" {
   var timetable = Timetable([Note { start: 100, length: 5000, key: 69 }])
-  expect [0, 100, 101, 2372, 2373, 4646, 1 << 56].map(now => timetable.move_to(now))
+  expect [0, 100, 101, 2372, 2373, 4646, 2 * year].map(now => timetable.move_to(now))
     == [0, 0, 1, 1, 2, 3, 3]
 }
 

@@ -9,11 +9,11 @@ import ./coil {
 import ./lookahead { Lookahead, are_in_order }
 import ./melody { Melody }
 import ./pacer { Pacer }
-import ./pulse { Pulse, bursts_of }
+import ./pulse { Pulse, bursts_of, due_between }
 import ./rig { Limits, Width }
-import ./score { Part, max_pulses }
+import ./score { Part, Time, last_time, max_pulses }
 import ./train { Numbered, of_part }
-import ./trains { Trains, fit_the_voices, most_by_notes, pulses_in, room_for }
+import ./trains { Trains, fit_the_voices, most_by_notes, pulses_before, pulses_in, room_for }
 
 pub type Tower {
   pub readonly coil: Coil,
@@ -45,6 +45,9 @@ pub type Tower {
   claim if @upcoming is some(pulse) {
     pulse.is_from(@notes, @coil.limits) and can_follow(pulse, @lookahead, @coil.ready)
   }
+  claim if @upcoming is some(pulse) and @accompaniment.peek() is some(request) {
+    pulse.start < request.due + @coil.limits.longest_wait()
+  }
 
 // The melody that the tower has yet to fire.
 pub spec fn Tower.to_come(self) -> [Pulse] { @lookahead.to_come() }
@@ -54,6 +57,14 @@ pub spec fn Tower.pending(self) -> Int {
   claim result >= 0
 
   @lookahead.pending() + @accompaniment.pending() + extra(@upcoming).size
+}
+
+// How many of those are due in a stretch of time.
+pub spec fn Tower.pending_between(self, from: Time, to: Time) -> Int {
+  @lookahead.pending_between(from, to)
+    + @accompaniment.pending_before(to)
+    - @accompaniment.pending_before(from)
+    + if @upcoming?.part == :accompaniment { due_between(@upcoming, from, to) } else { 0 }
 }
 
 pub spec fn Tower.all_dropped(self) -> Int { @lookahead.dropped() + @accompaniment_dropped }
@@ -70,6 +81,11 @@ pub fn Tower.new(notes: [Numbered], limits: Limits) -> Tower {
   claim result.coil.limits == limits and result.coil.history().size == 0 and result.notes == notes
   claim result.all_dropped() + result.pending() == pulses_in(notes)
   claim result.is_scheduled() and result.to_come() == Melody(of_part(notes, :melody), limits).plan()
+  claim every from: Time {
+    every to in from..=last_time {
+      result.pending_between(from, to) <= pulses_before(notes, to) - pulses_before(notes, from)
+    }
+  }
 
   proof parts_add_up(notes, limits)
   room = room_for(notes, limits)
@@ -95,6 +111,13 @@ pub fn Tower.fire_next(edit self) -> Pulse? {
   claim @all_dropped() >= (old self).all_dropped()
   claim @all_dropped() + @pending() + Int(result is not none)
     == (old self).all_dropped() + (old self).pending()
+  claim every from: Time {
+    every to in from..=last_time {
+      @pending_between(from, to) + due_between(result, from, to)
+        <= (old self).pending_between(from, to)
+    }
+  }
+
   claim if result is none { identical(self, old self) } else { @is_scheduled() }
   claim if result is some(pulse) and @upcoming is some(next) { pulse.start < next.start }
   claim @coil.history()
@@ -155,7 +178,17 @@ pub fn Tower.dropped(self, part: Part) -> Size {
 }
 
 // How many pulses are due before `now`, and have yet to be fired or dropped.
-pub fn Tower.backlog(self, now: Size) -> Size {
+pub fn Tower.backlog(self, now: Time) -> Size {
+  proved require @is_scheduled()
+
+  claim never panics
+  claim terminates
+  claim result == @pending_between(0, now) <= @pending()
+  claim if now == last_time { result == @pending() }
+  claim if @upcoming is not some(pulse) or now + @coil.limits.longest_wait() <= pulse.start + 1 {
+    result == 0
+  }
+
   // A melody pulse stays in the lookahead until it's fired.
   is_waiting = @upcoming is some(pulse) and pulse.part is :accompaniment and pulse.request.due < now
   @lookahead.backlog(now) + @accompaniment.backlog(now) + Int(is_waiting)
@@ -168,6 +201,11 @@ fn Tower.schedule(edit self) {
   claim terminates
   claim identical(@coil, old @coil) and @notes == old @notes and @to_come() == (old self).to_come()
   claim @is_scheduled() and @all_dropped() >= (old self).all_dropped()
+  claim every from: Time {
+    every to in from..=last_time {
+      @pending_between(from, to) <= (old self).pending_between(from, to)
+    }
+  }
 
   @schedule_accompaniment()
   if @upcoming is none and @lookahead.next_melody() is some(pulse) {
@@ -185,6 +223,17 @@ fn Tower.schedule_accompaniment(edit self) {
   claim identical(@coil, old @coil) and @notes == old @notes and @to_come() == (old self).to_come()
   claim @all_dropped() >= (old self).all_dropped()
   claim @upcoming is not none or @to_come().size > 0 or @accompaniment.pending() == 0
+  claim if @upcoming is none
+      and @to_come().first() is some(pulse)
+      and @accompaniment.peek() is some(request) {
+    pulse.start < request.due + @coil.limits.longest_wait()
+  }
+
+  claim every from: Time {
+    every to in from..=last_time {
+      @pending_between(from, to) <= (old self).pending_between(from, to)
+    }
+  }
 
   deadline = @lookahead.next_melody()?.start else Int.max_value()
   while @accompaniment.peek() is some(request) {
@@ -203,6 +252,15 @@ fn Tower.schedule_accompaniment(edit self) {
       == pulses_in(@notes)
     invariant if @accompaniment.peek() is some(next) {
       @lookahead.now <= max(next.due, @coil.ready)
+    }
+
+    invariant every from: Time {
+      every to in from..=last_time {
+        @lookahead.pending_between(from, to)
+            + @accompaniment.pending_before(to)
+            - @accompaniment.pending_before(from)
+          <= (old self).pending_between(from, to)
+      }
     }
 
     decreases @accompaniment.pending()

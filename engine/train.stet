@@ -1,7 +1,7 @@
 // One note's train of pulses.
 
 import ./rig { Gap, Limits, Width }
-import ./score { Micros, Note, Part, Period, Ticks, ticks_per_micro, year }
+import ./score { Micros, Note, Part, Period, Ticks, Time, ticks_per_micro, year }
 
 // A note, with its position in the caller's list.
 pub data Numbered { number: Size, note: Note }
@@ -23,7 +23,9 @@ pub spec fn Request.is_from(self, numbered: Numbered, limits: Limits) -> Bool {
   opaque
 
   claim if result {
-    0 <= @due < 2 * year and @due <= @latest <= @due + limits.max_nudge
+    0 <= @due < 2 * year
+      and @due <= @latest <= @due + limits.max_nudge
+      and @width <= limits.full_width
   }
 
   note = numbered.note
@@ -85,9 +87,11 @@ spec fn periods_in(ticks: Int, period: Period) -> Int {
 }
 
 // How many of the pulses that are left are due before `now`.
-pub fn Train.backlog(self, now: Size) -> Size {
-  // No note lasts beyond two years, and a later time might not fit in ticks.
-  max(0, min(min(now, 2 * year) * ticks_per_micro, @end) - @next).ceil_div(@period)
+pub fn Train.backlog(self, now: Time) -> Size {
+  claim never panics
+  claim result == @pulses_between(0, now)
+
+  max(0, min(now * ticks_per_micro, @end) - @next).ceil_div(@period)
 }
 
 pub fn Train.request(self) -> Request {
@@ -126,6 +130,15 @@ pub proof fn loses_one_pulse(train: Train, from: Int, to: Int) {
 
 pub proof fn has_its_notes_pulses(numbered: Numbered, limits: Limits) {
   claim Train(numbered, limits).pulses_between(0, 2 * year) == numbered.note.pulse_count()
+}
+
+pub proof fn has_its_notes_beats(numbered: Numbered, limits: Limits, time: Time) {
+  claim Train(numbered, limits).pulses_between(0, time) == numbered.note.pulses_before(time)
+}
+
+pub proof fn has_none_before_its_next(train: Train, time: Time) {
+  claim train.pulses_between(0, time) <= train.pulses_between(0, 2 * year)
+  claim if time <= train.request().due { train.pulses_between(0, time) == 0 }
 }
 
 pub proof fn is_never_denser(numbered: Numbered, limits: Limits, from: Int, span: Micros) {

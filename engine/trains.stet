@@ -6,10 +6,10 @@ part proofs/trains
 
 import ./coil { most_by_limits }
 import ./rig { Limits }
-import ./score { Ticks, ticks_per_micro, year }
+import ./score { Ticks, Time, max_pulses, ticks_per_micro, year }
 import ./train {
-  Numbered, Request, Train, has_its_notes_pulses, is_never_denser, loses_one_pulse,
-  starts_on_its_beat, stays_on_its_beat,
+  Numbered, Request, Train, has_its_notes_beats, has_its_notes_pulses, has_none_before_its_next,
+  is_never_denser, loses_one_pulse, starts_on_its_beat, stays_on_its_beat,
 }
 import ./voices { Voices, max_voices }
 
@@ -56,6 +56,17 @@ pub spec fn Trains.pending(self) -> Int {
   @pending_between(0, 2 * year)
 }
 
+// How many of those are due before a time.
+pub spec fn Trains.pending_before(self, time: Time) -> Int {
+  opaque
+
+  claim result >= 0
+  claim if time == 0 { result == 0 }
+  claim if time == 2 * year { result == @pending() }
+
+  @pending_between(0, time)
+}
+
 // How many of the pulses that have gone could have been fired in the window that starts at `from`.
 pub spec fn Trains.passed_near(self, from: Int) -> Int {
   opaque
@@ -78,6 +89,7 @@ pub fn Trains.new(notes: [Numbered], limits: Limits) -> Trains {
 
   claim result.notes == notes and result.limits == limits and result.is_settled()
   claim result.pending() == pulses_in(notes)
+  claim every time: Time { result.pending_before(time) == pulses_before(notes, time) }
   claim every from: Int { result.passed_near(from) == 0 }
 
   prove every each in notes {
@@ -90,6 +102,10 @@ pub fn Trains.new(notes: [Numbered], limits: Limits) -> Trains {
   spec unsorted = queue
   queue.sort_with((a, b) => a.is_before(b))
   proof queue_has_the_notes(notes, limits, unsorted, queue)
+  prove every time: Time { between(queue, 0, time) == pulses_before(notes, time) } by {
+    queue_has_the_beats(notes, limits, unsorted, queue, time)
+  }
+
   var trains = Trains { queue, notes: proof_only(notes), limits: proof_only(limits) }
   trains.start_notes()
   trains
@@ -102,7 +118,9 @@ pub fn Trains.peek(self) -> Request? {
   }
 
   claim if result is some(request) {
-    0 <= request.due < 2 * year and request.due <= request.latest <= request.due + @limits.max_nudge
+    0 <= request.due < 2 * year
+      and request.due <= request.latest <= request.due + @limits.max_nudge
+      and request.width <= @limits.full_width
   }
 
   claim if result is none and @is_settled() { @pending() == 0 }
@@ -135,6 +153,12 @@ pub fn Trains.advance(edit self) {
     }
   }
 
+  claim if (old self).peek() is some(gone) {
+    every time: Time {
+      @pending_before(time) == (old self).pending_before(time) - Int(gone.due < time)
+    }
+  }
+
   claim if (old self).peek() is some(gone) and @peek() is some(next) { gone.due <= next.due }
 
   var train = @heap.top() else panic("a pulse is left")
@@ -162,13 +186,31 @@ pub fn Trains.advance(edit self) {
     top_moves_on(gone, others, @heap.items(), from - @limits.max_nudge, from + @limits.window)
   }
 
+  prove every time: Time {
+    between(@heap.items(), 0, time)
+      == between((old @heap).items(), 0, time) - Int(gone.request().due < time)
+  } by {
+    top_moves_on(gone, others, @heap.items(), 0, time)
+  }
+
   @start_notes()
 }
 
 // How many of the pulses that are left are due before `now`.
-pub fn Trains.backlog(self, now: Size) -> Size {
+pub fn Trains.backlog(self, now: Time) -> Size {
+  proved require @is_settled() and @pending() <= max_pulses
+
+  claim never panics
+  claim terminates
+  claim result == @pending_before(now) <= @pending()
+  claim if now == 2 * year { result == @pending() }
+  claim if @peek() is not some(request) or now <= request.due { result == 0 }
+
+  proof are_pending_before(self, now)
   var count = @heap.backlog(now)
-  for train in @queue[@started..] {
+  for at, train in @queue[@started..] {
+    invariant count == between(@heap.items(), 0, now) + between(@queue[@started..][..at], 0, now)
+
     if train.request().due >= now { break }
     count += train.backlog(now)
   }
@@ -183,6 +225,7 @@ fn Trains.start_notes(edit self) {
   claim terminates
   claim @notes == old @notes and @limits == old @limits and @is_settled()
   claim @pending() == (old self).pending()
+  claim every time: Time { @pending_before(time) == (old self).pending_before(time) }
   claim every from: Int { @passed_near(from) == (old self).passed_near(from) }
   claim every time: Ticks {
     if (old self).is_all_after(time) { @is_all_after(time) }
@@ -190,6 +233,7 @@ fn Trains.start_notes(edit self) {
 
   while @queue.get(@started) is some(train) {
     invariant @pending() == (old self).pending()
+    invariant every time: Time { @pending_before(time) == (old self).pending_before(time) }
     invariant every from: Int { @passed_near(from) == (old self).passed_near(from) }
     invariant every time: Ticks {
       if (old self).is_all_after(time) { @is_all_after(time) }
@@ -219,3 +263,7 @@ pub spec fn most_by_notes(notes: [Numbered], limits: Limits) -> Int {
 }
 
 pub spec fn pulses_in(notes: [Numbered]) -> Int { notes.sum(each => each.note.pulse_count()) }
+
+pub spec fn pulses_before(notes: [Numbered], time: Time) -> Int {
+  notes.sum(each => each.note.pulses_before(time))
+}

@@ -1,5 +1,6 @@
 // A small binary heap of the notes that are sounding, with the next pulse's note on top.
 
+import ./score { Time }
 import ./train { Train }
 
 // The size of the heap, and so the most notes that can sound at once in one stream.
@@ -29,7 +30,13 @@ pub fn Voices.top(self) -> Train? {
   if @size == 0 { none } else { @slots[0] }
 }
 
-pub fn Voices.backlog(self, now: Size) -> Size { @slots[..@size].sum(train => train.backlog(now)) }
+pub fn Voices.backlog(self, now: Time) -> Size {
+  claim never panics
+  claim terminates
+  claim result == @items().sum(train => train.pulses_between(0, now))
+
+  @slots[..@size].sum(train => train.backlog(now))
+}
 
 pub fn Voices.push(edit self, train: Train) {
   require @size < max_voices

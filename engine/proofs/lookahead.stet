@@ -6,6 +6,28 @@ spec fn starting_with(first: Pulse?, melody: Melody) -> [Pulse] {
   if first is some(pulse) { [pulse] + melody.plan() } else { [] }
 }
 
+spec fn are_due_in_order(coming: [Pulse], beyond: Pulse?, melody: Melody) -> Bool {
+  opaque
+
+  (every later in 0..coming.size {
+    every earlier in 0..later { coming[earlier].request.due <= coming[later].request.due }
+  })
+    and if beyond is some(last) {
+      melody.is_all_from(last.request.due)
+        and every pulse in coming { pulse.request.due <= last.request.due }
+    }
+}
+
+proof fn are_due_first(coming: [Pulse], count: Size, now: Time) {
+  require count <= coming.size
+  require every pulse in coming[..count] { 0 <= pulse.request.due < now }
+  require every pulse in coming[count..] { now <= pulse.request.due }
+
+  claim coming.count(pulse => 0 <= pulse.request.due < now) == count
+
+  prove coming == coming[..count] + coming[count..]
+}
+
 // Each window is open now, and is older and hotter than the next.
 spec fn are_open(windows: [Window], now: Int, span: Int) -> Bool {
   (every window in windows { now - span < window.start <= now })

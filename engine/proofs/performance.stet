@@ -152,3 +152,77 @@ proof fn sags_too(spark: Spark, earlier: [Spark], supply: Supply) {
 pub proof fn next_to_come(performance: Performance) {
   claim if performance.to_come().first() is some(spark) { performance.next_start() == spark.start }
 }
+
+proof fn only_add_up(notes: [Numbered], from: Time, to: Time) {
+  require from <= to
+
+  claim pulses_before(notes, from) <= pulses_before(notes, to)
+
+  prove every each in notes { each.note.pulses_before(from) <= each.note.pulses_before(to) } by {
+    pulses_only_add_up(each.note, from, to)
+  }
+}
+
+proof fn is_due_once(spark: Spark, earlier: [Spark], score: [Note]) {
+  claim every from: Time {
+    every to: Time {
+      unfired_between(score, earlier + [spark], from, to)
+        == unfired_between(score, earlier, from, to) - Int(from <= spark.due < to)
+    }
+  }
+}
+
+// The count of altered pulses grows with time, until it's the whole tally's.
+pub proof fn altered_grows(performance: Performance, from: Time, to: Time) {
+  require from <= to
+
+  claim 0
+    <= performance.altered_before(from)
+    <= performance.altered_before(to)
+    <= performance.altered()
+  claim performance.altered_before(last_time) == performance.altered()
+
+  spec sparks = performance.sparks
+  drops_add_up(performance, from, to)
+  drops_add_up(performance, to, last_time)
+  are_intact_or_altered(performance.counted, sparks)
+  are_due_before(sparks, last_time, performance.score, performance.rig)
+  prove every note in performance.score { note.pulses_before(last_time) == note.pulse_count() }
+  prove performance.backlog(last_time) == performance.pending()
+}
+
+proof fn drops_add_up(performance: Performance, from: Time, to: Time) {
+  require from <= to
+
+  claim performance.dropped_between(0, to)
+    == performance.dropped_between(0, from) + performance.dropped_between(from, to)
+
+  splits_at(performance.left, from, to)
+  splits_at(performance.right, from, to)
+  prove unfired_between(performance.score, performance.sparks, 0, to)
+    == unfired_between(performance.score, performance.sparks, 0, from)
+      + unfired_between(performance.score, performance.sparks, from, to)
+}
+
+proof fn splits_at(tower: Tower, from: Time, to: Time) {
+  require from <= to
+
+  claim tower.pending_between(0, to)
+    == tower.pending_between(0, from) + tower.pending_between(from, to)
+}
+
+pub proof fn are_intact_or_altered(tally: Tally, sparks: [Spark]) {
+  require tally.describes(sparks)
+
+  claim tally.melody.intact + tally.accompaniment.intact + sparks.count(spark => spark.is_altered())
+    == sparks.size
+}
+
+pub proof fn are_due_before(sparks: [Spark], time: Time, score: [Note], rig: Rig) {
+  require every spark in sparks { spark.keeps_time(score, rig) }
+  require time == last_time or every spark in sparks { spark.start < time }
+
+  claim unfired_between(score, sparks, 0, time) == asked_before(score, time) - sparks.size
+
+  prove every spark in sparks { 0 <= spark.due < time }
+}

@@ -44,6 +44,10 @@ proof fn parts_add_up(notes: [Numbered], limits: Limits) {
   claim pulses_in(notes) == pulses_in(melody) + pulses_in(accompaniment)
   claim most_by_notes(notes, limits)
     == most_by_notes(melody, limits) + most_by_notes(accompaniment, limits)
+  claim every time: Time {
+    pulses_before(notes, time) == pulses_before(melody, time) + pulses_before(accompaniment, time)
+  }
+
   claim pulses_in(melody) >= 0
     and pulses_in(accompaniment) >= 0
     and most_by_notes(accompaniment, limits) >= 0

@@ -75,6 +75,49 @@ proof fn queue_has_the_notes(notes: [Numbered], limits: Limits, unsorted: [Train
   }
 }
 
+proof fn queue_has_the_beats(
+  notes: [Numbered],
+  limits: Limits,
+  unsorted: [Train],
+  queue: [Train],
+  time: Time,
+) {
+  spec kept = notes.filter(each => each.note.length > 0)
+
+  require is_permutation(queue, unsorted), unsorted == kept.map(each => Train(each, limits))
+
+  claim between(queue, 0, time) == pulses_before(notes, time)
+
+  prove every each in kept {
+    Train(each, limits).pulses_between(0, time) == each.note.pulses_before(time)
+  } by {
+    has_its_notes_beats(each, limits, time)
+  }
+
+  prove between(unsorted, 0, time) == pulses_before(kept, time)
+}
+
+proof fn are_pending_before(trains: Trains, time: Time) {
+  require trains.is_settled()
+
+  spec waiting = trains.queue[trains.started..]
+  claim trains.pending_before(time) <= trains.pending()
+  claim if trains.peek() is not some(request) or time <= request.due {
+    trains.pending_before(time) == 0
+  }
+
+  claim every at, train in waiting {
+    if time <= train.request().due { between(waiting[at..], 0, time) == 0 }
+  }
+
+  prove every train in trains.heap.items() + waiting {
+    train.pulses_between(0, time) <= train.pulses_between(0, 2 * year)
+      and (time > train.request().due or train.pulses_between(0, time) == 0)
+  } by {
+    has_none_before_its_next(train, time)
+  }
+}
+
 // What the heap holds once its top's pulse has gone.
 spec fn after_top(top: Train, others: [Train]) -> [Train] {
   if top.next + top.period < top.end {

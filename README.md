@@ -72,14 +72,15 @@ On one core, an hour of six voices (7.4 million pulses) plays in about two secon
 - **The supply.** No run of sparks takes more than both reserves hold, plus what's put back meanwhile.
 - **The counts.** Each part's counts of intact, nudged, narrowed and weakened pulses are those of its sparks. At the end, the sparks and the dropped pulses add up to just what the score asked for.
 - **Blocks.** A `Player` fires the same sparks as a `Performance`, for blocks of any sizes, and each in the block that holds its time.
+- **Drops are counted when they're due.** At the end of any block, the counts so far add up to the altered sparks that have been fired, plus some dropped pulses. Those are no more than the drops that are due, and no fewer than those that have been due for `max_nudge + full_width + rest`. Once the player is finished, the sum is the final tally's.
 - **Memory.** `Player.play` never allocates or frees, and `Performance.next` never allocates.
 
-**Only tested.** The proofs would allow a scheduler that dropped pulses for no reason. They end at the sparks, and take each key's period from the code's own table. So these are left to tests:
+**Only tested.** The proofs would allow a scheduler that dropped pulses for no reason. They end at the sparks, and take each key's period, and so how many pulses are due by a given time, from the code's own table. So these are left to tests:
 - Which tower gets each note, and that a pulse is altered only for the reasons above. Another schedule might alter fewer. tests/model.tests compares every spark and count with a plain scheduler that shares no code with the real one, on crowded, sparse and slow random scores. That also covers a spark's wanted width, its length, and which part a dropped pulse is counted for.
 - That notes which are too hot get quieter and don't stutter.
 - That each key is in tune, and has no pulse at a note's end, which are tried for all 128.
 - That the melody's counts don't depend on the accompaniment, and nor do its sparks if taking the accompaniment out renumbers the notes.
-- The audio: it has a click for each spark, at that spark's time, ends after the last, and is the same for any size of block.
+- The audio: it has a click for each spark, at that spark's time, ends with the last click or the last drop, and is the same for any size of block.
 - That setting up succeeds. It's checked at run time that a score asks for at most 2^56 pulses.
 
 slow/importer.sh checks that a program which imports the package can be proved too. That takes a minute or two the first time.

@@ -3,10 +3,10 @@
 import ./engine/coil { Burst, is_rested, is_within_allowance, time_on }
 import ./engine/division { numbered }
 import ./engine/performance { goes_on_from, history_keeps_the_limits, next_to_come }
-import ./engine/player { frame_at }
-import ./engine/spark { are_paid_for, bursts_on, sag_with_the_melody }
+import ./engine/player { frame_at, reports_in_time }
+import ./engine/spark { are_paid_for, bursts_on, sag_with_the_melody, unfired_between }
 import ./engine/train { of_part }
-import ./sparktowers { Note, Performance, Player, Rig, SampleRate, Side, Spark, Tally }
+import ./sparktowers { Note, Performance, Player, Rig, SampleRate, Side, Spark, Tally, Time }
 
 // The sparks that a caller gets from either tower keep its rest and its allowance, whatever the
 // score and the rig, and however far the performance has got.
@@ -118,7 +118,7 @@ pub fn a_player_keeps_the_rules(
   claim are_paid_for(result.performance.sparks, rig.supply)
   claim sag_with_the_melody(result.performance.sparks, rig.supply)
 
-  player = played(notes, rig, sample_rate, blocks)
+  (player, _) = played(notes, rig, sample_rate, blocks)
   proof history_keeps_the_limits(player.performance, side)
   player
 }
@@ -140,7 +140,7 @@ pub fn a_player_gives_the_same_show(
     frame_at(next.start, sample_rate) >= blocks.sum()
   }
 
-  player = played(notes, rig, sample_rate, blocks)
+  (player, _) = played(notes, rig, sample_rate, blocks)
   var whole = Performance(notes, rig)
   _ = every_show_ends_with_every_pulse_counted(edit whole)
   proof next_to_come(whole)
@@ -148,15 +148,56 @@ pub fn a_player_gives_the_same_show(
   (player, whole)
 }
 
-fn played(notes: [Note], rig: Rig, sample_rate: SampleRate, blocks: [Size]) -> Player {
-  claim goes_on_from(result.performance, Performance(notes, rig))
-  claim result.sample_rate == sample_rate and result.frame == blocks.sum()
+// What the blocks have counted, beside the altered sparks that have been fired, is no drop that
+// isn't due, and every drop that has been due for the longest wait. In the end it's the final
+// tally.
+pub fn blocks_count_each_pulse_in_its_time(
+  notes: [Note],
+  rig: Rig,
+  sample_rate: SampleRate,
+  blocks: [Size],
+  time: Time,
+) -> (Player, Size, Performance) {
+  spec counted = result.1
+  spec whole = result.2
+  spec fired = result.0.performance.sparks.count(spark => spark.is_altered())
+  spec dropped = unfired_between(notes, whole.sparks, 0, time)
+  spec wait = max(
+    rig.left.max_nudge + rig.left.full_width + rig.left.rest,
+    rig.right.max_nudge + rig.right.full_width + rig.right.rest,
+  )
 
-  var player = Player(notes, rig, sample_rate)
-  for size in blocks {
+  claim whole.next_start() is none and identical(whole.sparks, Performance(notes, rig).show())
+  claim if blocks.sum() <= frame_at(time, sample_rate) { counted <= fired + dropped }
+  claim if frame_at(time - 1 + wait, sample_rate) < blocks.sum() { counted >= fired + dropped }
+  claim if result.0.is_finished() { counted == whole.tally().altered() }
+
+  (player, total) = played(notes, rig, sample_rate, blocks)
+  var rest = copy player.performance
+  _ = every_show_ends_with_every_pulse_counted(edit rest)
+  proof next_to_come(rest)
+  proof reports_in_time(player, rest, time)
+  prove rest.score == notes and rest.rig.longest_wait() == wait
+  prove if player.is_finished() { total == rest.tally().altered() }
+  (player, total, rest)
+}
+
+// Returns the player, and the sum of its blocks' counts of altered pulses.
+fn played(notes: [Note], rig: Rig, sample_rate: SampleRate, blocks: [Size]) -> (Player, Size) {
+  claim result.0.performance.score == notes and result.0.performance.rig == rig
+  claim identical(result.0.performance.show(), Performance(notes, rig).show())
+  claim result.0.sample_rate == sample_rate and result.0.frame == blocks.sum()
+  claim result.0.is_up_to_date() and result.1 == result.0.reported()
+
+  var player = Player(notes, rig, sample_rate), altered: Size = 0
+  spec first = player.performance
+  for at, size in blocks {
+    invariant goes_on_from(player.performance, first) and player.frame == blocks[..at].sum()
+    invariant player.is_up_to_date() and altered == player.reported()
+
     var left = List.filled(size, F32(0)), right = List.filled(size, F32(0))
-    _ = player.play(edit left, edit right)
+    altered += player.play(edit left, edit right).altered
   }
 
-  player
+  (player, altered)
 }

@@ -122,6 +122,8 @@ pub spec fn Performance.altered_before(self, time: Time) -> Int {
 pub spec fn Performance.dropped_before(self, time: Time) -> Int {
   opaque
 
+  claim if time == 0 { result == 0 }
+
   @dropped_between(0, time)
 }
 

@@ -6,7 +6,7 @@ import ./performance {
 }
 import ./rig { Rig }
 import ./score { Note, Time, last_time }
-import ./spark { Spark }
+import ./spark { Spark, unfired_between }
 import ./timetable { Timetable }
 
 // Clicks are mixed into a page of this many frames, with room after it for those that run over.
@@ -52,10 +52,19 @@ pub type Player {
 
 pub spec fn frame_at(micros: Int, sample_rate: Int) -> Int { micros * sample_rate / 1_000_000 }
 
+// What the blocks' counts have added up to.
+pub spec fn Player.reported(self) -> Int { @altered_reported }
+
+// Whether that's every altered spark, and every drop that's both decided and due.
+pub spec fn Player.is_up_to_date(self) -> Bool {
+  @altered_reported == @performance.altered_before(time_of(@frame, @sample_rate))
+}
+
 // The notes can be in any order. This takes all of the memory that playing will need.
 pub fn Player.new(notes: [Note], rig: Rig = Rig {}, sample_rate: SampleRate = 48_000) -> Player {
   claim identical(result.performance, Performance(notes, rig))
   claim result.sample_rate == sample_rate and result.frame == 0
+  claim result.reported() == 0 and result.is_up_to_date()
 
   click = Click(sample_rate)
   Player {
@@ -82,7 +91,7 @@ pub fn Player.play(edit self, edit left: [F32], edit right: [F32]) -> Block {
 
   // Each altered pulse is reported in just one block.
   claim old @altered_reported + result.altered == @altered_reported <= @performance.altered()
-  claim @altered_reported == @performance.altered_before(time_of(@frame, @sample_rate))
+  claim @is_up_to_date()
 
   var block = Block {}, done = 0
   while done < left.size {
@@ -195,4 +204,33 @@ fn turn_page(edit page: [F32]) {
   overrun = page.size - page_size
   page.copy_items(page_size, 0, overrun)
   page[overrun..].fill(0.0)
+}
+
+// `whole` is the player's performance, once it has come to its end.
+pub proof fn reports_in_time(player: Player, whole: Performance, time: Time) {
+  spec performance = player.performance
+  spec rate = player.sample_rate
+
+  require player.is_up_to_date(), goes_on_from(whole, performance), whole.next_start() is none
+
+  spec due = performance.sparks.count(spark => spark.is_altered())
+    + unfired_between(whole.score, whole.sparks, 0, time)
+  claim if player.frame <= frame_at(time, rate) { player.reported() <= due }
+  claim if frame_at(time - 1 + whole.rig.longest_wait(), rate) < player.frame {
+    player.reported() >= due
+  }
+
+  spec now = time_of(player.frame, rate)
+  prove whole.backlog(time) == 0
+  if player.frame <= frame_at(time, rate) {
+    altered_grows(performance, now, time)
+    prove performance.dropped_before(time) <= whole.dropped_before(time)
+  }
+
+  if frame_at(time - 1 + whole.rig.longest_wait(), rate) < player.frame {
+    altered_grows(performance, time, now)
+    prove performance.backlog(time) == 0
+    prove unfired_between(whole.score, whole.sparks, 0, time)
+      <= unfired_between(whole.score, performance.sparks, 0, time)
+  }
 }

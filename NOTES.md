@@ -28,5 +28,6 @@
 - A pulse's heat is its width, however weak it is. One that finds the supply empty still counts as fired, with a spark of no length.
 - An accompaniment pulse has the lesser of the strengths that its own reserve and the melody's would give it. It pays from its own, and only for the strength that it gets. The melody never uses the accompaniment's reserve.
 - A spark's length goes as the square root of its width times its strength, and its click is as loud as it's long.
+- A click stays above half of its peak for about 70 µs, or for two or three samples at rates too low to show that.
 - A score may ask for up to 2^56 pulses, which is over 180,000 notes of the top key that each last a year. Setting up a larger one panics.
 - The towers start cold, and the supply full.

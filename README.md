@@ -81,6 +81,7 @@ On one core, an hour of six voices (7.4 million pulses) plays in about two secon
 - That each key is in tune, and has no pulse at a note's end, which are tried for all 128.
 - That the melody's counts don't depend on the accompaniment, and nor do its sparks if taking the accompaniment out renumbers the notes.
 - The audio: it has a click for each spark, at that spark's time, ends with the last click or the last drop, and is the same for any size of block.
+- That a click is sharp, at any sample rate.
 - That setting up succeeds. It's checked at run time that a score asks for at most 2^56 pulses.
 
 slow/importer.sh checks that a program which imports the package can be proved too. That takes a minute or two the first time.

@@ -28,3 +28,21 @@ test "each phase is a 32nd of a sample later than the last" {
   delay = center(samples(48_000, phase)) - center(samples(48_000, 0))
   expect delay.is_near(F64(phase) / 32.0, 0.005)
 }
+
+fn count_above_half(wave: [F64]) -> Size {
+  highest = wave.max_by(sample => sample) else panic("a click has samples")
+  wave.count(sample => sample > highest / 2.0)
+}
+
+test "a click is above half of its peak for about 70 us, or for two or three samples" (
+  sample_rate: SampleRate,
+) {
+  count = count_above_half(samples(sample_rate, each(0, 13, 16, 31)))
+  in_70_micros = 70e-6 * F64(sample_rate)
+  if in_70_micros < 2.0 {
+    expect 2 <= count <= 3
+  } else {
+    // Where the samples fall can add or lose one.
+    expect count >= 2 and F64(count).is_near(in_70_micros, 1.25)
+  }
+}

@@ -96,6 +96,13 @@ test "a click is heard at its time in the score, however late that is" {
   expect peaks == seconds.map(second => second * sample_rate + sample_rate / 25 + 4)
 }
 
+test "a click is sharp" {
+  (sample_rate, above_half) = each((48_000, 3), (384_000, 27))
+  heard = record(Player([Note { start: 0, length: 1, key: 60 }], Rig {}, sample_rate), 256).left
+  peak = heard.max_by(sample => sample) else panic("there's a click")
+  expect heard.count(sample => sample > peak / 2.0) == above_half
+}
+
 test "an empty score is finished at once, and plays silence" {
   var player = Player([]), left = [F32(9); 4], right = [F32(9); 4]
   expect player.is_finished()

@@ -60,7 +60,9 @@ Pass your own as in `Player(notes, Rig { left: Limits { allowance: 2500 } }, 44_
 
 Each number's range is in its type. Check one from outside with `Key.of(n)`, `Micros.of(n)` and so on.
 
-On one core, an hour of six voices (7.4 million pulses) plays in about two seconds, and all 32 voices play some 300 times faster than real time. test/long_show.stet measures this. The towers look a window ahead, so with a window of many seconds, the first block takes longer than the rest, as does the first after a long silence.
+On one core, an hour of six voices (7.4 million pulses) plays in about two seconds, and all 32 voices play some 300 times faster than real time. test/long_show.stet measures this. The towers look a window ahead, so with a window of many seconds, the first block takes longer than the rest, as does the first after a long silence. Each block also looks at every note that's sounding, even one that's left out, so 182,000 at once cost about 1.5 ms a block.
+
+Memory is all taken while setting up, and grows with the window. That hour of six voices takes 22 MB on the default rig. With the longest window, of 60 s, it takes 105 MB with an allowance of 6 s, and about 700 MB with no rest and an allowance of 60 s. On that last rig, an hour of all 32 voices takes 4.5 GB.
 
 ## How sure it is
 **Proved, for every score and rig.** The laws are in proved.stet, and hold for a `Player` as they do for a `Performance`.

@@ -76,6 +76,7 @@ fn run_show(title: Str, notes: [Note], rig: Rig) {
 fn main() {
   run_show("an hour of 6 voices", dense_score(60, 2, 4), Rig {})
   run_show("5 minutes of all 32 voices", dense_score(5, 16, 16), Rig {})
+  run_show("a minute of 400 voices, most of them left out", dense_score(1, 200, 200), Rig {})
 
   slow_to_cool = Limits { window: 60 * second, allowance: 3 * second }
   run_show("10 minutes with the longest window", dense_score(10, 2, 4), Rig {

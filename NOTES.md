@@ -1,11 +1,7 @@
 # Notes
 
 ## Open questions about the spec
-- **How far does accompaniment give way?** It's taken in the strictest sense: the melody can't tell that the accompaniment is there. So accompaniment never borrows heat or charge that the melody might want, even if it goes silent as a result.
-- **What is heat?** It's taken to be the time that a tower is switched on. Each tower has its own allowance and one length of window, and only the supply is shared.
-- **What are the towers' numbers?** The spec gives none, so they're all settings, with defaults that suit a medium-sized show coil.
-- **Should a tune take turns on the towers?** A note's tower is chosen only by what sounds with it, so a lone melody stays on the left, and is narrowed there while the right is cold. Taking turns would make short, hot notes louder, but the tune would jump from side to side.
-- **Is a spark of no length a dropped pulse?** It's counted as weakened. So with a recharge of 80, a bass note under a held key 81 has 489 of its 655 pulses silent, and none dropped.
+None.
 
 ## Rules that must always hold
 1. A tower always gets its minimum rest between the end of one pulse and the start of the next.
@@ -19,8 +15,18 @@
 9. No block reports a pulse before it's due, and every altered pulse is reported in exactly one block.
 
 ## Other rules that a user would notice
+The owner has decided these:
+- The melody plays exactly as it would alone. So accompaniment never borrows heat or charge that the melody might want, even if it goes silent as a result.
+- Heat is the time that a tower is on. Each tower has its own allowance and one length of window, and only the supply is shared.
+- The towers' numbers are settings, with the defaults in README.md.
+- A lone tune doesn't take turns on the towers. It stays on the left, and is narrowed there even while the right is cold.
+- A spark of no length counts as weakened, and not as dropped.
+- The left tower wins a near tie: strains within a part in ten billion are tied.
+- A score may ask for up to 2^56 pulses, which is over 180,000 notes of the top key that each last a year. Setting up a larger one panics.
+
+The rest are:
 - A note asks for a pulse at its start and once each period after it, but not at its end. A note of no length does nothing.
-- A note stays on one tower: the one that would be under less strain, in time or heat, while it sounds. The left wins a tie, and strains within a part in ten billion are tied. Each tower has 8 voices for each part.
+- A note stays on one tower: the one that would be under less strain, in time or heat, while it sounds. Each tower has 8 voices for each part.
 - A pulse is only ever nudged later, and by no more than half of its note's period.
 - Within a part, pulses go in the order that they're due, and then in the order of their notes in the score.
 - Notes that ask for too much heat are all narrowed in proportion, so that they get quieter and don't stutter, however short they are. A pulse gets the least share of any window that it's in, so the notes up to a window before and after a hot passage are quieter too. A share can outlast its window by a sixteenth. Pulses that will be dropped for want of time still count as asking.
@@ -29,5 +35,4 @@
 - An accompaniment pulse has the lesser of the strengths that its own reserve and the melody's would give it. It pays from its own, and only for the strength that it gets. The melody never uses the accompaniment's reserve.
 - A spark's length goes as the square root of its width times its strength, and its click is as loud as it's long.
 - A click stays above half of its peak for about 70 µs, or for two or three samples at rates too low to show that.
-- A score may ask for up to 2^56 pulses, which is over 180,000 notes of the top key that each last a year. Setting up a larger one panics.
 - The towers start cold, and the supply full.

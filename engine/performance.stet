@@ -10,7 +10,7 @@ import ./division { are_in, divide, divide_melody, notes_of }
 import ./melody { Melody }
 import ./pulse { Pulse }
 import ./rig { Limits, Rig, Side, Supply }
-import ./score { Note, Time, asked_before, last_time, max_pulses, pulses_only_add_up }
+import ./score { Note, Time, asked_before, last_time, max_pulses }
 import ./spark {
   Spark, Tally, are_paid_for, bursts_on, charge_for, melody_reserve, sag_with_the_melody,
   unfired_between,

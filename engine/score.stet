@@ -67,9 +67,3 @@ pub spec fn Note.has_beat_at(self, time: Int) -> Bool {
 pub spec fn asked_before(score: [Note], time: Time) -> Int {
   score.sum(note => note.pulses_before(time))
 }
-
-pub proof fn pulses_only_add_up(note: Note, from: Time, to: Time) {
-  require from <= to
-
-  claim note.pulses_before(from) <= note.pulses_before(to) <= note.pulse_count()
-}

@@ -1,6 +1,6 @@
 // Counts the pulses that a score has asked for so far, whatever became of them.
 
-import ./score { Note, Time, asked_before, max_pulses, pulses_only_add_up }
+import ./score { Note, Time, asked_before, max_pulses }
 
 pub type Timetable {
   // The first `ended` are over. Those from `started` on have yet to start, and are in order.
@@ -81,10 +81,4 @@ proof fn fit_in_a_count(notes: [Note], count: Size, time: Time) {
   require count <= notes.size
 
   claim asked_before(notes[..count], time) <= notes.sum(note => note.pulse_count())
-
-  prove every note in notes { note.pulses_before(time) <= note.pulse_count() } by {
-    pulses_only_add_up(note, time, time)
-  }
-
-  prove asked_before(notes[..count], time) <= asked_before(notes, time)
 }

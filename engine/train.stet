@@ -132,15 +132,6 @@ pub proof fn has_its_notes_pulses(numbered: Numbered, limits: Limits) {
   claim Train(numbered, limits).pulses_between(0, 2 * year) == numbered.note.pulse_count()
 }
 
-pub proof fn has_its_notes_beats(numbered: Numbered, limits: Limits, time: Time) {
-  claim Train(numbered, limits).pulses_between(0, time) == numbered.note.pulses_before(time)
-}
-
-pub proof fn has_none_before_its_next(train: Train, time: Time) {
-  claim train.pulses_between(0, time) <= train.pulses_between(0, 2 * year)
-  claim if time <= train.request().due { train.pulses_between(0, time) == 0 }
-}
-
 pub proof fn is_never_denser(numbered: Numbered, limits: Limits, from: Int, span: Micros) {
   spec train = Train(numbered, limits)
   claim train.pulses_between(from, from + span) <= numbered.note.pulses_within(span)

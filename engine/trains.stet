@@ -8,8 +8,8 @@ import ./coil { most_by_limits }
 import ./rig { Limits }
 import ./score { Ticks, Time, max_pulses, ticks_per_micro, year }
 import ./train {
-  Numbered, Request, Train, has_its_notes_beats, has_its_notes_pulses, has_none_before_its_next,
-  is_never_denser, loses_one_pulse, starts_on_its_beat, stays_on_its_beat,
+  Numbered, Request, Train, has_its_notes_pulses, is_never_denser, loses_one_pulse,
+  starts_on_its_beat, stays_on_its_beat,
 }
 import ./voices { Voices, max_voices }
 
@@ -264,6 +264,7 @@ pub spec fn most_by_notes(notes: [Numbered], limits: Limits) -> Int {
 
 pub spec fn pulses_in(notes: [Numbered]) -> Int { notes.sum(each => each.note.pulse_count()) }
 
+// How many of the notes' pulses are due before a time.
 pub spec fn pulses_before(notes: [Numbered], time: Time) -> Int {
   notes.sum(each => each.note.pulses_before(time))
 }

@@ -24,8 +24,6 @@ proof fn are_due_first(coming: [Pulse], count: Size, now: Time) {
   require every pulse in coming[count..] { now <= pulse.request.due }
 
   claim coming.count(pulse => 0 <= pulse.request.due < now) == count
-
-  prove coming == coming[..count] + coming[count..]
 }
 
 // Each window is open now, and is older and hotter than the next.

@@ -93,6 +93,7 @@ proof fn keeps_the_melody(
     },
   )
 
+  // Accompaniment only cuts the melody's wait in two, which recharges it just as much.
   if not is_melody {
     if left.size > 0 {
       waits_add_up(stored, pulse.start - now, left[0].start - pulse.start, rig)
@@ -157,10 +158,6 @@ proof fn only_add_up(notes: [Numbered], from: Time, to: Time) {
   require from <= to
 
   claim pulses_before(notes, from) <= pulses_before(notes, to)
-
-  prove every each in notes { each.note.pulses_before(from) <= each.note.pulses_before(to) } by {
-    pulses_only_add_up(each.note, from, to)
-  }
 }
 
 proof fn is_due_once(spark: Spark, earlier: [Spark], score: [Note]) {
@@ -197,6 +194,7 @@ proof fn drops_add_up(performance: Performance, from: Time, to: Time) {
   claim performance.dropped_between(0, to)
     == performance.dropped_between(0, from) + performance.dropped_between(from, to)
 
+  // Each of the three terms splits at `from`.
   splits_at(performance.left, from, to)
   splits_at(performance.right, from, to)
   prove unfired_between(performance.score, performance.sparks, 0, to)

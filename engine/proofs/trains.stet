@@ -90,11 +90,7 @@ proof fn queue_has_the_beats(
 
   prove every each in kept {
     Train(each, limits).pulses_between(0, time) == each.note.pulses_before(time)
-  } by {
-    has_its_notes_beats(each, limits, time)
   }
-
-  prove between(unsorted, 0, time) == pulses_before(kept, time)
 }
 
 proof fn are_pending_before(trains: Trains, time: Time) {
@@ -113,8 +109,6 @@ proof fn are_pending_before(trains: Trains, time: Time) {
   prove every train in trains.heap.items() + waiting {
     train.pulses_between(0, time) <= train.pulses_between(0, 2 * year)
       and (time > train.request().due or train.pulses_between(0, time) == 0)
-  } by {
-    has_none_before_its_next(train, time)
   }
 }
 

@@ -65,14 +65,13 @@ pub fn Timetable.move_to(edit self, now: Time) -> Size {
     } else {
       @ended_pulses += note.pulse_count()
       @notes.swap(@ended, at)
-      prove is_permutation(@notes[..at + 1], before[..at + 1])
+      proof ask_the_same(before, @notes, @ended, at, now)
       @ended += 1
     }
   }
 
   proof fit_in_a_count(@notes, @started, now)
-  prove every note in @notes[@started..] { note.pulses_before(now) == 0 }
-  prove asked_before(@notes, now) == asked_before(@notes[..@started], now)
+  proof only_the_started_ask(@notes, @started, @score, now)
   @now = proof_only(now)
   @ended_pulses + sounding_pulses
 }
@@ -81,4 +80,24 @@ proof fn fit_in_a_count(notes: [Note], count: Size, time: Time) {
   require count <= notes.size
 
   claim asked_before(notes[..count], time) <= notes.sum(note => note.pulse_count())
+}
+
+// Swapping two of the first notes doesn't change what those ask for.
+proof fn ask_the_same(before: [Note], after: [Note], first: Size, last: Size, time: Time) {
+  require first <= last < before.size
+  require after == before.with_item_at(first, before[last]).with_item_at(last, before[first])
+
+  claim asked_before(after[..last + 1], time) == asked_before(before[..last + 1], time)
+
+  prove after[..last + 1]
+    == before[..last + 1].with_item_at(first, before[last]).with_item_at(last, before[first])
+}
+
+proof fn only_the_started_ask(notes: [Note], started: Size, score: [Note], time: Time) {
+  require started <= notes.size, is_permutation(notes, score)
+  require every note in notes[started..] { time <= note.start }
+
+  claim asked_before(score, time) == asked_before(notes[..started], time)
+
+  prove notes == notes[..started] + notes[started..] and asked_before(notes[started..], time) == 0
 }

@@ -1,7 +1,9 @@
 # Notes
 
 ## Open questions about the spec
-None.
+The ticket refuses a MIDI file that's "malformed", and doesn't say where that begins. Are these the right calls?
+- Refused, since notes may have been lost or could be misread: no tracks, more tracks than the header gives, format 0 with several tracks, a track that lacks its end-of-track event or goes on after it, and stray bytes after the last chunk.
+- Read, since they have only one meaning: running status that carries on past a meta or system exclusive event, and a header, tempo or time signature with extra bytes at its end.
 
 ## Rules that must always hold
 1. A tower always gets its minimum rest between the end of one pulse and the start of the next.
@@ -13,6 +15,9 @@ None.
 7. Playing allocates nothing, and sounds the same however it's cut into blocks.
 8. An accompaniment pulse is never stronger than a melody pulse of its width would be at that moment, whether or not a melody note is sounding.
 9. No block reports a pulse before it's due, and every altered pulse is reported in exactly one block.
+10. Every note of a MIDI file starts and ends within a microsecond of its exact time, however often the tempo changes.
+11. Any bytes at all are read or refused, and never crash or hang the reader.
+12. Each count, added up over the bars, is the final tally's.
 
 ## Other rules that a user would notice
 The owner has decided these:
@@ -36,3 +41,11 @@ The rest are:
 - A spark's length goes as the square root of its width times its strength, and its click is as loud as it's long.
 - A click stays above half of its peak for about 70 µs, or for two or three samples at rates too low to show that.
 - The towers start cold, and the supply full.
+
+For a MIDI file:
+- A note has no length if its start and end round down to the same microsecond. It isn't counted in its line, and a line with only such notes isn't listed.
+- The limit of 24 hours, and whether a bar starts before the piece ends, go by exact times and not rounded ones.
+- A bar can start between two ticks. Of several bars that start in the same microsecond, the last gets that microsecond's pulses.
+- Of several tempos or time signatures at one tick, the last one counts. A bad one is refused even so.
+- A time signature in mid-bar starts a new bar even if it's the same as the one before.
+- A track's first name counts even if it's empty.

@@ -1,0 +1,40 @@
+// Why a MIDI file can't be played, in a composer's words.
+
+pub type Refusal =
+  | not_midi
+  | cut_short
+  | malformed(Flaw)
+  | format_2
+  | smpte_timing
+  | zero_tempo
+  | no_beats
+  | beat_too_short
+  | too_long
+
+pub table Flaw   | text: Str {
+  short_header   | "its header is incomplete"
+  unknown_format | "it isn't in any of MIDI's three formats"
+  no_ticks       | "it has no ticks in a quarter note"
+  no_tracks      | "it has no tracks"
+  extra_tracks   | "it has more tracks than its header allows"
+  unended_track  | "a track breaks off before its end"
+  overrun_track  | "a track goes on after its end"
+  bad_event      | "a track has something in it that isn't a MIDI event"
+  short_event    | "a tempo or a time signature is incomplete"
+}
+
+Refusal is Shown {
+  fn text(self) -> Text {
+    match self {
+      :not_midi => "this isn't a MIDI file"
+      :cut_short => "the file is cut short, so try saving or copying it again"
+      :malformed(flaw) => "the file is damaged: {flaw.text}"
+      :format_2 => "the file holds separate patterns (format 2), so save it as format 0 or 1"
+      :smpte_timing => "the file is timed in SMPTE frames, so save it in bars and beats"
+      :zero_tempo => "the piece has a tempo of 0"
+      :no_beats => "the piece has a time signature with no beats"
+      :beat_too_short => "the piece has a time signature whose beat is shorter than a 64th note"
+      :too_long => "the piece is over 24 hours long"
+    }
+  }
+}

@@ -1,0 +1,40 @@
+// What a MIDI file says, on one timeline of ticks.
+
+import /engine/score { Key, Velocity }
+
+// No piece lasts longer than this many microseconds.
+pub const day = 24 * 3600 * 1_000_000
+
+pub type TicksPerQuarter = Int where 1 <= it <= 32_767
+
+// A later tick than these is over a day into the piece, even at the fastest tempo.
+pub type Tick = Int where 0 <= it <= day * 32_767
+
+// In microseconds per quarter note.
+pub type Tempo = Int where 1 <= it <= 0xFF_FFFF
+
+// Both count from 1.
+pub type Track = Int where 1 <= it <= 65_535
+pub type Channel = Int where 1 <= it <= 16
+
+// A time signature's upper number, and its beat as a count of 64th notes.
+pub type Beats = Int where 1 <= it <= 255
+pub type Beat = Int where 1 <= it <= 64
+
+pub data TempoChange { tick: Tick, tempo: Tempo }
+pub data Signature { tick: Tick, beats: Beats, beat: Beat }
+
+// Something that the player's hands or foot did.
+pub data Gesture { tick: Tick, track: Track, channel: Channel, action: Action }
+pub type Action = press(Key, Velocity) | release(Key) | pedal_down | pedal_up
+
+// Events go by tick. At one tick, the keys' come before the pedal's. Otherwise they go by track,
+// and then as written.
+pub data Sequence {
+  ticks_per_quarter: TicksPerQuarter,
+  names: List<Text?> = [],  // One for each track.
+  tempos: List<TempoChange> = [],
+  signatures: List<Signature> = [],
+  gestures: List<Gesture> = [],
+  end: Tick = 0,
+}

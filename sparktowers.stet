@@ -1,6 +1,7 @@
 // Simulates a pair of musical spark coils, which play notes as trains of short pulses.
 //
 // A Player turns a list of Notes into audio. A Performance gives the same show a Spark at a time.
+// A Piece gets its Notes from a MIDI file.
 
 pub module
 
@@ -12,6 +13,9 @@ import ./engine/player
 import ./engine/rig
 import ./engine/score
 import ./engine/spark
+import ./midi/piece
+import ./midi/refusal
+import ./midi/sequence
 
 // The score.
 pub type Note = score.Note
@@ -19,6 +23,15 @@ pub type Micros = score.Micros
 pub type Key = score.Key
 pub type Velocity = score.Velocity
 pub type Part = score.Part
+
+// MIDI files.
+pub type Piece = piece.Piece
+pub type Line = piece.Line
+pub type Role = piece.Role
+pub type Track = sequence.Track
+pub type Channel = sequence.Channel
+pub type Refusal = refusal.Refusal
+pub type Flaw = refusal.Flaw
 
 // The hardware.
 pub type Rig = rig.Rig

@@ -10,6 +10,7 @@ pub type Refusal =
   | no_beats
   | beat_too_short
   | too_long
+  | no_such_line(track: Int, channel: Int)
 
 pub table Flaw   | text: Str {
   short_header   | "its header is incomplete"
@@ -35,6 +36,7 @@ Refusal is Shown {
       :no_beats => "the piece has a time signature with no beats"
       :beat_too_short => "the piece has a time signature whose beat is shorter than a 64th note"
       :too_long => "the piece is over 24 hours long"
+      :no_such_line(track, channel) => "track {track} has no notes on channel {channel}"
     }
   }
 }

@@ -3,6 +3,7 @@
 import /engine/score { Micros, Note, Part }
 import ./file { parse }
 import ./keyboard { LineKey, Stroke, strokes_of }
+import ./meter { bar_lines }
 import ./refusal { Refusal }
 import ./sequence { Channel, Track }
 import ./tempo { TempoMap, step_of }
@@ -21,6 +22,8 @@ pub type Piece {
   // The lines that have notes, by track and then channel.
   pub readonly lines: List<Line>,
 
+  pub readonly bar_starts: List<Micros>,
+
   // When the longest track ends.
   pub readonly length: Micros,
 
@@ -35,6 +38,7 @@ pub fn Piece.read(bytes: [u8]) -> Piece fails Refusal {
   sequence = parse(bytes)
   tempo_map = TempoMap(sequence.tempos, sequence.ticks_per_quarter)
   length = tempo_map.time_at(step_of(sequence.end))
+  bar_starts = bar_lines(sequence).map(step => tempo_map.time_at(step))
   var notes =
     strokes_of(sequence.gestures, sequence.end).filter_map(stroke => { note_of(stroke, tempo_map) })
 
@@ -56,7 +60,7 @@ pub fn Piece.read(bytes: [u8]) -> Piece fails Refusal {
     line_notes.push(run.map(each => each.note))
   }
 
-  Piece { lines, length, line_notes }
+  Piece { lines, bar_starts, length, line_notes }
 }
 
 // Gives one line another part, and leaves the rest as they are.

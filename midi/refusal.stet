@@ -10,6 +10,7 @@ pub type Refusal =
   | no_beats
   | beat_too_short
   | too_long
+  | too_many_bars
   | no_such_line(track: Int, channel: Int)
 
 pub table Flaw   | text: Str {
@@ -36,6 +37,7 @@ Refusal is Shown {
       :no_beats => "the piece has a time signature with no beats"
       :beat_too_short => "the piece has a time signature whose beat is shorter than a 64th note"
       :too_long => "the piece is over 24 hours long"
+      :too_many_bars => "the piece has over 100,000 bars"
       :no_such_line(track, channel) => "track {track} has no notes on channel {channel}"
     }
   }

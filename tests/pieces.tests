@@ -1,4 +1,4 @@
-// The notes and lines that a MIDI file is read as.
+// The notes, lines and bars that a MIDI file is read as.
 
 import sparktowers { Line, Note, Part, Piece }
 import /midi/helpers { Event, from_hex, held, midi_file, two_notes }
@@ -110,6 +110,18 @@ test "a file that's cut short, in format 2 or timed by SMPTE is refused" {
 }
 
 test "a piece can last 24 hours and no more" {
-  expect Piece.read(midi_file([[(172_800, :other)]], 1)).length == 86_400_000_000
+  piece = Piece.read(midi_file([[(172_800, :other)]], 1))
+  expect piece.length == 86_400_000_000 and piece.bar_starts.size == 43_200
   expect Piece.read(midi_file([[(172_801, :other)]], 1)) fails :too_long
+}
+
+test "a piece can have 100,000 bars and no more" {
+  signature: Event = (0, :signature(1, 4))
+  expect Piece.read(midi_file([[signature, (100_000, :other)]], 1)).bar_starts.size == 100_000
+  expect Piece.read(midi_file([[signature, (100_001, :other)]], 1)) fails :too_many_bars
+}
+
+test "a bar that starts between two ticks gets its exact time, rounded down" {
+  piece = Piece.read(midi_file([[(0, :signature(1, 8)), (1, :tempo(1001)), (4, :other)]], 3))
+  expect piece.bar_starts == [0, 166_833, 167_334]
 }

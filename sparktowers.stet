@@ -1,7 +1,7 @@
 // Simulates a pair of musical spark coils, which play notes as trains of short pulses.
 //
 // A Player turns a list of Notes into audio. A Performance gives the same show a Spark at a time.
-// A Piece gets its Notes from a MIDI file.
+// A Piece gets its Notes from a MIDI file, and reports on them by the Bar.
 
 pub module
 
@@ -10,6 +10,7 @@ import ./engine/click
 import ./engine/coil
 import ./engine/performance
 import ./engine/player
+import ./engine/report
 import ./engine/rig
 import ./engine/score
 import ./engine/spark
@@ -32,6 +33,8 @@ pub type Track = sequence.Track
 pub type Channel = sequence.Channel
 pub type Refusal = refusal.Refusal
 pub type Flaw = refusal.Flaw
+pub type Bar = report.Bar
+pub type PartReport = report.PartReport
 
 // The hardware.
 pub type Rig = rig.Rig

@@ -1,5 +1,7 @@
 // A MIDI file that has been read: its lines, and the notes that they give the towers.
 
+import /engine/report { Bar, report_by_bar }
+import /engine/rig { Rig }
 import /engine/score { Micros, Note, Part }
 import ./file { parse }
 import ./keyboard { LineKey, Stroke, strokes_of }
@@ -89,6 +91,12 @@ pub fn Piece.notes(self) -> List<Note> {
   // The sort is stable, and the notes are already in order of the rest.
   notes.sort_by_int(note => note.start)
   notes
+}
+
+// Plays the notes as one unbroken show, and says how each bar fared. A pulse belongs to the bar in
+// which it's due, wherever it's nudged.
+pub fn Piece.report(self, rig: Rig = Rig {}) -> List<Bar> {
+  report_by_bar(@notes(), @bar_starts, rig)
 }
 
 // Returns none for a note of no length.

@@ -49,3 +49,4 @@ For a MIDI file:
 - Of several tempos or time signatures at one tick, the last one counts. A bad one is refused even so.
 - A time signature in mid-bar starts a new bar even if it's the same as the one before.
 - A track's first name counts even if it's empty.
+- The demo saves its sound at 48 kHz, or at 24 or 12 kHz if the show is too long for a WAV file to hold that (over about 6 or 12 hours).

@@ -1,10 +1,36 @@
 // Plays a tune on the towers, draws their sparks, and saves the sound as towers.wav.
 
-import sparktowers { Counts, Note, Player }
+import cli
+import io
+import sparktowers { Counts, Note, Piece, Player }
 import ./sound
+import ./tables
 import ./tune
 
-fn main() { play(tune.mountain_king()) }
+// Plays a tune on the spark towers, and saves the sound as towers.wav.
+data Options {
+  file: cli.File?,  // a MIDI file to play and report on, in place of the demo's own tune
+}
+
+Options is cli.Cli { file as "FILE" }
+
+fn main() -> u8 {
+  options = cli.read<Options>("demo") catch e { return cli.report(e) }
+  file = options.file else {
+    play(tune.mountain_king())
+    return 0
+  }
+
+  bytes = io.read(file.path())
+  piece = Piece.read(bytes) catch refusal {
+    Log.line("can't play {file}: {refusal}")
+    return 1
+  }
+
+  play(piece.notes())
+  Console.print("\n{tables.of_lines(piece.lines)}\n{tables.of_bars(piece.report()).trim_end()}")
+  0
+}
 
 fn play(notes: [Note]) {
   var player = Player(notes)

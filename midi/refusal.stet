@@ -13,7 +13,7 @@ pub type Refusal =
   | too_many_bars
   | no_such_line(track: Int, channel: Int)
 
-pub table Flaw   | text: Str {
+pub table Flaw   | text: Literal {
   short_header   | "its header is incomplete"
   unknown_format | "it isn't in any of MIDI's three formats"
   no_ticks       | "it has no ticks in a quarter note"
@@ -26,7 +26,7 @@ pub table Flaw   | text: Str {
 }
 
 Refusal is Shown {
-  fn text(self) -> Text {
+  fn text(self) -> LogLine {
     match self {
       :not_midi => "this isn't a MIDI file"
       :cut_short => "the file is cut short, so try saving or copying it again"

@@ -6,6 +6,7 @@ import ./refusal { Refusal }
 import ./sequence {
   Action, Beats, Gesture, Sequence, Signature, Tempo, TempoChange, Tick, TicksPerQuarter, Track,
 }
+import ./tempo { are_in_order }
 
 const sustain_pedal = 64
 
@@ -13,12 +14,18 @@ data Header { track_count: Track, ticks_per_quarter: TicksPerQuarter }
 data Chunk { kind: [u8], body: [u8] }
 
 pub fn parse(bytes: [u8]) -> Sequence fails Refusal {
+  claim never panics
+  claim terminates
+  claim if succeeds { are_in_order(result.tempos) and result.has_every_track() }
+
   if not "MThd".starts_with(bytes.first_items(4)) { fail :not_midi }
 
   var file = cursor.new(bytes)
   header = parse_header(next_chunk(edit file).body)
   var sequence = Sequence { ticks_per_quarter: header.ticks_per_quarter }
   while not file.is_at_end() {
+    invariant sequence.has_every_track()
+
     chunk = next_chunk(edit file)
     if chunk.kind != "MTrk".bytes { continue }
     if sequence.names.size >= header.track_count { fail :malformed(:extra_tracks) }
@@ -59,8 +66,18 @@ fn parse_header(body: [u8]) -> Header fails Refusal {
 }
 
 fn add_track(edit sequence: Sequence, track: Track, body: [u8]) {
+  proved require track == sequence.names.size + 1 and sequence.has_every_track()
+
+  claim never panics
+  claim terminates
+  claim if succeeds { sequence.has_every_track() }
+
   var events = cursor.new(body), tick: Tick = 0, running_status: u8? = none, name: Text? = none
   loop {
+    invariant sequence.names.size == track - 1
+    invariant every gesture in sequence.gestures { gesture.track <= track }
+    decreases events.remaining()
+
     tick = Tick.of(tick + next_quantity(edit events)) else fail Refusal.too_long
     status = if events.rest.first() is some(0..=0x7F) {
       running_status else fail Refusal.malformed(:bad_event)
@@ -120,6 +137,9 @@ fn next_data(edit events: Cursor) -> Key {
 
 // A number in up to four bytes of seven bits, highest first. All but the last have the top bit set.
 fn next_quantity(edit events: Cursor) -> u32 {
+  claim never panics
+  claim if succeeds { events.remaining() < old events.remaining() }
+
   var quantity: u32 = 0
   for _ in 0..4 {
     byte = events.u8()

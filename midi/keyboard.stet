@@ -21,10 +21,40 @@ data Keyboard {
   strokes: List<Stroke> = [],
 } where pedals.size == 16
 
+// Whether a note starts with a note-on of its own, and ends with some gesture or with the piece.
+pub spec fn Stroke.is_from(self, gestures: [Gesture], end: Tick) -> Bool {
+  was_pressed(@line_key, @velocity, @start, gestures)
+    and (@end == end or any gesture in gestures { gesture.tick == @end })
+}
+
+spec fn was_pressed(
+  line_key: LineKey,
+  velocity: Velocity,
+  tick: Tick,
+  gestures: [Gesture],
+) -> Bool {
+  LineKey { track, channel, key } = line_key
+  gestures.has(Gesture { tick, track, channel, action: :press(key, velocity) })
+}
+
+spec fn Keyboard.is_from(self, gestures: [Gesture], end: Tick) -> Bool {
+  (every stroke in @strokes { stroke.is_from(gestures, end) })
+    and every line_key, note in @sounding {
+      was_pressed(line_key, note.velocity, note.start, gestures)
+    }
+}
+
 // The notes that these gestures play in a piece that ends at `end`, in no particular order.
 pub fn strokes_of(gestures: [Gesture], end: Tick) -> List<Stroke> {
+  claim never panics
+  claim terminates
+  claim every stroke in result { stroke.is_from(gestures, end) }
+
   var keyboard = Keyboard {}
-  for gesture in gestures {
+  for at, gesture in gestures {
+    invariant keyboard.is_from(gestures, end)
+    invariant every _, note in keyboard.sounding { note.presses <= at }
+
     Gesture { tick, track, channel, action } = gesture
     match action {
       :press(key, velocity) => keyboard.press(LineKey { track, channel, key }, velocity, tick)
@@ -34,7 +64,12 @@ pub fn strokes_of(gestures: [Gesture], end: Tick) -> List<Stroke> {
     }
   }
 
-  for line_key in keyboard.sounding.keys() { keyboard.silence(line_key, end) }
+  for line_key in keyboard.sounding.keys() {
+    invariant keyboard.is_from(gestures, end)
+
+    keyboard.silence(line_key, end)
+  }
+
   keyboard.strokes
 }
 

@@ -8,6 +8,9 @@ const max_bars = 100_000
 
 // The start of each bar that starts before the piece ends.
 pub fn bar_lines(sequence: Sequence) -> List<Step> fails Refusal {
+  claim never panics
+  claim terminates
+
   var starts = List<Step>(), current = Signature { tick: 0, beats: 4, beat: 16 }
   for next in sequence.signatures {
     add_bars(edit starts, current, next.tick, sequence.ticks_per_quarter)

@@ -1,4 +1,4 @@
-// A MIDI file that has been read: its lines, and the notes that they give the towers.
+// A MIDI file that has been read: its lines, its bars, and the notes that it gives the towers.
 
 import /engine/report { Bar, report_by_bar }
 import /engine/rig { Rig }
@@ -7,8 +7,8 @@ import ./file { parse }
 import ./keyboard { LineKey, Stroke, strokes_of }
 import ./meter { bar_lines }
 import ./refusal { Refusal }
-import ./sequence { Channel, Track }
-import ./tempo { TempoMap, step_of }
+import ./sequence { Channel, Sequence, Track }
+import ./tempo { TempoMap, exact_time, step_of }
 
 const drums = 10
 
@@ -31,42 +31,59 @@ pub type Piece {
 
   // Each line's notes, by key.
   line_notes: List<List<Note>>,
+  source: ProofOnly<Sequence>,
 }
   claim @line_notes.size == @lines.size
+  claim every notes in @line_notes {
+    every note in notes { is_on_time(note, @source) }
+  }
+
+// Whether a note is one that the file plays, and starts and ends at the exact times, rounded down.
+spec fn is_on_time(note: Note, source: Sequence) -> Bool {
+  any stroke in strokes_of(source.gestures, source.end) { is_timed_as(note, stroke, source) }
+}
+
+spec fn is_timed_as(note: Note, stroke: Stroke, source: Sequence) -> Bool {
+  scale = 16 * source.ticks_per_quarter
+  note.key == stroke.line_key.key
+    and note.velocity == stroke.velocity
+    and note.start == exact_time(source.tempos, 16 * stroke.start) / scale
+    and note.start + note.length == exact_time(source.tempos, 16 * stroke.end) / scale
+}
 
 // Reads a Standard MIDI File. The drums are muted, the first other line is melody, and the rest are
 // accompaniment.
 pub fn Piece.read(bytes: [u8]) -> Piece fails Refusal {
+  claim never panics
+  claim terminates
+  claim if succeeds { identical(result.source, parse(bytes)) }
+
   sequence = parse(bytes)
   tempo_map = TempoMap(sequence.tempos, sequence.ticks_per_quarter)
   length = tempo_map.time_at(step_of(sequence.end))
   bar_starts = bar_lines(sequence).map(step => tempo_map.time_at(step))
-  var notes =
-    strokes_of(sequence.gestures, sequence.end).filter_map(stroke => { note_of(stroke, tempo_map) })
-
-  notes.sort_by(each => (each.track, each.channel, each.note.key))
+  notes = notes_by_line(sequence, tempo_map)
 
   var lines = List<Line>(), line_notes = List<List<Note>>(), has_melody = false
   for run in notes.chunks_by(each => (each.track, each.channel)) {
     LineNote { track, channel, .. } = run[0]
-    role: Role = if channel == drums {
-      :muted
-    } else if has_melody {
-      :accompaniment
-    } else {
-      :melody
-    }
-
+    role = default_role(channel, has_melody)
     has_melody = has_melody or role is :melody
     lines.push(Line { track, channel, name: sequence.names[track - 1], note_count: run.size, role })
     line_notes.push(run.map(each => each.note))
   }
 
-  Piece { lines, bar_starts, length, line_notes }
+  Piece { lines, bar_starts, length, line_notes, source: proof_only(sequence) }
+}
+
+fn default_role(channel: Channel, has_melody: Bool) -> Role {
+  if channel == drums { :muted } else if has_melody { :accompaniment } else { :melody }
 }
 
 // Gives one line another part, and leaves the rest as they are.
 pub fn Piece.assign(edit self, track: Int, channel: Int, role: Role) fails Refusal {
+  claim identical(self, Piece { ..old self, lines: @lines })
+
   at = @lines.partition_point(line => (Int(line.track), Int(line.channel)) < (track, channel))
   if @lines.get(at) is not some(line) or line.track != track or line.channel != channel {
     fail :no_such_line(track, channel)
@@ -77,8 +94,13 @@ pub fn Piece.assign(edit self, track: Int, channel: Int, role: Role) fails Refus
 
 // The notes of the lines that aren't muted, by start, track, channel and key.
 pub fn Piece.notes(self) -> List<Note> {
+  claim never panics
+  claim every note in result { is_on_time(note, @source) }
+
   var notes = List<Note>()
   for at, line in @lines {
+    invariant every note in notes { is_on_time(note, @source) }
+
     part = match line.role {
       :melody => Part.melody
       :accompaniment => Part.accompaniment
@@ -99,13 +121,34 @@ pub fn Piece.report(self, rig: Rig = Rig {}) -> List<Bar> {
   report_by_bar(@notes(), @bar_starts, rig)
 }
 
-// Returns none for a note of no length.
-fn note_of(stroke: Stroke, tempo_map: TempoMap) -> LineNote? fails Refusal {
-  start = tempo_map.time_at(step_of(stroke.start))
-  end = tempo_map.time_at(step_of(stroke.end))
-  if end <= start { return none }
+// The notes that have some length, by track, channel and key.
+fn notes_by_line(sequence: Sequence, tempo_map: TempoMap) -> List<LineNote> fails Refusal {
+  proved require sequence.has_every_track() and tempo_map.changes == sequence.tempos
+  proved require tempo_map.ticks_per_quarter == sequence.ticks_per_quarter
 
-  LineKey { track, channel, key } = stroke.line_key
-  note = Note { start, length: end - start, key, velocity: stroke.velocity }
-  LineNote { track, channel, note }
+  claim never panics
+  claim terminates
+  claim if succeeds {
+    every each in result {
+      each.track <= sequence.names.size and is_on_time(each.note, sequence)
+    }
+  }
+
+  var notes = List<LineNote>()
+  for stroke in strokes_of(sequence.gestures, sequence.end) {
+    invariant every each in notes {
+      each.track <= sequence.names.size and is_on_time(each.note, sequence)
+    }
+
+    start = tempo_map.time_at(step_of(stroke.start))
+    end = tempo_map.time_at(step_of(stroke.end))
+    if end <= start { continue }
+
+    LineKey { track, channel, key } = stroke.line_key
+    note = Note { start, length: end - start, key, velocity: stroke.velocity }
+    notes.push(LineNote { track, channel, note })
+  }
+
+  notes.sort_by(each => (each.track, each.channel, each.note.key))
+  notes
 }

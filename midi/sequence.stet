@@ -38,3 +38,7 @@ pub data Sequence {
   gestures: List<Gesture> = [],
   end: Tick = 0,
 }
+
+pub spec fn Sequence.has_every_track(self) -> Bool {
+  every gesture in @gestures { gesture.track <= @names.size }
+}

@@ -4,9 +4,13 @@ import ./engine/coil { Burst, is_rested, is_within_allowance, time_on }
 import ./engine/division { numbered }
 import ./engine/performance { goes_on_from, history_keeps_the_limits, next_to_come }
 import ./engine/player { frame_at, reports_in_time }
+import ./engine/report { add_up_to, counts_in, have_one_total }
+import ./engine/score { pulses_of }
 import ./engine/spark { are_paid_for, bursts_on, sag_with_the_melody, unfired_between }
 import ./engine/train { of_part }
-import ./sparktowers { Note, Performance, Player, Rig, SampleRate, Side, Spark, Tally, Time }
+import ./sparktowers {
+  Bar, Note, Performance, Piece, Player, Rig, SampleRate, Side, Spark, Tally, Time,
+}
 
 // The sparks that a caller gets from either tower keep its rest and its allowance, whatever the
 // score and the rig, and however far the performance has got.
@@ -55,6 +59,7 @@ pub fn every_show_ends_with_every_pulse_counted(edit performance: Performance) -
   claim goes_on_from(performance, old performance) and performance.next_start() is none
   claim result.describes(performance.sparks)
   claim result.total() == performance.score.sum(note => note.pulse_count())
+  claim result.accompaniment.total() == pulses_of(performance.score, :accompaniment)
 
   while performance.next_start() is not none {
     decreases performance.pending()
@@ -180,6 +185,32 @@ pub fn blocks_count_each_pulse_in_its_time(
   prove rest.score == notes and rest.rig.longest_wait() == wait
   prove if player.is_finished() { total == rest.tally().altered() }
   (player, total, rest)
+}
+
+// Each count of each part, added up over a piece's bars, is the final tally's.
+pub fn the_bars_add_up_to_the_tally(piece: Piece, rig: Rig) -> (List<Bar>, Tally) {
+  claim add_up_to(counts_in(result.0, :melody), result.1.melody)
+  claim add_up_to(counts_in(result.0, :accompaniment), result.1.accompaniment)
+
+  bars = piece.report(rig)
+  notes = piece.notes()
+  var performance = Performance(notes, rig)
+  tally = every_show_ends_with_every_pulse_counted(edit performance)
+  proof next_to_come(performance)
+  prove identical(performance.sparks, Performance(notes, rig).show())
+  prove notes.sum(note => note.pulse_count())
+    == pulses_of(notes, :melody) + pulses_of(notes, :accompaniment)
+  if bars.size > 0 {
+    proof have_one_total(counts_in(bars, :melody), tally.melody, performance.sparks, :melody)
+    proof have_one_total(
+      counts_in(bars, :accompaniment),
+      tally.accompaniment,
+      performance.sparks,
+      :accompaniment,
+    )
+  }
+
+  (bars, tally)
 }
 
 // Returns the player, and the sum of its blocks' counts of altered pulses.

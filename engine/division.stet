@@ -4,9 +4,9 @@
 // divided first, so that the accompaniment has no say in where it goes.
 
 import ./rig { Limits, Rig }
-import ./score { Note, Part, Time, asked_before, ticks_per_micro }
+import ./score { Note, Part, Time, asked_before, pulses_of, ticks_per_micro }
 import ./train { Numbered, of_part }
-import ./trains { fit_the_voices, pulses_before, pulses_in }
+import ./trains { fit_the_voices, accompaniment_in, pulses_before, pulses_in }
 import ./voices { max_voices }
 
 pub data Division {
@@ -21,6 +21,10 @@ pub spec fn Division.pulses(self) -> Int {
   pulses_in(@left) + pulses_in(@right) + pulses_in(@left_out)
 }
 
+pub spec fn Division.accompaniment_pulses(self) -> Int {
+  accompaniment_in(@left) + accompaniment_in(@right) + accompaniment_in(@left_out)
+}
+
 pub spec fn Division.pulses_before(self, time: Time) -> Int {
   pulses_before(@left, time) + pulses_before(@right, time) + pulses_before(@left_out, time)
 }
@@ -28,6 +32,7 @@ pub spec fn Division.pulses_before(self, time: Time) -> Int {
 pub fn divide(notes: [Note], rig: Rig) -> Division {
   claim are_in(result.left, notes) and are_in(result.right, notes)
   claim result.pulses() == notes.sum(note => note.pulse_count())
+  claim result.accompaniment_pulses() == pulses_of(notes, :accompaniment)
   claim every time: Time { result.pulses_before(time) == asked_before(notes, time) }
   spec alone = divide_melody(notes_of(notes, :melody), rig)
   claim of_part(result.left, :melody) == alone.left
@@ -70,6 +75,7 @@ pub fn divide(notes: [Note], rig: Rig) -> Division {
     parts_make_the_whole(parts.0, parts.1, whole, time)
   }
 
+  proof only_one_is_accompaniment(parts.0, parts.1, whole)
   whole
 }
 
@@ -110,6 +116,7 @@ pub fn divide_melody(take melody: List<Numbered>, rig: Rig) -> Division {
 
   claim every each in result.left { (old melody).has(each) }
   claim every each in result.right { (old melody).has(each) }
+  claim every each in result.left_out { (old melody).has(each) }
 
   divide_part(queue_of(melody), :melody, Diary(rig.left, []), Diary(rig.right, []))
 }
@@ -128,10 +135,6 @@ fn queue_of(take notes: List<Numbered>) -> List<Numbered> {
   notes
 }
 
-spec fn pulses_of(notes: [Note], part: Part) -> Int {
-  notes.sum(note => if note.part == part { note.pulse_count() } else { 0 })
-}
-
 spec fn is_queue(queue: [Numbered], part: Part) -> Bool {
   (every each in queue { each.note.part == part })
     and every at in 1..queue.size { queue[at - 1].note.start <= queue[at].note.start }
@@ -145,6 +148,7 @@ fn divide_part(queue: [Numbered], part: Part, take left: Diary, take right: Diar
   claim every time: Time { result.pulses_before(time) == pulses_before(queue, time) }
   claim every each in result.left { queue.has(each) }
   claim every each in result.right { queue.has(each) }
+  claim every each in result.left_out { queue.has(each) }
 
   var division = Division { left: [], right: [], left_out: [] }
   for at, each in queue {
@@ -157,6 +161,7 @@ fn divide_part(queue: [Numbered], part: Part, take left: Diary, take right: Diar
 
     invariant every held in division.left { queue.has(held) }
     invariant every held in division.right { queue.has(held) }
+    invariant every held in division.left_out { queue.has(held) }
     invariant fit_the_voices(division.left) and fit_the_voices(division.right)
     invariant left.knows_of(division.left, part, now) and right.knows_of(division.right, part, now)
 
@@ -284,4 +289,18 @@ proof fn parts_make_the_whole(first: Division, second: Division, whole: Division
   require is_permutation(whole.left_out, first.left_out + second.left_out)
 
   claim whole.pulses_before(time) == first.pulses_before(time) + second.pulses_before(time)
+}
+
+proof fn only_one_is_accompaniment(first: Division, second: Division, whole: Division) {
+  require whole.left == first.left + second.left, whole.right == first.right + second.right
+  require is_permutation(whole.left_out, first.left_out + second.left_out)
+  require first.is_all(:melody), second.is_all(:accompaniment)
+
+  claim whole.accompaniment_pulses() == second.pulses()
+}
+
+spec fn Division.is_all(self, part: Part) -> Bool {
+  (every each in @left { each.note.part == part })
+    and (every each in @right { each.note.part == part })
+    and every each in @left_out { each.note.part == part }
 }

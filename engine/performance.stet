@@ -10,14 +10,14 @@ import ./division { are_in, divide, divide_melody, notes_of }
 import ./melody { Melody }
 import ./pulse { Pulse }
 import ./rig { Limits, Rig, Side, Supply }
-import ./score { Note, Time, asked_before, last_time, max_pulses }
+import ./score { Note, Time, asked_before, last_time, max_pulses, pulses_of }
 import ./spark {
   Spark, Tally, are_paid_for, bursts_on, charge_for, melody_reserve, sag_with_the_melody,
   unfired_between,
 }
 import ./tower { Tower }
 import ./train { Numbered }
-import ./trains { pulses_before, pulses_in }
+import ./trains { accompaniment_in, pulses_before, pulses_in }
 
 pub type Performance {
   left: Tower,
@@ -58,6 +58,10 @@ pub type Performance {
   claim @counted.total() + @all_dropped() + @pending()
     == @score.sum(note => note.pulse_count())
     <= max_pulses
+  claim @counted.accompaniment.total()
+      + @left.unfired_accompaniment()
+      + @right.unfired_accompaniment()
+    == pulses_of(@score, :accompaniment)
 
   // No stretch of time has more pulses, fired or pending, than the score asks for in it.
   claim every from: Time {
@@ -185,6 +189,7 @@ pub fn Performance.new(notes: [Note], rig: Rig = Rig {}) -> Performance {
   var counted = Tally {}
   for at, each in division.left_out {
     invariant counted.describes([]) and counted.total() == pulses_in(division.left_out[..at])
+    invariant counted.accompaniment.total() == accompaniment_in(division.left_out[..at])
 
     counted.of(each.note.part).add_dropped(each.note.pulse_count())
   }
@@ -271,6 +276,9 @@ pub fn Performance.tally(self) -> Tally {
   claim result.describes(@sparks)
     and result.melody.altered + result.accompaniment.altered == @altered()
   claim result.total() + @pending() == @score.sum(note => note.pulse_count())
+  claim if @pending() == 0 {
+    result.accompaniment.total() == pulses_of(@score, :accompaniment)
+  }
 
   var tally = @counted
   tally.melody.add_dropped(@left.dropped(:melody) + @right.dropped(:melody))

@@ -102,6 +102,9 @@ pub data Counts {
   dropped: Size = 0,
 }
 
+// How many pulses have been fired or dropped.
+pub spec fn Counts.total(self) -> Int { @intact + @altered }
+
 // Whether these are the counts of a part's sparks, and of some number of dropped pulses.
 pub spec fn Counts.describe(self, sparks: [Spark], part: Part) -> Bool {
   claim if result {
@@ -159,6 +162,7 @@ internal fn Tally.add(edit self, spark: Spark, earlier: ProofOnly<List<Spark>>) 
 
   claim never panics
   claim @describes(earlier + [spark]) and @total() == (old self).total() + 1
+  claim @accompaniment.total() == (old @accompaniment).total() + Int(spark.part is :accompaniment)
   claim @melody.altered + @accompaniment.altered >= old @melody.altered + old @accompaniment.altered
 
   @of(spark.part).add(spark)

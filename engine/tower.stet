@@ -13,7 +13,9 @@ import ./pulse { Pulse, bursts_of, due_between }
 import ./rig { Limits, Width }
 import ./score { Part, Time, last_time, max_pulses }
 import ./train { Numbered, of_part }
-import ./trains { Trains, fit_the_voices, most_by_notes, pulses_before, pulses_in, room_for }
+import ./trains {
+  Trains, accompaniment_in, fit_the_voices, most_by_notes, pulses_before, pulses_in, room_for,
+}
 
 pub type Tower {
   pub readonly coil: Coil,
@@ -69,6 +71,11 @@ pub spec fn Tower.pending_between(self, from: Time, to: Time) -> Int {
 
 pub spec fn Tower.all_dropped(self) -> Int { @lookahead.dropped() + @accompaniment_dropped }
 
+// How many accompaniment pulses have been dropped, or have yet to be fired or dropped.
+pub spec fn Tower.unfired_accompaniment(self) -> Int {
+  @accompaniment_dropped + @accompaniment.pending() + extra(@upcoming).size
+}
+
 // Whether the tower has chosen its next pulse, if it has any, as it has between two public calls.
 pub spec fn Tower.is_scheduled(self) -> Bool {
   @upcoming is not none or (@pending() == 0 and @to_come().size == 0)
@@ -80,6 +87,7 @@ pub fn Tower.new(notes: [Numbered], limits: Limits) -> Tower {
 
   claim result.coil.limits == limits and result.coil.history().size == 0 and result.notes == notes
   claim result.all_dropped() + result.pending() == pulses_in(notes)
+  claim result.unfired_accompaniment() == accompaniment_in(notes)
   claim result.is_scheduled() and result.to_come() == Melody(of_part(notes, :melody), limits).plan()
   claim every from: Time {
     every to in from..=last_time {
@@ -111,6 +119,8 @@ pub fn Tower.fire_next(edit self) -> Pulse? {
   claim @all_dropped() >= (old self).all_dropped()
   claim @all_dropped() + @pending() + Int(result is not none)
     == (old self).all_dropped() + (old self).pending()
+  claim @unfired_accompaniment() + Int(result?.part == :accompaniment)
+    == (old self).unfired_accompaniment()
   claim every from: Time {
     every to in from..=last_time {
       @pending_between(from, to) + due_between(result, from, to)
@@ -201,6 +211,7 @@ fn Tower.schedule(edit self) {
   claim terminates
   claim identical(@coil, old @coil) and @notes == old @notes and @to_come() == (old self).to_come()
   claim @is_scheduled() and @all_dropped() >= (old self).all_dropped()
+  claim @unfired_accompaniment() == (old self).unfired_accompaniment()
   claim every from: Time {
     every to in from..=last_time {
       @pending_between(from, to) <= (old self).pending_between(from, to)
@@ -222,6 +233,7 @@ fn Tower.schedule_accompaniment(edit self) {
   claim terminates
   claim identical(@coil, old @coil) and @notes == old @notes and @to_come() == (old self).to_come()
   claim @all_dropped() >= (old self).all_dropped()
+  claim @unfired_accompaniment() == (old self).unfired_accompaniment()
   claim @upcoming is not none or @to_come().size > 0 or @accompaniment.pending() == 0
   claim if @upcoming is none
       and @to_come().first() is some(pulse)
@@ -244,6 +256,8 @@ fn Tower.schedule_accompaniment(edit self) {
       and @accompaniment.is_settled()
     invariant are_few_enough((old @lookahead).booked(), [], @lookahead.notes(), @accompaniment)
     invariant @lookahead.dropped() + @accompaniment_dropped >= (old self).all_dropped()
+    invariant @accompaniment_dropped + @accompaniment.pending()
+      == (old self).unfired_accompaniment()
     invariant @lookahead.dropped()
         + @accompaniment_dropped
         + @lookahead.pending()

@@ -264,6 +264,10 @@ pub spec fn most_by_notes(notes: [Numbered], limits: Limits) -> Int {
 
 pub spec fn pulses_in(notes: [Numbered]) -> Int { notes.sum(each => each.note.pulse_count()) }
 
+pub spec fn accompaniment_in(notes: [Numbered]) -> Int {
+  notes.sum(each => if each.note.part is :accompaniment { each.note.pulse_count() } else { 0 })
+}
+
 // How many of the notes' pulses are due before a time.
 pub spec fn pulses_before(notes: [Numbered], time: Time) -> Int {
   notes.sum(each => each.note.pulses_before(time))

@@ -16,7 +16,7 @@ data Chunk { kind: [u8], body: [u8] }
 pub fn parse(bytes: [u8]) -> Sequence fails Refusal {
   claim never panics
   claim terminates
-  claim if succeeds { are_in_order(result.tempos) and result.has_every_track() }
+  claim if succeeds { are_in_order(result.tempos) and result.is_whole() }
 
   if not "MThd".starts_with(bytes.first_items(4)) { fail :not_midi }
 
@@ -24,7 +24,7 @@ pub fn parse(bytes: [u8]) -> Sequence fails Refusal {
   header = parse_header(next_chunk(edit file).body)
   var sequence = Sequence { ticks_per_quarter: header.ticks_per_quarter }
   while not file.is_at_end() {
-    invariant sequence.has_every_track()
+    invariant sequence.is_whole()
 
     chunk = next_chunk(edit file)
     if chunk.kind != "MTrk".bytes { continue }
@@ -66,16 +66,19 @@ fn parse_header(body: [u8]) -> Header fails Refusal {
 }
 
 fn add_track(edit sequence: Sequence, track: Track, body: [u8]) {
-  proved require track == sequence.names.size + 1 and sequence.has_every_track()
+  proved require track == sequence.names.size + 1 and sequence.is_whole()
 
   claim never panics
   claim terminates
-  claim if succeeds { sequence.has_every_track() }
+  claim if succeeds { sequence.is_whole() }
 
   var events = cursor.new(body), tick: Tick = 0, running_status: u8? = none, name: Text? = none
   loop {
     invariant sequence.names.size == track - 1
-    invariant every gesture in sequence.gestures { gesture.track <= track }
+    invariant every gesture in sequence.gestures {
+      gesture.track <= track and gesture.tick <= max(sequence.end, tick)
+    }
+
     decreases events.remaining()
 
     tick = Tick.of(tick + next_quantity(edit events)) else fail Refusal.too_long

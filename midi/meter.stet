@@ -10,9 +10,12 @@ const max_bars = 100_000
 pub fn bar_lines(sequence: Sequence) -> List<Step> fails Refusal {
   claim never panics
   claim terminates
+  claim if succeeds and sequence.end > 0 { result.size > 0 }
 
   var starts = List<Step>(), current = Signature { tick: 0, beats: 4, beat: 16 }
   for next in sequence.signatures {
+    invariant starts.size > 0 or current.tick == 0
+
     add_bars(edit starts, current, next.tick, sequence.ticks_per_quarter)
     current = next
   }
@@ -28,6 +31,10 @@ fn add_bars(
   until: Tick,
   ticks_per_quarter: TicksPerQuarter,
 ) fails Refusal {
+  claim never panics
+  claim terminates
+  claim if succeeds { starts.size >= old starts.size + Int(signature.tick < until) }
+
   sixty_fourth = steps_per_tick * ticks_per_quarter / 16
   var start: Int = step_of(signature.tick)
   while start < step_of(until) {

@@ -33,7 +33,7 @@ pub type Piece {
   line_notes: List<List<Note>>,
   source: ProofOnly<Sequence>,
 }
-  claim @line_notes.size == @lines.size
+  claim @line_notes.size == @lines.size and (@bar_starts.size > 0 or @lines.size == 0)
   claim every notes in @line_notes {
     every note in notes { is_on_time(note, @source) }
   }
@@ -96,6 +96,7 @@ pub fn Piece.assign(edit self, track: Int, channel: Int, role: Role) fails Refus
 pub fn Piece.notes(self) -> List<Note> {
   claim never panics
   claim every note in result { is_on_time(note, @source) }
+  claim @bar_starts.size > 0 or result.size == 0
 
   var notes = List<Note>()
   for at, line in @lines {
@@ -123,11 +124,12 @@ pub fn Piece.report(self, rig: Rig = Rig {}) -> List<Bar> {
 
 // The notes that have some length, by track, channel and key.
 fn notes_by_line(sequence: Sequence, tempo_map: TempoMap) -> List<LineNote> fails Refusal {
-  proved require sequence.has_every_track() and tempo_map.changes == sequence.tempos
+  proved require sequence.is_whole() and tempo_map.changes == sequence.tempos
   proved require tempo_map.ticks_per_quarter == sequence.ticks_per_quarter
 
   claim never panics
   claim terminates
+  claim if succeeds and sequence.end == 0 { result.size == 0 }
   claim if succeeds {
     every each in result {
       each.track <= sequence.names.size and is_on_time(each.note, sequence)
@@ -136,6 +138,7 @@ fn notes_by_line(sequence: Sequence, tempo_map: TempoMap) -> List<LineNote> fail
 
   var notes = List<LineNote>()
   for stroke in strokes_of(sequence.gestures, sequence.end) {
+    invariant sequence.end > 0 or notes.size == 0
     invariant every each in notes {
       each.track <= sequence.names.size and is_on_time(each.note, sequence)
     }

@@ -39,6 +39,7 @@ pub data Sequence {
   end: Tick = 0,
 }
 
-pub spec fn Sequence.has_every_track(self) -> Bool {
-  every gesture in @gestures { gesture.track <= @names.size }
+// Whether each gesture is in one of the tracks, and no later than the end.
+pub spec fn Sequence.is_whole(self) -> Bool {
+  every gesture in @gestures { gesture.track <= @names.size and gesture.tick <= @end }
 }

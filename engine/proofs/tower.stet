@@ -42,6 +42,7 @@ proof fn parts_add_up(notes: [Numbered], limits: Limits) {
   spec melody = of_part(notes, :melody)
   spec accompaniment = of_part(notes, :accompaniment)
   claim pulses_in(notes) == pulses_in(melody) + pulses_in(accompaniment)
+  claim pulses_in(accompaniment) == accompaniment_in(notes)
   claim most_by_notes(notes, limits)
     == most_by_notes(melody, limits) + most_by_notes(accompaniment, limits)
   claim every time: Time {

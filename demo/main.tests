@@ -1,5 +1,5 @@
 import system { FakeDisk, FakeEnv, FakeLog, FakeStdout }
-import /midi/helpers { Event, from_hex, held, midi_file, two_notes }
+import ../midi/helpers { Event, from_hex, held, midi_file, two_notes }
 
 data Run { code: u8, lines: List<Text>, log: List<Text>, sound: List<u8>? }
 

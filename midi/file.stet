@@ -1,7 +1,7 @@
 // Takes a Standard MIDI File's bytes apart.
 
 import cursor { Cursor }
-import /engine/score { Key, Velocity }
+import ../engine/score { Key, Velocity }
 import ./refusal { Refusal }
 import ./sequence {
   Action, Beats, Gesture, Sequence, Signature, Tempo, TempoChange, Tick, TicksPerQuarter, Track,

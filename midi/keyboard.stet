@@ -1,6 +1,6 @@
 // Works out from the keys and the sustain pedals when each note sounds.
 
-import /engine/score { Key, Velocity }
+import ../engine/score { Key, Velocity }
 import ./sequence { Channel, Gesture, Tick, Track }
 
 // One key of one line.

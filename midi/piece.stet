@@ -1,8 +1,8 @@
 // A MIDI file that has been read: its lines, its bars, and the notes that it gives the towers.
 
-import /engine/report { Bar, report_by_bar }
-import /engine/rig { Rig }
-import /engine/score { Micros, Note, Part }
+import ../engine/report { Bar, report_by_bar }
+import ../engine/rig { Rig }
+import ../engine/score { Micros, Note, Part }
 import ./file { parse }
 import ./keyboard { LineKey, Stroke, strokes_of }
 import ./meter { bar_lines }

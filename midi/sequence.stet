@@ -1,6 +1,6 @@
 // What a MIDI file says, on one timeline of ticks.
 
-import /engine/score { Key, Velocity }
+import ../engine/score { Key, Velocity }
 
 // No piece lasts longer than this many microseconds.
 pub const day = 24 * 3600 * 1_000_000

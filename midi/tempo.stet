@@ -1,7 +1,7 @@
 // Turns places in a piece into microseconds. Time is added up exactly, and only rounded at the end,
 // so that it can't drift however often the tempo changes.
 
-import /engine/score { Micros }
+import ../engine/score { Micros }
 import ./refusal { Refusal }
 import ./sequence { Tempo, TempoChange, Tick, TicksPerQuarter, day }
 

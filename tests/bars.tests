@@ -3,8 +3,8 @@
 import math
 import random
 import sparktowers { Bar, Counts, Limits, Micros, Note, Part, PartReport, Piece, Rig }
-import /engine/report { report_by_bar }
-import /midi/helpers { Event, from_hex, held, midi_file, two_notes }
+import ../engine/report { report_by_bar }
+import ../midi/helpers { Event, from_hex, held, midi_file, two_notes }
 import ./scenes { Texture, drops_in, perform, scene }
 
 fn six_of(counts: Counts) -> List<Int> {

@@ -1,7 +1,7 @@
 // The notes, lines and bars that a MIDI file is read as.
 
 import sparktowers { Line, Note, Part, Piece }
-import /midi/helpers { Event, from_hex, held, midi_file, two_notes }
+import ../midi/helpers { Event, from_hex, held, midi_file, two_notes }
 
 fn times_in(piece: Piece) -> List<(Int, Int, Int)> {
   piece.notes().map(note => (Int(note.key), Int(note.start), Int(note.length)))

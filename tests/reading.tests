@@ -4,7 +4,7 @@
 
 import random
 import sparktowers { Line, Note, Piece, Role }
-import /midi/helpers { Event, Message, file_of, midi_file }
+import ../midi/helpers { Event, Message, file_of, midi_file }
 
 data Song { tracks: List<List<Event>>, ticks_per_quarter: Int }
 

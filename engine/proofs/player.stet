@@ -23,7 +23,14 @@ pub proof fn reports_in_time(player: Player, whole: Performance, time: Time) {
   if frame_at(time - 1 + whole.rig.longest_wait(), rate) < player.frame {
     altered_grows(performance, time, now)
     prove performance.backlog(time) == 0
-    prove unfired_between(whole.score, whole.sparks, 0, time)
-      <= unfired_between(whole.score, performance.sparks, 0, time)
+    more_sparks_leave_fewer(whole.score, performance.sparks, whole.sparks, time)
   }
+}
+
+proof fn more_sparks_leave_fewer(score: [Note], some_sparks: [Spark], all: [Spark], time: Time) {
+  require some_sparks.is_prefix_of(all)
+
+  claim unfired_between(score, all, 0, time) <= unfired_between(score, some_sparks, 0, time)
+
+  prove identical(all, some_sparks + all[some_sparks.size..])
 }

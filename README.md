@@ -1,5 +1,5 @@
 # Singing Spark Towers
-Hear how a tune will fare on a pair of musical spark coils. Each spark is a click, and rapid clicks make a pitch. Give this Stet package your notes, and it divides them between two simulated towers and returns stereo audio, the sparks' lengths, and a count of the pulses that it had to alter.
+Hear how a tune will fare on a pair of musical spark coils. Each spark is a click, and rapid clicks make a pitch. Give this Stet package your notes or a MIDI file, and it divides them between two simulated towers and returns stereo audio, the sparks' lengths, and a count of the pulses that it had to alter.
 
 ## Using it
 Add it to your program with `stet add PATH/TO/THIS/FOLDER show/sparktowers`.
@@ -28,7 +28,41 @@ fn main() {
 }
 ```
 
-To hear the demo, build it with `stet build demo/main.stet -o tmp/demo` and run `tmp/demo`. It plays "In the Hall of the Mountain King" until the towers struggle, draws the sparks, and saves towers.wav.
+To hear the demo, build it with `stet build demo/main.stet -o tmp/demo` and run `tmp/demo`. It plays "In the Hall of the Mountain King" until the towers struggle, draws the sparks, and saves towers.wav. `tmp/demo tune.mid` plays your file with the default parts, and also prints its lines and bars.
+
+## Playing a MIDI file
+```stet
+import io
+import show/sparktowers { Piece, Rig, Role }
+
+fn main() {
+  // This fails with a Refusal, which prints as a reason that a composer can understand.
+  var piece = Piece.read(io.read("tune.mid"))
+
+  // A line is the notes of one channel in one track. Give the tune to the flute, and leave the drums muted.
+  for line in copy piece.lines {
+    Console.print("track {line.track}, channel {line.channel}: {line.note_count} notes")
+    if line.role is :muted { continue }
+    role: Role = if line.name == "Flute" { :melody } else { :accompaniment }
+    piece.assign(line.track, line.channel, role)
+  }
+
+  // To hear it, give `piece.notes()` to a Player.
+  for bar in piece.report(Rig {}) {
+    meters = bar.melody.average_length.to_fixed(2)
+    Console.print("bar {bar.number}: {bar.melody.counts.altered} altered, sparks of {meters} m")
+  }
+}
+```
+
+- **What's read.** Standard MIDI Files of formats 0 and 1, timed in ticks per quarter note: their notes, sustain pedal (controller 64), tempos, time signatures and each track's first name. A piece begins in 4/4 at 500,000 µs per quarter note, and ends with its longest track.
+- **What's skipped.** Pitch bend, program changes, aftertouch, every other controller (even volume and "all notes off"), system exclusive events, every other meta event (such as lyrics and key signatures), and unknown chunks.
+- **What's refused.** A file that's cut short or malformed, is format 2, or has SMPTE timing, a tempo of 0, or a time signature with no beats or a beat shorter than a 64th. So is a piece of over 24 hours or 100,000 bars, and a part for a line that isn't listed.
+- **Notes.** A key is down in a line while its note-ons outnumber its note-offs. A note ends when its key is struck again or comes up, or with the piece. If its channel's pedal is down as the key comes up, it sounds on until that lifts. At one tick, notes come before the pedal. Notes of no length are omitted.
+- **Parts.** Tracks and channels count from 1. At first channel 10 (drums) is muted, the first other line is melody, and the rest are accompaniment. `assign` makes one line `:melody`, `:accompaniment` or `:muted`. A muted line's pedal still works.
+- **Bars.** `report` plays the piece as one unbroken show, so heat and charge carry over. For each part, a bar has the tally's six counts and the average spark, where a dropped pulse is 0 m. A pulse belongs to the bar in which it's due, wherever it's nudged. A time signature in mid-bar starts a new bar.
+
+A file of a million notes is read in under a second. A report takes about as long as its show takes to play, and 24 hours of two low voices in 100,000 bars take a second or two. test/large_pieces.stet measures these. Like a block, each bar also looks at every note that's sounding, so 50,000 notes that are held through 100,000 bars take about half a minute.
 
 ## What happens to a pulse
 | It's | When |
@@ -40,7 +74,7 @@ To hear the demo, build it with `stet build demo/main.stet -o tmp/demo` and run 
 
 `tally()` counts each of these for each part. The accompaniment only gets the time, heat and charge that the melody leaves, so the melody plays exactly as it would alone.
 
-### Finding the bars that suffer
+### Finding the moments that suffer
 `Block.altered` counts a pulse that's fired in the block that holds its start. It counts a dropped one, of either part or of a left-out note, no earlier than it's due. That can be late by at most `max_nudge + full_width + rest`, on whichever tower's sum is larger, which is 850 µs on the default rig. A player isn't finished until it has counted the last drop, so a show may end in silence. The blocks add up to the final tally.
 
 A tally that's read in mid-show holds the sparks that have been fired, and every drop that has been decided, even if it isn't due yet. A left-out note's pulses are all there from the start. The towers decide others as they plan, which is a window ahead, or further across a silence. So a tally can be well ahead of the blocks, and is never behind them.
@@ -72,20 +106,27 @@ Memory is all taken while setting up, and grows with the window. That hour of si
 - **Accompaniment sags with the melody.** No accompaniment spark is stronger than a melody spark of its width would have been in its place.
 - **A nudge shifts nothing else.** Every spark is due a whole number of periods after its note's start, and before its end. It starts no earlier than that, and no later than `max_nudge` and half a period allow.
 - **The supply.** No run of sparks takes more than both reserves hold, plus what's put back meanwhile.
-- **The counts.** Each part's counts of intact, nudged, narrowed and weakened pulses are those of its sparks. At the end, the sparks and the dropped pulses add up to just what the score asked for.
+- **The counts.** Each part's counts of intact, nudged, narrowed and weakened pulses are those of its sparks. At the end, the sparks and the dropped pulses add up to just what the score asked for, in each part.
 - **Blocks.** A `Player` fires the same sparks as a `Performance`, for blocks of any sizes, and each in the block that holds its time.
 - **Drops are counted when they're due.** At the end of any block, the counts so far add up to the altered sparks that have been fired, plus some dropped pulses. Those are no more than the drops that are due, and no fewer than those that have been due for `max_nudge + full_width + rest`. Once the player is finished, the sum is the final tally's.
 - **Memory.** `Player.play` never allocates or frees, and `Performance.next` never allocates.
+- **The bars add up.** Each of a part's six counts, added up over a piece's report, is the final tally's.
+
+**Proved, for any bytes.** These claims are in midi/piece.stet.
+- **The reader always answers.** `Piece.read` returns a piece or a refusal. It never panics, and never loops forever.
+- **Notes don't drift.** A note's start and end are the exact times of its ticks, rounded down to a microsecond, however often the tempo changes. Finding those ticks and tempos in the file is only tested.
 
 **Only tested.** The proofs would allow a scheduler that dropped pulses for no reason. They end at the sparks, and take each key's period, and so how many pulses are due by a given time, from the code's own table. So these are left to tests:
-- Which tower gets each note, and that a pulse is altered only for the reasons above. Another schedule might alter fewer. tests/model.tests compares every spark and count with a plain scheduler that shares no code with the real one, on crowded, sparse and slow random scores. That also covers a spark's wanted width, its length, and which part a dropped pulse is counted for.
+- Which tower gets each note, and that a pulse is altered only for the reasons above. Another schedule might alter fewer. tests/model.tests compares every spark and count with a plain scheduler that shares no code with the real one, on crowded, sparse and slow random scores. That also covers a spark's wanted width and its length.
 - That notes which are too hot get quieter and don't stutter.
 - That each key is in tune, and has no pulse at a note's end, which are tried for all 128.
 - That the melody's counts don't depend on the accompaniment, and nor do its sparks if taking the accompaniment out renumbers the notes.
 - The audio: it has a click for each spark, at that spark's time, ends with the last click or the last drop, and is the same for any size of block.
 - That a click is sharp, at any sample rate.
 - That setting up succeeds. It's checked at run time that a score asks for at most 2^56 pulses.
+- Which MIDI files are refused, and which notes, lines and bars the rest have. tests/reading.tests compares those with a plain reader's on random files. None of the test files came from a real sequencer.
+- Which bar each pulse is counted in, the average sparks, and that making a report never panics.
 
-slow/importer.sh checks that a program which imports the package can be proved too. That takes a minute or two the first time.
+slow/importer.sh checks that a program which imports the package can be proved too. It runs both examples above, and takes a minute or two the first time.
 
 The sound and the sparks' lengths are plausible, but weren't measured against a real coil.

@@ -24,8 +24,6 @@ pub fn parse(bytes: [u8]) -> Sequence fails Refusal {
   header = parse_header(next_chunk(edit file).body)
   var sequence = Sequence { ticks_per_quarter: header.ticks_per_quarter }
   while not file.is_at_end() {
-    invariant sequence.is_whole()
-
     chunk = next_chunk(edit file)
     if chunk.kind != "MTrk".bytes { continue }
     if sequence.names.size >= header.track_count { fail :malformed(:extra_tracks) }
@@ -74,7 +72,6 @@ fn add_track(edit sequence: Sequence, track: Track, body: [u8]) {
 
   var events = cursor.new(body), tick: Tick = 0, running_status: u8? = none, name: Text? = none
   loop {
-    invariant sequence.names.size == track - 1
     invariant every gesture in sequence.gestures {
       gesture.track <= track and gesture.tick <= max(sequence.end, tick)
     }

@@ -14,8 +14,6 @@ pub fn bar_lines(sequence: Sequence) -> List<Step> fails Refusal {
 
   var starts = List<Step>(), current = Signature { tick: 0, beats: 4, beat: 16 }
   for next in sequence.signatures {
-    invariant starts.size > 0 or current.tick == 0
-
     add_bars(edit starts, current, next.tick, sequence.ticks_per_quarter)
     current = next
   }

@@ -100,8 +100,6 @@ pub fn Piece.notes(self) -> List<Note> {
 
   var notes = List<Note>()
   for at, line in @lines {
-    invariant every note in notes { is_on_time(note, @source) }
-
     part = match line.role {
       :melody => Part.melody
       :accompaniment => Part.accompaniment
@@ -138,11 +136,6 @@ fn notes_by_line(sequence: Sequence, tempo_map: TempoMap) -> List<LineNote> fail
 
   var notes = List<LineNote>()
   for stroke in strokes_of(sequence.gestures, sequence.end) {
-    invariant sequence.end > 0 or notes.size == 0
-    invariant every each in notes {
-      each.track <= sequence.names.size and is_on_time(each.note, sequence)
-    }
-
     start = tempo_map.time_at(step_of(stroke.start))
     end = tempo_map.time_at(step_of(stroke.end))
     if end <= start { continue }

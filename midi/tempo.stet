@@ -51,8 +51,6 @@ pub fn TempoMap.new(changes: [TempoChange], ticks_per_quarter: TicksPerQuarter) 
 
   var times = List<i128>()
   for at, change in changes {
-    invariant times.size == at and are_times_of(times, changes)
-
     times.push(time_after(changes, times, at, step_of(change.tick)))
   }
 

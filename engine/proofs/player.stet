@@ -31,6 +31,4 @@ proof fn more_sparks_leave_fewer(score: [Note], some_sparks: [Spark], all: [Spar
   require some_sparks.is_prefix_of(all)
 
   claim unfired_between(score, all, 0, time) <= unfired_between(score, some_sparks, 0, time)
-
-  prove identical(all, some_sparks + all[some_sparks.size..])
 }

@@ -1,9 +1,7 @@
 # Notes
 
 ## Open questions about the spec
-The ticket refuses a MIDI file that's "malformed", and doesn't say where that begins. Are these the right calls?
-- Refused, since notes may have been lost or could be misread: no tracks, more tracks than the header gives, format 0 with several tracks, a track that lacks its end-of-track event or goes on after it, and stray bytes after the last chunk.
-- Read, since they have only one meaning: running status that carries on past a meta or system exclusive event, and a header, tempo or time signature with extra bytes at its end.
+Should a free melody note keep out of the way of pinned accompaniment? The ticket on pins says that a free note's strain counts "every note that's pinned to the tower", but then accompaniment could move the melody to the other tower, which breaks rule 3. So the rule is kept: free melody counts only pinned melody, and free accompaniment counts the pinned notes of both parts. To keep a tune off the tower that its accompaniment is pinned to, pin the tune too.
 
 ## Rules that must always hold
 1. A tower always gets its minimum rest between the end of one pulse and the start of the next.
@@ -18,20 +16,28 @@ The ticket refuses a MIDI file that's "malformed", and doesn't say where that be
 10. Every note of a MIDI file starts and ends within a microsecond of its exact time, however often the tempo changes.
 11. Any bytes at all are read or refused, and never crash or hang the reader.
 12. Each count, added up over the bars, is the final tally's.
+13. A pinned note never sparks on the other tower.
+14. A score with no pinned notes plays exactly as it did before there were pins.
 
 ## Other rules that a user would notice
 The owner has decided these:
 - The melody plays exactly as it would alone. So accompaniment never borrows heat or charge that the melody might want, even if it goes silent as a result.
 - Heat is the time that a tower is on. Each tower has its own allowance and one length of window, and only the supply is shared.
 - The towers' numbers are settings, with the defaults in README.md.
-- A lone tune doesn't take turns on the towers. It stays on the left, and is narrowed there even while the right is cold.
+- A lone tune doesn't take turns on the towers. Unless it's pinned, it stays on the left, and is narrowed there even while the right is cold.
 - A spark of no length counts as weakened, and not as dropped.
 - The left tower wins a near tie: strains within a part in ten billion are tied.
 - A score may ask for up to 2^56 pulses, which is over 180,000 notes of the top key that each last a year. Setting up a larger one panics.
+- A pinned note plays on its tower, however strained that is. If that tower's 8 voices for its part are in use, it's left out, even if the other has room.
+- These MIDI files are refused as malformed, since notes may have been lost or could be misread: no tracks, more tracks than the header gives, format 0 with several tracks, and a track that lacks its end-of-track event or goes on after it.
+- These are read, since they have only one meaning: running status that carries on past a meta or system exclusive event, and a header, tempo or time signature with extra bytes at its end.
+- Once all the tracks that a file's header gives have been read, any last bytes that don't make a whole chunk are ignored, even if they begin like another track.
 
 The rest are:
 - A note asks for a pulse at its start and once each period after it, but not at its end. A note of no length does nothing.
-- A note stays on one tower: the one that would be under less strain, in time or heat, while it sounds. Each tower has 8 voices for each part.
+- A note stays on one tower. For a free note, that's the one that would be under less strain, in time or heat, while it sounds. Each tower has 8 voices for each part.
+- Notes take voices in turn: the melody first, and within a part by start and then by position in the score. No voice is saved for a pinned note, so free notes that come before it can leave it out.
+- A pinned note counts toward its tower's strain even before its turn. If it's then left out, it stops counting, and the notes that kept out of its way stay where they are. Accompaniment never counts a melody note that's left out.
 - A pulse is only ever nudged later, and by no more than half of its note's period.
 - Within a part, pulses go in the order that they're due, and then in the order of their notes in the score.
 - Notes that ask for too much heat are all narrowed in proportion, so that they get quieter and don't stutter, however short they are. A pulse gets the least share of any window that it's in, so the notes up to a window before and after a hot passage are quieter too. A share can outlast its window by a sixteenth. Pulses that will be dropped for want of time still count as asking.
@@ -49,4 +55,5 @@ For a MIDI file:
 - Of several tempos or time signatures at one tick, the last one counts. A bad one is refused even so.
 - A time signature in mid-bar starts a new bar even if it's the same as the one before.
 - A track's first name counts even if it's empty.
+- Lines start free. A line's pin and its part don't change each other, so a muted line can be pinned, and keeps its pin.
 - The demo saves its sound at 48 kHz, or at 24 or 12 kHz if the show is too long for a WAV file to hold that (over about 6 or 12 hours).

@@ -21,10 +21,10 @@ pub fn parse(bytes: [u8]) -> Sequence fails Refusal {
   if not "MThd".starts_with(bytes.first_items(4)) { fail :not_midi }
 
   var file = cursor.new(bytes)
-  header = parse_header(next_chunk(edit file).body)
+  first = next_chunk(edit file) else fail :cut_short
+  header = parse_header(first.body)
   var sequence = Sequence { ticks_per_quarter: header.ticks_per_quarter }
-  while not file.is_at_end() {
-    chunk = next_chunk(edit file)
+  while next_chunk(edit file) is some(chunk) {
     if chunk.kind != "MTrk".bytes { continue }
     if sequence.names.size >= header.track_count { fail :malformed(:extra_tracks) }
     add_track(edit sequence, sequence.names.size + 1, chunk.body) catch cursor.Error(_) {
@@ -32,6 +32,7 @@ pub fn parse(bytes: [u8]) -> Sequence fails Refusal {
     }
   }
 
+  // Any last bytes that don't make a whole chunk are only padding, unless a track is missing.
   if sequence.names.size < header.track_count { fail :cut_short }
 
   // The sorts are stable, so ties stay in the file's order.
@@ -44,8 +45,8 @@ pub fn parse(bytes: [u8]) -> Sequence fails Refusal {
   sequence
 }
 
-fn next_chunk(edit file: Cursor) -> Chunk fails Refusal {
-  Chunk { kind: file.bytes(4), body: file.bytes(Int(file.be32())) } catch _ { fail :cut_short }
+fn next_chunk(edit file: Cursor) -> Chunk? {
+  Chunk { kind: file.bytes(4), body: file.bytes(Int(file.be32())) } catch _ { return none }
 }
 
 // The standard lets a header grow, as it does a meta event, so any more bytes are skipped.

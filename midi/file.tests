@@ -49,6 +49,21 @@ test "a file that's cut anywhere is refused" {
   expect parse(from_hex(two_notes)[..each(0..47)]) fails :cut_short
 }
 
+test "last bytes that don't make a whole chunk are ignored, even if they begin like a track" {
+  whole = from_hex(two_notes)
+  track = chunk("MTrk", from_hex("00903C40 00FF2F00"))
+  unknown = each([], chunk("XFIH", "MTrk"))
+  size = each(0..track.size)
+  expect parse(whole + unknown + track[..size]) == parse(whole)
+  expect parse(whole + unknown + List.filled(size, u8(0))) == parse(whole)
+  expect parse(whole + unknown + track + track[..size]) fails :malformed(:extra_tracks)
+}
+
+test "padding doesn't stand in for a missing track" {
+  bytes = from_hex(two_notes.replace("0000 0001", "0001 0002"))
+  expect parse(bytes + List.filled(each(0..20), u8(0))) fails :cut_short
+}
+
 fn refusal_of(bytes: [u8]) -> Refusal? {
   _ = parse(bytes) catch refusal { return refusal }
   none
@@ -70,7 +85,7 @@ test refusal_with {
   "0060", "0000"                                    => :malformed(:no_ticks)
   "00000019", "FFFFFFFF"                            => :cut_short
   "00FF2F00", "00FF0100"                            => :malformed(:unended_track)
-  "00FF2F00", "00FF2F00 00"                         => :cut_short
+  "00FF2F00", "00FF2F00 00"                         => none
   "00FF2F00", "00FF2F00 4D54726B 00000004 00FF2F00" => :malformed(:extra_tracks)
 }
 

@@ -1,7 +1,7 @@
 // The notes, lines and bars that a MIDI file is read as.
 
 import sparktowers { Line, Note, Part, Piece }
-import ../midi/helpers { Event, from_hex, held, midi_file, two_notes }
+import ../midi/helpers { Event, chunk, from_hex, held, midi_file, two_notes }
 
 fn times_in(piece: Piece) -> List<(Int, Int, Int)> {
   piece.notes().map(note => (Int(note.key), Int(note.start), Int(note.length)))
@@ -107,6 +107,16 @@ test "a file that's cut short, in format 2 or timed by SMPTE is refused" {
   expect Piece.read(from_hex(two_notes)[..each(0..47)]) fails :cut_short
   expect Piece.read(from_hex(two_notes.replace("0000 0001", "0002 0001"))) fails :format_2
   expect Piece.read(from_hex(two_notes.replace("0060", "E728"))) fails :smpte_timing
+}
+
+test "a file is read just the same with padding, but not with another track or a byte short" {
+  bytes = midi_file([held(69, 0, 480), held(45, 0, 480)])
+  piece = Piece.read(bytes)
+  padded = Piece.read(bytes + each(from_hex("00"), List.filled(81, u8(0x1A))))
+  expect padded.lines == piece.lines and padded.notes() == piece.notes()
+  expect padded.length == piece.length and padded.report() == piece.report()
+  expect Piece.read(bytes + chunk("MTrk", from_hex("00FF2F00"))) fails :malformed(:extra_tracks)
+  expect Piece.read(bytes[..bytes.size - 1]) fails :cut_short
 }
 
 test "a piece can last 24 hours and no more" {

@@ -1,7 +1,8 @@
 // Divides a score between the towers, before it's played.
 //
-// Each note goes to the tower that would be under less strain while it sounds. The melody is
-// divided first, so that the accompaniment has no say in where it goes.
+// A pinned note goes to its tower, and a free one to the tower that would be under less strain
+// while it sounds. The melody is divided first, so that the accompaniment has no say in where it
+// goes.
 
 import ./rig { Limits, Rig }
 import ./score { Note, Part, Time, asked_before, pulses_of, ticks_per_micro }
@@ -13,7 +14,7 @@ pub data Division {
   left: List<Numbered>,
   right: List<Numbered>,
 
-  // The notes that started while both towers' voices for their part were all in use.
+  // The notes that started while no tower that they could play on had a voice for their part.
   left_out: List<Numbered>,
 }
 
@@ -168,8 +169,8 @@ fn divide_part(queue: [Numbered], part: Part, take left: Diary, take right: Diar
     note = each.note
     left.move_to(note.start)
     right.move_to(note.start)
-    fits_left = left.has_voice_for(part)
-    fits_right = right.has_voice_for(part)
+    fits_left = note.can_play_on(:left) and left.has_voice_for(part)
+    fits_right = note.can_play_on(:right) and right.has_voice_for(part)
     if fits_left
         and (not fits_right or is_at_most(left.strain_with(note), right.strain_with(note))) {
       proof takes_a_free_voice(left, division.left, each)

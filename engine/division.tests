@@ -1,3 +1,4 @@
+import ./rig { Side }
 import ./score { Key, Micros }
 
 fn note(part: Part, start: Micros, key: Key = 60) -> Note {
@@ -55,4 +56,29 @@ test "a seventeenth note of a part is left out, and takes nothing from the other
 test "a note of no length takes no voice" {
   silent = Note { start: 0, length: 0, key: 60 }
   expect left_out(List.filled(16, note(:melody, 0)) + [silent]) == []
+}
+
+fn pinned(pin: Side, part: Part, start: Micros, key: Key = 60) -> Note {
+  Note { ..note(part, start, key), pin }
+}
+
+test "a pinned note goes to its tower, however strained that is" {
+  weak = Limits { allowance: 1 }
+  expect sides(List.filled(3, pinned(:left, each(Part.all), 0)), Rig { left: weak }) == "LLL"
+  expect sides(List.filled(3, pinned(:right, each(Part.all), 0)), Rig { right: weak }) == "RRR"
+}
+
+test "a ninth note of a part on one tower is left out, until one of the eight ends" {
+  notes =
+    List.filled(9, pinned(:right, :accompaniment, 0)) + List.filled(8, pinned(:right, :melody, 0))
+  later = [pinned(:right, :melody, 99_999), pinned(:right, :melody, 100_000)]
+  expect sides(notes + later) == "RRRRRRRR-" + "RRRRRRRR" + "-R"
+}
+
+test "no voice is saved for a pinned note" {
+  rig = Rig { right: Limits { allowance: 1 } }
+  free = List.filled(8, note(:melody, 0))
+  expect sides(free + [pinned(:left, :melody, 0)], rig) == "LLLLLLLL-"
+  expect sides([pinned(:left, :melody, 1)] + free, rig) == "-LLLLLLLL"
+  expect sides([pinned(:left, :melody, 0)] + free, rig) == "LLLLLLLLR"
 }

@@ -30,7 +30,7 @@ pub type Performance {
   // This has all but the pulses that the towers dropped, which they count for themselves.
   counted: Tally,
 
-  // The positions of the notes that aren't played, because 16 of their part were already sounding.
+  // The positions of the notes that aren't played, because there was no voice for them.
   pub readonly left_out: List<Size>,
 
   // What the performance was made from, and every spark that `next` has returned.

@@ -1,5 +1,7 @@
 // Notes, and the times at which they ask for pulses.
 
+import ./rig { Side }
+
 // A year is as long as a score's arithmetic has room for. See `Ticks`.
 pub const year = 365 * 24 * 3600 * 1_000_000
 
@@ -24,6 +26,9 @@ pub data Note {
   key: Key,
   velocity: Velocity = 127,
   part: Part = :melody,
+
+  // The only tower that may play the note. With none, it's free to go to either.
+  pin: Side? = none,
 }
 
 // Whole microseconds would put high notes out of tune, so a note keeps time in 65,536ths of one.
@@ -38,6 +43,8 @@ const periods: List<Period> = List.filled_by(128, key => {
 })
 
 internal fn Note.end(self) -> Int { @start + @length }
+
+internal fn Note.can_play_on(self, side: Side) -> Bool { @pin is none or @pin == side }
 
 // The time from one pulse to the next, in ticks.
 internal fn Note.period(self) -> Period { periods[@key] }

@@ -5,11 +5,7 @@ import random
 import sparktowers { Bar, Counts, Limits, Micros, Note, Part, PartReport, Piece, Rig }
 import ../engine/report { report_by_bar }
 import ../midi/helpers { Event, from_hex, held, midi_file, two_notes }
-import ./scenes { Texture, drops_in, perform, scene }
-
-fn six_of(counts: Counts) -> List<Int> {
-  [counts.intact, counts.altered, counts.nudged, counts.narrowed, counts.weakened, counts.dropped]
-}
+import ./scenes { Texture, drops_in, perform, scene, six_of }
 
 fn shown(part: PartReport) -> Text { "{six_of(part.counts)} {part.average_length.to_fixed(3)}" }
 

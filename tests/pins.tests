@@ -2,7 +2,54 @@
 
 import codec
 import sha256
-import ./scenes { Texture, perform, scene }
+import sparktowers { Note, Performance, Rig, Side }
+import ./scenes { Outcome, Texture, perform, scene, six_of }
+
+// The note of each spark that a tower fired.
+fn fired_by(side: Side, outcome: Outcome) -> List<Size> {
+  outcome.sparks.filter(spark => spark.tower == side).map(spark => spark.note)
+}
+
+fn notes_on(side: Side, outcome: Outcome) -> List<Size> {
+  Set.of(fired_by(side, outcome)).keys().sorted()
+}
+
+fn freed(notes: [Note]) -> List<Note> { notes.map(note => Note { ..note, pin: none }) }
+
+test "one tower calls, and the other answers" {
+  notes = [
+    Note { start: 0, length: 500_000, key: 69, pin: :left },
+    Note { start: 500_000, length: 500_000, key: 69, pin: :right },
+  ]
+
+  pinned = perform(notes, Rig {})
+  expect fired_by(:left, pinned) == List.filled(220, 0)
+  expect fired_by(:right, pinned) == List.filled(220, 1)
+  expect six_of(pinned.tally.melody) == [440, 0, 0, 0, 0, 0]
+
+  free = perform(freed(notes), Rig {})
+  expect fired_by(:left, free).size == 440 and fired_by(:right, free).is_empty()
+}
+
+test "two notes that are pinned together suffer, while the other tower is idle" {
+  notes = [76, 72].map(key => Note { start: 0, length: 500_000, key, pin: :right })
+  pinned = perform(notes, Rig {})
+  expect notes_on(:left, pinned).is_empty()
+  expect six_of(pinned.tally.melody) == [0, 592, 80, 592, 0, 0]
+
+  free = perform(freed(notes), Rig {})
+  expect notes_on(:left, free) == [0] and notes_on(:right, free) == [1]
+  expect six_of(free.tally.melody) == [592, 0, 0, 0, 0, 0]
+}
+
+test "a ninth pinned note is left out, though the other tower has room" {
+  var notes = List.filled_by(9, at => Note { start: 0, length: 100_000, key: 36 + at, pin: :left })
+  notes.push(Note { start: 0, length: 100_000, key: 45 })
+  outcome = perform(notes, Rig {})
+  expect Performance(notes).left_out == [8] and notes[8].pulse_count() == 11
+  expect notes_on(:left, outcome) == [0, 1, 2, 3, 4, 5, 6, 7] and notes_on(:right, outcome) == [9]
+  expect six_of(outcome.tally.melody) == [62, 28, 12, 0, 0, 16]
+}
 
 // A digest of every spark and count in 300 random scenes.
 fn digest_of(texture: Texture) -> Text {

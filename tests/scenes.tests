@@ -1,7 +1,7 @@
 // Random scores and rigs.
 
 import random
-import sparktowers { Limits, Note, Performance, Rig, Spark, Supply, Tally }
+import sparktowers { Counts, Limits, Note, Performance, Rig, Spark, Supply, Tally }
 
 pub data Scene { notes: List<Note>, rig: Rig }
 
@@ -75,6 +75,10 @@ pub fn perform(notes: [Note], rig: Rig) -> Outcome {
   var performance = Performance(notes, rig), sparks = List<Spark>()
   while performance.next() is some(spark) { sparks.push(spark) }
   Outcome { sparks, tally: performance.tally() }
+}
+
+pub fn six_of(counts: Counts) -> List<Int> {
+  [counts.intact, counts.altered, counts.nudged, counts.narrowed, counts.weakened, counts.dropped]
 }
 
 // When each pulse that was never fired was due, in order.

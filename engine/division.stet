@@ -4,7 +4,7 @@
 // while it sounds. The melody is divided first, so that the accompaniment has no say in where it
 // goes.
 
-import ./rig { Limits, Rig }
+import ./rig { Limits, Rig, Side }
 import ./score { Note, Part, Time, asked_before, pulses_of, ticks_per_micro }
 import ./train { Numbered, of_part }
 import ./trains { fit_the_voices, accompaniment_in, pulses_before, pulses_in }
@@ -43,8 +43,8 @@ pub fn divide(notes: [Note], rig: Rig) -> Division {
   }
 
   melody = divide_melody(notes_of(notes, :melody), rig)
-  left = Diary(rig.left, melody.left)
-  right = Diary(rig.right, melody.right)
+  left = Diary(rig, :left, melody.left)
+  right = Diary(rig, :right, melody.right)
   accompaniment =
     divide_part(queue_of(notes_of(notes, :accompaniment)), :accompaniment, left, right)
   prove notes.sum(note => note.pulse_count())
@@ -119,7 +119,7 @@ pub fn divide_melody(take melody: List<Numbered>, rig: Rig) -> Division {
   claim every each in result.right { (old melody).has(each) }
   claim every each in result.left_out { (old melody).has(each) }
 
-  divide_part(queue_of(melody), :melody, Diary(rig.left, []), Diary(rig.right, []))
+  divide_part(queue_of(melody), :melody, Diary(rig, :left, []), Diary(rig, :right, []))
 }
 
 // The notes that sound, in order of their starts.
@@ -171,8 +171,10 @@ fn divide_part(queue: [Numbered], part: Part, take left: Diary, take right: Diar
     right.move_to(note.start)
     fits_left = note.can_play_on(:left) and left.has_voice_for(part)
     fits_right = note.can_play_on(:right) and right.has_voice_for(part)
+    waiting = queue[at + 1..]
     if fits_left
-        and (not fits_right or is_at_most(left.strain_with(note), right.strain_with(note))) {
+        and (not fits_right
+          or is_at_most(left.strain_with(note, waiting), right.strain_with(note, waiting))) {
       proof takes_a_free_voice(left, division.left, each)
       left.sounding.push(note)
       division.left.push(each)
@@ -193,6 +195,7 @@ fn is_at_most(strain: F64, other: F64) -> Bool { strain <= other * (1.0 + 1e-10)
 
 // What one tower has to play, as seen from a moment that moves forward through the score.
 type Diary {
+  side: Side,
   limits: Limits,
   sounding: List<Note>,
 
@@ -201,8 +204,14 @@ type Diary {
   started: Size,
 }
 
-fn Diary.new(limits: Limits, booked: [Numbered]) -> Diary {
-  Diary { limits, sounding: [], booked: booked.map(each => each.note), started: 0 }
+fn Diary.new(rig: Rig, side: Side, booked: [Numbered]) -> Diary {
+  Diary {
+    side,
+    limits: rig.limits(side),
+    sounding: [],
+    booked: booked.map(each => each.note),
+    started: 0,
+  }
 }
 
 fn Diary.move_to(edit self, now: Int) {
@@ -224,13 +233,19 @@ fn Diary.has_voice_for(self, part: Part) -> Bool {
   @sounding.count(note => note.part == part) < max_voices
 }
 
-// The tower's strain if it took the note, added up over the note's length.
-fn Diary.strain_with(self, note: Note) -> F64 {
+// The tower's strain if it took the note, added up over the note's length. Of the part's notes that
+// are waiting their turn, in order, it counts those that are pinned to the tower.
+fn Diary.strain_with(self, note: Note, waiting: [Numbered]) -> F64 {
   var total = @strain_during(note, note)
   for other in @sounding { total += @strain_during(other, note) }
   for other in @booked[@started..] {
     if other.start >= note.end() { break }
     total += @strain_during(other, note)
+  }
+
+  for other in waiting {
+    if other.note.start >= note.end() { break }
+    if other.note.pin == @side { total += @strain_during(other.note, note) }
   }
 
   total

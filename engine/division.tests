@@ -1,4 +1,3 @@
-import ./rig { Side }
 import ./score { Key, Micros }
 
 fn note(part: Part, start: Micros, key: Key = 60) -> Note {
@@ -81,4 +80,29 @@ test "no voice is saved for a pinned note" {
   expect sides(free + [pinned(:left, :melody, 0)], rig) == "LLLLLLLL-"
   expect sides([pinned(:left, :melody, 1)] + free, rig) == "-LLLLLLLL"
   expect sides([pinned(:left, :melody, 0)] + free, rig) == "LLLLLLLLR"
+}
+
+test "a free note avoids a pinned one that starts with it or during it" {
+  part = each(Part.all)
+  expect sides([note(part, 0), pinned(:left, part, each(0, 99_999))]) == "RL"
+  expect sides([note(part, 0), pinned(:left, part, 100_000)]) == "LL"
+  expect sides([note(part, 0), Note { ..pinned(:left, part, 1), length: 0 }]) == "L"
+}
+
+test "free accompaniment avoids pinned melody, and free melody ignores pinned accompaniment" {
+  start = each(0, 50_000, 90_000)
+  expect sides([note(:accompaniment, 50_000), pinned(:left, :melody, start)]) == "RL"
+  expect sides([note(:melody, 50_000), pinned(:left, :accompaniment, start)]) == "LL"
+}
+
+test "a pinned note counts until it's left out" {
+  // The ninth note is the only strain on the left once the first eight have ended.
+  eight = List.filled(8, Note { start: 0, length: 20, key: 0, pin: :left })
+  ninth = pinned(:left, :melody, 10, 100)
+  other = pinned(:right, :melody, 0)
+  expect sides(eight + [ninth, other, note(:melody, 20)]) == "LLLLLLLL-RL"
+  expect sides(eight + [ninth, other, note(:accompaniment, 5)]) == "LLLLLLLL-RL"
+
+  later = eight.map(note => Note { ..note, start: 5 })
+  expect sides(later + [ninth, other, note(:melody, 0)]) == "LLLLLLLL-RR"
 }

@@ -4,7 +4,7 @@
 import math
 import random
 import sparktowers { Counts, Limits, Note, Part, Rig, Side, Spark }
-import ./scenes { Scene, Texture, perform, scene }
+import ./scenes { Scene, Texture, perform, scene, with_pins }
 
 const ticks = 65_536
 
@@ -32,16 +32,23 @@ fn strain(held: [Note], new: Note, limits: Limits) -> F64 {
 // Each note's tower, or none if it isn't played.
 fn towers_for(notes: [Numbered], rig: Rig) -> List<Side?> {
   var towers = List<Side?>.filled(notes.size, none)
-  for new in notes.sorted_by(entry => (entry.note.part is :accompaniment, entry.note.start)) {
+  turns = notes.sorted_by(entry => (entry.note.part is :accompaniment, entry.note.start))
+  for turn, new in turns {
+    // The melody mustn't depend on the accompaniment, even where that's pinned.
+    waiting = turns[turn + 1..]
+      .map(entry => entry.note)
+      .filter(note => { note.part is :melody or new.note.part is :accompaniment })
+
     var least = F64.infinity()
     for side in Side.all {
+      if new.note.pin is some(pin) and pin != side { continue }
       held = notes.filter(entry => towers[entry.number] == side).map(entry => entry.note)
       voices = held.count(note => {
         note.part == new.note.part and note.start + note.length > new.note.start
       })
 
       // A difference that's only rounding is a tie.
-      here = strain(held, new.note, rig.limits(side))
+      here = strain(held + waiting.filter(note => note.pin == side), new.note, rig.limits(side))
       if new.note.length > 0 and voices < 8 and here * (1.0 + 1e-12) < least {
         towers[new.number] = side
         least = here
@@ -234,7 +241,9 @@ test "big chords on twin towers agree with the plain scheduler" (seed: u32) {
   })
 
   limits = Limits { allowance: each(5000, 50_000) }
-  expect_agreement(Scene { notes, rig: Rig { left: limits, right: limits } })
+  given = Scene { notes, rig: Rig { left: limits, right: limits } }
+  expect_agreement(given)
+  expect_agreement(with_pins(given, seed))
 }
 
 test "low notes that last for seconds, in long windows, agree with the plain scheduler" (

@@ -42,6 +42,33 @@ test "two notes that are pinned together suffer, while the other tower is idle" 
   expect six_of(free.tally.melody) == [592, 0, 0, 0, 0, 0]
 }
 
+test "a free note makes way for a pinned one that starts while it sounds" {
+  free = Note { start: 0, length: 1_000_000, key: 69 }
+  pinned = Note { start: 500_000, length: 500_000, key: 72, pin: :left }
+  during = perform([free, pinned], Rig {})
+  expect notes_on(:right, during) == [0] and notes_on(:left, during) == [1]
+  expect six_of(during.tally.melody) == [702, 0, 0, 0, 0, 0]
+
+  after = perform([free, Note { ..pinned, start: 1_000_000 }], Rig {})
+  expect notes_on(:left, after) == [0, 1] and notes_on(:right, after).is_empty()
+}
+
+test "free accompaniment weighs the pinned notes of both parts" {
+  (key, side, counts) =
+    each((76, Side.right, [417, 11, 11, 0, 0, 0]), (67, Side.left, [245, 49, 49, 0, 0, 0]))
+
+  notes = [
+    Note { start: 0, length: 1_000_000, key: 60, pin: :right },
+    Note { start: 0, length: 1_000_000, key: 43, part: :accompaniment },
+    Note { start: 500_000, length: 500_000, key, part: :accompaniment, pin: :left },
+  ]
+
+  outcome = perform(notes, Rig {})
+  expect notes_on(side, outcome).has(1)
+  expect six_of(outcome.tally.melody) == [262, 0, 0, 0, 0, 0]
+  expect six_of(outcome.tally.accompaniment) == counts
+}
+
 test "a ninth pinned note is left out, though the other tower has room" {
   var notes = List.filled_by(9, at => Note { start: 0, length: 100_000, key: 36 + at, pin: :left })
   notes.push(Note { start: 0, length: 100_000, key: 45 })
@@ -49,6 +76,13 @@ test "a ninth pinned note is left out, though the other tower has room" {
   expect Performance(notes).left_out == [8] and notes[8].pulse_count() == 11
   expect notes_on(:left, outcome) == [0, 1, 2, 3, 4, 5, 6, 7] and notes_on(:right, outcome) == [9]
   expect six_of(outcome.tally.melody) == [62, 28, 12, 0, 0, 16]
+}
+
+test "a pinned note never sparks on the other tower" (seed: u32) {
+  given = scene(seed, :pinned)
+  for spark in perform(given.notes, given.rig).sparks {
+    if given.notes[spark.note].pin is some(side) { expect spark.tower == side }
+  }
 }
 
 // A digest of every spark and count in 300 random scenes.

@@ -1,17 +1,31 @@
 // Random scores and rigs.
 
 import random
-import sparktowers { Counts, Limits, Note, Performance, Rig, Spark, Supply, Tally }
+import sparktowers { Counts, Limits, Note, Performance, Rig, Side, Spark, Supply, Tally }
 
 pub data Scene { notes: List<Note>, rig: Rig }
 
-pub type Texture = crowded | sparse
+pub type Texture = crowded | sparse | pinned
 
 pub fn scene(seed: u32, texture: Texture) -> Scene {
   match texture {
     :crowded => crowded_scene(seed)
     :sparse => sparse_scene(seed)
+    :pinned => with_pins(crowded_scene(seed), seed)
   }
+}
+
+// Pins a random share of the notes, often mostly to one tower.
+pub fn with_pins(given: Scene, seed: u32) -> Scene {
+  var rng = random.new(~seed)
+  pinned = rng.float()
+  left = rng.float()
+  notes = given.notes.map(note => {
+    side: Side = if rng.float() < left { :left } else { :right }
+    if rng.float() < pinned { Note { ..note, pin: side } } else { note }
+  })
+
+  Scene { ..given, notes }
 }
 
 // A short score on a cramped rig, where every rule has work to do.

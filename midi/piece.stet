@@ -1,7 +1,7 @@
 // A MIDI file that has been read: its lines, its bars, and the notes that it gives the towers.
 
 import ../engine/report { Bar, report_by_bar }
-import ../engine/rig { Rig }
+import ../engine/rig { Rig, Side }
 import ../engine/score { Micros, Note, Part }
 import ./file { parse }
 import ./keyboard { LineKey, Stroke, strokes_of }
@@ -16,7 +16,14 @@ const drums = 10
 pub type Role = melody | accompaniment | muted
 
 // The notes of one channel in one track.
-pub data Line { track: Track, channel: Channel, name: Text?, note_count: Size, role: Role }
+pub data Line {
+  track: Track,
+  channel: Channel,
+  name: Text?,
+  note_count: Size,
+  role: Role,
+  pin: Side? = none,
+}
 
 data LineNote { track: Track, channel: Channel, note: Note }
 
@@ -52,7 +59,7 @@ spec fn is_timed_as(note: Note, stroke: Stroke, source: Sequence) -> Bool {
 }
 
 // Reads a Standard MIDI File. The drums are muted, the first other line is melody, and the rest are
-// accompaniment.
+// accompaniment. Every line is free.
 pub fn Piece.read(bytes: [u8]) -> Piece fails Refusal {
   claim never panics
   claim terminates
@@ -84,12 +91,25 @@ fn default_role(channel: Channel, has_melody: Bool) -> Role {
 pub fn Piece.assign(edit self, track: Int, channel: Int, role: Role) fails Refusal {
   claim identical(self, Piece { ..old self, lines: @lines })
 
+  at = @position_of(track, channel)
+  @lines[at].role = role
+}
+
+// Pins all of one line's notes to a tower, or frees them if the side is none.
+pub fn Piece.pin(edit self, track: Int, channel: Int, side: Side?) fails Refusal {
+  claim identical(self, Piece { ..old self, lines: @lines })
+
+  at = @position_of(track, channel)
+  @lines[at].pin = side
+}
+
+fn Piece.position_of(self, track: Int, channel: Int) -> Size fails Refusal {
   at = @lines.partition_point(line => (Int(line.track), Int(line.channel)) < (track, channel))
   if @lines.get(at) is not some(line) or line.track != track or line.channel != channel {
     fail :no_such_line(track, channel)
   }
 
-  @lines[at].role = role
+  at
 }
 
 // The notes of the lines that aren't muted, by start, track, channel and key.
@@ -106,7 +126,7 @@ pub fn Piece.notes(self) -> List<Note> {
       :muted => continue
     }
 
-    notes.append(@line_notes[at].map(note => Note { ..note, part }))
+    notes.append(@line_notes[at].map(note => Note { ..note, part, pin: line.pin }))
   }
 
   // The sort is stable, and the notes are already in order of the rest.

@@ -1,6 +1,6 @@
 // The notes, lines and bars that a MIDI file is read as.
 
-import sparktowers { Line, Note, Part, Piece }
+import sparktowers { Line, Note, Part, Piece, Side }
 import ../midi/helpers { Event, chunk, from_hex, held, midi_file, two_notes }
 
 fn times_in(piece: Piece) -> List<(Int, Int, Int)> {
@@ -96,11 +96,12 @@ test "drums are muted and the next line is melody, until the caller chooses" {
     == [(:accompaniment, 36), (:accompaniment, 43), (:melody, 72), (:melody, 76)]
 }
 
-test "a part for a line that isn't listed is refused, and changes nothing" {
+test "a part or a pin for a line that isn't listed is refused, and changes nothing" {
   (track, channel) = each((1, 2), (1, 0), (2, 1), (0, 1), (0, 17), (-1, Int.max_value()))
   var piece = Piece.read(from_hex(two_notes))
   expect piece.assign(track, channel, :muted) fails :no_such_line(track, channel)
-  expect piece.lines[0].role is :melody
+  expect piece.pin(track, channel, each(Side.right, none)) fails :no_such_line(track, channel)
+  expect piece.lines[0].role is :melody and piece.lines[0].pin is none
 }
 
 test "a file that's cut short, in format 2 or timed by SMPTE is refused" {

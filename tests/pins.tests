@@ -2,7 +2,8 @@
 
 import codec
 import sha256
-import sparktowers { Note, Performance, Rig, Side }
+import sparktowers { Note, Performance, Piece, Rig, Side }
+import ../midi/helpers { held, midi_file }
 import ./scenes { Outcome, Texture, perform, scene, six_of }
 
 // The note of each spark that a tower fired.
@@ -76,6 +77,33 @@ test "a ninth pinned note is left out, though the other tower has room" {
   expect Performance(notes).left_out == [8] and notes[8].pulse_count() == 11
   expect notes_on(:left, outcome) == [0, 1, 2, 3, 4, 5, 6, 7] and notes_on(:right, outcome) == [9]
   expect six_of(outcome.tally.melody) == [62, 28, 12, 0, 0, 16]
+}
+
+fn bar_counts(piece: Piece) -> List<List<Int>> {
+  piece.report().flat_map(bar => [six_of(bar.melody.counts), six_of(bar.accompaniment.counts)])
+}
+
+test "the bars follow the lines' pins, which outlast a change of part" {
+  first = Piece.read(midi_file([held(69, 0, 480), held(45, 0, 480)]))
+  expect first.lines.map(line => (line.role, line.pin)) == [(:melody, none), (:accompaniment, none)]
+  expect bar_counts(first) == [[220, 0, 0, 0, 0, 0], [55, 0, 0, 0, 0, 0]]
+
+  var piece = copy first
+  for track in [1, 2] { piece.pin(track, 1, :right) }
+  if each(false, true) {
+    piece.assign(2, 1, :muted)
+    piece.assign(2, 1, :accompaniment)
+  }
+
+  expect piece.lines.map(line => (line.role, line.pin))
+    == [(:melody, :right), (:accompaniment, :right)]
+  expect notes_on(:left, perform(piece.notes(), Rig {})).is_empty()
+  expect bar_counts(piece) == [[220, 0, 0, 0, 0, 0], [0, 55, 55, 0, 0, 0]]
+
+  for track in [1, 2] { piece.pin(track, 1, none) }
+  expect piece.lines == first.lines and piece.notes() == first.notes()
+  expect piece.report() == first.report()
+  expect piece.pin(2, 2, :left) fails :no_such_line(2, 2)
 }
 
 test "a pinned note never sparks on the other tower" (seed: u32) {

@@ -3,7 +3,7 @@
 // sixteenth of a tick at a time. It calls none of the real code.
 
 import random
-import sparktowers { Line, Note, Piece, Role }
+import sparktowers { Line, Note, Piece, Role, Side }
 import ../midi/helpers { Event, Message, file_of, midi_file }
 
 data Song { tracks: List<List<Event>>, ticks_per_quarter: Int }
@@ -125,11 +125,17 @@ fn played(notes: [(Int, Int, Note)], lines: [Line]) -> List<Note> {
   notes.filter_map(((track, channel, note)) => {
     line = try lines.first_where(line => line.track == track and line.channel == channel)
     if line.role is :muted { return none }
-    Note { ..note, part: if line.role is :melody { :melody } else { :accompaniment } }
+    Note {
+      ..note,
+      part: if line.role is :melody { :melody } else { :accompaniment },
+      pin: line.pin,
+    }
   })
 }
 
-test "a piece has the plain reader's notes, lines and bars, whatever parts are chosen" (seed: u32) {
+test "a piece has the plain reader's notes, lines and bars, whatever its parts and pins" (
+  seed: u32,
+) {
   var rng = random.new(seed)
   song = random_song(edit rng)
   events = in_order(song)
@@ -138,10 +144,17 @@ test "a piece has the plain reader's notes, lines and bars, whatever parts are c
   var lines = lines_of(notes), piece = Piece.read(midi_file(song.tracks, song.ticks_per_quarter))
   expect piece.bar_starts.map(start => Int(start)) == bars and piece.length == times[times.size - 1]
   expect piece.lines == lines and piece.notes() == played(notes, lines)
-  for _ in 0..lines.size {
+  pins: List<Side?> = [:left, :right, none]
+  for _ in 0..2 * lines.size {
     edit line = lines[rng.below(lines.size)]
-    line.role = Role.all[rng.below(3)]
-    piece.assign(line.track, line.channel, line.role)
+    if rng.below(2) == 0 {
+      line.role = Role.all[rng.below(3)]
+      piece.assign(line.track, line.channel, line.role)
+    } else {
+      line.pin = pins[rng.below(3)]
+      piece.pin(line.track, line.channel, line.pin)
+    }
+
     expect piece.lines == lines and piece.notes() == played(notes, lines)
   }
 }

@@ -72,12 +72,21 @@ fn check(title: Str, bytes: [u8], note_count: Size) -> Piece {
   piece
 }
 
+fn pin_every_line(take piece: Piece) {
+  began = Clock.monotonic()
+  for line in copy piece.lines { piece.pin(line.track, line.channel, :right) }
+  ready = Clock.monotonic()
+  _ = piece.report()
+  Console.print("  pinned in {ready - began}, and reported in {Clock.monotonic() - ready}")
+  if piece.notes().any(note => note.pin != :right) { panic("a note wasn't pinned") }
+}
+
 fn main() {
   longest = check("24 hours", longest_piece(), 200_000)
   if longest.length != 86_400_000_000 or longest.bar_starts.size != 100_000 {
     panic("the longest piece isn't at both limits")
   }
 
-  _ = check("65,535 tracks of 16 lines", widest_piece(), 16 * 65_535)
+  pin_every_line(check("65,535 tracks of 16 lines", widest_piece(), 16 * 65_535))
   _ = check("a million notes and tempos", busiest_piece(), 1_000_000)
 }

@@ -24,6 +24,24 @@ fn dense_score(minutes: Size, melody_voices: Size, accompaniment_voices: Size) -
   notes
 }
 
+// Pins a third of the notes to each tower.
+fn with_pins(notes: [Note]) -> List<Note> {
+  pins: List<Side?> = [:left, :right, none]
+  var rng = random.new(2)
+  notes.map(note => Note { ..note, pin: pins[rng.below(3)] })
+}
+
+// Each of 16 free notes has to weigh a million pinned ones that start while it sounds.
+fn pins_under_a_drone() -> List<Note> {
+  List.filled(16, Note { start: 0, length: 100 * second, key: 24 })
+    + List.filled_by(1_000_000, at => Note {
+      start: at * 100,
+      length: 100,
+      key: 60,
+      pin: Side.all[at % 2],
+    })
+}
+
 // Returns the count of altered pulses.
 fn play_audio(notes: [Note], rig: Rig) -> Int {
   began = Clock.monotonic()
@@ -42,13 +60,15 @@ fn play_audio(notes: [Note], rig: Rig) -> Int {
   altered
 }
 
-// Checks the rest and the allowance from the sparks alone, and returns how many were intact.
+// Checks the pins, the rest and the allowance from the sparks alone, and returns how many were
+// intact.
 fn check_sparks(notes: [Note], rig: Rig, side: Side) -> Int {
   limits = rig.limits(side)
   var performance = Performance(notes, rig), recent = Deque<(Int, Int)>()
   var heat = 0, rested_at = 0, intact = 0
   while performance.next() is some(spark) {
     if spark.tower != side { continue }
+    if notes[spark.note].pin is some(pin) and pin != side { panic("a pin was ignored") }
     while recent.first() is some((start, width)) and start + limits.window <= spark.start {
       heat -= width
       _ = recent.pop_front()
@@ -77,6 +97,8 @@ fn main() {
   run_show("an hour of 6 voices", dense_score(60, 2, 4), Rig {})
   run_show("5 minutes of all 32 voices", dense_score(5, 16, 16), Rig {})
   run_show("a minute of 400 voices, most of them left out", dense_score(1, 200, 200), Rig {})
+  run_show("5 minutes of 32 voices, mostly pinned", with_pins(dense_score(5, 16, 16)), Rig {})
+  run_show("a million pinned notes under 16 free ones", pins_under_a_drone(), Rig {})
 
   slow_to_cool = Limits { window: 60 * second, allowance: 3 * second }
   run_show("10 minutes with the longest window", dense_score(10, 2, 4), Rig {

@@ -93,6 +93,13 @@ pub fn accompaniment_gives_way(
   (first, second)
 }
 
+// A pinned note never sparks on the other tower.
+pub proof fn pinned_notes_stay_on_their_towers(performance: Performance) {
+  claim every spark in performance.sparks {
+    if performance.score[spark.note].pin is some(side) { spark.tower == side }
+  }
+}
+
 // No run of sparks takes more from the supply than it has.
 pub proof fn the_supply_is_never_overdrawn(performance: Performance) {
   claim are_paid_for(performance.sparks, performance.rig.supply)
@@ -120,6 +127,7 @@ pub fn a_player_keeps_the_rules(
   }
 
   claim every spark in result.performance.sparks { spark.keeps_time(notes, rig) }
+  claim every spark in result.performance.sparks { spark.keeps_its_pin(notes) }
   claim are_paid_for(result.performance.sparks, rig.supply)
   claim sag_with_the_melody(result.performance.sparks, rig.supply)
 

@@ -32,6 +32,7 @@ pub spec fn Division.pulses_before(self, time: Time) -> Int {
 
 pub fn divide(notes: [Note], rig: Rig) -> Division {
   claim are_in(result.left, notes) and are_in(result.right, notes)
+  claim keep_their_pins(result.left, :left) and keep_their_pins(result.right, :right)
   claim result.pulses() == notes.sum(note => note.pulse_count())
   claim result.accompaniment_pulses() == pulses_of(notes, :accompaniment)
   claim every time: Time { result.pulses_before(time) == asked_before(notes, time) }
@@ -85,6 +86,13 @@ pub spec fn are_in(held: [Numbered], score: [Note]) -> Bool {
   every each in held { score.get(each.number) == each.note }
 }
 
+// Whether none of a tower's notes is pinned to the other.
+pub spec fn keep_their_pins(held: [Numbered], side: Side) -> Bool {
+  every each in held {
+    if each.note.pin is some(pin) { pin == side }
+  }
+}
+
 // One part's notes, with their positions in the score.
 pub fn notes_of(notes: [Note], part: Part) -> List<Numbered> {
   claim result == of_part(numbered(notes), part)
@@ -110,6 +118,7 @@ pub fn divide_melody(take melody: List<Numbered>, rig: Rig) -> Division {
   proved require every each in melody { each.note.part is :melody }
 
   claim fit_the_voices(result.left) and fit_the_voices(result.right)
+  claim keep_their_pins(result.left, :left) and keep_their_pins(result.right, :right)
   claim result.pulses() == pulses_in(old melody)
   claim every time: Time {
     result.pulses_before(time) == pulses_before(old melody, time)
@@ -145,6 +154,7 @@ fn divide_part(queue: [Numbered], part: Part, take left: Diary, take right: Diar
   proved require is_queue(queue, part)
 
   claim fit_the_voices(result.left) and fit_the_voices(result.right)
+  claim keep_their_pins(result.left, :left) and keep_their_pins(result.right, :right)
   claim result.pulses() == pulses_in(queue)
   claim every time: Time { result.pulses_before(time) == pulses_before(queue, time) }
   claim every each in result.left { queue.has(each) }
@@ -164,6 +174,7 @@ fn divide_part(queue: [Numbered], part: Part, take left: Diary, take right: Diar
     invariant every held in division.right { queue.has(held) }
     invariant every held in division.left_out { queue.has(held) }
     invariant fit_the_voices(division.left) and fit_the_voices(division.right)
+    invariant keep_their_pins(division.left, :left) and keep_their_pins(division.right, :right)
     invariant left.knows_of(division.left, part, now) and right.knows_of(division.right, part, now)
 
     note = each.note

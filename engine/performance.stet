@@ -6,7 +6,7 @@ import ./charge { Charge, Strength, full_strength, strength_from }
 import ./coil {
   Burst, is_rested, is_within_allowance, last_start, time_on, time_on_is_within_allowance,
 }
-import ./division { are_in, divide, divide_melody, notes_of }
+import ./division { are_in, divide, divide_melody, keep_their_pins, notes_of }
 import ./melody { Melody }
 import ./pulse { Pulse }
 import ./rig { Limits, Rig, Side, Supply }
@@ -40,7 +40,9 @@ pub type Performance {
 }
   claim @left.coil.limits == @rig.left and @right.coil.limits == @rig.right
   claim are_in(@left.notes, @score) and are_in(@right.notes, @score)
+  claim keep_their_pins(@left.notes, :left) and keep_their_pins(@right.notes, :right)
   claim every spark in @sparks { spark.keeps_time(@score, @rig) }
+  claim every spark in @sparks { spark.keeps_its_pin(@score) }
   claim @left.is_scheduled()
     and @right.is_scheduled()
     and @now >= 0
@@ -262,6 +264,7 @@ pub fn Performance.next(edit self) -> Spark? {
   proof is_due_once(spark, @sparks, @score)
   proof is_on_one_tower(spark, @sparks)
   proof is_on_time(spark, pulse, tower.notes, @score, @rig)
+  proof is_where_it_is_pinned(spark, pulse, tower.notes, @score, @rig)
   @counted.add(spark, @sparks)
   @sparks = proof_only(@sparks + [spark])
   spark

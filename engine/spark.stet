@@ -40,6 +40,14 @@ pub spec fn Spark.keeps_time(self, score: [Note], rig: Rig) -> Bool {
     and 2 * nudge * ticks_per_micro <= note.period()
 }
 
+// Whether the spark's note is free, or is pinned to the spark's tower.
+pub spec fn Spark.keeps_its_pin(self, score: [Note]) -> Bool {
+  opaque
+
+  note = score.get(@note) else return false
+  note.pin is none or note.pin == @tower
+}
+
 // When each of one tower's sparks had it switched on.
 pub spec fn bursts_on(side: Side, sparks: [Spark]) -> [Burst] {
   sparks

@@ -10,6 +10,19 @@ proof fn is_on_time(spark: Spark, pulse: Pulse, notes: [Numbered], score: [Note]
   claim spark.keeps_time(score, rig)
 }
 
+proof fn is_where_it_is_pinned(
+  spark: Spark,
+  pulse: Pulse,
+  notes: [Numbered],
+  score: [Note],
+  rig: Rig,
+) {
+  require are_in(notes, score), pulse.is_from(notes, rig.limits(spark.tower))
+  require keep_their_pins(notes, spark.tower), spark.note == pulse.request.note
+
+  claim spark.keeps_its_pin(score)
+}
+
 proof fn is_on_one_tower(spark: Spark, earlier: [Spark]) {
   claim every side: Side {
     bursts_on(side, earlier + [spark])

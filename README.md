@@ -57,12 +57,39 @@ fn main() {
 
 - **What's read.** Standard MIDI Files of formats 0 and 1, timed in ticks per quarter note: their notes, sustain pedal (controller 64), tempos, time signatures and each track's first name. A piece begins in 4/4 at 500,000 µs per quarter note, and ends with its longest track.
 - **What's skipped.** Pitch bend, program changes, aftertouch, every other controller (even volume and "all notes off"), system exclusive events, every other meta event (such as lyrics and key signatures), unknown chunks, and any bytes after the last track that don't make a whole chunk.
-- **What's refused.** A file that's cut short or malformed, is format 2, or has SMPTE timing, a tempo of 0, or a time signature with no beats or a beat shorter than a 64th. So is a piece of over 24 hours or 100,000 bars, and a part for a line that isn't listed.
+- **What's refused.** A file that's cut short or malformed, is format 2, or has SMPTE timing, a tempo of 0, or a time signature with no beats or a beat shorter than a 64th. So is a piece of over 24 hours or 100,000 bars, and a part or a pin for a line that isn't listed.
 - **Notes.** A key is down in a line while its note-ons outnumber its note-offs. A note ends when its key is struck again or comes up, or with the piece. If its channel's pedal is down as the key comes up, it sounds on until that lifts. At one tick, notes come before the pedal. Notes of no length are omitted.
 - **Parts.** Tracks and channels count from 1. At first channel 10 (drums) is muted, the first other line is melody, and the rest are accompaniment. `assign` makes one line `:melody`, `:accompaniment` or `:muted`. A muted line's pedal still works.
 - **Bars.** `report` plays the piece as one unbroken show, so heat and charge carry over. For each part, a bar has the tally's six counts and the average spark, where a dropped pulse is 0 m. A pulse belongs to the bar in which it's due, wherever it's nudged. A time signature in mid-bar starts a new bar.
 
 A file of a million notes is read in under a second. A report takes about as long as its show takes to play, and 24 hours of two low voices in 100,000 bars take a second or two. test/large_pieces.stet measures these. Like a block, each bar also looks at every note that's sounding, so 50,000 notes that are held through 100,000 bars take about half a minute.
+
+## Pinning notes to a tower
+```stet
+import io
+import show/sparktowers { Note, Performance, Piece }
+
+fn main() {
+  // The left tower calls, and the right answers. A note with no pin is free.
+  var performance = Performance([
+    Note { start: 0, length: 5000, key: 69, pin: :left },
+    Note { start: 5000, length: 5000, key: 69, pin: :right },
+  ])
+
+  while performance.next() is some(spark) { Console.print("{spark.start}: {spark.tower}") }
+
+  // Pin all the notes of track 1, channel 1. Passing `none` frees them again.
+  var piece = Piece.read(io.read("tune.mid"))
+  piece.pin(1, 1, :right)
+  for line in piece.lines {
+    if line.pin is some(side) { Console.print("track {line.track} is on the {side}") }
+  }
+}
+```
+
+- **A pinned note** plays on its tower, however strained that is. A tower has eight voices for each part, which notes take in order of their starts, and then of the score. If they're all in use, a pinned note is left out, even if the other tower has room.
+- **A free note** goes to the tower that would be under less strain while it sounds. That counts the notes that are pinned there, even those that start later, unless they've already been left out. But free melody ignores pinned accompaniment, since the melody plays exactly as it would alone. To keep the two apart, pin both.
+- **A line** starts free. Its pin and its part don't change each other, and `notes()` and `report` follow both.
 
 ## What happens to a pulse
 | It's | When |
@@ -70,7 +97,7 @@ A file of a million notes is read in under a second. A report takes about as lon
 | nudged later | its tower is firing or resting, an earlier pulse of its part is still waiting, or it's accompaniment and the melody is about to fire |
 | narrowed | it's in a window where its tower's notes ask for more heat than the allowance |
 | weakened | its part's reserve in the supply, or the melody's, is less than half full, or holds less than the pulse needs |
-| dropped | it can't be nudged far enough, there's no heat left, or its note starts while 16 of its part are sounding. `performance.left_out` lists such notes |
+| dropped | it can't be nudged far enough, there's no heat left, or its note starts while 16 of its part are sounding, or 8 on the tower that it's pinned to. `performance.left_out` lists such notes |
 
 `tally()` counts each of these for each part. The accompaniment only gets the time, heat and charge that the melody leaves, so the melody plays exactly as it would alone.
 
@@ -105,6 +132,7 @@ Memory is all taken while setting up, and grows with the window. That hour of si
 - **Accompaniment gives way.** Two scores with the same melody notes, at the same positions in their lists, give the very same melody sparks, whatever their accompaniment.
 - **Accompaniment sags with the melody.** No accompaniment spark is stronger than a melody spark of its width would have been in its place.
 - **A nudge shifts nothing else.** Every spark is due a whole number of periods after its note's start, and before its end. It starts no earlier than that, and no later than `max_nudge` and half a period allow.
+- **Pins hold.** A pinned note never sparks on the other tower.
 - **The supply.** No run of sparks takes more than both reserves hold, plus what's put back meanwhile.
 - **The counts.** Each part's counts of intact, nudged, narrowed and weakened pulses are those of its sparks. At the end, the sparks and the dropped pulses add up to just what the score asked for, in each part.
 - **Blocks.** A `Player` fires the same sparks as a `Performance`, for blocks of any sizes, and each in the block that holds its time.
@@ -117,7 +145,9 @@ Memory is all taken while setting up, and grows with the window. That hour of si
 - **Notes don't drift.** A note's start and end are the exact times of its ticks, rounded down to a microsecond, however often the tempo changes. Finding those ticks and tempos in the file is only tested.
 
 **Only tested.** The proofs would allow a scheduler that dropped pulses for no reason. They end at the sparks, and take each key's period, and so how many pulses are due by a given time, from the code's own table. So these are left to tests:
-- Which tower gets each note, and that a pulse is altered only for the reasons above. Another schedule might alter fewer. tests/model.tests compares every spark and count with a plain scheduler that shares no code with the real one, on crowded, sparse and slow random scores. That also covers a spark's wanted width and its length.
+- Which tower gets each free note, which notes are left out, and that a pulse is altered only for the reasons above. Another schedule might alter fewer. tests/model.tests compares every spark and count with a plain scheduler that shares no code with the real one, on crowded, sparse, slow and pinned random scores. That also covers a spark's wanted width and its length.
+- That a score with no pins plays as it did before there were any. tests/pins.tests has digests of 600 random shows from then.
+- That a line's pin goes to all of its notes, and changes nothing else.
 - That notes which are too hot get quieter and don't stutter.
 - That each key is in tune, and has no pulse at a note's end, which are tried for all 128.
 - That the melody's counts don't depend on the accompaniment, and nor do its sparks if taking the accompaniment out renumbers the notes.
@@ -127,6 +157,6 @@ Memory is all taken while setting up, and grows with the window. That hour of si
 - Which MIDI files are refused, and which notes, lines and bars the rest have. tests/reading.tests compares those with a plain reader's on random files. None of the test files came from a real sequencer.
 - Which bar each pulse is counted in, the average sparks, and that making a report never panics.
 
-slow/importer.sh checks that a program which imports the package can be proved too. It runs both examples above, and takes a minute or two the first time.
+slow/importer.sh checks that a program which imports the package can be proved too. It runs each example above, and takes a minute or two the first time.
 
 The sound and the sparks' lengths are plausible, but weren't measured against a real coil.

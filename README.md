@@ -126,17 +126,17 @@ On one core, an hour of six voices (7.4 million pulses) plays in about two secon
 Memory is all taken while setting up, and grows with the window. That hour of six voices takes 22 MB on the default rig. With the longest window, of 60 s, it takes 105 MB with an allowance of 6 s, and about 700 MB with no rest and an allowance of 60 s. On that last rig, an hour of all 32 voices takes 4.5 GB.
 
 ## How sure it is
-**Proved, for every score and rig.** The laws are in proved.stet, and hold for a `Player` as they do for a `Performance`.
+**Proved, for every score and rig.** Most of these laws are in proved.stet. Those about sparks hold for a `Player` as they do for a `Performance`.
 - **Rest and heat.** A tower's sparks are at least its rest apart. It's on for no longer than its allowance in any window, even one that cuts through a pulse.
-- **A show doesn't stop short.** Once it's set up, playing never panics, every call returns, and a `Performance` comes to its last spark. So the interlock, which still checks each pulse, never trips. `play` does have to be given two buffers of the same size, and at most 2^56 frames in all.
+- **Playing never crashes or hangs.** Once a show is set up, every call returns without a panic, and a `Performance` comes to its end. `play` does have to be given two buffers of the same size, and at most 2^56 frames in all.
 - **Accompaniment gives way.** Two scores with the same melody notes, at the same positions in their lists, give the very same melody sparks, whatever their accompaniment.
 - **Accompaniment sags with the melody.** No accompaniment spark is stronger than a melody spark of its width would have been in its place.
-- **A nudge shifts nothing else.** Every spark is due a whole number of periods after its note's start, and before its end. It starts no earlier than that, and no later than `max_nudge` and half a period allow.
+- **A nudge never changes when a pulse is due.** Every spark is due a whole number of periods after its note's start, and before its end. It never starts early, and is late by no more than `max_nudge` or half a period, whichever is less. Within that limit, a nudged pulse can still make the next ones late, even those of its own note.
 - **Pins hold.** A pinned note never sparks on the other tower.
 - **The supply.** No run of sparks takes more than both reserves hold, plus what's put back meanwhile.
 - **The counts.** Each part's counts of intact, nudged, narrowed and weakened pulses are those of its sparks. At the end, the sparks and the dropped pulses add up to just what the score asked for, in each part.
 - **Blocks.** A `Player` fires the same sparks as a `Performance`, for blocks of any sizes, and each in the block that holds its time.
-- **Drops are counted when they're due.** At the end of any block, the counts so far add up to the altered sparks that have been fired, plus some dropped pulses. Those are no more than the drops that are due, and no fewer than those that have been due for `max_nudge + full_width + rest`. Once the player is finished, the sum is the final tally's.
+- **The blocks' counts keep up.** After any block, their total so far has every altered spark that has been fired, and every drop that has been due for `max_nudge + full_width + rest` (the larger of the two towers' sums). It has no drop that isn't due yet. Once the player is finished, the total is the final tally's.
 - **Memory.** `Player.play` never allocates or frees, and `Performance.next` never allocates.
 - **The bars add up.** Each of a part's six counts, added up over a piece's report, is the final tally's.
 
@@ -144,14 +144,15 @@ Memory is all taken while setting up, and grows with the window. That hour of si
 - **The reader always answers.** `Piece.read` returns a piece or a refusal. It never panics, and never loops forever.
 - **Notes don't drift.** A note's start and end are the exact times of its ticks, rounded down to a microsecond, however often the tempo changes. Finding those ticks and tempos in the file is only tested.
 
-**Only tested.** The proofs would allow a scheduler that dropped pulses for no reason. They end at the sparks, and take each key's period, and so how many pulses are due by a given time, from the code's own table. So these are left to tests:
-- Which tower gets each free note, which notes are left out, and that a pulse is altered only for the reasons above. Another schedule might alter fewer. tests/model.tests compares every spark and count with a plain scheduler that shares no code with the real one, on crowded, sparse, slow and pinned random scores. That also covers a spark's wanted width and its length.
+**Only tested.** The proofs don't say that a pulse is ever played, so they would allow a scheduler that dropped pulses for no reason. They don't cover the audio, and they take each key's pitch from the code's own table. So these are left to tests:
+- Which tower gets each free note, which notes are left out, and that a pulse is altered only for the reasons above. Another schedule might alter fewer. tests/model.tests compares every spark and count with a plain scheduler that shares no code with the real one, on crowded, sparse, slow and pinned random scores. That also covers how wide a spark is, how much a low reserve weakens it, and its length.
 - That a score with no pins plays as it did before there were any. tests/pins.tests has digests of 600 random shows from then.
 - That a line's pin goes to all of its notes, and changes nothing else.
 - That notes which are too hot get quieter and don't stutter.
 - That each key is in tune, and has no pulse at a note's end, which are tried for all 128.
 - That the melody's counts don't depend on the accompaniment, and nor do its sparks if taking the accompaniment out renumbers the notes.
 - The audio: it has a click for each spark, at that spark's time, ends with the last click or the last drop, and is the same for any size of block.
+- That a `Player` ever says it's finished, and that each block gives its towers' longest sparks.
 - That a click is sharp, at any sample rate.
 - That setting up succeeds. It's checked at run time that a score asks for at most 2^56 pulses.
 - Which MIDI files are refused, and which notes, lines and bars the rest have. tests/reading.tests compares those with a plain reader's on random files. None of the test files came from a real sequencer.

@@ -1,0 +1,34 @@
+// What ends a note of a MIDI file, so that it doesn't stick.
+
+import sparktowers { Piece }
+import ../midi/helpers { Event, held, midi_file }
+
+// The key, start and length of each note, in a file whose first track lasts for 20 s.
+fn notes_in(first: [Event], second: [Event] = []) -> List<(Int, Int, Int)> {
+  end: Event = (19_200, :other)
+  piece = Piece.read(midi_file([first + [end], copy second]))
+  piece.notes().map(note => (Int(note.key), Int(note.start), Int(note.length)))
+}
+
+fn off_then_on(tick: Int) -> List<Event> { [(tick, :off(1, 69)), (tick, :on(1, 69, 127))] }
+fn pedaled(from: Int, to: Int) -> List<Event> { [(from, :pedal(1, 127)), (to, :pedal(1, 0))] }
+
+test "a note of no length leaves its key up, even if its note-off is written first" {
+  expect notes_in(off_then_on(0) + held(69, 480, 960)) == [(69, 500_000, 500_000)]
+  expect notes_in(off_then_on(0) + off_then_on(240) + held(69, 480, 960))
+    == [(69, 500_000, 500_000)]
+}
+
+test "the pedal holds a note of no length, whichever way round it's written" {
+  expect notes_in(pedaled(0, 480) + each(off_then_on(240), held(69, 240, 240)))
+    == [(69, 250_000, 250_000)]
+}
+
+test "a spare note-off doesn't end the note that follows it" {
+  expect notes_in([(0, :off(1, 69))] + held(69, 0, 480)) == [(69, 0, 500_000)]
+}
+
+test "a note-off that ends one note doesn't end the next as well" {
+  expect notes_in(held(69, 0, 480) + held(69, 480, 960))
+    == [(69, 0, 500_000), (69, 500_000, 500_000)]
+}

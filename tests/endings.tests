@@ -1,5 +1,6 @@
 // What ends a note of a MIDI file, so that it doesn't stick.
 
+import random
 import sparktowers { Piece }
 import ../midi/helpers { Event, held, midi_file }
 
@@ -31,4 +32,26 @@ test "a spare note-off doesn't end the note that follows it" {
 test "a note-off that ends one note doesn't end the next as well" {
   expect notes_in(held(69, 0, 480) + held(69, 480, 960))
     == [(69, 0, 500_000), (69, 500_000, 500_000)]
+}
+
+// Notes of two keys, each with its note-on and its note-off. Many meet, overlap or have no length.
+fn whole_notes(edit rng: random.Rng) -> List<Event> {
+  List
+    .filled_by(rng.below(12), _ => {
+      start = 480 * rng.below(8)
+      held(69 + rng.below(2), start, start + 480 * rng.below(3))
+    })
+    .flat_map(events => events)
+}
+
+test "whole notes never stick, and are the same in whatever order a tick's are written" (
+  seed: u32,
+) {
+  var rng = random.new(seed), events = whole_notes(edit rng)
+  pedal = each([], pedaled(480, 1920))
+  expected = notes_in(events + pedal)
+  rng.shuffle(edit events)
+  notes = notes_in(events + pedal)
+  expect notes.all(((_, start, length)) => start + length <= 4_500_000)
+  expect notes == expected
 }

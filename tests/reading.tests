@@ -8,11 +8,11 @@ import ../midi/helpers { Event, Message, file_of, midi_file }
 
 data Song { tracks: List<List<Event>>, ticks_per_quarter: Int }
 
-// There are few ticks, keys and channels, so that events often meet. Some tempos are so fast that
-// a note rounds to nothing.
-fn random_song(edit rng: random.Rng) -> Song {
+// There are few ticks, keys and channels, so that events often meet. On a coarse grid, several of
+// one key's do. Some tempos are so fast that a note rounds to nothing.
+fn random_song(edit rng: random.Rng, grid: Int = 1) -> Song {
   tracks = List.filled_by(1 + rng.below(3), _ => {
-    List.filled_by(rng.below(40), _ => (rng.below(30), random_message(edit rng)))
+    List.filled_by(rng.below(40), _ => (rng.below(30) / grid * grid, random_message(edit rng)))
   })
 
   Song { tracks, ticks_per_quarter: 1 + rng.below(7) }
@@ -40,7 +40,40 @@ fn in_order(song: Song) -> List<Placed> {
     for (tick, message) in events { placed.push(Placed { tick, track: at + 1, message }) }
   }
 
-  placed.sorted_by(event => (event.tick, event.message is :pedal(_, _)))
+  with_ons_first(placed.sorted_by(event => (event.tick, event.message is :pedal(_, _))))
+}
+
+// The track, channel and key of a note-on or a note-off.
+fn key_of(event: Placed) -> (Int, Int, Int)? {
+  match event.message {
+    :on(channel, key, _) | :off(channel, key) => (event.track, channel, key)
+    else => none
+  }
+}
+
+fn is_on(event: Placed) -> Bool { event.message is :on(_, _, velocity) and velocity > 0 }
+
+// Gives each unmatched note-off the next note-on of its key and tick, unless the key has too few.
+fn with_ons_first(take events: List<Placed>) -> List<Placed> {
+  for at in 0..events.size {
+    off = events[at]
+    key = key_of(off) else continue
+    all = events.filter(event => key_of(event) == key)
+    if is_on(off) or all.count(event => not is_on(event)) > all.count(is_on) { continue }
+
+    var unmatched_ons = 0
+    for event in events[..at].filter(event => key_of(event) == key) {
+      unmatched_ons = if is_on(event) { unmatched_ons + 1 } else { max(0, unmatched_ons - 1) }
+    }
+
+    ahead = events[at..].find_where(on => is_on(on) and key_of(on) == key and on.tick == off.tick)
+    if unmatched_ons == 0 and ahead is some(distance) {
+      on = events.remove(at + distance)
+      events.insert(at, on)
+    }
+  }
+
+  events
 }
 
 // The time of each sixteenth of a tick up to the end, and the times at which bars start.
@@ -137,7 +170,7 @@ test "a piece has the plain reader's notes, lines and bars, whatever its parts a
   seed: u32,
 ) {
   var rng = random.new(seed)
-  song = random_song(edit rng)
+  song = random_song(edit rng, each(1, 10))
   events = in_order(song)
   (times, bars) = clock_of(events, song.ticks_per_quarter)
   notes = notes_of(events, times)

@@ -6,6 +6,7 @@ import ./refusal { Refusal }
 import ./sequence {
   Action, Beats, Gesture, Sequence, Signature, Tempo, TempoChange, Tick, TicksPerQuarter, Track,
 }
+import ./taps { mark_taps }
 import ./tempo { are_in_order }
 
 const sustain_pedal = 64
@@ -71,6 +72,7 @@ fn add_track(edit sequence: Sequence, track: Track, body: [u8]) {
   claim terminates
   claim if succeeds { sequence.is_whole() }
 
+  first_gesture = sequence.gestures.size
   var events = cursor.new(body), tick: Tick = 0, running_status: u8? = none, name: Text? = none
   loop {
     invariant every gesture in sequence.gestures {
@@ -111,6 +113,7 @@ fn add_track(edit sequence: Sequence, track: Track, body: [u8]) {
   }
 
   if not events.is_at_end() { fail Refusal.malformed(:overrun_track) }
+  mark_taps(edit sequence.gestures[first_gesture..])
   sequence.names.push(name)
   sequence.end = max(sequence.end, tick)
 }

@@ -35,6 +35,7 @@ spec fn was_pressed(
 ) -> Bool {
   LineKey { track, channel, key } = line_key
   gestures.has(Gesture { tick, track, channel, action: :press(key, velocity) })
+    or gestures.has(Gesture { tick, track, channel, action: :tap(key, velocity) })
 }
 
 spec fn Keyboard.is_from(self, gestures: [Gesture], end: Tick) -> Bool {
@@ -59,6 +60,10 @@ pub fn strokes_of(gestures: [Gesture], end: Tick) -> List<Stroke> {
     match action {
       :press(key, velocity) => keyboard.press(LineKey { track, channel, key }, velocity, tick)
       :release(key) => keyboard.release(LineKey { track, channel, key }, tick)
+      :tap(key, velocity) => {
+        keyboard.press(LineKey { track, channel, key }, velocity, tick)
+        keyboard.release(LineKey { track, channel, key }, tick)
+      }
       :pedal_down => keyboard.pedals[channel - 1].is_down = true
       :pedal_up => keyboard.lift_pedal(channel, tick)
     }

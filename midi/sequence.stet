@@ -26,7 +26,13 @@ pub data Signature { tick: Tick, beats: Beats, beat: Beat }
 
 // Something that the player's hands or foot did.
 pub data Gesture { tick: Tick, track: Track, channel: Channel, action: Action }
-pub type Action = press(Key, Velocity) | release(Key) | pedal_down | pedal_up
+
+pub type Action =
+  | press(Key, Velocity)
+  | release(Key)
+  | tap(Key, Velocity)  // A press, and at once a release.
+  | pedal_down
+  | pedal_up
 
 // Events go by tick. At one tick, the keys' come before the pedal's. Otherwise they go by track,
 // and then as written.

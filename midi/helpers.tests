@@ -23,6 +23,7 @@ pub type Message =
   | on(channel: Int, key: Int, velocity: Int)
   | off(channel: Int, key: Int)
   | pedal(channel: Int, value: Int)
+  | controller(channel: Int, number: Int, value: Int)
   | tempo(Int)
   | signature(beats: Int, lower: Int)
   | name(List<u8>)
@@ -55,6 +56,7 @@ fn bytes_of(message: Message) -> List<u8> {
     :on(channel, key, velocity) => [u8(0x8F + channel), u8(key), u8(velocity)]
     :off(channel, key) => [u8(0x7F + channel), u8(key), 64]
     :pedal(channel, value) => [u8(0xAF + channel), 64, u8(value)]
+    :controller(channel, number, value) => [u8(0xAF + channel), u8(number), u8(value)]
     :tempo(micros) => meta(0x51, u32(micros).be_bytes()[1..])
     :signature(beats, lower) => meta(0x58, [u8(beats), u8(u8(lower).trailing_zeros()), 24, 8])
     :name(name) => meta(0x03, name)

@@ -34,14 +34,38 @@ test "a note-off that ends one note doesn't end the next as well" {
     == [(69, 0, 500_000), (69, 500_000, 500_000)]
 }
 
+const unended: List<Event> = [(0, :on(1, 69, 127))]
+
+fn controller(tick: Int, number: Int, value: Int = 0) -> List<Event> {
+  [(tick, :controller(1, number, value))]
+}
+
+test "all notes off ends a note, as do all sound off and the changes of mode" {
+  presses = each(unended, unended + unended)
+  expect notes_in(presses + controller(480, each(120, 123, 124, 125, 126, 127), each(0, 127)))
+    == [(69, 0, 500_000)]
+}
+
+test "all notes off works from any track, and spares other channels and notes that start with it" {
+  events = unended + held(72, 480, 960) + [(0, :on(2, 45, 127))]
+  expect notes_in(events, controller(480, 123))
+    == [(69, 0, 500_000), (45, 0, 20_000_000), (72, 500_000, 500_000)]
+}
+
+test "a note that all notes off has ended still matches its own note-off" {
+  expect notes_in(held(69, 0, 960) + held(69, 960, 1440) + controller(480, 123))
+    == [(69, 0, 500_000), (69, 1_000_000, 500_000)]
+}
+
+test "the pedal holds a note through all notes off, but not through all sound off" {
+  expect notes_in(pedaled(0, 960) + unended + controller(480, 123)) == [(69, 0, 1_000_000)]
+  expect notes_in(pedaled(0, 960) + unended + controller(480, 120)) == [(69, 0, 500_000)]
+}
+
 // Notes of two keys, each with its note-on and its note-off. Many meet, overlap or have no length.
 fn whole_notes(edit rng: random.Rng) -> List<Event> {
-  List
-    .filled_by(rng.below(12), _ => {
-      start = 480 * rng.below(8)
-      held(69 + rng.below(2), start, start + 480 * rng.below(3))
-    })
-    .flat_map(events => events)
+  starts = List.filled_by(rng.below(12), _ => 480 * rng.below(8))
+  starts.flat_map(start => held(69 + rng.below(2), start, start + 480 * rng.below(3)))
 }
 
 test "whole notes never stick, and are the same in whatever order a tick's are written" (

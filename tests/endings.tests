@@ -79,3 +79,17 @@ test "whole notes never stick, and are the same in whatever order a tick's are w
   expect notes.all(((_, start, length)) => start + length <= 4_500_000)
   expect notes == expected
 }
+
+test "a controller that ends notes cuts short just those that were sounding" (seed: u32) {
+  var rng = random.new(seed)
+  number = each(120, 123 + rng.below(5))
+  pedal: List<Event> = if number == 120 { pedaled(0, 480 * rng.below(12)) } else { [] }
+  tracks = List.filled_by(2, _ => whole_notes(edit rng).filter(_ => rng.below(4) > 0))
+  beat = rng.below(10)
+  now = 500_000 * beat
+  uncut = notes_in(tracks[0] + pedal, tracks[1])
+  cut = notes_in(tracks[0] + pedal, tracks[1] + controller(480 * beat, number, rng.below(128)))
+  expect cut.filter(note => note.1 < now) == uncut
+    .filter(note => note.1 < now)
+    .map(((key, start, length)) => (key, start, min(length, now - start)))
+}

@@ -21,13 +21,15 @@ fn random_song(edit rng: random.Rng, grid: Int = 1) -> Song {
 fn random_message(edit rng: random.Rng) -> Message {
   channel = [1, 10, 16][rng.below(3)]
   key = 60 + rng.below(2)
-  match rng.below(16) {
+  match rng.below(18) {
     0..=4 => :on(channel, key, 1 + rng.below(127))
     5..=7 => :off(channel, key)
     8 | 9 => :on(channel, key, 0)
     10..=12 => :pedal(channel, [0, 63, 64, 127][rng.below(4)])
     13 => :tempo(1 + rng.below([4, 5000, 0xFF_FFFF][rng.below(3)]))
     14 => :signature(1 + rng.below(9), 1 << rng.below(7))
+    15 => :controller(channel, 119 + rng.below(9), rng.below(128))
+    16 => :controller(channel, (65 + rng.below(127)) % 128, rng.below(128))
     else => :other
   }
 }
@@ -40,7 +42,10 @@ fn in_order(song: Song) -> List<Placed> {
     for (tick, message) in events { placed.push(Placed { tick, track: at + 1, message }) }
   }
 
-  with_ons_first(placed.sorted_by(event => (event.tick, event.message is :pedal(_, _))))
+  with_ons_first(placed.sorted_by(event => {
+    ends_notes = event.message is :controller(_, 120 | 123..=127, _)
+    (event.tick, not ends_notes, event.message is :pedal(_, _))
+  }))
 }
 
 // The track, channel and key of a note-on or a note-off.
@@ -113,6 +118,8 @@ fn end_of(events: [Placed], first: Int, channel: Int, key: Int) -> Int {
       :on(c, k, _) | :off(c, k) if is_ours and c == channel and k == key =>
         presses = max(0, presses - 1)
       :pedal(c, value) if c == channel => is_pedal_down = value >= 64
+      :controller(c, 120, _) if c == channel and at > first => return event.tick
+      :controller(c, 120 | 123..=127, _) if c == channel => presses = 0
       else => {}
     }
 

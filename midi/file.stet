@@ -5,11 +5,10 @@ import ../engine/score { Key, Velocity }
 import ./refusal { Refusal }
 import ./sequence {
   Action, Beats, Gesture, Sequence, Signature, Tempo, TempoChange, Tick, TicksPerQuarter, Track,
+  place_in_tick,
 }
 import ./taps { mark_taps }
 import ./tempo { are_in_order }
-
-const sustain_pedal = 64
 
 data Header { track_count: Track, ticks_per_quarter: TicksPerQuarter }
 data Chunk { kind: [u8], body: [u8] }
@@ -39,9 +38,7 @@ pub fn parse(bytes: [u8]) -> Sequence fails Refusal {
   // The sorts are stable, so ties stay in the file's order.
   sequence.tempos.sort_by_int(change => change.tick)
   sequence.signatures.sort_by_int(signature => signature.tick)
-  sequence.gestures.sort_by_int(gesture => {
-    2 * gesture.tick + Int(gesture.action is :pedal_down | :pedal_up)
-  })
+  sequence.gestures.sort_by_int(gesture => 3 * gesture.tick + place_in_tick(gesture.action))
 
   sequence
 }
@@ -129,9 +126,18 @@ fn next_action(edit events: Cursor, status: u8) -> Action? {
   match kind {
     0x9 if Velocity.of(second) is some(velocity) => :press(first, velocity)
     0x8 | 0x9 => :release(first)
-    0xB if first == sustain_pedal => if second >= 64 { :pedal_down } else { :pedal_up }
+    0xB => controller_action(first, second)
     else => none
   }
+}
+
+// Controllers 124 to 127 change the channel's mode, which also turns all its notes off.
+table controller_action(number: Int, value: Int) -> Action? {
+  64        | 64..=127 => :pedal_down
+  64        | _        => :pedal_up
+  120       | _        => :all_sound_off
+  123..=127 | _        => :all_notes_off
+  _         | _        => none
 }
 
 // A data byte has the same range as a key.

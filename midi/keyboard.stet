@@ -1,4 +1,5 @@
-// Works out from the keys and the sustain pedals when each note sounds.
+// Works out when each note sounds, from the keys, the sustain pedals and the controllers that end
+// notes.
 
 import ../engine/score { Key, Velocity }
 import ./sequence { Channel, Gesture, Tick, Track }
@@ -9,7 +10,7 @@ pub data LineKey { track: Track, channel: Channel, key: Key }
 // A note, timed in ticks.
 pub data Stroke { line_key: LineKey, velocity: Velocity, start: Tick, end: Tick }
 
-// `presses` is how many more note-ons than note-offs the key has had. At 0, the pedal has the note.
+// `presses` is how many note-offs it would take to bring the key up. At 0, the pedal has the note.
 data Sounding { velocity: Velocity, start: Tick, presses: Size }
 
 // `caught` has each key that came up while it was down, though some may have been pressed again.
@@ -18,8 +19,11 @@ data Pedal { is_down: Bool = false, caught: List<LineKey> = [] }
 data Keyboard {
   sounding: Map<LineKey, Sounding> = Map(),
   pedals: List<Pedal> = List.filled(16, Pedal {}),
+
+  // The keys that each channel has had pressed since they were last all brought up.
+  pressed: List<List<LineKey>> = List.filled(16, []),
   strokes: List<Stroke> = [],
-} where pedals.size == 16
+} where pedals.size == 16 and pressed.size == 16
 
 // Whether a note starts with a note-on of its own, and ends with some gesture or with the piece.
 pub spec fn Stroke.is_from(self, gestures: [Gesture], end: Tick) -> Bool {
@@ -66,6 +70,11 @@ pub fn strokes_of(gestures: [Gesture], end: Tick) -> List<Stroke> {
       }
       :pedal_down => keyboard.pedals[channel - 1].is_down = true
       :pedal_up => keyboard.lift_pedal(channel, tick)
+      :all_notes_off => keyboard.release_all(channel, tick)
+      :all_sound_off => {
+        keyboard.release_all(channel, tick)
+        keyboard.silence_caught(channel, tick)
+      }
     }
   }
 
@@ -79,23 +88,44 @@ pub fn strokes_of(gestures: [Gesture], end: Tick) -> List<Stroke> {
 }
 
 fn Keyboard.press(edit self, line_key: LineKey, velocity: Velocity, now: Tick) {
-  presses = @sounding.get(line_key)?.presses else 0
-  @silence(line_key, now)
-  @sounding[line_key] = Sounding { velocity, start: now, presses: presses + 1 }
+  @pressed[line_key.channel - 1].push(line_key)
+  if edit @sounding.get(line_key) is some(note) {
+    @strokes.push(note.ended(line_key, now))
+    note = Sounding { velocity, start: now, presses: note.presses + 1 }
+  } else {
+    @sounding[line_key] = Sounding { velocity, start: now, presses: 1 }
+  }
 }
 
 fn Keyboard.release(edit self, line_key: LineKey, now: Tick) {
   edit note = @sounding.get(line_key) else return
   if note.presses == 0 { return }
   note.presses -= 1
-  if note.presses > 0 { return }
+  if note.presses == 0 { @come_up(line_key, now) }
+}
 
+fn Keyboard.release_all(edit self, channel: Channel, now: Tick) {
+  for line_key in replace(edit @pressed[channel - 1], []) {
+    if edit @sounding.get(line_key) is some(note) and note.presses > 0 {
+      note.presses = 0
+      @come_up(line_key, now)
+    }
+  }
+}
+
+fn Keyboard.come_up(edit self, line_key: LineKey, now: Tick) {
   edit pedal = @pedals[line_key.channel - 1]
   if pedal.is_down { pedal.caught.push(line_key) } else { @silence(line_key, now) }
 }
 
 fn Keyboard.lift_pedal(edit self, channel: Channel, now: Tick) {
-  for line_key in replace(edit @pedals[channel - 1], Pedal {}).caught {
+  @pedals[channel - 1].is_down = false
+  @silence_caught(channel, now)
+}
+
+// Ends the notes that only the pedal was holding.
+fn Keyboard.silence_caught(edit self, channel: Channel, now: Tick) {
+  for line_key in replace(edit @pedals[channel - 1].caught, []) {
     if @sounding.get(line_key)?.presses == 0 { @silence(line_key, now) }
   }
 }
@@ -103,5 +133,9 @@ fn Keyboard.lift_pedal(edit self, channel: Channel, now: Tick) {
 // Ends the key's note, if it has one.
 fn Keyboard.silence(edit self, line_key: LineKey, now: Tick) {
   note = @sounding.swap_remove(line_key) else return
-  @strokes.push(Stroke { line_key, velocity: note.velocity, start: note.start, end: now })
+  @strokes.push(note.ended(line_key, now))
+}
+
+fn Sounding.ended(self, line_key: LineKey, now: Tick) -> Stroke {
+  Stroke { line_key, velocity: @velocity, start: @start, end: now }
 }

@@ -33,9 +33,17 @@ pub type Action =
   | tap(Key, Velocity)  // A press, and at once a release.
   | pedal_down
   | pedal_up
+  | all_notes_off
+  | all_sound_off
 
-// Events go by tick. At one tick, the keys' come before the pedal's. Otherwise they go by track,
-// and then as written.
+// Where an action goes among those at its tick.
+pub table place_in_tick(action: Action) -> Int {
+  :all_notes_off or :all_sound_off          => 0
+  :press(_, _) or :release(_) or :tap(_, _) => 1
+  :pedal_down or :pedal_up                  => 2
+}
+
+// Events go by tick. At one tick, they go by `place_in_tick`, then by track, and then as written.
 pub data Sequence {
   ticks_per_quarter: TicksPerQuarter,
   names: List<Text?> = [],  // One for each track.

@@ -52,6 +52,15 @@ fn busiest_piece() -> List<u8> {
   file_of([events], 96)
 }
 
+// Half a million keys are down, and half of them are on a channel whose pedal is too. That channel
+// then gets "all notes off" a million times, and another gets "all sound off".
+fn most_hushed_piece() -> List<u8> {
+  var keys = List<u8>(), hushes: List<u8> = [0, 0xB0, 64, 127, 1, 0xC0, 0]
+  for key in 0..128 { keys.extend([0, 0x90, u8(key), 127, 0, 0x91, u8(key), 127]) }
+  for _ in 0..1_000_000 { hushes.extend([0, 0xB0, 123, 0, 0, 0xB2, 120, 0]) }
+  file_of(List.filled(2000, keys) + [hushes], 96)
+}
+
 fn check(title: Str, bytes: [u8], note_count: Size) -> Piece {
   began = Clock.monotonic()
   piece = Piece.read(bytes)
@@ -89,4 +98,5 @@ fn main() {
 
   pin_every_line(check("65,535 tracks of 16 lines", widest_piece(), 16 * 65_535))
   _ = check("a million notes and tempos", busiest_piece(), 1_000_000)
+  _ = check("two million controllers that end notes", most_hushed_piece(), 2000 * 256)
 }

@@ -62,6 +62,12 @@ test "the pedal holds a note through all notes off, but not through all sound of
   expect notes_in(pedaled(0, 960) + unended + controller(480, 120)) == [(69, 0, 500_000)]
 }
 
+test "reset all controllers lifts the pedal, and leaves a key that's down" {
+  events = held(69, 0, 240) + held(72, 0, 960) + [(0, :pedal(1, 127))]
+  expect notes_in(events + controller(480, 121, each(0, 127)))
+    == [(69, 0, 500_000), (72, 0, 1_000_000)]
+}
+
 // Notes of two keys, each with its note-on and its note-off. Many meet, overlap or have no length.
 fn whole_notes(edit rng: random.Rng) -> List<Event> {
   starts = List.filled_by(rng.below(12), _ => 480 * rng.below(8))

@@ -44,7 +44,7 @@ fn in_order(song: Song) -> List<Placed> {
 
   with_ons_first(placed.sorted_by(event => {
     ends_notes = event.message is :controller(_, 120 | 123..=127, _)
-    (event.tick, not ends_notes, event.message is :pedal(_, _))
+    (event.tick, not ends_notes, event.message is :pedal(_, _) | :controller(_, 121, _))
   }))
 }
 
@@ -118,6 +118,7 @@ fn end_of(events: [Placed], first: Int, channel: Int, key: Int) -> Int {
       :on(c, k, _) | :off(c, k) if is_ours and c == channel and k == key =>
         presses = max(0, presses - 1)
       :pedal(c, value) if c == channel => is_pedal_down = value >= 64
+      :controller(c, 121, _) if c == channel => is_pedal_down = false
       :controller(c, 120, _) if c == channel and at > first => return event.tick
       :controller(c, 120 | 123..=127, _) if c == channel => presses = 0
       else => {}
@@ -197,6 +198,21 @@ test "a piece has the plain reader's notes, lines and bars, whatever its parts a
 
     expect piece.lines == lines and piece.notes() == played(notes, lines)
   }
+}
+
+test "reset all controllers does just what a pedal of 0 does, wherever it is" (seed: u32) {
+  var rng = random.new(seed)
+  song = random_song(edit rng, each(1, 10))
+  var with_resets = copy song.tracks
+  for edit events in with_resets {
+    for edit event in events {
+      if event.1 is :pedal(channel, 0) { event.1 = :controller(channel, 121, rng.below(128)) }
+    }
+  }
+
+  piece = Piece.read(midi_file(song.tracks, song.ticks_per_quarter))
+  reset = Piece.read(midi_file(with_resets, song.ticks_per_quarter))
+  expect reset.lines == piece.lines and reset.notes() == piece.notes()
 }
 
 fn expect_read_or_refused(bytes: [u8]) {

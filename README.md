@@ -55,10 +55,10 @@ fn main() {
 }
 ```
 
-- **What's read.** Standard MIDI Files of formats 0 and 1, timed in ticks per quarter note: their notes, sustain pedal (controller 64), the controllers that end notes (120 and 123 to 127), tempos, time signatures and each track's first name. A piece begins in 4/4 at 500,000 µs per quarter note, and ends with its longest track.
-- **What's skipped.** Pitch bend, program changes, aftertouch, every other controller (even volume), system exclusive events, every other meta event (such as lyrics and key signatures), unknown chunks, and any bytes after the last track that don't make a whole chunk.
+- **What's read.** Standard MIDI Files of formats 0 and 1, timed in ticks per quarter note: their notes, sustain pedal (controller 64), "reset all controllers" (121), the controllers that end notes (120 and 123 to 127), tempos, time signatures and each track's first name. A piece begins in 4/4 at 500,000 µs per quarter note, and ends with its longest track.
+- **What's skipped.** Pitch bend, program changes, aftertouch, every other controller (even volume), system exclusive events, every other meta event (such as lyrics, key signatures and MIDI ports), unknown chunks, and any bytes after the last track that don't make a whole chunk. So tracks on different ports share their channels, and one track's pedal or "all notes off" works on the other's notes.
 - **What's refused.** A file that's cut short or malformed, is format 2, or has SMPTE timing, a tempo of 0, or a time signature with no beats or a beat shorter than a 64th. So is a piece of over 24 hours or 100,000 bars, and a part or a pin for a line that isn't listed.
-- **Notes.** A key is down in a line until it has had a note-off for each note-on, or a controller brings it up. A note ends when its key is struck again or comes up, or with the piece. If its channel's pedal is down as the key comes up, it sounds on until that lifts. At one tick, notes come before the pedal. Notes of no length are omitted.
+- **Notes.** A key is down in a line until it has had a note-off for each note-on, or a controller brings it up. A note ends when its key is struck again or comes up, or with the piece. If its channel's pedal is down as the key comes up, it sounds on until that lifts. Controller 121, with any value, does just what setting the pedal to 0 does. At one tick, notes come before the pedal. Notes of no length are omitted.
 - **Unmatched note-offs.** Where a note-off has no earlier note-on to match, and a note-on of that key follows it at the same tick, that note-on is read first. Any other unmatched note-off is ignored. But if the line has more note-offs than note-ons for that key in all, they're all ignored, since some files put a spare one before a real note. In such a line, a note of no length that's written backward can still stick its key down.
 - **All notes off.** Controllers 120 and 123 to 127, from any track and with any value, bring up every key of their channel, however often it was pressed. A pedal that's down still holds those notes, except that 120 ends all the channel's notes at once. At one tick these come before the notes, so they spare one that starts there. They don't change which note-offs are unmatched.
 - **Parts.** Tracks and channels count from 1. At first channel 10 (drums) is muted, the first other line is melody, and the rest are accompaniment. `assign` makes one line `:melody`, `:accompaniment` or `:muted`. A muted line's pedal still works.

@@ -131,10 +131,11 @@ fn next_action(edit events: Cursor, status: u8) -> Action? {
   }
 }
 
-// Controllers 124 to 127 change the channel's mode, which also turns all its notes off.
+// 64 is the sustain pedal, and 121 resets it with all the other controllers. Those from 124 change
+// the channel's mode, which also turns all its notes off.
 table controller_action(number: Int, value: Int) -> Action? {
   64        | 64..=127 => :pedal_down
-  64        | _        => :pedal_up
+  64 or 121 | _        => :pedal_up
   120       | _        => :all_sound_off
   123..=127 | _        => :all_notes_off
   _         | _        => none

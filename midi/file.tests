@@ -14,8 +14,18 @@ test "running status repeats the last event's kind, and velocity 0 is a release"
 }
 
 test "other events are skipped, but their time passes" {
-  skipped =
-    each("A03C40", "B0077F", "B07A00", "C005", "D040", "E00050", "F0027EF7", "F701F8", "FF7F0190")
+  skipped = each(
+    "A03C40",
+    "B0077F",
+    "B07A00",
+    "C005",
+    "D040",
+    "E00050",
+    "F0027EF7",
+    "F701F8",
+    "FF7F0190",
+    "FF210101",
+  )
   expect actions_in(parse_track("05{skipped} 02903C01")) == [(7, :press(60, 1))]
 }
 

@@ -36,9 +36,11 @@ pub fn sparks_keep_the_limits(notes: [Note], rig: Rig, side: Side, count: Size) 
   bursts
 }
 
-// However many pulses were nudged before it, each spark is due on a beat of its note.
+// However many pulses were nudged before it, each spark is due on a beat of its note. A nudged one
+// never keeps its tower busy past the next beat.
 pub fn nudges_shift_nothing(notes: [Note], rig: Rig, count: Size) -> List<Spark> {
   claim every spark in result { spark.keeps_time(notes, rig) }
+  claim every spark in result { spark.clears_its_next_beat(notes, rig) }
 
   var performance = Performance(notes, rig), sparks = List<Spark>()
   for _ in 0..count {
@@ -127,6 +129,7 @@ pub fn a_player_keeps_the_rules(
   }
 
   claim every spark in result.performance.sparks { spark.keeps_time(notes, rig) }
+  claim every spark in result.performance.sparks { spark.clears_its_next_beat(notes, rig) }
   claim every spark in result.performance.sparks { spark.keeps_its_pin(notes) }
   claim are_paid_for(result.performance.sparks, rig.supply)
   claim sag_with_the_melody(result.performance.sparks, rig.supply)

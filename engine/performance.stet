@@ -42,6 +42,7 @@ pub type Performance {
   claim are_in(@left.notes, @score) and are_in(@right.notes, @score)
   claim keep_their_pins(@left.notes, :left) and keep_their_pins(@right.notes, :right)
   claim every spark in @sparks { spark.keeps_time(@score, @rig) }
+  claim every spark in @sparks { spark.clears_its_next_beat(@score, @rig) }
   claim every spark in @sparks { spark.keeps_its_pin(@score) }
   claim @left.is_scheduled()
     and @right.is_scheduled()

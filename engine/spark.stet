@@ -40,6 +40,17 @@ pub spec fn Spark.keeps_time(self, score: [Note], rig: Rig) -> Bool {
     and 2 * nudge * ticks_per_micro <= note.period()
 }
 
+// Whether the spark wasn't nudged, or else it and its rest are over by the time that any later
+// pulse of its note is due.
+pub spec fn Spark.clears_its_next_beat(self, score: [Note], rig: Rig) -> Bool {
+  opaque
+
+  note = score.get(@note) else return false
+  @start == @due or every time: Int {
+    if @due < time and note.has_beat_at(time) { @start + @width + rig.limits(@tower).rest <= time }
+  }
+}
+
 // Whether the spark's note is free, or is pinned to the spark's tower.
 pub spec fn Spark.keeps_its_pin(self, score: [Note]) -> Bool {
   opaque

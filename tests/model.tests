@@ -60,7 +60,7 @@ fn towers_for(notes: [Numbered], rig: Rig) -> List<Side?> {
 }
 
 // A pulse as its note asks for it.
-data Wish { time: Int, note: Int, period: Int, width: Int }
+data Wish { time: Int, note: Int, period: Int, width: Int, is_last: Bool }
 
 fn wishes(notes: [Numbered], part: Part, limits: Limits) -> List<Wish> {
   var found = List<Wish>()
@@ -71,7 +71,14 @@ fn wishes(notes: [Numbered], part: Part, limits: Limits) -> List<Wish> {
     var times = List<Int>()
     while times.size * period < note.length * ticks { times.push(times.size * period) }
     for time in times {
-      found.push(Wish { time: note.start * ticks + time, note: entry.number, period, width })
+      is_last = time == times.last()
+      found.push(Wish {
+        time: note.start * ticks + time,
+        note: entry.number,
+        period,
+        width,
+        is_last,
+      })
     }
   }
 
@@ -142,7 +149,9 @@ fn place(all: [Wish], fixed: [Spark], tower: Side, part: Part, limits: Limits) -
         continue
       }
 
-      if width > 0 {
+      overruns =
+        not wish.is_last and start + width + limits.rest > (wish.time + wish.period) / ticks
+      if width > 0 and not (start > due and overruns) {
         sparks.push(Spark {
           tower,
           note: wish.note,

@@ -70,6 +70,16 @@ test "every pulse stays near its own beat, whatever befell the ones before" (see
   }
 }
 
+test "a note alone on its tower never has two pulses nudged in a row" (seed: u32) {
+  var rng = random.new(seed)
+  rig = scene(seed, :crowded).rig
+  note = Note { start: 0, length: 20_000, key: 80 + rng.below(48), part: each(Part.all) }
+  sparks = perform([note], rig).sparks
+  for at in 1..sparks.size {
+    expect not (sparks[at - 1].is_nudged() and sparks[at].is_nudged())
+  }
+}
+
 test "no run of sparks takes more than the supply stores and gains meanwhile" (seed: u32) {
   given = scene(seed, each(Texture.all))
   supply = given.rig.supply

@@ -5,13 +5,14 @@ import sparktowers { Counts, Limits, Note, Performance, Rig, Side, Spark, Supply
 
 pub data Scene { notes: List<Note>, rig: Rig }
 
-pub type Texture = crowded | sparse | pinned
+pub type Texture = crowded | sparse | pinned | shrill
 
 pub fn scene(seed: u32, texture: Texture) -> Scene {
   match texture {
     :crowded => crowded_scene(seed)
     :sparse => sparse_scene(seed)
     :pinned => with_pins(crowded_scene(seed), seed)
+    :shrill => shrill_scene(seed)
   }
 }
 
@@ -57,6 +58,13 @@ fn random_limits(edit rng: random.Rng) -> Limits {
     max_nudge: rng.below(4) * rng.below(300),
     reach: 0.5 + rng.float(),
   }
+}
+
+// A few high notes, whose periods are close to the time that a pulse and its rest take.
+fn shrill_scene(seed: u32) -> Scene {
+  crowded = crowded_scene(seed)
+  notes = crowded.notes.first_items(6).map(note => Note { ..note, key: 96 + note.key % 24 })
+  Scene { ..crowded, notes }
 }
 
 // A few notes that are held for many windows, with heat to spare. Nearly every pulse is fired, so

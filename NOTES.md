@@ -7,7 +7,7 @@ Should a free melody note keep out of the way of pinned accompaniment? The ticke
 1. A tower always gets its minimum rest between the end of one pulse and the start of the next.
 2. A tower is never on for longer than its allowance in any window, wherever that window starts.
 3. The melody plays exactly as it would with no accompaniment.
-4. Nudging a pulse never shifts the later pulses of its note, so a note stays in tune and in time.
+4. Nudging a pulse never shifts the later pulses of its note, so a note stays in tune and in time. A nudged pulse never keeps its tower busy past the time that its note's next pulse is due.
 5. The towers never take more from the supply than it has.
 6. Every pulse that's nudged, narrowed, weakened or dropped is counted, once.
 7. Playing allocates nothing, and sounds the same however it's cut into blocks.
@@ -17,7 +17,7 @@ Should a free melody note keep out of the way of pinned accompaniment? The ticke
 11. Any bytes at all are read or refused, and never crash or hang the reader.
 12. Each count, added up over the bars, is the final tally's.
 13. A pinned note never sparks on the other tower.
-14. A score with no pinned notes plays exactly as it did before there were pins.
+14. A score with no pinned notes plays exactly as it did before there were pins, except where rule 4 says otherwise.
 
 ## Other rules that a user would notice
 The owner has decided these:
@@ -39,6 +39,7 @@ The rest are:
 - Notes take voices in turn: the melody first, and within a part by start and then by position in the score. No voice is saved for a pinned note, so free notes that come before it can leave it out.
 - A pinned note counts toward its tower's strain even before its turn. If it's then left out, it stops counting, and the notes that kept out of its way stay where they are. Accompaniment never counts a melody note that's left out.
 - A pulse is only ever nudged later, and by no more than half of its note's period.
+- A nudged pulse is placed and narrowed as usual, and only then dropped if it would hold up its note's next. It's never narrowed or nudged further just to fit.
 - Within a part, pulses go in the order that they're due, and then in the order of their notes in the score.
 - Notes that ask for too much heat are all narrowed in proportion, so that they get quieter and don't stutter, however short they are. A pulse gets the least share of any window that it's in, so the notes up to a window before and after a hot passage are quieter too. A share can outlast its window by a sixteenth. Pulses that will be dropped for want of time still count as asking.
 - No pulse is narrowed to under a microsecond. Where its share is less than that, notes can still run out of heat and fall silent.

@@ -99,7 +99,7 @@ fn main() {
 | nudged later | its tower is firing or resting, an earlier pulse of its part is still waiting, or it's accompaniment and the melody is about to fire |
 | narrowed | it's in a window where its tower's notes ask for more heat than the allowance |
 | weakened | its part's reserve in the supply, or the melody's, is less than half full, or holds less than the pulse needs |
-| dropped | it can't be nudged far enough, there's no heat left, or its note starts while 16 of its part are sounding, or 8 on the tower that it's pinned to. `performance.left_out` lists such notes |
+| dropped | it can't be nudged far enough, it's nudged and wouldn't be over, with its rest, by the time that its note's next pulse is due, there's no heat left, or its note starts while 16 of its part are sounding, or 8 on the tower that it's pinned to. `performance.left_out` lists such notes |
 
 `tally()` counts each of these for each part. The accompaniment only gets the time, heat and charge that the melody leaves, so the melody plays exactly as it would alone.
 
@@ -133,7 +133,8 @@ Memory is all taken while setting up, and grows with the window. That hour of si
 - **Playing never crashes or hangs.** Once a show is set up, every call returns without a panic, and a `Performance` comes to its end. `play` does have to be given two buffers of the same size, and at most 2^56 frames in all.
 - **Accompaniment gives way.** Two scores with the same melody notes, at the same positions in their lists, give the very same melody sparks, whatever their accompaniment.
 - **Accompaniment sags with the melody.** No accompaniment spark is stronger than a melody spark of its width would have been in its place.
-- **A nudge never changes when a pulse is due.** Every spark is due a whole number of periods after its note's start, and before its end. It never starts early, and is late by no more than `max_nudge` or half a period, whichever is less. Within that limit, a nudged pulse can still make the next ones late, even those of its own note.
+- **A nudge never changes when a pulse is due.** Every spark is due a whole number of periods after its note's start, and before its end. It never starts early, and is late by no more than `max_nudge` or half a period, whichever is less.
+- **A nudge never holds up its own note.** A nudged spark and the rest after it are over by the time that its note's next pulse is due, if it has one. Other notes' pulses can still make any pulse late, as can one that's on time, in a note too high for its tower.
 - **Pins hold.** A pinned note never sparks on the other tower.
 - **The supply.** No run of sparks takes more than both reserves hold, plus what's put back meanwhile.
 - **The counts.** Each part's counts of intact, nudged, narrowed and weakened pulses are those of its sparks. At the end, the sparks and the dropped pulses add up to just what the score asked for, in each part.
@@ -148,7 +149,7 @@ Memory is all taken while setting up, and grows with the window. That hour of si
 
 **Only tested.** The proofs don't say that a pulse is ever played, so they would allow a scheduler that dropped pulses for no reason. They don't cover the audio, and they take each key's pitch from the code's own table. So these are left to tests:
 - Which tower gets each free note, which notes are left out, and that a pulse is altered only for the reasons above. Another schedule might alter fewer. tests/model.tests compares every spark and count with a plain scheduler that shares no code with the real one, on crowded, sparse, slow and pinned random scores. That also covers how wide a spark is, how much a low reserve weakens it, and its length.
-- That a score with no pins plays as it did before there were any. tests/pins.tests has digests of 600 random shows from then.
+- That a score with no pins plays as it did before there were any, apart from the rule on nudges that would hold up their own notes. tests/pins.tests has digests of 600 random shows.
 - That a line's pin goes to all of its notes, and changes nothing else.
 - That notes which are too hot get quieter and don't stutter.
 - That each key is in tune, and has no pulse at a note's end, which are tried for all 128.

@@ -43,8 +43,8 @@ pub fn Coil.new(limits: Limits, room: Size) -> Coil {
 }
 
 // Fires as much of a pulse as the allowance has room for, and returns its width. It returns none
-// if there's no room, or if the tower is still resting.
-pub fn Coil.fire(edit self, start: Int, wanted: Width) -> Width? {
+// if there's no room, if that's still wider than `widest`, or if the tower is still resting.
+pub fn Coil.fire(edit self, start: Int, wanted: Width, widest: Int = Int.max_value()) -> Width? {
   spec from = start + 1 - old @limits.window
   spec before = (old self).history()
   proved require start <= last_start
@@ -63,10 +63,11 @@ pub fn Coil.fire(edit self, start: Int, wanted: Width) -> Width? {
       (old self).history()
     }
 
-  claim if result is some(width) { width <= wanted }
+  claim if result is some(width) { width <= min(wanted, widest) }
 
   // A pulse that's rested for, and fits beside the recent ones, is fired whole.
   claim if start >= old @ready
+      and wanted <= widest
       and heat_between(before, from, start + 1) + wanted <= @limits.allowance {
     result == wanted
   }
@@ -75,6 +76,7 @@ pub fn Coil.fire(edit self, start: Int, wanted: Width) -> Width? {
   @cool_until(start)
   proof recent_fill_the_window(@cooled, @recent.items(), start, @limits.window)
   width = try Width.of(min(wanted, @limits.allowance - @heat))
+  if width > widest { return none }
   proof one_more_fits(@cooled, @recent.items(), Burst { start, width }, @limits)
   proof limits_bound_the_count(before + [Burst { start, width }], @limits, from)
   @recent.push(Burst { start, width })

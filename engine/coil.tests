@@ -21,3 +21,9 @@ test "the window slides, and doesn't start afresh on a boundary" {
   expect coil.fire(1000, 1) is none and coil.fire(1699, 1) is none
   expect coil.fire(1700, 250) == 250
 }
+
+test "a pulse is refused if it's too wide, unless the allowance narrows it enough" {
+  var coil = Coil(limits, 3)
+  expect coil.fire(0, 200, widest: 199) is none and coil.fire(0, 200, widest: 200) == 200
+  expect coil.fire(400, 100, widest: 49) is none and coil.fire(400, 100, widest: 50) == 50
+}

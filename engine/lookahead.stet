@@ -109,7 +109,7 @@ pub fn Lookahead.new(notes: [Numbered], limits: Limits, room: Size) -> Lookahead
   proof room_is_enough(bursts_of(plan), limits, room, most_by_notes(notes, limits))
   beyond = melody.next()
   prove starting_with(beyond, melody) == plan
-  request = Request { note: 0, due: 0, latest: 0, width: 1 }
+  request = Request { note: 0, due: 0, width: 1, patience: 0, until_next: 0 }
   Lookahead {
     limits,
     melody,

@@ -101,13 +101,14 @@ pub fn Melody.next(edit self) -> Pulse? {
     decreases @pending()
 
     start = max(request.due, @rehearsal.ready)
-    is_in_time = start <= request.latest
+    is_in_time = start - request.due <= request.patience
     if is_in_time {
       @pacer.open_window(start, @trains, @rehearsal.limits.allowance)
     }
 
     @trains.advance()
-    if is_in_time and @rehearsal.fire(start, @pacer.paced(request.width)) is some(width) {
+    widest = request.widest_at(start, @rehearsal.limits.rest)
+    if is_in_time and @rehearsal.fire(start, @pacer.paced(request.width), widest) is some(width) {
       return Pulse { request, part: :melody, start, width }
     }
 

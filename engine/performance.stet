@@ -265,6 +265,7 @@ pub fn Performance.next(edit self) -> Spark? {
   proof is_due_once(spark, @sparks, @score)
   proof is_on_one_tower(spark, @sparks)
   proof is_on_time(spark, pulse, tower.notes, @score, @rig)
+  proof is_over_in_time(spark, pulse, tower.notes, @score, @rig)
   proof is_where_it_is_pinned(spark, pulse, tower.notes, @score, @rig)
   @counted.add(spark, @sparks)
   @sparks = proof_only(@sparks + [spark])

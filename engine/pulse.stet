@@ -25,7 +25,9 @@ pub spec fn Pulse.is_from(self, notes: [Numbered], limits: Limits) -> Bool {
       and any each in notes { each.note.part == @part }
   }
 
-  @request.due <= @start <= @request.latest
+  @request.due <= @start <= @request.due + @request.patience
     and @width <= @request.width
+    and (@start == @request.due
+      or @start + @width + limits.rest <= @request.due + @request.until_next)
     and any each in notes { each.note.part == @part and @request.is_from(each, limits) }
 }

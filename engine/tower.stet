@@ -280,7 +280,7 @@ fn Tower.schedule_accompaniment(edit self) {
     decreases @accompaniment.pending()
 
     start = max(request.due, @coil.ready)
-    if start <= request.latest {
+    if start - request.due <= request.patience {
       if start >= deadline { return }
       @lookahead.move_to(start)
       @accompaniment_pacer.open_window(start, @accompaniment, @lookahead.budget())
@@ -288,18 +288,20 @@ fn Tower.schedule_accompaniment(edit self) {
       if Width.of(min(paced, @lookahead.spare_heat())) is some(width) {
         // It waits until after the melody's pulse, as a narrower one would change the note's tone.
         if start + width + @coil.limits.rest > deadline { return }
-        @accompaniment.advance()
-        pulse = Pulse { request, part: :accompaniment, start, width }
-        prove pulse.is_from(@notes, @coil.limits)
-        prove are_few_enough(
-          @lookahead.booked(),
-          [pulse.burst()],
-          @lookahead.notes(),
-          @accompaniment,
-        )
-        proof fits_in(@lookahead, pulse.burst(), @accompaniment)
-        @upcoming = pulse
-        return
+        if width <= request.widest_at(start, @coil.limits.rest) {
+          @accompaniment.advance()
+          pulse = Pulse { request, part: :accompaniment, start, width }
+          prove pulse.is_from(@notes, @coil.limits)
+          prove are_few_enough(
+            @lookahead.booked(),
+            [pulse.burst()],
+            @lookahead.notes(),
+            @accompaniment,
+          )
+          proof fits_in(@lookahead, pulse.burst(), @accompaniment)
+          @upcoming = pulse
+          return
+        }
       }
     }
 

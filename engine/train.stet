@@ -14,8 +14,19 @@ pub spec fn of_part(notes: [Numbered], part: Part) -> [Numbered] {
 pub data Request {
   note: Size,
   due: Int,
-  latest: Int,  // After this it's better dropped than played.
   width: Width,
+
+  // These count from `due`, and are narrow since a tower keeps a whole window of requests.
+  patience: u32,    // After this it's better dropped than played.
+  until_next: u32,  // When the note's next pulse is due. It's `no_next` for the last.
+}
+
+// This is far longer than any nudge, pulse and rest.
+const no_next = u32.max_value()
+
+// The widest that the pulse may be. If it's nudged, it and its rest can't hold up the note's next.
+pub fn Request.widest_at(self, start: Int, rest: Gap) -> Int {
+  if start > @due { @due + Int(@until_next) - start - rest } else { @width }
 }
 
 // Whether this is one of the note's pulses, with the width and the patience that are due to it.
@@ -23,16 +34,17 @@ pub spec fn Request.is_from(self, numbered: Numbered, limits: Limits) -> Bool {
   opaque
 
   claim if result {
-    0 <= @due < 2 * year
-      and @due <= @latest <= @due + limits.max_nudge
-      and @width <= limits.full_width
+    0 <= @due < 2 * year and @patience <= limits.max_nudge and @width <= limits.full_width
   }
 
   note = numbered.note
   @note == numbered.number
     and note.has_beat_at(@due)
     and @width == limits.width_for(note.velocity)
-    and @latest == @due + min(limits.max_nudge, note.period() / (2 * ticks_per_micro))
+    and @patience == min(limits.max_nudge, note.period() / (2 * ticks_per_micro))
+    and every time: Int {
+      if @due < time and note.has_beat_at(time) { @due + @until_next <= time }
+    }
 }
 
 // What's left of one note.
@@ -96,7 +108,9 @@ pub fn Train.backlog(self, now: Time) -> Size {
 
 pub fn Train.request(self) -> Request {
   due = @next / ticks_per_micro
-  Request { note: @note, due, latest: due + @patience, width: @width }
+  after = @next + @period
+  until_next = if after < @end { u32(after / ticks_per_micro - due) } else { no_next }
+  Request { note: @note, due, width: @width, patience: u32(@patience), until_next }
 }
 
 pub fn Train.is_before(self, other: Train) -> Bool {

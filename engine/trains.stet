@@ -119,7 +119,7 @@ pub fn Trains.peek(self) -> Request? {
 
   claim if result is some(request) {
     0 <= request.due < 2 * year
-      and request.due <= request.latest <= request.due + @limits.max_nudge
+      and request.patience <= @limits.max_nudge
       and request.width <= @limits.full_width
   }
 

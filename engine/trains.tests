@@ -23,8 +23,8 @@ test "two notes an octave apart are interleaved" {
 }
 
 test "a pulse can wait for the longest nudge, or half its period if that's less" {
-  expect requests([Note { start: 0, length: 1, key: 69 }])[0].latest == 600
-  expect requests([Note { start: 0, length: 1, key: 93 }])[0].latest == 284
+  expect requests([Note { start: 0, length: 1, key: 69 }])[0].patience == 600
+  expect requests([Note { start: 0, length: 1, key: 93 }])[0].patience == 284
 }
 
 test "a full heap is handed to the next chord as the last one ends" {

@@ -53,7 +53,7 @@ test "hard bars suffer, and the bass feels it in the bar after" {
     "2: [0, 0, 0, 0, 0, 0] 0.000, [196, 0, 0, 0, 0, 0] 1.500",
     "3: [27, 3635, 0, 2094, 3598, 0] 1.220, [0, 196, 82, 196, 192, 0] 0.210",
     "4: [0, 0, 0, 0, 0, 0] 0.000, [195, 1, 1, 1, 1, 0] 1.493",
-    "5: [0, 16745, 5582, 11164, 0, 5581] 0.332, [196, 0, 0, 0, 0, 0] 1.500",
+    "5: [0, 16745, 0, 8373, 0, 8372] 0.249, [196, 0, 0, 0, 0, 0] 1.500",
   ]
 }
 

@@ -26,7 +26,7 @@ test "drops that are planned a window ahead aren't counted until they're due" {
   ]
 
   blocks = seconds_of(notes, Rig { left: limits, right: limits })
-  expect blocks.map(block => block.altered) == [0, 0, 0, 4182]
+  expect blocks.map(block => block.altered) == [0, 0, 0, 4151]
 }
 
 test "a left-out note is counted as it goes by, even after the last spark" {

@@ -124,7 +124,7 @@ fn digest_of(texture: Texture) -> Text {
   codec.hex(hash.digest()[..8])
 }
 
-// These were recorded before there were pins.
+// These were recorded before there were pins, and have changed only as rule 14 in NOTES.md allows.
 test "scores with no pinned notes play as they always have" {
-  expect [digest_of(:crowded), digest_of(:sparse)] == ["f706e60f70524d5c", "6d75d3beb055b701"]
+  expect [digest_of(:crowded), digest_of(:sparse)] == ["cfa9b7f813382023", "6d75d3beb055b701"]
 }

@@ -10,6 +10,14 @@ proof fn is_on_time(spark: Spark, pulse: Pulse, notes: [Numbered], score: [Note]
   claim spark.keeps_time(score, rig)
 }
 
+proof fn is_over_in_time(spark: Spark, pulse: Pulse, notes: [Numbered], score: [Note], rig: Rig) {
+  require are_in(notes, score), pulse.is_from(notes, rig.limits(spark.tower))
+  require spark.note == pulse.request.note, spark.due == pulse.request.due
+  require spark.start == pulse.start, spark.width == pulse.width
+
+  claim spark.clears_its_next_beat(score, rig)
+}
+
 proof fn is_where_it_is_pinned(
   spark: Spark,
   pulse: Pulse,

@@ -1,7 +1,7 @@
 // Who waits when pulses meet on a tower, and what that does to the pulses after them.
 
-import sparktowers { Limits, Note, Part, Rig }
-import ./scenes { Outcome, perform, six_of }
+import sparktowers { Key, Limits, Note, Part, Rig }
+import ./scenes { Outcome, drops_in, perform, six_of }
 
 const long_rest = Rig { left: Limits { rest: 1000 }, right: Limits { rest: 1000 } }
 
@@ -48,4 +48,23 @@ test "a nudged pulse only has to fit at the width that it gets" {
   times = times_of(1, outcome)
   expect times[0] == (150, 173) and outcome.sparks[1].width == 23
   expect times.size == 838 and times[1..].all(((due, start)) => start == due)
+}
+
+fn chord(keys: [Key], part: Part = :melody) -> Outcome {
+  perform(keys.map(key => Note { start: 0, length: 1_000_000, key, part }), Rig {})
+}
+
+test "the first note of an octave goes first at every tie" {
+  outcome = chord([81, 83, 69], each(Part.all))
+  expect times_of(0, outcome).count(((due, start)) => start == due) == 880
+  expect times_of(2, outcome).count(((due, start)) => start > due) == 440
+  expect outcome.tally.melody.dropped + outcome.tally.accompaniment.dropped == 0
+}
+
+test "a high note only loses the pulses that are due just after its octave's" {
+  outcome = chord([102, 104, 90])
+  lower_dues = times_of(2, outcome).map(times => times.0)
+  drops = drops_in([Note { start: 0, length: 1_000_000, key: 102 }], outcome.sparks)
+  expect outcome.tally.melody.dropped == 17 and drops.size == 17
+  expect drops.all(due => lower_dues.has(due - 1))
 }

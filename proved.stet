@@ -6,7 +6,9 @@ import ./engine/performance { goes_on_from, history_keeps_the_limits, next_to_co
 import ./engine/player { frame_at, reports_in_time }
 import ./engine/report { add_up_to, counts_in, have_one_total }
 import ./engine/score { pulses_of }
-import ./engine/spark { are_paid_for, bursts_on, sag_with_the_melody, unfired_between }
+import ./engine/spark {
+  are_paid_for, bursts_on, sag_with_the_melody, take_their_turns, unfired_between,
+}
 import ./engine/train { of_part }
 import ./sparktowers {
   Bar, Note, Performance, Piece, Player, Rig, SampleRate, Side, Spark, Tally, Time,
@@ -102,6 +104,11 @@ pub proof fn pinned_notes_stay_on_their_towers(performance: Performance) {
   }
 }
 
+// Pulses of one part that are due on a tower in the same microsecond fire in the score's order.
+pub proof fn tied_pulses_go_in_the_scores_order(performance: Performance) {
+  claim take_their_turns(performance.sparks)
+}
+
 // No run of sparks takes more from the supply than it has.
 pub proof fn the_supply_is_never_overdrawn(performance: Performance) {
   claim are_paid_for(performance.sparks, performance.rig.supply)
@@ -131,6 +138,7 @@ pub fn a_player_keeps_the_rules(
   claim every spark in result.performance.sparks { spark.keeps_time(notes, rig) }
   claim every spark in result.performance.sparks { spark.clears_its_next_beat(notes, rig) }
   claim every spark in result.performance.sparks { spark.keeps_its_pin(notes) }
+  claim take_their_turns(result.performance.sparks)
   claim are_paid_for(result.performance.sparks, rig.supply)
   claim sag_with_the_melody(result.performance.sparks, rig.supply)
 

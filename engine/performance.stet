@@ -13,7 +13,7 @@ import ./rig { Limits, Rig, Side, Supply }
 import ./score { Note, Time, asked_before, last_time, max_pulses, pulses_of }
 import ./spark {
   Spark, Tally, are_paid_for, bursts_on, charge_for, melody_reserve, sag_with_the_melody,
-  unfired_between,
+  take_their_turns, unfired_between,
 }
 import ./tower { Tower }
 import ./train { Numbered }
@@ -44,6 +44,7 @@ pub type Performance {
   claim every spark in @sparks { spark.keeps_time(@score, @rig) }
   claim every spark in @sparks { spark.clears_its_next_beat(@score, @rig) }
   claim every spark in @sparks { spark.keeps_its_pin(@score) }
+  claim take_their_turns(@sparks)
   claim @left.is_scheduled()
     and @right.is_scheduled()
     and @now >= 0

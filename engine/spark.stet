@@ -59,6 +59,20 @@ pub spec fn Spark.keeps_its_pin(self, score: [Note]) -> Bool {
   note.pin is none or note.pin == @tower
 }
 
+// Whether each part's sparks on a tower are in the order that they were due, and those that were
+// due in the same microsecond are in their notes' order in the score.
+pub spec fn take_their_turns(sparks: [Spark]) -> Bool {
+  opaque
+
+  every at, later in sparks {
+    every earlier in sparks[..at] {
+      if earlier.tower == later.tower and earlier.part == later.part {
+        earlier.due < later.due or (earlier.due == later.due and earlier.note <= later.note)
+      }
+    }
+  }
+}
+
 // When each of one tower's sparks had it switched on.
 pub spec fn bursts_on(side: Side, sparks: [Spark]) -> [Burst] {
   sparks

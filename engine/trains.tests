@@ -42,10 +42,9 @@ test "the heap gives what sorting every pulse does" (drawn: [(Short, Short, Key)
   var expected = List<(Int, Size)>()
   for number, note in notes {
     for k in 0..note.pulse_count() {
-      expected.push((note.start * 65_536 + k * note.period(), number))
+      expected.push((note.start + k * note.period() / 65_536, number))
     }
   }
 
-  expect requests(notes).map(each => (each.due, each.note))
-    == expected.sorted().map(((ticks, number)) => (ticks / 65_536, number))
+  expect requests(notes).map(each => (each.due, each.note)) == expected.sorted()
 }

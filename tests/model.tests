@@ -82,7 +82,7 @@ fn wishes(notes: [Numbered], part: Part, limits: Limits) -> List<Wish> {
     }
   }
 
-  found.sorted_by(wish => (wish.time, wish.note))
+  found.sorted_by(wish => (wish.time / ticks, wish.note))
 }
 
 // The heat that a part may have in a window, and what its pulses that are left ask for there.
@@ -253,6 +253,21 @@ test "big chords on twin towers agree with the plain scheduler" (seed: u32) {
   given = Scene { notes, rig: Rig { left: limits, right: limits } }
   expect_agreement(given)
   expect_agreement(with_pins(given, seed))
+}
+
+// Their pulses tie again and again, though their rounded periods drift apart.
+test "octaves and unisons on one tower agree with the plain scheduler" (seed: u32) {
+  var rng = random.new(seed)
+  lowest = 60 + rng.below(24)
+  notes = List.filled_by(2 + rng.below(3), _ => Note {
+    start: 0,
+    length: 20_000,
+    key: lowest + 12 * rng.below(3),
+    part: if rng.below(2) == 0 { :melody } else { :accompaniment },
+    pin: :left,
+  })
+
+  expect_agreement(Scene { notes, rig: Rig {} })
 }
 
 test "low notes that last for seconds, in long windows, agree with the plain scheduler" (

@@ -17,7 +17,8 @@ Should a free melody note keep out of the way of pinned accompaniment? The ticke
 11. Any bytes at all are read or refused, and never crash or hang the reader.
 12. Each count, added up over the bars, is the final tally's.
 13. A pinned note never sparks on the other tower.
-14. A score with no pinned notes plays exactly as it did before there were pins, except where rule 4 says otherwise.
+14. A score with no pinned notes plays exactly as it did before there were pins, except where rules 4 and 15 say otherwise.
+15. Pulses of one part that are due on a tower in the same microsecond take their turns in the score's order.
 
 ## Other rules that a user would notice
 The owner has decided these:
@@ -40,7 +41,7 @@ The rest are:
 - A pinned note counts toward its tower's strain even before its turn. If it's then left out, it stops counting, and the notes that kept out of its way stay where they are. Accompaniment never counts a melody note that's left out.
 - A pulse is only ever nudged later, and by no more than half of its note's period.
 - A nudged pulse is placed and narrowed as usual, and only then dropped if it would hold up its note's next. It's never narrowed or nudged further just to fit.
-- Within a part, pulses go in the order that they're due, and then in the order of their notes in the score.
+- Within a part on a tower, pulses go in the order that they're due, even if that costs a later one of an earlier note. Only the same microsecond is a tie.
 - Notes that ask for too much heat are all narrowed in proportion, so that they get quieter and don't stutter, however short they are. A pulse gets the least share of any window that it's in, so the notes up to a window before and after a hot passage are quieter too. A share can outlast its window by a sixteenth. Pulses that will be dropped for want of time still count as asking.
 - No pulse is narrowed to under a microsecond. Where its share is less than that, notes can still run out of heat and fall silent.
 - A pulse's heat is its width, however weak it is. One that finds the supply empty still counts as fired, with a spark of no length.

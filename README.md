@@ -101,7 +101,7 @@ fn main() {
 | weakened | its part's reserve in the supply, or the melody's, is less than half full, or holds less than the pulse needs |
 | dropped | it can't be nudged far enough, it's nudged and wouldn't be over, with its rest, by the time that its note's next pulse is due, there's no heat left, or its note starts while 16 of its part are sounding, or 8 on the tower that it's pinned to. `performance.left_out` lists such notes |
 
-`tally()` counts each of these for each part. The accompaniment only gets the time, heat and charge that the melody leaves, so the melody plays exactly as it would alone.
+A part's pulses on a tower go in the order that they're due, and those due in the same microsecond go in the score's order. `tally()` counts each kind of change for each part. The accompaniment only gets the time, heat and charge that the melody leaves, so the melody plays exactly as it would alone.
 
 ### Finding the moments that suffer
 `Block.altered` counts a pulse that's fired in the block that holds its start. It counts a dropped one, of either part or of a left-out note, no earlier than it's due. That can be late by at most `max_nudge + full_width + rest`, on whichever tower's sum is larger, which is 850 µs on the default rig. A player isn't finished until it has counted the last drop, so a show may end in silence. The blocks add up to the final tally.
@@ -135,6 +135,7 @@ Memory is all taken while setting up, and grows with the window. That hour of si
 - **Accompaniment sags with the melody.** No accompaniment spark is stronger than a melody spark of its width would have been in its place.
 - **A nudge never changes when a pulse is due.** Every spark is due a whole number of periods after its note's start, and before its end. It never starts early, and is late by no more than `max_nudge` or half a period, whichever is less.
 - **A nudge never holds up its own note.** A nudged spark and the rest after it are over by the time that its note's next pulse is due, if it has one. Other notes' pulses can still make any pulse late, as can one that's on time, in a note too high for its tower.
+- **Ties go by the score.** A part's sparks on a tower are in the order that they were due, and those due in the same microsecond are in their notes' order in the score. That a pulse isn't dropped to make way for a later one is only tested.
 - **Pins hold.** A pinned note never sparks on the other tower.
 - **The supply.** No run of sparks takes more than both reserves hold, plus what's put back meanwhile.
 - **The counts.** Each part's counts of intact, nudged, narrowed and weakened pulses are those of its sparks. At the end, the sparks and the dropped pulses add up to just what the score asked for, in each part.
@@ -148,8 +149,8 @@ Memory is all taken while setting up, and grows with the window. That hour of si
 - **Notes don't drift.** A note's start and end are the exact times of its ticks, rounded down to a microsecond, however often the tempo changes. Finding those ticks and tempos in the file is only tested.
 
 **Only tested.** The proofs don't say that a pulse is ever played, so they would allow a scheduler that dropped pulses for no reason. They don't cover the audio, and they take each key's pitch from the code's own table. So these are left to tests:
-- Which tower gets each free note, which notes are left out, and that a pulse is altered only for the reasons above. Another schedule might alter fewer. tests/model.tests compares every spark and count with a plain scheduler that shares no code with the real one, on crowded, sparse, slow and pinned random scores. That also covers how wide a spark is, how much a low reserve weakens it, and its length.
-- That a score with no pins plays as it did before there were any, apart from the rule on nudges that would hold up their own notes. tests/pins.tests has digests of 600 random shows.
+- Which tower gets each free note, which notes are left out, and that a pulse is altered only for the reasons above. Another schedule might alter fewer. tests/model.tests compares every spark and count with a plain scheduler that shares no code with the real one, on crowded, sparse, slow, shrill, tied and pinned random scores. That also covers how wide a spark is, how much a low reserve weakens it, and its length.
+- That a score with no pins plays as it did before there were any, apart from the rules on ties and on nudges that would hold up their own notes. tests/pins.tests has digests of 600 random shows.
 - That a line's pin goes to all of its notes, and changes nothing else.
 - That notes which are too hot get quieter and don't stutter.
 - That each key is in tune, and has no pulse at a note's end, which are tried for all 128.

@@ -138,7 +138,6 @@ pub fn a_player_keeps_the_rules(
   claim every spark in result.performance.sparks { spark.keeps_time(notes, rig) }
   claim every spark in result.performance.sparks { spark.clears_its_next_beat(notes, rig) }
   claim every spark in result.performance.sparks { spark.keeps_its_pin(notes) }
-  claim take_their_turns(result.performance.sparks)
   claim are_paid_for(result.performance.sparks, rig.supply)
   claim sag_with_the_melody(result.performance.sparks, rig.supply)
 

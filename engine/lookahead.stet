@@ -11,8 +11,8 @@ import ./coil {
   Burst, are_playable, count_between, heat_between, is_rested, last_start, most_by_limits,
   room_is_enough,
 }
-import ./melody { Melody, plan_keeps_the_limits }
-import ./pulse { Pulse, bursts_of, due_between }
+import ./melody { Melody, plan_is_in_turn, plan_keeps_the_limits }
+import ./pulse { Pulse, are_in_turn, bursts_of, due_between }
 import ./rig { Limits }
 import ./ring { Ring }
 import ./score { Time, last_time, max_pulses }
@@ -90,7 +90,7 @@ pub fn Lookahead.new(notes: [Numbered], limits: Limits, room: Size) -> Lookahead
 
   claim result.notes() == notes and result.limits == limits and result.room() == room
   claim result.now == 0 and result.fired.size == 0
-  claim result.to_come() == Melody(notes, limits).plan()
+  claim result.to_come() == Melody(notes, limits).plan() and are_in_turn(result.to_come())
   claim result.dropped() + result.pending() == pulses_in(notes)
   claim every from: Time {
     every to in from..=last_time {
@@ -105,6 +105,7 @@ pub fn Lookahead.new(notes: [Numbered], limits: Limits, room: Size) -> Lookahead
   var melody = Melody(notes, limits)
   spec plan = melody.plan()
   proof plan_keeps_the_limits(melody)
+  proof plan_is_in_turn(melody)
   prove melody.history() + bursts_of(plan) == bursts_of(plan)
   proof room_is_enough(bursts_of(plan), limits, room, most_by_notes(notes, limits))
   beyond = melody.next()

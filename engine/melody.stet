@@ -2,10 +2,10 @@
 
 import ./coil { Burst, Coil, count_between, is_rested, is_within_allowance, most_by_limits }
 import ./pacer { Pacer }
-import ./pulse { Pulse, bursts_of, due_between }
+import ./pulse { Pulse, are_in_turn, bursts_of, due_between }
 import ./rig { Limits }
 import ./score { Time, last_time, max_pulses }
-import ./train { Numbered }
+import ./train { Numbered, Turn }
 import ./trains { Trains, fit_the_voices, most_by_notes, pulses_before, pulses_in, room_for }
 
 pub type Melody {
@@ -41,6 +41,8 @@ pub spec fn Melody.pending_between(self, from: Time, to: Time) -> Int {
 pub spec fn Melody.is_all_from(self, time: Int) -> Bool {
   @trains.peek() is not some(request) or time <= request.due
 }
+
+pub spec fn Melody.has_reached(self, turn: Turn) -> Bool { @trains.has_reached(turn) }
 
 pub fn Melody.new(notes: [Numbered], limits: Limits) -> Melody {
   proved require fit_the_voices(notes) and pulses_in(notes) <= max_pulses
@@ -83,6 +85,12 @@ pub fn Melody.next(edit self) -> Pulse? {
     @is_all_from(pulse.request.due) and not (old self).is_all_from(pulse.request.due + 1)
   }
 
+  claim if result is some(pulse) {
+    @has_reached(pulse.request.turn()) and every turn: Turn {
+      if (old self).has_reached(turn) { turn.is_by(pulse.request.turn()) }
+    }
+  }
+
   claim @history()
     == if result is some(pulse) {
       (old self).history() + [pulse.burst()]
@@ -98,6 +106,10 @@ pub fn Melody.next(edit self) -> Pulse? {
     }
 
     invariant @trains.peek() is not some(next) or not (old self).is_all_from(next.due + 1)
+    invariant every turn: Turn {
+      if (old self).has_reached(turn) { @has_reached(turn) }
+    }
+
     decreases @pending()
 
     start = max(request.due, @rehearsal.ready)
@@ -157,6 +169,19 @@ pub proof fn plan_keeps_the_limits(melody: Melody) {
     plan_keeps_the_limits(later)
     prove whole == later.history() + bursts_of(later.plan())
   }
+}
+
+pub proof fn plan_is_in_turn(melody: Melody) {
+  decreases melody.pending()
+
+  claim are_in_turn(melody.plan())
+  claim every turn: Turn {
+    if melody.has_reached(turn) {
+      every pulse in melody.plan() { turn.is_by(pulse.request.turn()) }
+    }
+  }
+
+  if melody.plan().size > 0 { plan_is_in_turn(melody.moved_on()) }
 }
 
 spec fn Melody.moved_on(self) -> Melody {

@@ -16,7 +16,7 @@ import ./spark {
   take_their_turns, unfired_between,
 }
 import ./tower { Tower }
-import ./train { Numbered }
+import ./train { Numbered, Turn }
 import ./trains { accompaniment_in, pulses_before, pulses_in }
 
 pub type Performance {
@@ -44,7 +44,7 @@ pub type Performance {
   claim every spark in @sparks { spark.keeps_time(@score, @rig) }
   claim every spark in @sparks { spark.clears_its_next_beat(@score, @rig) }
   claim every spark in @sparks { spark.keeps_its_pin(@score) }
-  claim take_their_turns(@sparks)
+  claim take_their_turns(@sparks) and have_had_their_turns(@sparks, @left, @right)
   claim @left.is_scheduled()
     and @right.is_scheduled()
     and @now >= 0
@@ -267,6 +267,7 @@ pub fn Performance.next(edit self) -> Spark? {
   proof is_on_one_tower(spark, @sparks)
   proof is_on_time(spark, pulse, tower.notes, @score, @rig)
   proof is_over_in_time(spark, pulse, tower.notes, @score, @rig)
+  proof takes_its_turn(spark, pulse, @sparks, old @left, old @right, @left, @right)
   proof is_where_it_is_pinned(spark, pulse, tower.notes, @score, @rig)
   @counted.add(spark, @sparks)
   @sparks = proof_only(@sparks + [spark])

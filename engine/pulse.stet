@@ -9,6 +9,14 @@ pub data Pulse { request: Request, part: Part, start: Int, width: Width }
 pub spec fn Pulse.burst(self) -> Burst { Burst { start: @start, width: @width } }
 pub spec fn bursts_of(pulses: [Pulse]) -> [Burst] { pulses.map(pulse => pulse.burst()) }
 
+pub spec fn are_in_turn(pulses: [Pulse]) -> Bool {
+  every later in 0..pulses.size {
+    every earlier in 0..later {
+      pulses[earlier].request.turn().is_by(pulses[later].request.turn())
+    }
+  }
+}
+
 // 1 if there's a pulse and it's due in this stretch of time, and 0 if not.
 pub spec fn due_between(pulse: Pulse?, from: Int, to: Int) -> Int {
   Int(pulse is some(given) and from <= given.request.due < to)

@@ -9,10 +9,10 @@ import ./coil {
 import ./lookahead { Lookahead, are_in_order }
 import ./melody { Melody }
 import ./pacer { Pacer }
-import ./pulse { Pulse, bursts_of, due_between }
+import ./pulse { Pulse, are_in_turn, bursts_of, due_between }
 import ./rig { Limits, Width }
 import ./score { Part, Time, last_time, max_pulses }
-import ./train { Numbered, of_part }
+import ./train { Numbered, Turn, of_part }
 import ./trains {
   Trains, accompaniment_in, fit_the_voices, most_by_notes, pulses_before, pulses_in, room_for,
 }
@@ -50,6 +50,10 @@ pub type Tower {
   claim if @upcoming is some(pulse) and @accompaniment.peek() is some(request) {
     pulse.start < request.due + @coil.limits.longest_wait()
   }
+  claim are_in_turn(@to_come())
+  claim if @upcoming is some(pulse) and pulse.part is :accompaniment {
+    @accompaniment.has_reached(pulse.request.turn())
+  }
 
 // The melody that the tower has yet to fire.
 pub spec fn Tower.to_come(self) -> [Pulse] { @lookahead.to_come() }
@@ -74,6 +78,32 @@ pub spec fn Tower.all_dropped(self) -> Int { @lookahead.dropped() + @accompanime
 // How many accompaniment pulses have been dropped, or have yet to be fired or dropped.
 pub spec fn Tower.unfired_accompaniment(self) -> Int {
   @accompaniment_dropped + @accompaniment.pending() + extra(@upcoming).size
+}
+
+// Whether none of a part's pulses that are still to be fired comes before this turn.
+pub spec fn Tower.has_reached(self, part: Part, turn: Turn) -> Bool {
+  opaque
+
+  if part is :melody {
+    @to_come().first() is not some(pulse) or turn.is_by(pulse.request.turn())
+  } else if @upcoming is some(pulse) and pulse.part is :accompaniment {
+    turn.is_by(pulse.request.turn())
+  } else {
+    @accompaniment.has_reached(turn)
+  }
+}
+
+// Whether a tower has gone on from an earlier state by firing this pulse in its turn.
+pub spec fn Tower.took_in_turn(self, pulse: Pulse, before: Tower) -> Bool {
+  opaque
+
+  @has_reached(pulse.part, pulse.request.turn()) and every part: Part {
+    every turn: Turn {
+      if before.has_reached(part, turn) {
+        @has_reached(part, turn) and (part != pulse.part or turn.is_by(pulse.request.turn()))
+      }
+    }
+  }
 }
 
 // Whether the tower has chosen its next pulse, if it has any, as it has between two public calls.
@@ -130,6 +160,7 @@ pub fn Tower.fire_next(edit self) -> Pulse? {
 
   claim if result is none { identical(self, old self) } else { @is_scheduled() }
   claim if result is some(pulse) and @upcoming is some(next) { pulse.start < next.start }
+  claim if result is some(pulse) { @took_in_turn(pulse, old self) }
   claim @coil.history()
     == if result is some(pulse) {
       (old @coil).history() + [Burst { start: pulse.start, width: pulse.width }]
@@ -211,6 +242,10 @@ fn Tower.schedule(edit self) {
   claim terminates
   claim identical(@coil, old @coil) and @notes == old @notes and @to_come() == (old self).to_come()
   claim @is_scheduled() and @all_dropped() >= (old self).all_dropped()
+  claim every turn: Turn {
+    if (old @accompaniment).has_reached(turn) { @has_reached(:accompaniment, turn) }
+  }
+
   claim @unfired_accompaniment() == (old self).unfired_accompaniment()
   claim every from: Time {
     every to in from..=last_time {
@@ -234,6 +269,10 @@ fn Tower.schedule_accompaniment(edit self) {
   claim identical(@coil, old @coil) and @notes == old @notes and @to_come() == (old self).to_come()
   claim @all_dropped() >= (old self).all_dropped()
   claim @unfired_accompaniment() == (old self).unfired_accompaniment()
+  claim every turn: Turn {
+    if (old @accompaniment).has_reached(turn) { @has_reached(:accompaniment, turn) }
+  }
+
   claim @upcoming is not none or @to_come().size > 0 or @accompaniment.pending() == 0
   claim if @upcoming is none
       and @to_come().first() is some(pulse)
@@ -275,6 +314,10 @@ fn Tower.schedule_accompaniment(edit self) {
             - @accompaniment.pending_before(from)
           <= (old self).pending_between(from, to)
       }
+    }
+
+    invariant every turn: Turn {
+      if (old @accompaniment).has_reached(turn) { @accompaniment.has_reached(turn) }
     }
 
     decreases @accompaniment.pending()

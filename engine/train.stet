@@ -24,6 +24,15 @@ pub data Request {
 // This is far longer than any nudge, pulse and rest.
 const no_next = u32.max_value()
 
+// A pulse's place among those of its part on a tower: when it's due, and then its note's number.
+pub data Turn { due: Int, note: Size }
+
+pub spec fn Turn.is_by(self, other: Turn) -> Bool {
+  @due < other.due or (@due == other.due and @note <= other.note)
+}
+
+pub spec fn Request.turn(self) -> Turn { Turn { due: @due, note: @note } }
+
 // The widest that the pulse may be. If it's nudged, it and its rest can't hold up the note's next.
 pub fn Request.widest_at(self, start: Int, rest: Gap) -> Int {
   if start > @due { @due + Int(@until_next) - start - rest } else { @width }
@@ -106,15 +115,20 @@ pub fn Train.backlog(self, now: Time) -> Size {
   max(0, min(now * ticks_per_micro, @end) - @next).ceil_div(@period)
 }
 
+pub fn Train.due(self) -> Int { @next / ticks_per_micro }
+
+pub spec fn Train.turn(self) -> Turn { Turn { due: @due(), note: @note } }
+
 pub fn Train.request(self) -> Request {
-  due = @next / ticks_per_micro
+  due = @due()
   after = @next + @period
   until_next = if after < @end { u32(after / ticks_per_micro - due) } else { no_next }
   Request { note: @note, due, width: @width, patience: u32(@patience), until_next }
 }
 
+// A fraction of a microsecond doesn't break a tie.
 pub fn Train.is_before(self, other: Train) -> Bool {
-  @next < other.next or (@next == other.next and @note < other.note)
+  @due() < other.due() or (@due() == other.due() and @note < other.note)
 }
 
 pub proof fn starts_on_its_beat(numbered: Numbered, limits: Limits) {

@@ -8,7 +8,7 @@ import ./coil { most_by_limits }
 import ./rig { Limits }
 import ./score { Ticks, Time, max_pulses, ticks_per_micro, year }
 import ./train {
-  Numbered, Request, Train, has_its_notes_pulses, is_never_denser, loses_one_pulse,
+  Numbered, Request, Train, Turn, has_its_notes_pulses, is_never_denser, loses_one_pulse,
   starts_on_its_beat, stays_on_its_beat,
 }
 import ./voices { Voices, max_voices }
@@ -32,6 +32,7 @@ pub type Trains {
   claim every later in 0..@queue.size {
     every earlier in 0..later { @queue[earlier].next <= @queue[later].next }
   }
+  claim every train in @queue { train.next % ticks_per_micro == 0 }
   claim never_crowd(@queue)
   claim every time: Ticks {
     lasting_past(@heap.items(), time) <= lasting_past(@queue[..@started], time)
@@ -76,6 +77,11 @@ pub spec fn Trains.passed_near(self, from: Int) -> Int {
   near(@queue, from, @limits) - @pending_between(from - @limits.max_nudge, from + @limits.window)
 }
 
+// Whether none of the pulses that are left comes before this turn.
+pub spec fn Trains.has_reached(self, turn: Turn) -> Bool {
+  @peek() is not some(request) or turn.is_by(request.turn())
+}
+
 // Whether the next pulse is on top of the heap, as it is between any two public calls.
 pub spec fn Trains.is_settled(self) -> Bool {
   opaque
@@ -111,7 +117,8 @@ pub fn Trains.new(notes: [Numbered], limits: Limits) -> Trains {
   trains
 }
 
-// Returns the earliest pulse that's left. Of two that tie, it's the one with the lower note number.
+// Returns the earliest pulse that's left. Of those in one microsecond, it's the lowest note
+// number's.
 pub fn Trains.peek(self) -> Request? {
   claim if result is some(request) {
     any each in @notes { request.is_from(each, @limits) }
@@ -159,7 +166,7 @@ pub fn Trains.advance(edit self) {
     }
   }
 
-  claim if (old self).peek() is some(gone) and @peek() is some(next) { gone.due <= next.due }
+  claim if (old self).peek() is some(gone) { @has_reached(gone.turn()) }
 
   var train = @heap.top() else panic("a pulse is left")
   spec gone = train
@@ -176,7 +183,7 @@ pub fn Trains.advance(edit self) {
     lasts_no_longer(gone, others, @heap.items(), time)
   }
 
-  prove every other in @heap.items() { gone.next <= other.next }
+  prove @is_all_after(gone.turn())
   proof top_moves_on(gone, others, @heap.items(), 0, 2 * year)
   prove every from: Int {
     near(@heap.items(), from, @limits)
@@ -227,16 +234,16 @@ fn Trains.start_notes(edit self) {
   claim @pending() == (old self).pending()
   claim every time: Time { @pending_before(time) == (old self).pending_before(time) }
   claim every from: Int { @passed_near(from) == (old self).passed_near(from) }
-  claim every time: Ticks {
-    if (old self).is_all_after(time) { @is_all_after(time) }
+  claim every turn: Turn {
+    if (old self).is_all_after(turn) { @is_all_after(turn) }
   }
 
   while @queue.get(@started) is some(train) {
     invariant @pending() == (old self).pending()
     invariant every time: Time { @pending_before(time) == (old self).pending_before(time) }
     invariant every from: Int { @passed_near(from) == (old self).passed_near(from) }
-    invariant every time: Ticks {
-      if (old self).is_all_after(time) { @is_all_after(time) }
+    invariant every turn: Turn {
+      if (old self).is_all_after(turn) { @is_all_after(turn) }
     }
 
     decreases @queue.size - @started

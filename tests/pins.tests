@@ -126,5 +126,5 @@ fn digest_of(texture: Texture) -> Text {
 
 // These were recorded before there were pins, and have changed only as rule 14 in NOTES.md allows.
 test "scores with no pinned notes play as they always have" {
-  expect [digest_of(:crowded), digest_of(:sparse)] == ["cfa9b7f813382023", "6d75d3beb055b701"]
+  expect [digest_of(:crowded), digest_of(:sparse)] == ["e662ca1554ce4611", "6d75d3beb055b701"]
 }

@@ -31,6 +31,41 @@ proof fn is_where_it_is_pinned(
   claim spark.keeps_its_pin(score)
 }
 
+// Whether no pulse that's still to be fired should have gone before one of these sparks.
+spec fn have_had_their_turns(sparks: [Spark], left: Tower, right: Tower) -> Bool {
+  opaque
+
+  every spark in sparks {
+    spec turn = Turn { due: spark.due, note: spark.note }
+    if spark.tower is :left {
+      left.has_reached(spark.part, turn)
+    } else {
+      right.has_reached(spark.part, turn)
+    }
+  }
+}
+
+proof fn takes_its_turn(
+  spark: Spark,
+  pulse: Pulse,
+  earlier: [Spark],
+  left: Tower,
+  right: Tower,
+  left_after: Tower,
+  right_after: Tower,
+) {
+  require take_their_turns(earlier), have_had_their_turns(earlier, left, right)
+  require spark.part == pulse.part, spark.due == pulse.request.due, spark.note == pulse.request.note
+  require if spark.tower is :left {
+    left_after.took_in_turn(pulse, left) and identical(right_after, right)
+  } else {
+    right_after.took_in_turn(pulse, right) and identical(left_after, left)
+  }
+
+  claim take_their_turns(earlier + [spark])
+  claim have_had_their_turns(earlier + [spark], left_after, right_after)
+}
+
 proof fn is_on_one_tower(spark: Spark, earlier: [Spark]) {
   claim every side: Side {
     bursts_on(side, earlier + [spark])

@@ -33,9 +33,9 @@ spec fn Trains.pending_between(self, from: Int, to: Int) -> Int {
   between(@heap.items(), from, to) + between(@queue[@started..], from, to)
 }
 
-spec fn Trains.is_all_after(self, time: Int) -> Bool {
-  (every train in @heap.items() { time <= train.next })
-    and every train in @queue[@started..] { time <= train.next }
+spec fn Trains.is_all_after(self, turn: Turn) -> Bool {
+  (every train in @heap.items() { turn.is_by(train.turn()) })
+    and every train in @queue[@started..] { turn.is_by(train.turn()) }
 }
 
 proof fn queue_has_the_notes(notes: [Numbered], limits: Limits, unsorted: [Train], queue: [Train]) {

@@ -109,7 +109,6 @@ pub fn Lookahead.new(notes: [Numbered], limits: Limits, room: Size) -> Lookahead
   prove melody.history() + bursts_of(plan) == bursts_of(plan)
   proof room_is_enough(bursts_of(plan), limits, room, most_by_notes(notes, limits))
   beyond = melody.next()
-  prove starting_with(beyond, melody) == plan
   request = Request { note: 0, due: 0, width: 1, patience: 0, until_next: 0 }
   Lookahead {
     limits,
@@ -176,6 +175,8 @@ pub fn Lookahead.move_to(edit self, now: Int) {
     invariant every planned in @coming.items() { planned.start < now + @limits.window }
     invariant @coming_heat == @coming.items().sum(planned => planned.width)
     invariant are_due_in_order(@coming.items(), @beyond, @melody)
+
+    // Planning may drop a pulse, but never adds one to any stretch of time.
     invariant every from: Time {
       every to in from..=last_time {
         @coming.items().count(planned => from <= planned.request.due < to)

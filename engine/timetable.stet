@@ -50,7 +50,11 @@ pub fn Timetable.move_to(edit self, now: Time) -> Size {
   var sounding_pulses = 0
   for at in @ended..@started {
     invariant @ended <= at and is_permutation(@notes, @score)
+
+    // A swap only moves notes that have started, and puts one that's over among the first.
     invariant @notes[@started..] == (old @notes)[@started..]
+
+    // These are never looked at again.
     invariant every note in @notes[..@ended] { note.end() <= now }
     invariant @ended_pulses == @notes[..@ended].sum(note => note.pulse_count())
     invariant @ended_pulses + sounding_pulses == asked_before(@notes[..at], now)
@@ -98,6 +102,4 @@ proof fn only_the_started_ask(notes: [Note], started: Size, score: [Note], time:
   require every note in notes[started..] { time <= note.start }
 
   claim asked_before(score, time) == asked_before(notes[..started], time)
-
-  prove notes == notes[..started] + notes[started..] and asked_before(notes[started..], time) == 0
 }

@@ -177,12 +177,6 @@ pub fn Trains.advance(edit self) {
   if train.next < train.end { @heap.replace_top(train) } else { @heap.drop_top() }
 
   proof stay_on_their_beats(gone, others, @heap.items(), @notes, @limits)
-  prove every time: Ticks {
-    lasting_past(@heap.items(), time) <= lasting_past((old @heap).items(), time)
-  } by {
-    lasts_no_longer(gone, others, @heap.items(), time)
-  }
-
   prove @is_all_after(gone.turn())
   proof top_moves_on(gone, others, @heap.items(), 0, 2 * year)
   prove every from: Int {
@@ -242,9 +236,6 @@ fn Trains.start_notes(edit self) {
     invariant @pending() == (old self).pending()
     invariant every time: Time { @pending_before(time) == (old self).pending_before(time) }
     invariant every from: Int { @passed_near(from) == (old self).passed_near(from) }
-    invariant every turn: Turn {
-      if (old self).is_all_after(turn) { @is_all_after(turn) }
-    }
 
     decreases @queue.size - @started
 

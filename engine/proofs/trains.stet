@@ -151,16 +151,6 @@ proof fn top_moves_on(top: Train, others: [Train], heap: [Train], from: Int, to:
   loses_one_pulse(top, from, to)
 }
 
-proof fn lasts_no_longer(top: Train, others: [Train], heap: [Train], time: Int) {
-  require top.has_pulses()
-
-  spec moved = Train { ..top, next: top.next + top.period }
-
-  require is_permutation(heap, if moved.next < moved.end { others + [moved] } else { others })
-
-  claim lasting_past(heap, time) <= lasting_past([top] + others, time)
-}
-
 // Every note in the heap is still sounding when the next one starts.
 proof fn has_a_voice(queue: [Train], started: Size, heap: [Train]) {
   require started < queue.size, never_crowd(queue), queue[started].has_pulses()

@@ -1,7 +1,9 @@
 # Notes
 
 ## Open questions about the spec
-Should a free melody note keep out of the way of pinned accompaniment? The ticket on pins says that a free note's strain counts "every note that's pinned to the tower", but then accompaniment could move the melody to the other tower, which breaks rule 3. So the rule is kept: free melody counts only pinned melody, and free accompaniment counts the pinned notes of both parts. To keep a tune off the tower that its accompaniment is pinned to, pin the tune too.
+Should "all notes off" (controllers 120 and 123 to 127) also settle the note-offs of the notes that it ends? The ticket on stuck notes has note-ons and note-offs match by themselves alone, and that's followed. It leaves two rare cases:
+- If the key is struck again before the ended note's own note-off is read, that note-off ends the new note. At one tick, the new note then has no length.
+- If the ended note never gets a note-off, it takes that of a later note of no length that's written backward, whose key then sticks.
 
 ## Rules that must always hold
 1. A tower always gets its minimum rest between the end of one pulse and the start of the next.
@@ -29,6 +31,7 @@ The owner has decided these:
 - A spark of no length counts as weakened, and not as dropped.
 - The left tower wins a near tie: strains within a part in ten billion are tied.
 - A score may ask for up to 2^56 pulses, which is over 180,000 notes of the top key that each last a year. Setting up a larger one panics.
+- Free melody keeps out of the way of pinned melody only. Free accompaniment counts the pinned notes of both parts.
 - A pinned note plays on its tower, however strained that is. If that tower's 8 voices for its part are in use, it's left out, even if the other has room.
 - These MIDI files are refused as malformed, since notes may have been lost or could be misread: no tracks, more tracks than the header gives, format 0 with several tracks, and a track that lacks its end-of-track event or goes on after it.
 - These are read, since they have only one meaning: running status that carries on past a meta or system exclusive event, and a header, tempo or time signature with extra bytes at its end.
@@ -41,7 +44,6 @@ The rest are:
 - A pinned note counts toward its tower's strain even before its turn. If it's then left out, it stops counting, and the notes that kept out of its way stay where they are. Accompaniment never counts a melody note that's left out.
 - A pulse is only ever nudged later, and by no more than half of its note's period.
 - A nudged pulse is placed and narrowed as usual, and only then dropped if it would hold up its note's next. It's never narrowed or nudged further just to fit.
-- Within a part on a tower, pulses go in the order that they're due, even if that costs a later one of an earlier note. Only the same microsecond is a tie.
 - Notes that ask for too much heat are all narrowed in proportion, so that they get quieter and don't stutter, however short they are. A pulse gets the least share of any window that it's in, so the notes up to a window before and after a hot passage are quieter too. A share can outlast its window by a sixteenth. Pulses that will be dropped for want of time still count as asking.
 - No pulse is narrowed to under a microsecond. Where its share is less than that, notes can still run out of heat and fall silent.
 - A pulse's heat is its width, however weak it is. One that finds the supply empty still counts as fired, with a spark of no length.
@@ -51,6 +53,7 @@ The rest are:
 - The towers start cold, and the supply full.
 
 For a MIDI file:
+- Controller 120 ends the notes that the pedal is holding, but leaves the pedal down.
 - A note has no length if its start and end round down to the same microsecond. It isn't counted in its line, and a line with only such notes isn't listed.
 - The limit of 24 hours, and whether a bar starts before the piece ends, go by exact times and not rounded ones.
 - A bar can start between two ticks. Of several bars that start in the same microsecond, the last gets that microsecond's pulses.

@@ -58,8 +58,8 @@ fn main() {
 - **What's read.** Standard MIDI Files of formats 0 and 1, timed in ticks per quarter note: their notes, sustain pedal (controller 64), "reset all controllers" (121), the controllers that end notes (120 and 123 to 127), tempos, time signatures and each track's first name. A piece begins in 4/4 at 500,000 µs per quarter note, and ends with its longest track.
 - **What's skipped.** Pitch bend, program changes, aftertouch, every other controller (even volume), system exclusive events, every other meta event (such as lyrics, key signatures and MIDI ports), unknown chunks, and any bytes after the last track that don't make a whole chunk. So tracks on different ports share their channels, and one track's pedal or "all notes off" works on the other's notes.
 - **What's refused.** A file that's cut short or malformed, is format 2, or has SMPTE timing, a tempo of 0, or a time signature with no beats or a beat shorter than a 64th. So is a piece of over 24 hours or 100,000 bars, and a part or a pin for a line that isn't listed.
-- **Notes.** A key is down in a line until it has had a note-off for each note-on, or a controller brings it up. A note ends when its key is struck again or comes up, or with the piece. If its channel's pedal is down as the key comes up, it sounds on until that lifts. Controller 121, with any value, does just what setting the pedal to 0 does. At one tick, notes come before the pedal. Notes of no length are omitted.
-- **Unmatched note-offs.** Where a note-off has no earlier note-on to match, and a note-on of that key follows it at the same tick, that note-on is read first. Any other unmatched note-off is ignored. But if the line has more note-offs than note-ons for that key in all, they're all ignored, since some files put a spare one before a real note. In such a line, a note of no length that's written backward can still stick its key down.
+- **Notes.** A note-on puts a key down in its line, until each note-on has had a note-off or a controller brings the key up. A note ends when its key is struck again or comes up, or with the piece. If its channel's pedal is down as the key comes up, it sounds on until that lifts. Controller 121, with any value, does just what setting the pedal to 0 does. At one tick, notes come before the pedal. Notes of no length are omitted.
+- **Unmatched note-offs.** Where a note-off has no earlier note-on to match, and a note-on of that key follows it at the same tick, that note-on is read first. Any other unmatched note-off is ignored. But if the line has more note-offs than note-ons for that key in all, they're all ignored, since some files put a spare one before a real note. Such a key can still stick, if it also has a note of no length whose note-off is written first.
 - **All notes off.** Controllers 120 and 123 to 127, from any track and with any value, bring up every key of their channel, however often it was pressed. A pedal that's down still holds those notes, except that 120 ends all the channel's notes at once. At one tick these come before the notes, so they spare one that starts there. They don't change which note-offs are unmatched.
 - **Parts.** Tracks and channels count from 1. At first channel 10 (drums) is muted, the first other line is melody, and the rest are accompaniment. `assign` makes one line `:melody`, `:accompaniment` or `:muted`. A muted line's pedal still works.
 - **Bars.** `report` plays the piece as one unbroken show, so heat and charge carry over. For each part, a bar has the tally's six counts and the average spark, where a dropped pulse is 0 m. A pulse belongs to the bar in which it's due, wherever it's nudged. A time signature in mid-bar starts a new bar.
@@ -134,7 +134,7 @@ Memory is all taken while setting up, and grows with the window. That hour of si
 - **Accompaniment gives way.** Two scores with the same melody notes, at the same positions in their lists, give the very same melody sparks, whatever their accompaniment.
 - **Accompaniment sags with the melody.** No accompaniment spark is stronger than a melody spark of its width would have been in its place.
 - **A nudge never changes when a pulse is due.** Every spark is due a whole number of periods after its note's start, and before its end. It never starts early, and is late by no more than `max_nudge` or half a period, whichever is less.
-- **A nudge never holds up its own note.** A nudged spark and the rest after it are over by the time that its note's next pulse is due, if it has one. Other notes' pulses can still make any pulse late, as can one that's on time, in a note too high for its tower.
+- **A nudge ends in time.** A nudged spark and the rest after it are over by the time that its note's next pulse is due, if it has one. Other notes' pulses can still make any pulse late, as can one that's on time, in a note too high for its tower.
 - **Ties go by the score.** A part's sparks on a tower are in the order that they were due, and those due in the same microsecond are in their notes' order in the score. That a pulse isn't dropped to make way for a later one is only tested.
 - **Pins hold.** A pinned note never sparks on the other tower.
 - **The supply.** No run of sparks takes more than both reserves hold, plus what's put back meanwhile.
@@ -159,7 +159,7 @@ Memory is all taken while setting up, and grows with the window. That hour of si
 - That a `Player` ever says it's finished, and that each block gives its towers' longest sparks.
 - That a click is sharp, at any sample rate.
 - That setting up succeeds. It's checked at run time that a score asks for at most 2^56 pulses.
-- Which MIDI files are refused, and which notes, lines and bars the rest have. tests/reading.tests compares those with a plain reader's on random files. None of the test files came from a real sequencer.
+- Which MIDI files are refused, and which notes, lines and bars the rest have. That includes which note-offs match, and what each controller does. tests/reading.tests compares those with a plain reader's on random files. None of the test files came from a real sequencer.
 - Which bar each pulse is counted in, the average sparks, and that making a report never panics.
 
 slow/importer.sh checks that a program which imports the package can be proved too. It runs each example above, and takes a minute or two the first time.

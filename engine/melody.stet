@@ -85,6 +85,7 @@ pub fn Melody.next(edit self) -> Pulse? {
     @is_all_from(pulse.request.due) and not (old self).is_all_from(pulse.request.due + 1)
   }
 
+  // Those that are due together come in the score's order.
   claim if result is some(pulse) {
     @has_reached(pulse.request.turn()) and every turn: Turn {
       if (old self).has_reached(turn) { turn.is_by(pulse.request.turn()) }

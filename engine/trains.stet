@@ -117,8 +117,8 @@ pub fn Trains.new(notes: [Numbered], limits: Limits) -> Trains {
   trains
 }
 
-// Returns the earliest pulse that's left. Of those in one microsecond, it's the lowest note
-// number's.
+// Returns the earliest pulse that's left. Of two that are due in the same microsecond, it's the one
+// with the lower note number.
 pub fn Trains.peek(self) -> Request? {
   claim if result is some(request) {
     any each in @notes { request.is_from(each, @limits) }

@@ -168,12 +168,11 @@ pub fn Trains.advance(edit self) {
 
   claim if (old self).peek() is some(gone) { @has_reached(gone.turn()) }
 
-  var train = @heap.top() else panic("a pulse is left")
-  spec gone = train
+  gone = @heap.top() else panic("a pulse is left")
   spec others = @heap.items()[1..]
   prove @heap.items() == [gone] + others
+  train = Train { ..gone, next: gone.next + gone.period }
   @asked = @asked +% u64(train.width)
-  train.next += train.period
   if train.next < train.end { @heap.replace_top(train) } else { @heap.drop_top() }
 
   proof stay_on_their_beats(gone, others, @heap.items(), @notes, @limits)

@@ -60,7 +60,7 @@ fn main() {
 - **What's refused.** A file that's cut short or malformed, is format 2, or has SMPTE timing, a tempo of 0, or a time signature with no beats or a beat shorter than a 64th. So is a piece of over 24 hours or 100,000 bars, and a part or a pin for a line that isn't listed.
 - **Notes.** A note-on puts a key down in its line, until each note-on has had a note-off or a controller brings the key up. A note ends when its key is struck again or comes up, or with the piece. If its channel's pedal is down as the key comes up, it sounds on until that lifts. Controller 121, with any value, does just what setting the pedal to 0 does. At one tick, notes come before the pedal. Notes of no length are omitted.
 - **Unmatched note-offs.** Where a note-off has no earlier note-on to match, and a note-on of that key follows it at the same tick, that note-on is read first. Any other unmatched note-off is ignored. But if the line has more note-offs than note-ons for that key in all, they're all ignored, since some files put a spare one before a real note. Such a key can still stick, if it also has a note of no length whose note-off is written first.
-- **All notes off.** Controllers 120 and 123 to 127, from any track and with any value, bring up every key of their channel, however often it was pressed. A pedal that's down still holds those notes, except that 120 ends all the channel's notes at once. At one tick these come before the notes, so they spare one that starts there. They don't change which note-offs are unmatched.
+- **All notes off.** Controllers 120 and 123 to 127, from any track and with any value, bring up every key of their channel, however often it was pressed. A pedal that's down still holds those notes, except that 120 ends all the channel's notes at once. At one tick these come before the notes, so they spare one that starts there. They don't change which note-offs match, which leaves two rare limits. If the key is struck again before the ended note's own note-off is read, that note-off ends the new note. If the ended note never gets a note-off, it takes that of a later note of no length that's written backward, whose key then sticks.
 - **Parts.** Tracks and channels count from 1. At first channel 10 (drums) is muted, the first other line is melody, and the rest are accompaniment. `assign` makes one line `:melody`, `:accompaniment` or `:muted`. A muted line's pedal still works.
 - **Bars.** `report` plays the piece as one unbroken show, so heat and charge carry over. For each part, a bar has the tally's six counts and the average spark, where a dropped pulse is 0 m. A pulse belongs to the bar in which it's due, wherever it's nudged. A time signature in mid-bar starts a new bar.
 
@@ -123,7 +123,7 @@ Pass your own as in `Player(notes, Rig { left: Limits { allowance: 2500 } }, 44_
 
 Each number's range is in its type. Check one from outside with `Key.of(n)`, `Micros.of(n)` and so on.
 
-On one core, an hour of six voices (7.4 million pulses) plays in about two seconds, and all 32 voices play some 300 times faster than real time. test/long_show.stet measures this. The towers look a window ahead, so with a window of many seconds, the first block takes longer than the rest, as does the first after a long silence. Each block also looks at every note that's sounding, even one that's left out, so 182,000 at once cost about 1.5 ms a block.
+On one core, an hour of six voices (7.4 million pulses) plays in about two seconds, and all 32 voices play some 300 times faster than real time. test/long_show.stet measures this. The towers look a window ahead, so with a window of many seconds, the first block takes longer than the rest, as does the first after a long silence. A long window can also slow a block in mid-show, even with no silence. Each block also looks at every note that's sounding, even one that's left out, so 182,000 at once cost about 1.5 ms a block.
 
 Memory is all taken while setting up, and grows with the window. That hour of six voices takes 22 MB on the default rig. With the longest window, of 60 s, it takes 105 MB with an allowance of 6 s, and about 700 MB with no rest and an allowance of 60 s. On that last rig, an hour of all 32 voices takes 4.5 GB.
 
@@ -158,7 +158,7 @@ Memory is all taken while setting up, and grows with the window. That hour of si
 - The audio: it has a click for each spark, at that spark's time, ends with the last click or the last drop, and is the same for any size of block.
 - That a `Player` ever says it's finished, and that each block gives its towers' longest sparks.
 - That a click is sharp, at any sample rate.
-- That setting up succeeds. It's checked at run time that a score asks for at most 2^56 pulses.
+- That setting up succeeds. It panics if a score asks for over 2^56 pulses, which takes more than 180,000 notes of the top key that each last a year.
 - Which MIDI files are refused, and which notes, lines and bars the rest have. That includes which note-offs match, and what each controller does. tests/reading.tests compares those with a plain reader's on random files. None of the test files came from a real sequencer.
 - Which bar each pulse is counted in, the average sparks, and that making a report never panics.
 

@@ -124,7 +124,6 @@ fn digest_of(texture: Texture) -> Text {
   codec.hex(hash.digest()[..8])
 }
 
-// These were recorded before there were pins, and have changed only as rule 14 in NOTES.md allows.
 test "scores with no pinned notes play as they always have" {
   expect [digest_of(:crowded), digest_of(:sparse)] == ["e662ca1554ce4611", "6d75d3beb055b701"]
 }

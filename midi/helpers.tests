@@ -27,6 +27,7 @@ pub type Message =
   | tempo(Int)
   | signature(beats: Int, lower: Int)
   | name(List<u8>)
+  | midi_port(u8)
   | other  // It's only there to make its track longer.
 
 // A message, and its tick.
@@ -41,7 +42,7 @@ pub fn midi_file(tracks: [List<Event>], ticks_per_quarter: Int = 480) -> List<u8
   file_of(tracks.map(events => track_of(events)), ticks_per_quarter)
 }
 
-fn track_of(events: [Event]) -> List<u8> {
+pub fn track_of(events: [Event]) -> List<u8> {
   var body = List<u8>(), now = 0
   for (tick, message) in events.sorted_by(event => event.0) {
     body += quantity(tick - now) + bytes_of(message)
@@ -60,6 +61,7 @@ fn bytes_of(message: Message) -> List<u8> {
     :tempo(micros) => meta(0x51, u32(micros).be_bytes()[1..])
     :signature(beats, lower) => meta(0x58, [u8(beats), u8(u8(lower).trailing_zeros()), 24, 8])
     :name(name) => meta(0x03, name)
+    :midi_port(number) => meta(0x21, [number])
     :other => [0xE0, 0, 64]
   }
 }

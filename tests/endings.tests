@@ -57,9 +57,30 @@ test "a note that all notes off has ended still matches its own note-off" {
     == [(69, 0, 500_000), (69, 1_000_000, 500_000)]
 }
 
+test "the note-off of a note that all notes off has ended can end the key's next note" {
+  expect notes_in(held(69, 0, 720) + held(69, 480, 960) + controller(240, 123))
+    == [(69, 0, 250_000), (69, 500_000, 250_000)]
+}
+
+test "a note of no length that's written backward sticks, after a note with no note-off" {
+  expect notes_in(unended + controller(240, 123) + off_then_on(480))
+    == [(69, 0, 250_000), (69, 500_000, 19_500_000)]
+}
+
 test "the pedal holds a note through all notes off, but not through all sound off" {
   expect notes_in(pedaled(0, 960) + unended + controller(480, 123)) == [(69, 0, 1_000_000)]
   expect notes_in(pedaled(0, 960) + unended + controller(480, 120)) == [(69, 0, 500_000)]
+}
+
+test "all sound off leaves the pedal down" {
+  expect notes_in(pedaled(0, 960) + unended + controller(240, 120) + held(72, 480, 600))
+    == [(69, 0, 250_000), (72, 500_000, 500_000)]
+}
+
+test "a pedal holds the notes of a track on another MIDI port" {
+  ports: List<Event> = [(0, :midi_port(0)), (0, :midi_port(1))]
+  expect notes_in([ports[0]] + held(69, 0, 240), [ports[1]] + pedaled(0, 960))
+    == [(69, 0, 1_000_000)]
 }
 
 test "reset all controllers lifts the pedal, and leaves a key that's down" {

@@ -1,7 +1,7 @@
 // The notes, lines and bars that a MIDI file is read as.
 
 import sparktowers { Line, Note, Part, Piece, Side }
-import ../midi/helpers { Event, chunk, from_hex, held, midi_file, two_notes }
+import ../midi/helpers { Event, chunk, from_hex, held, midi_file, track_of, two_notes }
 
 fn times_in(piece: Piece) -> List<(Int, Int, Int)> {
   piece.notes().map(note => (Int(note.key), Int(note.start), Int(note.length)))
@@ -118,6 +118,14 @@ test "a file is read just the same with padding, but not with another track or a
   expect padded.length == piece.length and padded.report() == piece.report()
   expect Piece.read(bytes + chunk("MTrk", from_hex("00FF2F00"))) fails :malformed(:extra_tracks)
   expect Piece.read(bytes[..bytes.size - 1]) fails :cut_short
+}
+
+test "one stray byte hides an extra track, so the file isn't refused" {
+  end: Event = (19_200, :other)
+  bytes = midi_file([held(69, 0, 480) + [end]])
+  extra = chunk("MTrk", track_of(held(72, 0, 480)))
+  expect times_in(Piece.read(bytes + from_hex("00") + extra)) == [(69, 0, 500_000)]
+  expect Piece.read(bytes + extra) fails :malformed(:extra_tracks)
 }
 
 test "a piece can last 24 hours and no more" {

@@ -1,7 +1,7 @@
 // What a sagging melody does to the accompaniment.
 
 import sparktowers { Counts, Note, Rig, Supply }
-import ./scenes { Outcome, perform }
+import ./scenes { Outcome, perform, six_of }
 
 const bass = Note { start: 1_000_000, length: 500_000, key: 43, part: :accompaniment }
 
@@ -34,4 +34,13 @@ test "a bass note sags after the melody has stopped, until the melody's reserve 
   melody = [84, 79].map(key => Note { start: 0, length: 1_000_000, key })
   outcome = perform(melody + [Note { ..bass, start: 1_001_000 }], Rig {})
   expect bass_strengths(outcome) == [739] + List.filled(48, 1000)
+}
+
+test "a pulse that finds the supply empty is fired with no length, and counts as weakened" {
+  notes = List.filled(2, Note { start: 0, length: 1, key: 69 })
+  outcome = perform(notes, Rig { supply: Supply { reserve: 100 } })
+  [left, right] = outcome.sparks else panic("each tower fires once")
+  expect left.tower is :left and left.length == 1.5
+  expect right.tower is :right and right.width == 100 and right.strength == 0
+  expect right.length == 0.0 and six_of(outcome.tally.melody) == [1, 1, 0, 0, 1, 0]
 }

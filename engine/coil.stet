@@ -1,4 +1,5 @@
-// A tower's interlock. Whatever it's asked to fire, it keeps the tower's rest and heat allowance.
+// A tower's interlock. No pulse can be fired through it without the tower's rest, or over its heat
+// allowance.
 
 part proofs/coil
 
@@ -42,58 +43,15 @@ pub fn Coil.new(limits: Limits, room: Size) -> Coil {
   Coil { limits, ready: 0, recent, heat: 0, cooled: proof_only([]) }
 }
 
-// Fires as much of a pulse as the allowance has room for, and returns its width. It returns none
-// if there's no room, if that's still wider than `widest`, or if the tower is still resting.
-pub fn Coil.fire(edit self, start: Int, wanted: Width, widest: Int = Int.max_value()) -> Width? {
-  spec from = start + 1 - old @limits.window
-  spec before = (old self).history()
-  proved require start <= last_start
-  proved require @room() >= most_by_limits(@limits)
-    or count_between(@history(), from, start + 1) < @room()
-
-  claim never panics
-  claim terminates
-  claim @limits == old @limits and @room() == (old self).room()
-  claim @ready
-    == if result is some(width) { start + width + @limits.rest } else { max(start, old @ready) }
-  claim @history()
-    == if result is some(width) {
-      (old self).history() + [Burst { start, width }]
-    } else {
-      (old self).history()
-    }
-
-  claim if result is some(width) { width <= min(wanted, widest) }
-
-  // A pulse that's rested for, and fits beside the recent ones, is fired whole.
-  claim if start >= old @ready
-      and wanted <= widest
-      and heat_between(before, from, start + 1) + wanted <= @limits.allowance {
-    result == wanted
-  }
-
-  if start < @ready { return none }
-  @cool_until(start)
-  proof recent_fill_the_window(@cooled, @recent.items(), start, @limits.window)
-  width = try Width.of(min(wanted, @limits.allowance - @heat))
-  if width > widest { return none }
-  proof one_more_fits(@cooled, @recent.items(), Burst { start, width }, @limits)
-  proof limits_bound_the_count(before + [Burst { start, width }], @limits, from)
-  @recent.push(Burst { start, width })
-  @heat += width
-  @ready = start + width + @limits.rest
-  width
-}
-
-fn Coil.cool_until(edit self, now: Int) {
+// Lets the coil cool until the moment at which a pulse might start.
+pub fn Coil.cool_until(edit self, now: Int) {
   require now >= @ready
   proved require now <= last_start
 
   claim never panics
   claim terminates
-  claim @limits == old @limits and @ready == now and @history() == (old self).history()
-  claim @room() == (old self).room()
-  claim every burst in @recent.items() { now - @limits.window < burst.start < now }
+  claim @limits == old @limits and @room() == (old self).room()
+  claim @ready == now and @is_cooled() and @history() == (old self).history()
 
   @ready = now
   while @recent.first() is some(oldest) and oldest.start + @limits.window <= now {
@@ -101,6 +59,47 @@ fn Coil.cool_until(edit self, now: Int) {
     @heat -= oldest.width
     @cooled = proof_only(@cooled + [oldest])
   }
+}
+
+// The widest pulse that the allowance has room for, once the coil has cooled.
+pub fn Coil.spare_heat(self) -> Size {
+  claim never panics
+  claim if @is_cooled() {
+    result + heat_between(@history(), @ready + 1 - @limits.window, @ready + 1) == @limits.allowance
+  } by {
+    recent_fill_the_window(@cooled, @recent.items(), @ready, @limits.window)
+  }
+
+  @limits.allowance - @heat
+}
+
+// Fires a pulse at the moment that the coil has cooled until.
+pub fn Coil.fire(edit self, width: Width) {
+  spec from = old @ready + 1 - old @limits.window
+  require width <= @spare_heat()
+  proved require @is_cooled()
+  proved require @room() >= most_by_limits(@limits)
+    or count_between(@history(), from, @ready + 1) < @room()
+
+  claim never panics
+  claim terminates
+  claim @limits == old @limits and @room() == (old self).room()
+  claim @ready == old @ready + width + @limits.rest
+  claim @history() == (old self).history() + [Burst { start: old @ready, width }]
+
+  burst = Burst { start: @ready, width }
+  proof recent_fill_the_window(@cooled, @recent.items(), @ready, @limits.window)
+  proof one_more_fits(@cooled, @recent.items(), burst, @limits)
+  proof limits_bound_the_count(@history() + [burst], @limits, from)
+  @recent.push(burst)
+  @heat += width
+  @ready += width + @limits.rest
+}
+
+// Whether the recent pulses are just those that share a window with one that starts at `ready`.
+pub spec fn Coil.is_cooled(self) -> Bool {
+  @ready <= last_start
+    and every burst in @recent.items() { @ready - @limits.window < burst.start < @ready }
 }
 
 // Every pulse that the coil has fired.

@@ -1,29 +1,34 @@
 const limits = Limits { rest: 10, window: 1000, allowance: 250 }
 
-test "a pulse is refused until the rest is over" {
-  var coil = Coil(limits, 3)
-  expect coil.fire(0, 100) == 100
-  expect coil.fire(109, 100) is none
-  expect coil.fire(110, 100) == 100
+fn Coil.spare_heat_at(edit self, now: Int) -> Size {
+  @cool_until(now)
+  @spare_heat()
 }
 
-test "the allowance narrows a pulse, then refuses them until the first leaves the window" {
+fn coil_after(pulses: [(Int, Width)]) -> Coil {
   var coil = Coil(limits, 3)
-  expect coil.fire(0, 100) == 100 and coil.fire(200, 100) == 100
-  expect coil.fire(400, 100) == 50
-  expect coil.fire(999, 100) is none
-  expect coil.fire(1000, 120) == 100
+  for (start, width) in pulses {
+    expect coil.spare_heat_at(start) >= width
+    coil.fire(width)
+  }
+
+  coil
+}
+
+test "a coil is ready as soon as a pulse's rest is over" {
+  expect coil_after([(0, 100)]).ready == 110
+  expect coil_after([(0, 100), (110, 100)]).ready == 220
+}
+
+test "the allowance has room for part of a pulse, then none until the first leaves the window" {
+  var coil = coil_after([(0, 100), (200, 100)])
+  expect coil.spare_heat_at(400) == 50
+  coil.fire(50)
+  expect coil.spare_heat_at(999) == 0 and coil.spare_heat_at(1000) == 100
 }
 
 test "the window slides, and doesn't start afresh on a boundary" {
-  var coil = Coil(limits, 3)
-  expect coil.fire(700, 250) == 250
-  expect coil.fire(1000, 1) is none and coil.fire(1699, 1) is none
-  expect coil.fire(1700, 250) == 250
-}
-
-test "a pulse is refused if it's too wide, unless the allowance narrows it enough" {
-  var coil = Coil(limits, 3)
-  expect coil.fire(0, 200, widest: 199) is none and coil.fire(0, 200, widest: 200) == 200
-  expect coil.fire(400, 100, widest: 49) is none and coil.fire(400, 100, widest: 50) == 50
+  var coil = coil_after([(700, 250)])
+  expect coil.spare_heat_at(1000) == 0 and coil.spare_heat_at(1699) == 0
+  expect coil.spare_heat_at(1700) == 250
 }

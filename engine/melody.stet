@@ -1,11 +1,13 @@
 // Plans one tower's melody. It knows nothing of the accompaniment, which has to fit around it.
 
-import ./coil { Burst, Coil, count_between, is_rested, is_within_allowance, most_by_limits }
+import ./coil {
+  Burst, Coil, count_between, is_rested, is_within_allowance, last_start, most_by_limits,
+}
 import ./pacer { Pacer }
 import ./pulse { Pulse, are_in_turn, bursts_of, due_between }
-import ./rig { Limits }
+import ./rig { Limits, Width }
 import ./score { Time, last_time, max_pulses }
-import ./train { Numbered, Turn }
+import ./train { Numbered, Request, Turn }
 import ./trains { Trains, fit_the_voices, most_by_notes, pulses_before, pulses_in, room_for }
 
 pub type Melody {
@@ -113,22 +115,36 @@ pub fn Melody.next(edit self) -> Pulse? {
 
     decreases @pending()
 
-    start = max(request.due, @rehearsal.ready)
-    is_in_time = start - request.due <= request.patience
-    if is_in_time {
-      @pacer.open_window(start, @trains, @rehearsal.limits.allowance)
-    }
-
+    placed = @place(request)
     @trains.advance()
-    widest = request.widest_at(start, @rehearsal.limits.rest)
-    if is_in_time and @rehearsal.fire(start, @pacer.paced(request.width), widest) is some(width) {
-      return Pulse { request, part: :melody, start, width }
+    if placed is some(pulse) {
+      @rehearsal.fire(pulse.width)
+      return pulse
     }
 
     @dropped += 1
   }
 
   none
+}
+
+// Decides when and how wide the next pulse fires, or returns none if it's dropped.
+fn Melody.place(edit self, request: Request) -> Pulse? {
+  proved require @trains.peek() == request
+
+  start = try request.earliest_start(@rehearsal.ready)
+  width = try @width_at(start, request.width)
+  if request.would_hold_up_its_note(start, width, @rehearsal.limits.rest) { return none }
+  Pulse { request, part: :melody, start, width }
+}
+
+// Moves on to `start`, and narrows a pulse to the heat that it may have. It's none if there's none.
+fn Melody.width_at(edit self, start: Int, wanted: Width) -> Width? {
+  proved require @rehearsal.ready <= start <= last_start
+
+  @rehearsal.cool_until(start)
+  @pacer.open_window(start, @trains, @rehearsal.limits.allowance)
+  Width.of(min(@pacer.paced(wanted), @rehearsal.spare_heat()))
 }
 
 // How many pulses are due before `now`, and have yet to be planned or dropped.

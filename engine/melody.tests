@@ -37,3 +37,13 @@ test "a note has its full width again once the one that crowded it has ended" {
   expect pulses.all(pulse => pulse.start > 90_000 or pulse.width < 100)
   expect pulses.all(pulse => pulse.start < 150_000 or pulse.width == 100)
 }
+
+// The faint pulses can't be narrowed to their share. They leave a heat of 10 for the high note's
+// first pulse, whose own share is 24, and keep the tower busy until 9,989.
+test "a nudged pulse only has to fit at the width that the allowance leaves it" {
+  (start, first) = each((9949, (9989, 10)), (9948, (10_186, 10)))
+  faint = List.filled_by(50, at => Note { start: at * 200, length: 1, key: 60, velocity: 1 })
+  high = Note { start, length: 300, key: 108 }
+  (pulses, _) = planned(faint + [high], Limits { rest: 188, allowance: 60 })
+  expect pulses[50..].map(pulse => (pulse.start, Int(pulse.width))) == [first]
+}

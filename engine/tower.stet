@@ -194,10 +194,8 @@ pub fn Tower.fire_next(edit self) -> Pulse? {
     @coil.limits,
     @coil.room(),
   )
-  if @coil.fire(pulse.start, pulse.width) != pulse.width {
-    panic("a pulse is only scheduled where the coil has room for it")
-  }
-
+  @coil.cool_until(pulse.start)
+  @coil.fire(pulse.width)
   proof are_still_few_enough(
     booked,
     pulse,
@@ -331,7 +329,7 @@ fn Tower.schedule_accompaniment(edit self) {
       if Width.of(min(paced, @lookahead.spare_heat())) is some(width) {
         // It waits until after the melody's pulse, as a narrower one would change the note's tone.
         if start + width + @coil.limits.rest > deadline { return }
-        if width <= request.widest_at(start, @coil.limits.rest) {
+        if not request.would_hold_up_its_note(start, width, @coil.limits.rest) {
           @accompaniment.advance()
           pulse = Pulse { request, part: :accompaniment, start, width }
           prove pulse.is_from(@notes, @coil.limits)

@@ -33,9 +33,16 @@ pub spec fn Turn.is_by(self, other: Turn) -> Bool {
 
 pub spec fn Request.turn(self) -> Turn { Turn { due: @due, note: @note } }
 
-// The widest that the pulse may be. If it's nudged, it and its rest can't hold up the note's next.
-pub fn Request.widest_at(self, start: Int, rest: Gap) -> Int {
-  if start > @due { @due + Int(@until_next) - start - rest } else { @width }
+// When the pulse can start on a tower that's busy until `ready`, or none if it can't wait so long.
+// Without `inline`, the prover can't tell that `Melody.next` returns.
+pub inline fn Request.earliest_start(self, ready: Int) -> Int? {
+  start = max(@due, ready)
+  if start - @due <= @patience { start } else { none }
+}
+
+// Whether the pulse is nudged, and it and its rest wouldn't be over when its note's next is due.
+pub fn Request.would_hold_up_its_note(self, start: Int, width: Width, rest: Gap) -> Bool {
+  start > @due and start + width + rest > @due + Int(@until_next)
 }
 
 // Whether this is one of the note's pulses, with the width and the patience that are due to it.

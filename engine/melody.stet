@@ -1,8 +1,6 @@
 // Plans one tower's melody. It knows nothing of the accompaniment, which has to fit around it.
 
-import ./coil {
-  Burst, Coil, count_between, is_rested, is_within_allowance, last_start, most_by_limits,
-}
+import ./coil { Burst, Coil, count_between, is_rested, is_within_allowance, most_by_limits }
 import ./pacer { Pacer }
 import ./pulse { Pulse, are_in_turn, bursts_of, due_between }
 import ./rig { Limits, Width }
@@ -133,18 +131,14 @@ fn Melody.place(edit self, request: Request) -> Pulse? {
   proved require @trains.peek() == request
 
   start = try request.earliest_start(@rehearsal.ready)
-  width = try @width_at(start, request.width)
-  if request.would_hold_up_its_note(start, width, @rehearsal.limits.rest) { return none }
-  Pulse { request, part: :melody, start, width }
-}
-
-// Moves on to `start`, and narrows a pulse to the heat that it may have. It's none if there's none.
-fn Melody.width_at(edit self, start: Int, wanted: Width) -> Width? {
-  proved require @rehearsal.ready <= start <= last_start
 
   @rehearsal.cool_until(start)
   @pacer.open_window(start, @trains, @rehearsal.limits.allowance)
-  Width.of(min(@pacer.paced(wanted), @rehearsal.spare_heat()))
+  paced = @pacer.paced(request.width)
+  width = try Width.of(min(paced, @rehearsal.spare_heat()))
+
+  if request.would_hold_up_its_note(start, width, @rehearsal.limits.rest) { return none }
+  Pulse { request, part: :melody, start, width }
 }
 
 // How many pulses are due before `now`, and have yet to be planned or dropped.

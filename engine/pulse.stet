@@ -22,7 +22,14 @@ pub spec fn due_between(pulse: Pulse?, from: Int, to: Int) -> Int {
   Int(pulse is some(given) and from <= given.request.due < to)
 }
 
-// Whether one of these notes asked for the pulse, and it's no later or wider than that allows.
+// Whether the pulse is no later or wider than its request allows.
+pub spec fn Pulse.suits_its_request(self, rest: Int) -> Bool {
+  @request.due <= @start <= @request.due + @request.patience
+    and @width <= @request.width
+    and (@start == @request.due or @start + @width + rest <= @request.due + @request.until_next)
+}
+
+// Whether one of these notes asked for the pulse, and it suits that request.
 pub spec fn Pulse.is_from(self, notes: [Numbered], limits: Limits) -> Bool {
   opaque
 
@@ -33,9 +40,6 @@ pub spec fn Pulse.is_from(self, notes: [Numbered], limits: Limits) -> Bool {
       and any each in notes { each.note.part == @part }
   }
 
-  @request.due <= @start <= @request.due + @request.patience
-    and @width <= @request.width
-    and (@start == @request.due
-      or @start + @width + limits.rest <= @request.due + @request.until_next)
+  @suits_its_request(limits.rest)
     and any each in notes { each.note.part == @part and @request.is_from(each, limits) }
 }

@@ -12,7 +12,7 @@ import ./pacer { Pacer }
 import ./pulse { Pulse, are_in_turn, bursts_of, due_between }
 import ./rig { Limits, Width }
 import ./score { Part, Time, last_time, max_pulses }
-import ./train { Numbered, Turn, of_part }
+import ./train { Numbered, Request, Turn, of_part }
 import ./trains {
   Trains, accompaniment_in, fit_the_voices, most_by_notes, pulses_before, pulses_in, room_for,
 }
@@ -205,6 +205,9 @@ pub fn Tower.fire_next(edit self) -> Pulse? {
     @lookahead.notes(),
     @accompaniment,
   )
+
+  // Scheduling goes back on no turn, so this still holds after it.
+  prove @took_in_turn(pulse, old self)
   @schedule()
   pulse
 }
@@ -233,120 +236,83 @@ pub fn Tower.backlog(self, now: Time) -> Size {
   @lookahead.backlog(now) + @accompaniment.backlog(now) + Int(is_waiting)
 }
 
+// Chooses the upcoming pulse. That's the accompaniment's first that isn't dropped, unless it has to
+// wait for the melody's next.
 fn Tower.schedule(edit self) {
   proved require @upcoming is none
 
   claim never panics
   claim terminates
-  claim identical(@coil, old @coil) and @notes == old @notes and @to_come() == (old self).to_come()
-  claim @is_scheduled() and @all_dropped() >= (old self).all_dropped()
-  claim every turn: Turn {
-    if (old @accompaniment).has_reached(turn) { @has_reached(:accompaniment, turn) }
-  }
-
-  claim @unfired_accompaniment() == (old self).unfired_accompaniment()
-  claim every from: Time {
-    every to in from..=last_time {
-      @pending_between(from, to) <= (old self).pending_between(from, to)
-    }
-  }
-
-  @schedule_accompaniment()
-  if @upcoming is none and @lookahead.next_melody() is some(pulse) {
-    proof is_from_the_whole(pulse, @notes, @coil.limits)
-    @upcoming = pulse
-  }
-}
-
-// Chooses an accompaniment pulse, if one can be fired and rested from before the melody's next.
-fn Tower.schedule_accompaniment(edit self) {
-  proved require @upcoming is none
-
-  claim never panics
-  claim terminates
-  claim identical(@coil, old @coil) and @notes == old @notes and @to_come() == (old self).to_come()
-  claim @all_dropped() >= (old self).all_dropped()
-  claim @unfired_accompaniment() == (old self).unfired_accompaniment()
-  claim every turn: Turn {
-    if (old @accompaniment).has_reached(turn) { @has_reached(:accompaniment, turn) }
-  }
-
-  claim @upcoming is not none or @to_come().size > 0 or @accompaniment.pending() == 0
-  claim if @upcoming is none
-      and @to_come().first() is some(pulse)
-      and @accompaniment.peek() is some(request) {
-    pulse.start < request.due + @coil.limits.longest_wait()
-  }
-
-  claim every from: Time {
-    every to in from..=last_time {
-      @pending_between(from, to) <= (old self).pending_between(from, to)
-    }
-  }
+  claim @is_scheduled() and @has_only_planned_since(old self)
 
   deadline = @lookahead.next_melody()?.start else Int.max_value()
   while @accompaniment.peek() is some(request) {
-    invariant @lookahead.to_come() == (old self).to_come() and @lookahead.fired == @coil.history()
-    invariant @lookahead.limits == @coil.limits and @accompaniment.limits == @coil.limits
-    invariant @lookahead.notes() == of_part(@notes, :melody) and @lookahead.room() == @coil.room()
-    invariant @accompaniment.notes == of_part(@notes, :accompaniment)
-      and @accompaniment.is_settled()
-    invariant are_few_enough((old @lookahead).booked(), [], @lookahead.notes(), @accompaniment)
-    invariant @lookahead.dropped() + @accompaniment_dropped >= (old self).all_dropped()
-    invariant @accompaniment_dropped + @accompaniment.pending()
-      == (old self).unfired_accompaniment()
-    invariant @lookahead.dropped()
-        + @accompaniment_dropped
-        + @lookahead.pending()
-        + @accompaniment.pending()
-        + @coil.history().size
-      == pulses_in(@notes)
-    invariant if @accompaniment.peek() is some(next) {
-      @lookahead.now <= max(next.due, @coil.ready)
-    }
-
-    invariant every from: Time {
-      every to in from..=last_time {
-        @lookahead.pending_between(from, to)
-            + @accompaniment.pending_before(to)
-            - @accompaniment.pending_before(from)
-          <= (old self).pending_between(from, to)
-      }
-    }
-
-    invariant every turn: Turn {
-      if (old @accompaniment).has_reached(turn) { @accompaniment.has_reached(turn) }
-    }
-
+    invariant @upcoming is none and @has_only_planned_since(old self)
     decreases @accompaniment.pending()
 
-    start = max(request.due, @coil.ready)
-    if start - request.due <= request.patience {
-      if start >= deadline { return }
-      @lookahead.move_to(start)
-      @accompaniment_pacer.open_window(start, @accompaniment, @lookahead.budget())
-      paced = @accompaniment_pacer.paced(request.width)
-      if Width.of(min(paced, @lookahead.spare_heat())) is some(width) {
-        // It waits until after the melody's pulse, as a narrower one would change the note's tone.
-        if start + width + @coil.limits.rest > deadline { return }
-        if not request.would_hold_up_its_note(start, width, @coil.limits.rest) {
-          @accompaniment.advance()
-          pulse = Pulse { request, part: :accompaniment, start, width }
-          prove pulse.is_from(@notes, @coil.limits)
-          prove are_few_enough(
-            @lookahead.booked(),
-            [pulse.burst()],
-            @lookahead.notes(),
-            @accompaniment,
-          )
-          proof fits_in(@lookahead, pulse.burst(), @accompaniment)
-          @upcoming = pulse
-          return
-        }
-      }
+    match @place(request, deadline) {
+      :fire(pulse) => return @choose_accompaniment(pulse)
+      :wait => break
+      :drop => @drop_accompaniment()
     }
-
-    @accompaniment.advance()
-    @accompaniment_dropped += 1
   }
+
+  pulse = @lookahead.next_melody() else return
+  proof is_from_the_whole(pulse, @notes, @coil.limits)
+  @upcoming = pulse
+}
+
+// What becomes of a pulse of accompaniment. One that waits is placed again after the melody's next.
+type Placement = fire(Pulse) | wait | drop
+
+// Decides what becomes of the accompaniment's next pulse, if the melody's starts at `deadline`.
+fn Tower.place(edit self, request: Request, deadline: Int) -> Placement {
+  proved require @upcoming is none and @accompaniment.peek() == request
+  proved require deadline == (@to_come().first()?.start else Int.max_value())
+
+  claim never panics
+  claim terminates
+  claim @has_only_planned_since(old self)
+  claim if result is :fire(pulse) { @has_a_gap_for(pulse) }
+  claim if result is :wait { deadline < request.due + @coil.limits.longest_wait() }
+
+  rest = @coil.limits.rest
+  start = request.earliest_start(@coil.ready) else return :drop
+  if start >= deadline { return :wait }
+
+  @lookahead.move_to(start)
+  @accompaniment_pacer.open_window(start, @accompaniment, @lookahead.budget())
+  paced = @accompaniment_pacer.paced(request.width)
+  width = Width.of(min(paced, @lookahead.spare_heat())) else return :drop
+
+  // It isn't narrowed to fit before the melody's pulse, as that would change the note's tone.
+  if start + width + rest > deadline { return :wait }
+  if request.would_hold_up_its_note(start, width, rest) { return :drop }
+  :fire(Pulse { request, part: :accompaniment, start, width })
+}
+
+fn Tower.choose_accompaniment(edit self, pulse: Pulse) {
+  proved require @upcoming is none and @has_a_gap_for(pulse)
+
+  claim never panics
+  claim terminates
+  claim @has_only_planned_since(old self) and @upcoming == pulse
+
+  prove pulse.is_from(@notes, @coil.limits)
+  @accompaniment.advance()
+  prove are_few_enough(@lookahead.booked(), [pulse.burst()], @lookahead.notes(), @accompaniment)
+  proof fits_in(@lookahead, pulse.burst(), @accompaniment)
+  @upcoming = pulse
+}
+
+fn Tower.drop_accompaniment(edit self) {
+  proved require @upcoming is none and @accompaniment.peek() is not none
+
+  claim never panics
+  claim terminates
+  claim @has_only_planned_since(old self)
+  claim @accompaniment.pending() < (old @accompaniment).pending()
+
+  @accompaniment.advance()
+  @accompaniment_dropped += 1
 }

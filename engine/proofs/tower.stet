@@ -38,6 +38,46 @@ spec fn can_follow(pulse: Pulse, lookahead: Lookahead, ready: Int) -> Bool {
     }
 }
 
+// Whether nothing has been fired since an earlier state, though pulses may have been dropped.
+spec fn Tower.has_only_planned_since(self, before: Tower) -> Bool {
+  identical(@coil, before.coil)
+    and @notes == before.notes
+    and @to_come() == before.to_come()
+    and @all_dropped() >= before.all_dropped()
+    and @unfired_accompaniment() == before.unfired_accompaniment()
+    and (every part: Part {
+      every turn: Turn {
+        if before.has_reached(part, turn) { @has_reached(part, turn) }
+      }
+    })
+    and every from: Time {
+      every to in from..=last_time {
+        @pending_between(from, to) <= before.pending_between(from, to)
+      }
+    }
+}
+
+// Whether this is the accompaniment's next pulse, in a place where the melody leaves it the time
+// and the heat.
+spec fn Tower.has_a_gap_for(self, pulse: Pulse) -> Bool {
+  opaque
+
+  limits = @coil.limits
+  @accompaniment.peek() == pulse.request
+    and pulse.part is :accompaniment
+    and pulse.suits_its_request(limits.rest)
+    and @coil.ready <= pulse.start == @lookahead.now
+    and (if @to_come().first() is some(next) {
+      pulse.start + pulse.width + limits.rest <= next.start
+    })
+    and every from: Int {
+      if pulse.start - limits.window < from <= pulse.start {
+        heat_between(@lookahead.booked(), from, from + limits.window) + pulse.width
+          <= limits.allowance
+      }
+    }
+}
+
 proof fn parts_add_up(notes: [Numbered], limits: Limits) {
   spec melody = of_part(notes, :melody)
   spec accompaniment = of_part(notes, :accompaniment)

@@ -48,7 +48,8 @@ pub type Lookahead {
   claim every pulse in @coming.items() { pulse.start < @now + @limits.window }
   claim @coming_heat == @coming.items().sum(pulse => pulse.width)
   claim @beyond is not none or @melody.pending() == 0
-  claim are_due_in_order(@coming.items(), @beyond, @melody)
+  claim are_in_turn(@to_come())
+  claim if @beyond is some(pulse) { @melody.has_reached(pulse.request.turn()) }
   claim @melody.pending() + @coming.size + Int(@beyond is not none) <= max_pulses
   claim @accompaniment_heat <= if @fired.last() is some(last) { last.start + last.width } else { 0 }
   claim are_open(@windows.items(), @now, @limits.window)
@@ -90,7 +91,7 @@ pub fn Lookahead.new(notes: [Numbered], limits: Limits, room: Size) -> Lookahead
 
   claim result.notes() == notes and result.limits == limits and result.room() == room
   claim result.now == 0 and result.fired.size == 0
-  claim result.to_come() == Melody(notes, limits).plan() and are_in_turn(result.to_come())
+  claim result.to_come() == Melody(notes, limits).plan()
   claim result.dropped() + result.pending() == pulses_in(notes)
   claim every from: Time {
     every to in from..=last_time {
@@ -169,12 +170,12 @@ pub fn Lookahead.move_to(edit self, now: Int) {
 
   spec to_come = @to_come()
   spec booked = @booked()
-  proof are_in_order(@fired, to_come, @limits, @room())
+  proof first_starts_earliest(@fired, to_come, @limits, @room())
   while @beyond is some(pulse) and pulse.start < now + @limits.window {
     invariant @coming.items() + starting_with(@beyond, @melody) == to_come
     invariant every planned in @coming.items() { planned.start < now + @limits.window }
     invariant @coming_heat == @coming.items().sum(planned => planned.width)
-    invariant are_due_in_order(@coming.items(), @beyond, @melody)
+    invariant if @beyond is some(last) { @melody.has_reached(last.request.turn()) }
 
     // Planning may drop a pulse, but never adds one to any stretch of time.
     invariant every from: Time {

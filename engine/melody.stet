@@ -37,11 +37,7 @@ pub spec fn Melody.pending_between(self, from: Time, to: Time) -> Int {
   @trains.pending_before(to) - @trains.pending_before(from)
 }
 
-// Whether none of those is due before a time.
-pub spec fn Melody.is_all_from(self, time: Int) -> Bool {
-  @trains.peek() is not some(request) or time <= request.due
-}
-
+// Whether none of those comes before this turn.
 pub spec fn Melody.has_reached(self, turn: Turn) -> Bool { @trains.has_reached(turn) }
 
 pub fn Melody.new(notes: [Numbered], limits: Limits) -> Melody {
@@ -80,15 +76,10 @@ pub fn Melody.next(edit self) -> Pulse? {
     }
   }
 
-  // Pulses come in the order that they're due.
-  claim if result is some(pulse) {
-    @is_all_from(pulse.request.due) and not (old self).is_all_from(pulse.request.due + 1)
-  }
-
-  // Those that are due together come in the score's order.
+  // Pulses come in their turns.
   claim if result is some(pulse) {
     @has_reached(pulse.request.turn()) and every turn: Turn {
-      if (old self).has_reached(turn) { turn.is_by(pulse.request.turn()) }
+      if (old self).has_reached(turn) { turn <= pulse.request.turn() }
     }
   }
 
@@ -106,7 +97,6 @@ pub fn Melody.next(edit self) -> Pulse? {
       }
     }
 
-    invariant @trains.peek() is not some(next) or not (old self).is_all_from(next.due + 1)
     invariant every turn: Turn {
       if (old self).has_reached(turn) { @has_reached(turn) }
     }
@@ -147,7 +137,7 @@ pub fn Melody.backlog(self, now: Time) -> Size {
   claim terminates
   claim result == @pending_between(0, now) <= @pending()
   claim if now == last_time { result == @pending() }
-  claim if @is_all_from(now) or @pending() == 0 { result == 0 }
+  claim if @has_reached(Turn { due: now, note: 0 }) or @pending() == 0 { result == 0 }
 
   @trains.backlog(now)
 }
@@ -188,7 +178,7 @@ pub proof fn plan_is_in_turn(melody: Melody) {
   claim are_in_turn(melody.plan())
   claim every turn: Turn {
     if melody.has_reached(turn) {
-      every pulse in melody.plan() { turn.is_by(pulse.request.turn()) }
+      every pulse in melody.plan() { turn <= pulse.request.turn() }
     }
   }
 

@@ -12,7 +12,7 @@ pub spec fn bursts_of(pulses: [Pulse]) -> [Burst] { pulses.map(pulse => pulse.bu
 pub spec fn are_in_turn(pulses: [Pulse]) -> Bool {
   every later in 0..pulses.size {
     every earlier in 0..later {
-      pulses[earlier].request.turn().is_by(pulses[later].request.turn())
+      pulses[earlier].request.turn() <= pulses[later].request.turn()
     }
   }
 }

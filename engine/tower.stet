@@ -6,10 +6,10 @@ import ./coil {
   Burst, Coil, are_playable, count_between, heat_between, is_rested, is_within_allowance,
   last_start, most_by_limits, room_is_enough,
 }
-import ./lookahead { Lookahead, are_in_order }
+import ./lookahead { Lookahead, first_starts_earliest }
 import ./melody { Melody }
 import ./pacer { Pacer }
-import ./pulse { Pulse, are_in_turn, bursts_of, due_between }
+import ./pulse { Pulse, bursts_of, due_between }
 import ./rig { Limits, Width }
 import ./score { Part, Time, last_time, max_pulses }
 import ./train { Numbered, Request, Turn, of_part }
@@ -50,7 +50,6 @@ pub type Tower {
   claim if @upcoming is some(pulse) and @accompaniment.peek() is some(request) {
     pulse.start < request.due + @coil.limits.longest_wait()
   }
-  claim are_in_turn(@to_come())
   claim if @upcoming is some(pulse) and pulse.part is :accompaniment {
     @accompaniment.has_reached(pulse.request.turn())
   }
@@ -85,9 +84,9 @@ pub spec fn Tower.has_reached(self, part: Part, turn: Turn) -> Bool {
   opaque
 
   if part is :melody {
-    @to_come().first() is not some(pulse) or turn.is_by(pulse.request.turn())
+    @to_come().first() is not some(pulse) or turn <= pulse.request.turn()
   } else if @upcoming is some(pulse) and pulse.part is :accompaniment {
-    turn.is_by(pulse.request.turn())
+    turn <= pulse.request.turn()
   } else {
     @accompaniment.has_reached(turn)
   }
@@ -100,7 +99,7 @@ pub spec fn Tower.took_in_turn(self, pulse: Pulse, before: Tower) -> Bool {
   @has_reached(pulse.part, pulse.request.turn()) and every part: Part {
     every turn: Turn {
       if before.has_reached(part, turn) {
-        @has_reached(part, turn) and (part != pulse.part or turn.is_by(pulse.request.turn()))
+        @has_reached(part, turn) and (part != pulse.part or turn <= pulse.request.turn())
       }
     }
   }

@@ -27,9 +27,7 @@ const no_next = u32.max_value()
 // A pulse's place among those of its part on a tower: when it's due, and then its note's number.
 pub data Turn { due: Int, note: Size }
 
-pub spec fn Turn.is_by(self, other: Turn) -> Bool {
-  @due < other.due or (@due == other.due and @note <= other.note)
-}
+Turn is Ordered
 
 pub spec fn Request.turn(self) -> Turn { Turn { due: @due, note: @note } }
 

@@ -79,7 +79,7 @@ pub spec fn Trains.passed_near(self, from: Int) -> Int {
 
 // Whether none of the pulses that are left comes before this turn.
 pub spec fn Trains.has_reached(self, turn: Turn) -> Bool {
-  @peek() is not some(request) or turn.is_by(request.turn())
+  @peek() is not some(request) or turn <= request.turn()
 }
 
 // Whether the next pulse is on top of the heap, as it is between any two public calls.
@@ -176,7 +176,7 @@ pub fn Trains.advance(edit self) {
   if train.next < train.end { @heap.replace_top(train) } else { @heap.drop_top() }
 
   proof stay_on_their_beats(gone, others, @heap.items(), @notes, @limits)
-  prove @is_all_after(gone.turn())
+  prove @has_none_before(gone.turn())
   proof top_moves_on(gone, others, @heap.items(), 0, 2 * year)
   prove every from: Int {
     near(@heap.items(), from, @limits)
@@ -228,7 +228,7 @@ fn Trains.start_notes(edit self) {
   claim every time: Time { @pending_before(time) == (old self).pending_before(time) }
   claim every from: Int { @passed_near(from) == (old self).passed_near(from) }
   claim every turn: Turn {
-    if (old self).is_all_after(turn) { @is_all_after(turn) }
+    if (old self).has_none_before(turn) { @has_none_before(turn) }
   }
 
   while @queue.get(@started) is some(train) {

@@ -6,18 +6,6 @@ spec fn starting_with(first: Pulse?, melody: Melody) -> [Pulse] {
   if first is some(pulse) { [pulse] + melody.plan() } else { [] }
 }
 
-spec fn are_due_in_order(coming: [Pulse], beyond: Pulse?, melody: Melody) -> Bool {
-  opaque
-
-  (every later in 0..coming.size {
-    every earlier in 0..later { coming[earlier].request.due <= coming[later].request.due }
-  })
-    and if beyond is some(last) {
-      melody.is_all_from(last.request.due)
-        and every pulse in coming { pulse.request.due <= last.request.due }
-    }
-}
-
 proof fn are_due_first(coming: [Pulse], count: Size, now: Time) {
   require count <= coming.size
   require every pulse in coming[..count] { 0 <= pulse.request.due < now }
@@ -66,7 +54,7 @@ spec fn is_outlasted(windows: [Window], from: Int, offset: Int) -> Bool {
   any window in windows { from <= window.start and offset <= window.offset }
 }
 
-pub proof fn are_in_order(fired: [Burst], to_come: [Pulse], limits: Limits, room: Int) {
+pub proof fn first_starts_earliest(fired: [Burst], to_come: [Pulse], limits: Limits, room: Int) {
   require are_playable(fired + bursts_of(to_come), limits, room)
 
   claim every pulse in to_come { to_come[0].start <= pulse.start }

@@ -121,7 +121,7 @@ proof fn fits_in(lookahead: Lookahead, new: Burst, accompaniment: Trains) {
 
   claim are_playable(fired + [new] + ahead, limits, lookahead.room())
 
-  are_in_order(fired, lookahead.to_come(), limits, lookahead.room())
+  first_starts_earliest(fired, lookahead.to_come(), limits, lookahead.room())
   unfold are_playable(fired + ahead, limits, lookahead.room())
   rests_between(fired, new, ahead, limits.rest)
   room_is_enough(fired + [new] + ahead, limits, lookahead.room(), most)

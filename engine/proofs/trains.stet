@@ -33,9 +33,10 @@ spec fn Trains.pending_between(self, from: Int, to: Int) -> Int {
   between(@heap.items(), from, to) + between(@queue[@started..], from, to)
 }
 
-spec fn Trains.is_all_after(self, turn: Turn) -> Bool {
-  (every train in @heap.items() { turn.is_by(train.turn()) })
-    and every train in @queue[@started..] { turn.is_by(train.turn()) }
+// Whether no train's next pulse comes before this turn. `has_reached` only looks at the heap's top.
+spec fn Trains.has_none_before(self, turn: Turn) -> Bool {
+  (every train in @heap.items() { turn <= train.turn() })
+    and every train in @queue[@started..] { turn <= train.turn() }
 }
 
 proof fn queue_has_the_notes(notes: [Numbered], limits: Limits, unsorted: [Train], queue: [Train]) {

@@ -5,13 +5,13 @@ part proofs/coil
 
 import ./rig { Limits, Width }
 import ./ring { Ring }
-import ./score { year }
+import ./score { last_time, year }
 
 // A stretch of time for which a tower is switched on.
 pub data Burst { start: Int, width: Width }
 
-// The longest note can start after a year, and its last pulse can be nudged by a second.
-pub const last_start = 2 * year + 1_000_000
+// The last pulse that can be due can be nudged by a second.
+pub const last_start = last_time + 1_000_000
 
 pub type Coil {
   pub readonly limits: Limits,

@@ -264,7 +264,7 @@ fn Diary.strain_with(self, note: Note, waiting: [Numbered]) -> F64 {
 
 // A note's strain is its share of the tower's time or of its allowance, whichever is larger.
 fn Diary.strain_during(self, note: Note, during: Note) -> F64 {
-  width = @limits.width_for(note.velocity)
+  width = note.width_on(@limits)
   time_taken = F64(width + @limits.rest)
   time_to_cool = F64(width * @limits.window) / F64(@limits.allowance)
   overlap = min(note.end(), during.end()) - max(note.start, during.start)

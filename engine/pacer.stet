@@ -52,7 +52,7 @@ pub fn Pacer.open_window(edit self, now: Int, trains: Trains, budget: Budget) {
     @ahead.advance()
   }
 
-  demand = @ahead.asked -% trains.asked
+  demand = @ahead.passed_width -% trains.passed_width
   if demand > u64(budget) { @keep(Share { budget, demand, until }, now) }
   if @least.until <= now { @least = @least_at(now) }
 }

@@ -2,8 +2,6 @@
 //
 // The ranges keep the arithmetic within 64 bits, and are far wider than a real coil's.
 
-import ./score
-
 pub type Width = Int where 1 <= it <= 10_000
 pub type Gap = Int where 0 <= it <= 1_000_000
 pub type Span = Int where 1 <= it <= 60_000_000
@@ -26,11 +24,6 @@ pub data Limits {
 
   // The length of the spark from a pulse of full width and strength.
   reach: Meters = 1.5,
-}
-
-// The width that a note's pulses have if nothing is in their way.
-internal fn Limits.width_for(self, velocity: score.Velocity) -> Width {
-  (@full_width * velocity).ceil_div(127)
 }
 
 // The longest that a pulse can be kept waiting, before it's either fired or dropped.

@@ -1,6 +1,6 @@
 // Notes, and the times at which they ask for pulses.
 
-import ./rig { Side }
+import ./rig { Limits, Side, Width }
 
 // A year is as long as a score's arithmetic has room for. See `Ticks`.
 pub const year = 365 * 24 * 3600 * 1_000_000
@@ -8,8 +8,10 @@ pub const year = 365 * 24 * 3600 * 1_000_000
 // A time or a duration in a score, in microseconds.
 pub type Micros = Int where 0 <= it <= year
 
-// A moment in a show. Every pulse is due before the last of these.
+// The longest note can start after a year, so every pulse is due before this.
 pub const last_time = 2 * year
+
+// A moment in a show.
 pub type Time = Int where 0 <= it <= last_time
 
 // A score may ask for as many pulses as a count can hold.
@@ -45,6 +47,11 @@ const periods: List<Period> = List.filled_by(128, key => {
 internal fn Note.end(self) -> Int { @start + @length }
 
 internal fn Note.can_play_on(self, side: Side) -> Bool { @pin is none or @pin == side }
+
+// The width that the note's pulses have on a tower, if nothing is in their way.
+internal fn Note.width_on(self, limits: Limits) -> Width {
+  (limits.full_width * @velocity).ceil_div(127)
+}
 
 // The time from one pulse to the next, in ticks.
 internal fn Note.period(self) -> Period { periods[@key] }

@@ -1,15 +1,15 @@
-import ./score { Key, year }
+import ./score { Key, last_time, year }
 
 test "a pulse is counted from the microsecond after it's due" {
   var timetable = Timetable([Note { start: 100, length: 5000, key: 69 }])
-  expect [0, 100, 101, 2372, 2373, 4646, 2 * year].map(now => timetable.move_to(now))
+  expect [0, 100, 101, 2372, 2373, 4646, last_time].map(now => timetable.move_to(now))
     == [0, 0, 1, 1, 2, 3, 3]
 }
 
 test "the latest and longest note is counted in one step" {
   note = Note { start: year, length: year, key: 127 }
   var timetable = Timetable([note])
-  expect timetable.move_to(year) == 0 and timetable.move_to(2 * year) == note.pulse_count()
+  expect timetable.move_to(year) == 0 and timetable.move_to(last_time) == note.pulse_count()
 }
 
 type Short = Int where 0 <= it <= 20_000

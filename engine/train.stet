@@ -1,7 +1,7 @@
 // One note's train of pulses.
 
 import ./rig { Gap, Limits, Width }
-import ./score { Micros, Note, Part, Period, Ticks, Time, ticks_per_micro, year }
+import ./score { Micros, Note, Part, Period, Ticks, Time, last_time, ticks_per_micro }
 
 // A note, with its position in the caller's list.
 pub data Numbered { number: Size, note: Note }
@@ -48,13 +48,13 @@ pub spec fn Request.is_from(self, numbered: Numbered, limits: Limits) -> Bool {
   opaque
 
   claim if result {
-    0 <= @due < 2 * year and @patience <= limits.max_nudge and @width <= limits.full_width
+    0 <= @due < last_time and @patience <= limits.max_nudge and @width <= limits.full_width
   }
 
   note = numbered.note
   @note == numbered.number
     and note.has_beat_at(@due)
-    and @width == limits.width_for(note.velocity)
+    and @width == note.width_on(limits)
     and @patience == min(limits.max_nudge, note.period() / (2 * ticks_per_micro))
     and every time: Int {
       if @due < time and note.has_beat_at(time) { @due + @until_next <= time }
@@ -78,7 +78,7 @@ pub fn Train.new(numbered: Numbered, limits: Limits) -> Train {
     end: note.end() * ticks_per_micro,
     period: note.period(),
     note: numbered.number,
-    width: limits.width_for(note.velocity),
+    width: note.width_on(limits),
     // A pulse that's more than half a period late would be heard as the next one coming early.
     patience: min(limits.max_nudge, note.period() / (2 * ticks_per_micro)),
   }
@@ -92,7 +92,7 @@ pub spec fn Train.is_from(self, numbered: Numbered, limits: Limits) -> Bool {
   self == Train { ..whole, next: @next } and any beat: Size { @next == whole.next + beat * @period }
 }
 
-pub spec fn Train.has_pulses(self) -> Bool { @next < @end <= 2 * year * ticks_per_micro }
+pub spec fn Train.has_pulses(self) -> Bool { @next < @end <= last_time * ticks_per_micro }
 
 // How many of the pulses that are left are due in a stretch of time, in microseconds.
 pub spec fn Train.pulses_between(self, from: Int, to: Int) -> Int {
@@ -162,7 +162,7 @@ pub proof fn loses_one_pulse(train: Train, from: Int, to: Int) {
 }
 
 pub proof fn has_its_notes_pulses(numbered: Numbered, limits: Limits) {
-  claim Train(numbered, limits).pulses_between(0, 2 * year) == numbered.note.pulse_count()
+  claim Train(numbered, limits).pulses_between(0, last_time) == numbered.note.pulse_count()
 }
 
 pub proof fn is_never_denser(numbered: Numbered, limits: Limits, from: Int, span: Micros) {

@@ -6,7 +6,7 @@ part proofs/trains
 
 import ./coil { most_by_limits }
 import ./rig { Limits }
-import ./score { Ticks, Time, max_pulses, ticks_per_micro, year }
+import ./score { Ticks, Time, last_time, max_pulses, ticks_per_micro }
 import ./train {
   Numbered, Request, Train, Turn, has_its_notes_pulses, is_never_denser, loses_one_pulse,
   starts_on_its_beat, stays_on_its_beat,
@@ -22,7 +22,7 @@ pub type Trains {
   heap: Voices = Voices(),
 
   // The sum of the widths of the pulses that have gone. It wraps, as only differences are used.
-  pub readonly asked: u64 = 0,
+  pub readonly passed_width: u64 = 0,
 
   pub readonly notes: ProofOnly<List<Numbered>>,
   pub readonly limits: ProofOnly<Limits>,
@@ -54,7 +54,7 @@ pub spec fn Trains.pending(self) -> Int {
 
   claim result >= 0
 
-  @pending_between(0, 2 * year)
+  @pending_between(0, last_time)
 }
 
 // How many of those are due before a time.
@@ -63,7 +63,7 @@ pub spec fn Trains.pending_before(self, time: Time) -> Int {
 
   claim result >= 0
   claim if time == 0 { result == 0 }
-  claim if time == 2 * year { result == @pending() }
+  claim if time == last_time { result == @pending() }
 
   @pending_between(0, time)
 }
@@ -125,7 +125,7 @@ pub fn Trains.peek(self) -> Request? {
   }
 
   claim if result is some(request) {
-    0 <= request.due < 2 * year
+    0 <= request.due < last_time
       and request.patience <= @limits.max_nudge
       and request.width <= @limits.full_width
   }
@@ -172,12 +172,12 @@ pub fn Trains.advance(edit self) {
   spec others = @heap.items()[1..]
   prove @heap.items() == [gone] + others
   train = Train { ..gone, next: gone.next + gone.period }
-  @asked = @asked +% u64(train.width)
+  @passed_width = @passed_width +% u64(train.width)
   if train.next < train.end { @heap.replace_top(train) } else { @heap.drop_top() }
 
   proof stay_on_their_beats(gone, others, @heap.items(), @notes, @limits)
   prove @has_none_before(gone.turn())
-  proof top_moves_on(gone, others, @heap.items(), 0, 2 * year)
+  proof top_moves_on(gone, others, @heap.items(), 0, last_time)
   prove every from: Int {
     near(@heap.items(), from, @limits)
       == near((old @heap).items(), from, @limits)
@@ -203,7 +203,7 @@ pub fn Trains.backlog(self, now: Time) -> Size {
   claim never panics
   claim terminates
   claim result == @pending_before(now) <= @pending()
-  claim if now == 2 * year { result == @pending() }
+  claim if now == last_time { result == @pending() }
   claim if @peek() is not some(request) or now <= request.due { result == 0 }
 
   proof are_pending_before(self, now)

@@ -44,7 +44,7 @@ proof fn queue_has_the_notes(notes: [Numbered], limits: Limits, unsorted: [Train
   require unsorted == notes.filter(each => each.note.length > 0).map(each => Train(each, limits))
 
   claim never_crowd(queue)
-  claim between(queue, 0, 2 * year) == pulses_in(notes)
+  claim between(queue, 0, last_time) == pulses_in(notes)
   claim every from: Int { near(queue, from, limits) <= most_by_notes(notes, limits) }
 
   spec kept = notes.filter(each => each.note.length > 0)
@@ -57,12 +57,12 @@ proof fn queue_has_the_notes(notes: [Numbered], limits: Limits, unsorted: [Train
   }
 
   prove every each in kept {
-    Train(each, limits).pulses_between(0, 2 * year) == each.note.pulse_count()
+    Train(each, limits).pulses_between(0, last_time) == each.note.pulse_count()
   } by {
     has_its_notes_pulses(each, limits)
   }
 
-  prove between(unsorted, 0, 2 * year) == pulses_in(kept)
+  prove between(unsorted, 0, last_time) == pulses_in(kept)
   prove every from: Int { near(queue, from, limits) <= most_by_notes(notes, limits) } by {
     spec span = limits.window + limits.max_nudge
     prove every each in kept {
@@ -108,7 +108,7 @@ proof fn are_pending_before(trains: Trains, time: Time) {
   }
 
   prove every train in trains.heap.items() + waiting {
-    train.pulses_between(0, time) <= train.pulses_between(0, 2 * year)
+    train.pulses_between(0, time) <= train.pulses_between(0, last_time)
       and (time > train.request().due or train.pulses_between(0, time) == 0)
   }
 }

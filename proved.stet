@@ -1,7 +1,7 @@
 // Laws about a whole performance. This file is only here for its proofs.
 
 import ./engine/coil { Burst, is_rested, is_within_allowance, time_on }
-import ./engine/division { numbered }
+import ./engine/numbering { numbered, of_part }
 import ./engine/performance { goes_on_from, history_keeps_the_limits, next_to_come }
 import ./engine/player { frame_at, reports_in_time }
 import ./engine/report { add_up_to, counts_in, have_one_total }
@@ -9,7 +9,6 @@ import ./engine/score { pulses_of }
 import ./engine/spark {
   are_paid_for, bursts_on, sag_with_the_melody, take_their_turns, unfired_between,
 }
-import ./engine/train { of_part }
 import ./sparktowers {
   Bar, Note, Performance, Piece, Player, Rig, SampleRate, Side, Spark, Tally, Time,
 }

@@ -4,11 +4,13 @@
 // while it sounds. The melody is divided first, so that the accompaniment has no say in where it
 // goes.
 
+import ./numbering {
+  Numbered, accompaniment_in, are_in, keep_their_pins, numbered, numbered_part, of_part,
+  pulses_before, pulses_in,
+}
 import ./rig { Limits, Rig, Side }
 import ./score { Note, Part, Time, asked_before, pulses_of, ticks_per_micro }
-import ./train { Numbered, of_part }
-import ./trains { fit_the_voices, accompaniment_in, pulses_before, pulses_in }
-import ./voices { max_voices }
+import ./voices { fit_the_voices, max_voices }
 
 pub data Division {
   left: List<Numbered>,
@@ -36,18 +38,18 @@ pub fn divide(notes: [Note], rig: Rig) -> Division {
   claim result.pulses() == notes.sum(note => note.pulse_count())
   claim result.accompaniment_pulses() == pulses_of(notes, :accompaniment)
   claim every time: Time { result.pulses_before(time) == asked_before(notes, time) }
-  spec alone = divide_melody(notes_of(notes, :melody), rig)
+  spec alone = divide_melody(numbered_part(notes, :melody), rig)
   claim of_part(result.left, :melody) == alone.left
     and of_part(result.right, :melody) == alone.right
   claim every part: Part {
     fit_the_voices(of_part(result.left, part)) and fit_the_voices(of_part(result.right, part))
   }
 
-  melody = divide_melody(notes_of(notes, :melody), rig)
+  melody = divide_melody(numbered_part(notes, :melody), rig)
   left = Diary(rig, :left, melody.left)
   right = Diary(rig, :right, melody.right)
   accompaniment =
-    divide_part(queue_of(notes_of(notes, :accompaniment)), :accompaniment, left, right)
+    divide_part(queue_of(numbered_part(notes, :accompaniment)), :accompaniment, left, right)
   prove notes.sum(note => note.pulse_count())
     == pulses_of(notes, :melody) + pulses_of(notes, :accompaniment)
   proof parts_come_apart(melody.left, accompaniment.left)
@@ -79,39 +81,6 @@ pub fn divide(notes: [Note], rig: Rig) -> Division {
 
   proof only_one_is_accompaniment(parts.0, parts.1, whole)
   whole
-}
-
-// Whether each of these is the note at its number in the score.
-pub spec fn are_in(held: [Numbered], score: [Note]) -> Bool {
-  every each in held { score.get(each.number) == each.note }
-}
-
-// Whether none of a tower's notes is pinned to the other.
-pub spec fn keep_their_pins(held: [Numbered], side: Side) -> Bool {
-  every each in held {
-    if each.note.pin is some(pin) { pin == side }
-  }
-}
-
-// One part's notes, with their positions in the score.
-pub fn notes_of(notes: [Note], part: Part) -> List<Numbered> {
-  claim result == of_part(numbered(notes), part)
-  claim are_in(result, notes) and pulses_in(result) == pulses_of(notes, part)
-
-  var all = List.filled_by(notes.size, number => Numbered { number, note: notes[number] })
-  prove all == numbered(notes) and all.map(each => each.note) == notes
-  all.retain(each => each.note.part == part)
-  all
-}
-
-pub spec fn numbered(notes: [Note]) -> [Numbered] {
-  require notes.size <= 1 << 56
-
-  claim result.size == notes.size
-  claim every number, each in result { each.number == number and each.note == notes[number] }
-
-  last = notes.last() else return []
-  numbered(notes[..notes.size - 1]) + [Numbered { number: notes.size - 1, note: last }]
 }
 
 pub fn divide_melody(take melody: List<Numbered>, rig: Rig) -> Division {

@@ -1,5 +1,5 @@
+import ./numbering { Numbered }
 import ./score { Note }
-import ./train { Numbered }
 
 pub fn numbered(notes: [Note]) -> List<Numbered> {
   List.filled_by(notes.size, number => Numbered { number, note: notes[number] })

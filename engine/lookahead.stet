@@ -8,16 +8,17 @@
 part proofs/lookahead
 
 import ./coil {
-  Burst, are_playable, count_between, heat_between, is_rested, last_start, most_by_limits,
-  room_is_enough,
+  Burst, are_playable, count_between, heat_between, last_start, most_by_limits, room_is_enough,
 }
 import ./melody { Melody, plan_is_in_turn, plan_keeps_the_limits }
+import ./numbering { Numbered, pulses_before, pulses_in }
 import ./pulse { Pulse, are_in_turn, bursts_of, due_between }
 import ./rig { Limits }
 import ./ring { Ring }
 import ./score { Time, last_time, max_pulses }
-import ./train { Numbered, Request }
-import ./trains { fit_the_voices, most_by_notes, pulses_before, pulses_in }
+import ./train { Request }
+import ./trains { most_by_notes }
+import ./voices { fit_the_voices }
 
 // The window that starts on a fired pulse. Its heat is `offset + accompaniment_heat`, so that an
 // accompaniment pulse heats every open window with one addition.

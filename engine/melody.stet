@@ -1,12 +1,14 @@
 // Plans one tower's melody. It knows nothing of the accompaniment, which has to fit around it.
 
 import ./coil { Burst, Coil, count_between, is_rested, is_within_allowance, most_by_limits }
+import ./numbering { Numbered, pulses_before, pulses_in }
 import ./pacer { Pacer }
 import ./pulse { Pulse, are_in_turn, bursts_of, due_between }
 import ./rig { Limits, Width }
 import ./score { Time, last_time, max_pulses }
-import ./train { Numbered, Request, Turn }
-import ./trains { Trains, fit_the_voices, most_by_notes, pulses_before, pulses_in, room_for }
+import ./train { Request, Turn }
+import ./trains { Trains, most_by_notes, room_for }
+import ./voices { fit_the_voices }
 
 pub type Melody {
   trains: Trains,

@@ -6,8 +6,11 @@ import ./charge { Charge, Strength, full_strength, strength_from }
 import ./coil {
   Burst, is_rested, is_within_allowance, last_start, time_on, time_on_is_within_allowance,
 }
-import ./division { are_in, divide, divide_melody, keep_their_pins, notes_of }
+import ./division { divide, divide_melody }
 import ./melody { Melody }
+import ./numbering {
+  Numbered, accompaniment_in, are_in, keep_their_pins, numbered_part, pulses_before, pulses_in,
+}
 import ./pulse { Pulse }
 import ./rig { Limits, Rig, Side, Supply }
 import ./score { Note, Time, asked_before, last_time, max_pulses, pulses_of }
@@ -16,8 +19,7 @@ import ./spark {
   take_their_turns, unfired_between,
 }
 import ./tower { Tower }
-import ./train { Numbered, Turn }
-import ./trains { accompaniment_in, pulses_before, pulses_in }
+import ./train { Turn }
 
 pub type Performance {
   left: Tower,
@@ -156,7 +158,7 @@ pub spec fn goes_on_from(now: Performance, then: Performance) -> Bool {
 // The notes can be in any order. This takes all of the memory that the performance will need.
 pub fn Performance.new(notes: [Note], rig: Rig = Rig {}) -> Performance {
   // Nothing but the melody's notes and the rig goes into the melody's sparks.
-  spec alone = divide_melody(notes_of(notes, :melody), rig)
+  spec alone = divide_melody(numbered_part(notes, :melody), rig)
   claim identical(
     result.melody(),
     powered(

@@ -1,7 +1,8 @@
 import ./coil { Burst, last_start }
+import ./numbering { Numbered }
 import ./rig { Limits, Width }
 import ./score { Part, last_time }
-import ./train { Numbered, Request }
+import ./train { Request }
 
 // A request that has been given a place on a tower.
 pub data Pulse { request: Request, part: Part, start: Int, width: Width }

@@ -1,6 +1,6 @@
 // Plays a score through, and says how each bar fared.
 
-import ./performance { Performance, goes_on_from, next_to_come }
+import ./performance { Performance, next_to_come }
 import ./rig { Rig }
 import ./score { Micros, Note, Part, asked_before, last_time, max_pulses, pulses_of }
 import ./spark { Counts, Spark }

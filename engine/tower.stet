@@ -3,19 +3,19 @@
 part proofs/tower
 
 import ./coil {
-  Burst, Coil, are_playable, count_between, heat_between, is_rested, is_within_allowance,
-  last_start, most_by_limits, room_is_enough,
+  Burst, Coil, are_playable, count_between, heat_between, is_rested, last_start, most_by_limits,
+  room_is_enough,
 }
 import ./lookahead { Lookahead, first_starts_earliest }
 import ./melody { Melody }
+import ./numbering { Numbered, accompaniment_in, of_part, pulses_before, pulses_in }
 import ./pacer { Pacer }
 import ./pulse { Pulse, bursts_of, due_between }
 import ./rig { Limits, Width }
 import ./score { Part, Time, last_time, max_pulses }
-import ./train { Numbered, Request, Turn, of_part }
-import ./trains {
-  Trains, accompaniment_in, fit_the_voices, most_by_notes, pulses_before, pulses_in, room_for,
-}
+import ./train { Request, Turn }
+import ./trains { Trains, most_by_notes, room_for }
+import ./voices { fit_the_voices }
 
 pub type Tower {
   pub readonly coil: Coil,

@@ -1,14 +1,8 @@
 // One note's train of pulses.
 
+import ./numbering { Numbered }
 import ./rig { Gap, Limits, Width }
-import ./score { Micros, Note, Part, Period, Ticks, Time, last_time, ticks_per_micro }
-
-// A note, with its position in the caller's list.
-pub data Numbered { number: Size, note: Note }
-
-pub spec fn of_part(notes: [Numbered], part: Part) -> [Numbered] {
-  notes.filter(each => each.note.part == part)
-}
+import ./score { Micros, Period, Ticks, Time, last_time, ticks_per_micro }
 
 // A pulse that a note asks for.
 pub data Request {

@@ -5,13 +5,14 @@
 part proofs/trains
 
 import ./coil { most_by_limits }
+import ./numbering { Numbered, pulses_before, pulses_in }
 import ./rig { Limits }
 import ./score { Ticks, Time, last_time, max_pulses, ticks_per_micro }
 import ./train {
-  Numbered, Request, Train, Turn, has_its_notes_pulses, is_never_denser, loses_one_pulse,
-  starts_on_its_beat, stays_on_its_beat,
+  Request, Train, Turn, has_its_notes_pulses, is_never_denser, loses_one_pulse, starts_on_its_beat,
+  stays_on_its_beat,
 }
-import ./voices { Voices, max_voices }
+import ./voices { Voices, fit_the_voices, max_voices }
 
 pub type Trains {
   // Every note, in order of its start. The first `started` of them have been put in the heap.
@@ -40,13 +41,6 @@ pub type Trains {
   claim every from: Int {
     near(@queue, from, @limits) <= most_by_notes(@notes, @limits)
   }
-
-// Whether no more than `max_voices` of the notes sound at once.
-pub spec fn fit_the_voices(notes: [Numbered]) -> Bool {
-  every time: Int {
-    notes.count(each => each.note.start <= time < each.note.end()) <= max_voices
-  }
-}
 
 // How many pulses are left.
 pub spec fn Trains.pending(self) -> Int {
@@ -257,15 +251,4 @@ pub fn room_for(notes: [Numbered], limits: Limits) -> Size {
 
 pub spec fn most_by_notes(notes: [Numbered], limits: Limits) -> Int {
   notes.sum(each => each.note.pulses_within(limits.window + limits.max_nudge))
-}
-
-pub spec fn pulses_in(notes: [Numbered]) -> Int { notes.sum(each => each.note.pulse_count()) }
-
-pub spec fn accompaniment_in(notes: [Numbered]) -> Int {
-  notes.sum(each => if each.note.part is :accompaniment { each.note.pulse_count() } else { 0 })
-}
-
-// How many of the notes' pulses are due before a time.
-pub spec fn pulses_before(notes: [Numbered], time: Time) -> Int {
-  notes.sum(each => each.note.pulses_before(time))
 }

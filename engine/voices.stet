@@ -1,10 +1,18 @@
 // A small binary heap of the notes that are sounding, with the next pulse's note on top.
 
+import ./numbering { Numbered }
 import ./score { Time }
 import ./train { Train }
 
 // The size of the heap, and so the most notes that can sound at once in one stream.
 pub const max_voices = 8
+
+// Whether no more than `max_voices` of the notes sound at once.
+pub spec fn fit_the_voices(notes: [Numbered]) -> Bool {
+  every time: Int {
+    notes.count(each => each.note.start <= time < each.note.end()) <= max_voices
+  }
+}
 
 pub type Voices { slots: [Train; max_voices], size: Size } where size <= max_voices
   claim is_ordered(@slots, @size)

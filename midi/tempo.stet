@@ -3,7 +3,7 @@
 
 import ../engine/score { Micros }
 import ./refusal { Refusal }
-import ./sequence { Tempo, TempoChange, Tick, TicksPerQuarter, day }
+import ./sequence { TempoChange, Tick, TicksPerQuarter, day }
 
 const first_tempo = 500_000
 

@@ -5,7 +5,7 @@ import ./engine/numbering { numbered, of_part }
 import ./engine/performance { goes_on_from, history_keeps_the_limits, next_to_come }
 import ./engine/player { frame_at, reports_in_time }
 import ./engine/report { add_up_to, counts_in, have_one_total }
-import ./engine/score { pulses_of }
+import ./engine/score { pulses_in, pulses_in_part }
 import ./engine/spark {
   are_paid_for, bursts_on, sag_with_the_melody, take_their_turns, unfired_between,
 }
@@ -61,8 +61,8 @@ pub fn every_show_ends_with_every_pulse_counted(edit performance: Performance) -
   claim terminates
   claim goes_on_from(performance, old performance) and performance.next_start() is none
   claim result.describes(performance.sparks)
-  claim result.total() == performance.score.sum(note => note.pulse_count())
-  claim result.accompaniment.total() == pulses_of(performance.score, :accompaniment)
+  claim result.total() == pulses_in(performance.score)
+  claim result.accompaniment.total() == pulses_in_part(performance.score, :accompaniment)
 
   while performance.next_start() is not none {
     decreases performance.pending()
@@ -215,8 +215,7 @@ pub fn the_bars_add_up_to_the_tally(piece: Piece, rig: Rig) -> (List<Bar>, Tally
   tally = every_show_ends_with_every_pulse_counted(edit performance)
   proof next_to_come(performance)
   prove identical(performance.sparks, Performance(notes, rig).show())
-  prove notes.sum(note => note.pulse_count())
-    == pulses_of(notes, :melody) + pulses_of(notes, :accompaniment)
+  prove pulses_in(notes) == pulses_in_part(notes, :melody) + pulses_in_part(notes, :accompaniment)
   if bars.size > 0 {
     proof have_one_total(counts_in(bars, :melody), tally.melody, performance.sparks, :melody)
     proof have_one_total(

@@ -5,11 +5,10 @@
 // goes.
 
 import ./numbering {
-  Numbered, accompaniment_in, are_in, keep_their_pins, numbered, numbered_part, of_part,
-  pulses_before, pulses_in,
+  Numbered, are_in, keep_their_pins, numbered, numbered_part, of_part, unnumbered,
 }
 import ./rig { Limits, Rig, Side }
-import ./score { Note, Part, Time, asked_before, pulses_of, ticks_per_micro }
+import ./score { Note, Part, Time, pulses_before, pulses_in, pulses_in_part, ticks_per_micro }
 import ./voices { fit_the_voices, max_voices }
 
 pub data Division {
@@ -20,24 +19,17 @@ pub data Division {
   left_out: List<Numbered>,
 }
 
-pub spec fn Division.pulses(self) -> Int {
-  pulses_in(@left) + pulses_in(@right) + pulses_in(@left_out)
-}
-
-pub spec fn Division.accompaniment_pulses(self) -> Int {
-  accompaniment_in(@left) + accompaniment_in(@right) + accompaniment_in(@left_out)
-}
-
-pub spec fn Division.pulses_before(self, time: Time) -> Int {
-  pulses_before(@left, time) + pulses_before(@right, time) + pulses_before(@left_out, time)
-}
+pub spec fn Division.notes(self) -> [Note] { unnumbered(@left + @right + @left_out) }
 
 pub fn divide(notes: [Note], rig: Rig) -> Division {
   claim are_in(result.left, notes) and are_in(result.right, notes)
   claim keep_their_pins(result.left, :left) and keep_their_pins(result.right, :right)
-  claim result.pulses() == notes.sum(note => note.pulse_count())
-  claim result.accompaniment_pulses() == pulses_of(notes, :accompaniment)
-  claim every time: Time { result.pulses_before(time) == asked_before(notes, time) }
+  claim pulses_in(result.notes()) == pulses_in(notes)
+  claim pulses_in_part(result.notes(), :accompaniment) == pulses_in_part(notes, :accompaniment)
+  claim every time: Time {
+    pulses_before(result.notes(), time) == pulses_before(notes, time)
+  }
+
   spec alone = divide_melody(numbered_part(notes, :melody), rig)
   claim of_part(result.left, :melody) == alone.left
     and of_part(result.right, :melody) == alone.right
@@ -50,21 +42,20 @@ pub fn divide(notes: [Note], rig: Rig) -> Division {
   right = Diary(rig, :right, melody.right)
   accompaniment =
     divide_part(queue_of(numbered_part(notes, :accompaniment)), :accompaniment, left, right)
-  prove notes.sum(note => note.pulse_count())
-    == pulses_of(notes, :melody) + pulses_of(notes, :accompaniment)
+  prove pulses_in(notes) == pulses_in_part(notes, :melody) + pulses_in_part(notes, :accompaniment)
   proof parts_come_apart(melody.left, accompaniment.left)
   proof parts_come_apart(melody.right, accompaniment.right)
 
   // Adding up each list in turn keeps the proof short.
   proof {
-    prove pulses_in(melody.left_out + accompaniment.left_out)
-      == pulses_in(melody.left_out) + pulses_in(accompaniment.left_out)
-    prove pulses_in(melody.left + accompaniment.left)
-      == pulses_in(melody.left) + pulses_in(accompaniment.left)
-    prove pulses_in(melody.right + accompaniment.right)
-      == pulses_in(melody.right) + pulses_in(accompaniment.right)
-    prove melody.pulses() == pulses_of(notes, :melody)
-    prove accompaniment.pulses() == pulses_of(notes, :accompaniment)
+    prove pulses_in(unnumbered(melody.left_out + accompaniment.left_out))
+      == pulses_in(unnumbered(melody.left_out)) + pulses_in(unnumbered(accompaniment.left_out))
+    prove pulses_in(unnumbered(melody.left + accompaniment.left))
+      == pulses_in(unnumbered(melody.left)) + pulses_in(unnumbered(accompaniment.left))
+    prove pulses_in(unnumbered(melody.right + accompaniment.right))
+      == pulses_in(unnumbered(melody.right)) + pulses_in(unnumbered(accompaniment.right))
+    prove pulses_in(melody.notes()) == pulses_in_part(notes, :melody)
+    prove pulses_in(accompaniment.notes()) == pulses_in_part(notes, :accompaniment)
   }
 
   spec parts = (melody, accompaniment)
@@ -74,7 +65,9 @@ pub fn divide(notes: [Note], rig: Rig) -> Division {
     left_out: (melody.left_out + accompaniment.left_out).sorted_by(each => each.number),
   }
 
-  prove every time: Time { whole.pulses_before(time) == asked_before(notes, time) } by {
+  prove every time: Time {
+    pulses_before(whole.notes(), time) == pulses_before(notes, time)
+  } by {
     parts_make_the_score(notes, time)
     parts_make_the_whole(parts.0, parts.1, whole, time)
   }
@@ -88,9 +81,9 @@ pub fn divide_melody(take melody: List<Numbered>, rig: Rig) -> Division {
 
   claim fit_the_voices(result.left) and fit_the_voices(result.right)
   claim keep_their_pins(result.left, :left) and keep_their_pins(result.right, :right)
-  claim result.pulses() == pulses_in(old melody)
+  claim pulses_in(result.notes()) == pulses_in(unnumbered(old melody))
   claim every time: Time {
-    result.pulses_before(time) == pulses_before(old melody, time)
+    pulses_before(result.notes(), time) == pulses_before(unnumbered(old melody), time)
   }
 
   claim every each in result.left { (old melody).has(each) }
@@ -104,9 +97,9 @@ pub fn divide_melody(take melody: List<Numbered>, rig: Rig) -> Division {
 fn queue_of(take notes: List<Numbered>) -> List<Numbered> {
   claim every at in 1..result.size { result[at - 1].note.start <= result[at].note.start }
   claim every each in result { (old notes).has(each) }
-  claim pulses_in(result) == pulses_in(old notes)
+  claim pulses_in(unnumbered(result)) == pulses_in(unnumbered(old notes))
   claim every time: Time {
-    pulses_before(result, time) == pulses_before(old notes, time)
+    pulses_before(unnumbered(result), time) == pulses_before(unnumbered(old notes), time)
   }
 
   notes.retain(each => each.note.length > 0)
@@ -124,8 +117,11 @@ fn divide_part(queue: [Numbered], part: Part, take left: Diary, take right: Diar
 
   claim fit_the_voices(result.left) and fit_the_voices(result.right)
   claim keep_their_pins(result.left, :left) and keep_their_pins(result.right, :right)
-  claim result.pulses() == pulses_in(queue)
-  claim every time: Time { result.pulses_before(time) == pulses_before(queue, time) }
+  claim pulses_in(result.notes()) == pulses_in(unnumbered(queue))
+  claim every time: Time {
+    pulses_before(result.notes(), time) == pulses_before(unnumbered(queue), time)
+  }
+
   claim every each in result.left { queue.has(each) }
   claim every each in result.right { queue.has(each) }
   claim every each in result.left_out { queue.has(each) }
@@ -134,9 +130,9 @@ fn divide_part(queue: [Numbered], part: Part, take left: Diary, take right: Diar
   for at, each in queue {
     spec now = if at == 0 { 0 } else { queue[at - 1].note.start }
 
-    invariant division.pulses() == pulses_in(queue[..at])
+    invariant pulses_in(division.notes()) == pulses_in(unnumbered(queue[..at]))
     invariant every time: Time {
-      division.pulses_before(time) == pulses_before(queue[..at], time)
+      pulses_before(division.notes(), time) == pulses_before(unnumbered(queue[..at]), time)
     }
 
     invariant every held in division.left { queue.has(held) }
@@ -273,18 +269,19 @@ proof fn parts_come_apart(melody: [Numbered], accompaniment: [Numbered]) {
 proof fn parts_make_the_score(notes: [Note], time: Time) {
   require notes.size <= 1 << 56
 
-  claim asked_before(notes, time)
-    == pulses_before(of_part(numbered(notes), :melody), time)
-      + pulses_before(of_part(numbered(notes), :accompaniment), time)
+  claim pulses_before(notes, time)
+    == pulses_before(unnumbered(of_part(numbered(notes), :melody)), time)
+      + pulses_before(unnumbered(of_part(numbered(notes), :accompaniment)), time)
 
-  prove numbered(notes).map(each => each.note) == notes
+  prove unnumbered(numbered(notes)) == notes
 }
 
 proof fn parts_make_the_whole(first: Division, second: Division, whole: Division, time: Time) {
   require whole.left == first.left + second.left, whole.right == first.right + second.right
   require is_permutation(whole.left_out, first.left_out + second.left_out)
 
-  claim whole.pulses_before(time) == first.pulses_before(time) + second.pulses_before(time)
+  claim pulses_before(whole.notes(), time)
+    == pulses_before(first.notes(), time) + pulses_before(second.notes(), time)
 }
 
 proof fn only_one_is_accompaniment(first: Division, second: Division, whole: Division) {
@@ -292,11 +289,39 @@ proof fn only_one_is_accompaniment(first: Division, second: Division, whole: Div
   require is_permutation(whole.left_out, first.left_out + second.left_out)
   require first.is_all(:melody), second.is_all(:accompaniment)
 
-  claim whole.accompaniment_pulses() == second.pulses()
+  claim pulses_in_part(whole.notes(), :accompaniment) == pulses_in(second.notes())
+
+  prove is_permutation(whole.notes(), first.notes() + second.notes())
+  prove every note in first.notes() { note.part is :melody }
+  prove every note in second.notes() { note.part is :accompaniment }
+  prove pulses_in_part(first.notes(), :accompaniment) == 0
+  prove pulses_in_part(second.notes(), :accompaniment) == pulses_in(second.notes())
 }
 
 spec fn Division.is_all(self, part: Part) -> Bool {
   (every each in @left { each.note.part == part })
     and (every each in @right { each.note.part == part })
     and every each in @left_out { each.note.part == part }
+}
+
+// Each count of a division's pulses is the sum of its three lists' counts.
+pub proof fn lists_add_up(division: Division) {
+  spec all = division.notes()
+  spec left = unnumbered(division.left)
+  spec right = unnumbered(division.right)
+  spec left_out = unnumbered(division.left_out)
+
+  claim pulses_in(left) >= 0 and pulses_in(right) >= 0 and pulses_in(left_out) >= 0
+  claim pulses_in(all) == pulses_in(left) + pulses_in(right) + pulses_in(left_out)
+  claim every part: Part {
+    pulses_in_part(all, part)
+      == pulses_in_part(left, part) + pulses_in_part(right, part) + pulses_in_part(left_out, part)
+  }
+
+  claim every time: Time {
+    pulses_before(all, time)
+      == pulses_before(left, time) + pulses_before(right, time) + pulses_before(left_out, time)
+  }
+
+  prove all == left + right + left_out
 }

@@ -11,11 +11,11 @@ import ./coil {
   Burst, are_playable, count_between, heat_between, last_start, most_by_limits, room_is_enough,
 }
 import ./melody { Melody, plan_is_in_turn, plan_keeps_the_limits }
-import ./numbering { Numbered, pulses_before, pulses_in }
+import ./numbering { Numbered, unnumbered }
 import ./pulse { Pulse, are_in_turn, bursts_of, due_between }
 import ./rig { Limits }
 import ./ring { Ring }
-import ./score { Time, last_time, max_pulses }
+import ./score { Time, last_time, max_pulses, pulses_before, pulses_in }
 import ./train { Request }
 import ./trains { most_by_notes }
 import ./voices { fit_the_voices }
@@ -86,17 +86,18 @@ pub spec fn Lookahead.is_ready(self) -> Bool {
 
 // No more than `room` pulses, of either part, may be fired in one window.
 pub fn Lookahead.new(notes: [Numbered], limits: Limits, room: Size) -> Lookahead {
-  proved require fit_the_voices(notes) and pulses_in(notes) <= max_pulses
+  proved require fit_the_voices(notes) and pulses_in(unnumbered(notes)) <= max_pulses
   proved require every each in notes { each.note.part is :melody }
   proved require room >= min(most_by_limits(limits), most_by_notes(notes, limits))
 
   claim result.notes() == notes and result.limits == limits and result.room() == room
   claim result.now == 0 and result.fired.size == 0
   claim result.to_come() == Melody(notes, limits).plan()
-  claim result.dropped() + result.pending() == pulses_in(notes)
+  claim result.dropped() + result.pending() == pulses_in(unnumbered(notes))
   claim every from: Time {
     every to in from..=last_time {
-      result.pending_between(from, to) <= pulses_before(notes, to) - pulses_before(notes, from)
+      result.pending_between(from, to)
+        <= pulses_before(unnumbered(notes), to) - pulses_before(unnumbered(notes), from)
     }
   }
 

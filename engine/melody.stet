@@ -1,11 +1,11 @@
 // Plans one tower's melody. It knows nothing of the accompaniment, which has to fit around it.
 
 import ./coil { Burst, Coil, count_between, is_rested, is_within_allowance, most_by_limits }
-import ./numbering { Numbered, pulses_before, pulses_in }
+import ./numbering { Numbered, unnumbered }
 import ./pacer { Pacer }
 import ./pulse { Pulse, are_in_turn, bursts_of, due_between }
 import ./rig { Limits, Width }
-import ./score { Time, last_time, max_pulses }
+import ./score { Time, last_time, max_pulses, pulses_before, pulses_in }
 import ./train { Request, Turn }
 import ./trains { Trains, most_by_notes, room_for }
 import ./voices { fit_the_voices }
@@ -20,7 +20,9 @@ pub type Melody {
   pub readonly dropped: Size = 0,
 }
   claim @trains.is_settled()
-  claim @dropped + @pending() + @rehearsal.history().size == pulses_in(@notes()) <= max_pulses
+  claim @dropped + @pending() + @rehearsal.history().size
+    == pulses_in(unnumbered(@notes()))
+    <= max_pulses
   claim @rehearsal.room() >= min(most_by_limits(@limits()), most_by_notes(@notes(), @limits()))
   claim every from: Int {
     count_between(@rehearsal.history(), from, from + @limits().window) <= @trains.passed_near(from)
@@ -43,14 +45,15 @@ pub spec fn Melody.pending_between(self, from: Time, to: Time) -> Int {
 pub spec fn Melody.has_reached(self, turn: Turn) -> Bool { @trains.has_reached(turn) }
 
 pub fn Melody.new(notes: [Numbered], limits: Limits) -> Melody {
-  proved require fit_the_voices(notes) and pulses_in(notes) <= max_pulses
+  proved require fit_the_voices(notes) and pulses_in(unnumbered(notes)) <= max_pulses
   proved require every each in notes { each.note.part is :melody }
 
   claim result.notes() == notes and result.limits() == limits
-  claim result.dropped == 0 and result.pending() == pulses_in(notes)
+  claim result.dropped == 0 and result.pending() == pulses_in(unnumbered(notes))
   claim every from: Time {
     every to: Time {
-      result.pending_between(from, to) == pulses_before(notes, to) - pulses_before(notes, from)
+      result.pending_between(from, to)
+        == pulses_before(unnumbered(notes), to) - pulses_before(unnumbered(notes), from)
     }
   }
 

@@ -1,7 +1,7 @@
 // Notes that keep their positions in the score, as they're divided among the parts and the towers.
 
 import ./rig { Side }
-import ./score { Note, Part, Time, pulses_of }
+import ./score { Note, Part, pulses_in, pulses_in_part }
 
 // A note, with its position in the caller's list.
 pub data Numbered { number: Size, note: Note }
@@ -16,6 +16,8 @@ pub spec fn numbered(notes: [Note]) -> [Numbered] {
   numbered(notes[..notes.size - 1]) + [Numbered { number: notes.size - 1, note: last }]
 }
 
+pub spec fn unnumbered(notes: [Numbered]) -> [Note] { notes.map(each => each.note) }
+
 pub spec fn of_part(notes: [Numbered], part: Part) -> [Numbered] {
   notes.filter(each => each.note.part == part)
 }
@@ -23,10 +25,10 @@ pub spec fn of_part(notes: [Numbered], part: Part) -> [Numbered] {
 // One part's notes, with their positions in the score.
 pub fn numbered_part(notes: [Note], part: Part) -> List<Numbered> {
   claim result == of_part(numbered(notes), part)
-  claim are_in(result, notes) and pulses_in(result) == pulses_of(notes, part)
+  claim are_in(result, notes) and pulses_in(unnumbered(result)) == pulses_in_part(notes, part)
 
   var all = List.filled_by(notes.size, number => Numbered { number, note: notes[number] })
-  prove all == numbered(notes) and all.map(each => each.note) == notes
+  prove all == numbered(notes) and unnumbered(all) == notes
   all.retain(each => each.note.part == part)
   all
 }
@@ -41,15 +43,4 @@ pub spec fn keep_their_pins(held: [Numbered], side: Side) -> Bool {
   every each in held {
     if each.note.pin is some(pin) { pin == side }
   }
-}
-
-pub spec fn pulses_in(notes: [Numbered]) -> Int { notes.sum(each => each.note.pulse_count()) }
-
-pub spec fn accompaniment_in(notes: [Numbered]) -> Int {
-  notes.sum(each => if each.note.part is :accompaniment { each.note.pulse_count() } else { 0 })
-}
-
-// How many of the notes' pulses are due before a time.
-pub spec fn pulses_before(notes: [Numbered], time: Time) -> Int {
-  notes.sum(each => each.note.pulses_before(time))
 }

@@ -6,14 +6,12 @@ import ./charge { Charge, Strength, full_strength, strength_from }
 import ./coil {
   Burst, is_rested, is_within_allowance, last_start, time_on, time_on_is_within_allowance,
 }
-import ./division { divide, divide_melody }
+import ./division { divide, divide_melody, lists_add_up }
 import ./melody { Melody }
-import ./numbering {
-  Numbered, accompaniment_in, are_in, keep_their_pins, numbered_part, pulses_before, pulses_in,
-}
+import ./numbering { Numbered, are_in, keep_their_pins, numbered_part, unnumbered }
 import ./pulse { Pulse }
 import ./rig { Limits, Rig, Side, Supply }
-import ./score { Note, Time, asked_before, last_time, max_pulses, pulses_of }
+import ./score { Note, Time, last_time, max_pulses, pulses_before, pulses_in, pulses_in_part }
 import ./spark {
   Spark, Tally, are_paid_for, bursts_on, charge_for, melody_reserve, sag_with_the_melody,
   take_their_turns, unfired_between,
@@ -61,13 +59,11 @@ pub type Performance {
   claim @left.coil.history() == bursts_on(:left, @sparks)
     and @right.coil.history() == bursts_on(:right, @sparks)
   claim @counted.describes(@sparks)
-  claim @counted.total() + @all_dropped() + @pending()
-    == @score.sum(note => note.pulse_count())
-    <= max_pulses
+  claim @counted.total() + @all_dropped() + @pending() == pulses_in(@score) <= max_pulses
   claim @counted.accompaniment.total()
       + @left.unfired_accompaniment()
       + @right.unfired_accompaniment()
-    == pulses_of(@score, :accompaniment)
+    == pulses_in_part(@score, :accompaniment)
 
   // No stretch of time has more pulses, fired or pending, than the score asks for in it.
   claim every from: Time {
@@ -170,7 +166,7 @@ pub fn Performance.new(notes: [Note], rig: Rig = Rig {}) -> Performance {
     ),
   )
   claim result.score == notes and result.rig == rig and result.sparks.size == 0
-  claim notes.sum(note => note.pulse_count()) <= max_pulses
+  claim pulses_in(notes) <= max_pulses
   claim every side: Side {
     result.limits(side) == rig.limits(side) and result.history(side).size == 0
   }
@@ -181,12 +177,12 @@ pub fn Performance.new(notes: [Note], rig: Rig = Rig {}) -> Performance {
   }
 
   division = divide(notes, rig)
-  prove pulses_in(division.left) >= 0
-    and pulses_in(division.right) >= 0
-    and pulses_in(division.left_out) >= 0
+  proof lists_add_up(alone)
+  proof lists_add_up(division)
   prove every from: Time {
     every to in from..=last_time {
-      pulses_before(division.left_out, from) <= pulses_before(division.left_out, to)
+      pulses_before(unnumbered(division.left_out), from)
+        <= pulses_before(unnumbered(division.left_out), to)
     }
   } by {
     only_add_up(division.left_out, from, to)
@@ -194,8 +190,10 @@ pub fn Performance.new(notes: [Note], rig: Rig = Rig {}) -> Performance {
 
   var counted = Tally {}
   for at, each in division.left_out {
-    invariant counted.describes([]) and counted.total() == pulses_in(division.left_out[..at])
-    invariant counted.accompaniment.total() == accompaniment_in(division.left_out[..at])
+    invariant counted.describes([])
+      and counted.total() == pulses_in(unnumbered(division.left_out[..at]))
+    invariant counted.accompaniment.total()
+      == pulses_in_part(unnumbered(division.left_out[..at]), :accompaniment)
 
     counted.of(each.note.part).add_dropped(each.note.pulse_count())
   }
@@ -284,9 +282,9 @@ pub fn Performance.tally(self) -> Tally {
   claim terminates
   claim result.describes(@sparks)
     and result.melody.altered + result.accompaniment.altered == @altered()
-  claim result.total() + @pending() == @score.sum(note => note.pulse_count())
+  claim result.total() + @pending() == pulses_in(@score)
   claim if @pending() == 0 {
-    result.accompaniment.total() == pulses_of(@score, :accompaniment)
+    result.accompaniment.total() == pulses_in_part(@score, :accompaniment)
   }
 
   var tally = @counted

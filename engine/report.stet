@@ -2,7 +2,9 @@
 
 import ./performance { Performance, next_to_come }
 import ./rig { Rig }
-import ./score { Micros, Note, Part, asked_before, last_time, max_pulses, pulses_of }
+import ./score {
+  Micros, Note, Part, last_time, max_pulses, pulses_before, pulses_in, pulses_in_part,
+}
 import ./spark { Counts, Spark }
 import ./timetable { Timetable }
 
@@ -62,7 +64,7 @@ pub fn report_by_bar(notes: [Note], starts: [Micros], rig: Rig) -> List<Bar> {
   claim if starts.size > 0 {
     every part: Part {
       describe(counts_in(result, part), Performance(notes, rig).show(), part)
-        and counts_in(result, part).sum(counts => counts.total()) == pulses_of(notes, part)
+        and counts_in(result, part).sum(counts => counts.total()) == pulses_in_part(notes, part)
     }
   }
 
@@ -140,23 +142,21 @@ fn Ledger.add_drops(
 ) {
   proved require describe(@counts, fired, part)
   proved require starts.is_sorted() and @counts.size == starts.size > 0
-  proved require notes.sum(note => note.pulse_count()) <= max_pulses
+  proved require pulses_in(notes) <= max_pulses
 
   claim @counts.size == starts.size
-  claim @counts.sum(counts => counts.total()) == pulses_of(notes, part)
+  claim @counts.sum(counts => counts.total()) == pulses_in_part(notes, part)
   claim describe(@counts, fired, part)
 
   own = notes.filter(note => note.part == part)
-  prove own.sum(note => note.pulse_count())
-    == pulses_of(notes, part)
-    <= notes.sum(note => note.pulse_count())
+  prove pulses_in(own) == pulses_in_part(notes, part) <= pulses_in(notes)
   var timetable = Timetable(own), earlier = 0
   for bar in 0..starts.size {
     invariant @counts.size == starts.size and timetable.score == own
     invariant timetable.now
       == if bar == 0 { 0 } else if bar < starts.size { starts[bar] } else { last_time }
     invariant earlier
-      == asked_before(own, timetable.now)
+      == pulses_before(own, timetable.now)
       == @counts[..bar].sum(counts => counts.total())
     invariant describe(@counts, fired, part)
 

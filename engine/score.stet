@@ -77,12 +77,15 @@ pub spec fn Note.has_beat_at(self, time: Int) -> Bool {
   }
 }
 
-// How many pulses one part of the score asks for.
-pub spec fn pulses_of(score: [Note], part: Part) -> Int {
-  score.sum(note => if note.part == part { note.pulse_count() } else { 0 })
+// How many pulses the notes ask for.
+pub spec fn pulses_in(notes: [Note]) -> Int { notes.sum(note => note.pulse_count()) }
+
+// How many of those are one part's.
+pub spec fn pulses_in_part(notes: [Note], part: Part) -> Int {
+  notes.sum(note => if note.part == part { note.pulse_count() } else { 0 })
 }
 
-// How many of the score's pulses are due before a time.
-pub spec fn asked_before(score: [Note], time: Time) -> Int {
-  score.sum(note => note.pulses_before(time))
+// How many of them are due before a time.
+pub spec fn pulses_before(notes: [Note], time: Time) -> Int {
+  notes.sum(note => note.pulses_before(time))
 }

@@ -3,7 +3,7 @@
 import ./charge { Strength, full_strength, strength_from }
 import ./coil { Burst }
 import ./rig { Rig, Side, Supply, Width }
-import ./score { Note, Part, Time, asked_before, max_pulses, ticks_per_micro }
+import ./score { Note, Part, Time, max_pulses, pulses_before, ticks_per_micro }
 
 // A pulse that was fired. Its times are in microseconds.
 pub data Spark {
@@ -119,8 +119,8 @@ pub spec fn melody_reserve(sparks: [Spark], now: Int, supply: Supply) -> Size {
 pub spec fn unfired_between(score: [Note], sparks: [Spark], from: Time, to: Time) -> Int {
   opaque
 
-  asked_before(score, to)
-    - asked_before(score, from)
+  pulses_before(score, to)
+    - pulses_before(score, from)
     - sparks.count(spark => from <= spark.due < to)
 }
 

@@ -1,6 +1,6 @@
 // Counts the pulses that a score has asked for so far, whatever became of them.
 
-import ./score { Note, Time, asked_before, max_pulses }
+import ./score { Note, Time, max_pulses, pulses_before, pulses_in }
 
 pub type Timetable {
   // The first `ended` are over. Those from `started` on have yet to start, and are in order.
@@ -15,15 +15,15 @@ pub type Timetable {
   pub readonly now: ProofOnly<Time> = proof_only(0),
 }
   claim @ended <= @started <= @notes.size and is_permutation(@notes, @score)
-  claim @score.sum(note => note.pulse_count()) <= max_pulses
+  claim pulses_in(@score) <= max_pulses
   claim every note in @notes[..@ended] { note.end() <= @now }
-  claim @ended_pulses == @notes[..@ended].sum(note => note.pulse_count())
+  claim @ended_pulses == pulses_in(@notes[..@ended])
   claim every later in @started..@notes.size {
     every earlier in @started..later { @notes[earlier].start <= @notes[later].start }
   }
 
 pub fn Timetable.new(notes: [Note]) -> Timetable {
-  proved require notes.sum(note => note.pulse_count()) <= max_pulses
+  proved require pulses_in(notes) <= max_pulses
 
   claim result.score == notes and result.now == 0
 
@@ -39,7 +39,7 @@ pub fn Timetable.move_to(edit self, now: Time) -> Size {
 
   claim never panics
   claim terminates
-  claim result == asked_before(@score, now) and @score == old @score and @now == now
+  claim result == pulses_before(@score, now) and @score == old @score and @now == now
 
   while @notes.get(@started) is some(note) and note.start < now {
     decreases @notes.size - @started
@@ -56,14 +56,14 @@ pub fn Timetable.move_to(edit self, now: Time) -> Size {
 
     // These are never looked at again.
     invariant every note in @notes[..@ended] { note.end() <= now }
-    invariant @ended_pulses == @notes[..@ended].sum(note => note.pulse_count())
-    invariant @ended_pulses + sounding_pulses == asked_before(@notes[..at], now)
+    invariant @ended_pulses == pulses_in(@notes[..@ended])
+    invariant @ended_pulses + sounding_pulses == pulses_before(@notes[..at], now)
 
     spec before = @notes
     note = @notes[at]
     proof fit_in_a_count(@notes, at + 1, now)
-    prove asked_before(@notes[..at + 1], now)
-      == asked_before(@notes[..at], now) + note.pulses_before(now)
+    prove pulses_before(@notes[..at + 1], now)
+      == pulses_before(@notes[..at], now) + note.pulses_before(now)
     if note.end() > now {
       sounding_pulses += note.pulses_before(now)
     } else {
@@ -83,7 +83,7 @@ pub fn Timetable.move_to(edit self, now: Time) -> Size {
 proof fn fit_in_a_count(notes: [Note], count: Size, time: Time) {
   require count <= notes.size
 
-  claim asked_before(notes[..count], time) <= notes.sum(note => note.pulse_count())
+  claim pulses_before(notes[..count], time) <= pulses_in(notes)
 }
 
 // Swapping two of the first notes doesn't change what those ask for.
@@ -91,7 +91,7 @@ proof fn ask_the_same(before: [Note], after: [Note], first: Size, last: Size, ti
   require first <= last < before.size
   require after == before.with_item_at(first, before[last]).with_item_at(last, before[first])
 
-  claim asked_before(after[..last + 1], time) == asked_before(before[..last + 1], time)
+  claim pulses_before(after[..last + 1], time) == pulses_before(before[..last + 1], time)
 
   prove after[..last + 1]
     == before[..last + 1].with_item_at(first, before[last]).with_item_at(last, before[first])
@@ -101,5 +101,5 @@ proof fn only_the_started_ask(notes: [Note], started: Size, score: [Note], time:
   require started <= notes.size, is_permutation(notes, score)
   require every note in notes[started..] { time <= note.start }
 
-  claim asked_before(score, time) == asked_before(notes[..started], time)
+  claim pulses_before(score, time) == pulses_before(notes[..started], time)
 }

@@ -8,11 +8,11 @@ import ./coil {
 }
 import ./lookahead { Lookahead, first_starts_earliest }
 import ./melody { Melody }
-import ./numbering { Numbered, accompaniment_in, of_part, pulses_before, pulses_in }
+import ./numbering { Numbered, of_part, unnumbered }
 import ./pacer { Pacer }
 import ./pulse { Pulse, bursts_of, due_between }
 import ./rig { Limits, Width }
-import ./score { Part, Time, last_time, max_pulses }
+import ./score { Part, Time, last_time, max_pulses, pulses_before, pulses_in, pulses_in_part }
 import ./train { Request, Turn }
 import ./trains { Trains, most_by_notes, room_for }
 import ./voices { fit_the_voices }
@@ -39,7 +39,9 @@ pub type Tower {
       + most_by_notes(@accompaniment.notes, @coil.limits),
   )
   claim are_few_enough(@lookahead.booked(), extra(@upcoming), @lookahead.notes(), @accompaniment)
-  claim @all_dropped() + @pending() + @coil.history().size == pulses_in(@notes) <= max_pulses
+  claim @all_dropped() + @pending() + @coil.history().size
+    == pulses_in(unnumbered(@notes))
+    <= max_pulses
   claim if @to_come().first() is some(pulse) { @coil.ready <= pulse.start }
   claim if @accompaniment.peek() is some(request) {
     @lookahead.now <= max(request.due, @coil.ready)
@@ -112,15 +114,16 @@ pub spec fn Tower.is_scheduled(self) -> Bool {
 
 pub fn Tower.new(notes: [Numbered], limits: Limits) -> Tower {
   proved require every part: Part { fit_the_voices(of_part(notes, part)) }
-  proved require pulses_in(notes) <= max_pulses
+  proved require pulses_in(unnumbered(notes)) <= max_pulses
 
   claim result.coil.limits == limits and result.coil.history().size == 0 and result.notes == notes
-  claim result.all_dropped() + result.pending() == pulses_in(notes)
-  claim result.unfired_accompaniment() == accompaniment_in(notes)
+  claim result.all_dropped() + result.pending() == pulses_in(unnumbered(notes))
+  claim result.unfired_accompaniment() == pulses_in_part(unnumbered(notes), :accompaniment)
   claim result.is_scheduled() and result.to_come() == Melody(of_part(notes, :melody), limits).plan()
   claim every from: Time {
     every to in from..=last_time {
-      result.pending_between(from, to) <= pulses_before(notes, to) - pulses_before(notes, from)
+      result.pending_between(from, to)
+        <= pulses_before(unnumbered(notes), to) - pulses_before(unnumbered(notes), from)
     }
   }
 

@@ -5,9 +5,9 @@
 part proofs/trains
 
 import ./coil { most_by_limits }
-import ./numbering { Numbered, pulses_before, pulses_in }
+import ./numbering { Numbered, unnumbered }
 import ./rig { Limits }
-import ./score { Ticks, Time, last_time, max_pulses, ticks_per_micro }
+import ./score { Ticks, Time, last_time, max_pulses, pulses_before, pulses_in, ticks_per_micro }
 import ./train {
   Request, Train, Turn, has_its_notes_pulses, is_never_denser, loses_one_pulse, starts_on_its_beat,
   stays_on_its_beat,
@@ -88,8 +88,11 @@ pub fn Trains.new(notes: [Numbered], limits: Limits) -> Trains {
   proved require fit_the_voices(notes)
 
   claim result.notes == notes and result.limits == limits and result.is_settled()
-  claim result.pending() == pulses_in(notes)
-  claim every time: Time { result.pending_before(time) == pulses_before(notes, time) }
+  claim result.pending() == pulses_in(unnumbered(notes))
+  claim every time: Time {
+    result.pending_before(time) == pulses_before(unnumbered(notes), time)
+  }
+
   claim every from: Int { result.passed_near(from) == 0 }
 
   prove every each in notes {
@@ -102,7 +105,9 @@ pub fn Trains.new(notes: [Numbered], limits: Limits) -> Trains {
   spec unsorted = queue
   queue.sort_with((a, b) => a.is_before(b))
   proof queue_has_the_notes(notes, limits, unsorted, queue)
-  prove every time: Time { between(queue, 0, time) == pulses_before(notes, time) } by {
+  prove every time: Time {
+    between(queue, 0, time) == pulses_before(unnumbered(notes), time)
+  } by {
     queue_has_the_beats(notes, limits, unsorted, queue, time)
   }
 

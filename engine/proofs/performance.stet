@@ -213,7 +213,7 @@ pub proof fn next_to_come(performance: Performance) {
 proof fn only_add_up(notes: [Numbered], from: Time, to: Time) {
   require from <= to
 
-  claim pulses_before(notes, from) <= pulses_before(notes, to)
+  claim pulses_before(unnumbered(notes), from) <= pulses_before(unnumbered(notes), to)
 }
 
 proof fn is_due_once(spark: Spark, earlier: [Spark], score: [Note]) {
@@ -276,7 +276,7 @@ pub proof fn are_due_before(sparks: [Spark], time: Time, score: [Note], rig: Rig
   require every spark in sparks { spark.keeps_time(score, rig) }
   require time == last_time or every spark in sparks { spark.start < time }
 
-  claim unfired_between(score, sparks, 0, time) == asked_before(score, time) - sparks.size
+  claim unfired_between(score, sparks, 0, time) == pulses_before(score, time) - sparks.size
 
   prove every spark in sparks { 0 <= spark.due < time }
 }

@@ -81,16 +81,18 @@ spec fn Tower.has_a_gap_for(self, pulse: Pulse) -> Bool {
 proof fn parts_add_up(notes: [Numbered], limits: Limits) {
   spec melody = of_part(notes, :melody)
   spec accompaniment = of_part(notes, :accompaniment)
-  claim pulses_in(notes) == pulses_in(melody) + pulses_in(accompaniment)
-  claim pulses_in(accompaniment) == accompaniment_in(notes)
+  claim pulses_in(unnumbered(notes))
+    == pulses_in(unnumbered(melody)) + pulses_in(unnumbered(accompaniment))
+  claim pulses_in(unnumbered(accompaniment)) == pulses_in_part(unnumbered(notes), :accompaniment)
   claim most_by_notes(notes, limits)
     == most_by_notes(melody, limits) + most_by_notes(accompaniment, limits)
   claim every time: Time {
-    pulses_before(notes, time) == pulses_before(melody, time) + pulses_before(accompaniment, time)
+    pulses_before(unnumbered(notes), time)
+      == pulses_before(unnumbered(melody), time) + pulses_before(unnumbered(accompaniment), time)
   }
 
-  claim pulses_in(melody) >= 0
-    and pulses_in(accompaniment) >= 0
+  claim pulses_in(unnumbered(melody)) >= 0
+    and pulses_in(unnumbered(accompaniment)) >= 0
     and most_by_notes(accompaniment, limits) >= 0
 }
 

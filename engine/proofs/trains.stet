@@ -44,7 +44,7 @@ proof fn queue_has_the_notes(notes: [Numbered], limits: Limits, unsorted: [Train
   require unsorted == notes.filter(each => each.note.length > 0).map(each => Train(each, limits))
 
   claim never_crowd(queue)
-  claim between(queue, 0, last_time) == pulses_in(notes)
+  claim between(queue, 0, last_time) == pulses_in(unnumbered(notes))
   claim every from: Int { near(queue, from, limits) <= most_by_notes(notes, limits) }
 
   spec kept = notes.filter(each => each.note.length > 0)
@@ -62,7 +62,7 @@ proof fn queue_has_the_notes(notes: [Numbered], limits: Limits, unsorted: [Train
     has_its_notes_pulses(each, limits)
   }
 
-  prove between(unsorted, 0, last_time) == pulses_in(kept)
+  prove between(unsorted, 0, last_time) == pulses_in(unnumbered(kept))
   prove every from: Int { near(queue, from, limits) <= most_by_notes(notes, limits) } by {
     spec span = limits.window + limits.max_nudge
     prove every each in kept {
@@ -87,7 +87,7 @@ proof fn queue_has_the_beats(
 
   require is_permutation(queue, unsorted), unsorted == kept.map(each => Train(each, limits))
 
-  claim between(queue, 0, time) == pulses_before(notes, time)
+  claim between(queue, 0, time) == pulses_before(unnumbered(notes), time)
 
   prove every each in kept {
     Train(each, limits).pulses_between(0, time) == each.note.pulses_before(time)

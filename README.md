@@ -150,7 +150,7 @@ Memory is all taken while setting up, and grows with the window. That hour of si
 
 **Only tested.** The proofs don't say that a pulse is ever played, so they would allow a scheduler that dropped pulses for no reason. They don't cover the audio, and they take each key's pitch from the code's own table. So these are left to tests:
 - Which tower gets each free note, which notes are left out, and that a pulse is altered only for the reasons above. Another schedule might alter fewer. tests/model.tests compares every spark and count with a plain scheduler that shares no code with the real one, on crowded, sparse, slow, shrill, tied and pinned random scores. That also covers how wide a spark is, how much a low reserve weakens it, and its length.
-- That a score with no pins plays as it did before there were any, apart from the rules on ties and on nudges that would hold up their own notes. tests/pins.tests has digests of 600 random shows.
+- That a score with no pins plays as it did before there were any, apart from the rules on ties and on nudges that would hold up their own notes. tests/digests.tests has digests of 600 random shows.
 - That a line's pin goes to all of its notes, and changes nothing else.
 - That notes which are too hot get quieter and don't stutter.
 - That each key is in tune, and has no pulse at a note's end, which are tried for all 128.

@@ -1,4 +1,5 @@
-import ./score { Key, last_time, year }
+import ./helpers { Short, ShortNote, notes_from }
+import ./score { last_time, year }
 
 test "a pulse is counted from the microsecond after it's due" {
   var timetable = Timetable([Note { start: 100, length: 5000, key: 69 }])
@@ -12,13 +13,8 @@ test "the latest and longest note is counted in one step" {
   expect timetable.move_to(year) == 0 and timetable.move_to(last_time) == note.pulse_count()
 }
 
-type Short = Int where 0 <= it <= 20_000
-
-test "the count is what listing every pulse gives" (
-  drawn: List<(Short, Short, Key)>,
-  times: List<Short>,
-) {
-  notes = drawn.map(((start, length, key)) => Note { start, length, key })
+test "the count is what listing every pulse gives" (drawn: List<ShortNote>, times: List<Short>) {
+  notes = notes_from(drawn)
   dues = notes.flat_map(note => {
     List.filled_by(note.pulse_count(), beat => note.start + beat * note.period() / 65_536)
   })

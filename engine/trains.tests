@@ -1,5 +1,5 @@
-import ./helpers { numbered }
-import ./score { Key, Note }
+import ./helpers { ShortNote, notes_from, numbered }
+import ./score { Note }
 import ./voices { max_voices }
 
 fn requests(notes: [Note]) -> List<Request> {
@@ -35,10 +35,8 @@ test "a full heap is handed to the next chord as the last one ends" {
   expect requests(notes).size == notes.sum(note => note.pulse_count())
 }
 
-type Short = Int where 0 <= it <= 20_000
-
-test "the heap gives what sorting every pulse does" (drawn: [(Short, Short, Key); max_voices]) {
-  notes = drawn.map(((start, length, key)) => Note { start, length, key })
+test "the heap gives what sorting every pulse does" (drawn: [ShortNote; max_voices]) {
+  notes = notes_from(drawn)
   var expected = List<(Int, Size)>()
   for number, note in notes {
     for k in 0..note.pulse_count() {

@@ -1,7 +1,8 @@
 import math { tau }
 import sparktowers { Block, Limits, Note, Player, Rig, SampleRate, Side, Supply }
 import ../engine/click { Click }
-import ./scenes { drops_in, perform, scene }
+import ./outcome { drops_in, perform }
+import ./scenes { scene }
 
 data Recording { left: List<F32>, right: List<F32>, blocks: List<Block> }
 

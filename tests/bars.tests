@@ -5,7 +5,8 @@ import random
 import sparktowers { Bar, Counts, Limits, Micros, Note, Part, PartReport, Piece, Rig }
 import ../engine/report { report_by_bar }
 import ../midi/helpers { Event, from_hex, held, midi_file, two_notes }
-import ./scenes { Texture, drops_in, perform, scene, six_of }
+import ./outcome { drops_in, perform, six_of }
+import ./scenes { Texture, scene }
 
 fn shown(part: PartReport) -> Text { "{six_of(part.counts)} {part.average_length.to_fixed(3)}" }
 
@@ -60,7 +61,7 @@ test "hard bars suffer, and the bass feels it in the bar after" {
 test "a pulse that's nudged over the bar line stays in its own bar" {
   chord = [60, 64, 67].flat_map(key => held(key, 19_999, 20_001))
   piece = Piece.read(midi_file([chord], 5000))
-  expect perform(piece.notes(), Rig {}).sparks.count(spark => spark.start >= 2_000_000) == 1
+  expect perform(piece.notes()).sparks.count(spark => spark.start >= 2_000_000) == 1
   expect piece.report().map(bar => six_of(bar.melody.counts))
     == [[2, 1, 1, 0, 0, 0], [0, 0, 0, 0, 0, 0]]
 }

@@ -2,7 +2,8 @@
 
 import random
 import sparktowers { Block, Limits, Note, Player, Rig, SampleRate, Side }
-import ./scenes { Scene, Texture, drops_in, perform, scene }
+import ./outcome { drops_in, perform }
+import ./scenes { Scene, Texture, scene }
 
 // Plays a show to its end, a second at a time.
 fn seconds_of(notes: [Note], rig: Rig = Rig {}) -> List<Block> {
@@ -74,7 +75,7 @@ test "each altered pulse is counted in its own time" (seed: u32) {
 }
 
 // The towers plan across the silences, and the larger chords have notes that are left out.
-test "so is each pulse of big chords with silences between them" (seed: u32) {
+test "each altered pulse of big chords between silences is counted in its own time" (seed: u32) {
   var rng = random.new(seed)
   notes = List.filled_by(rng.below(160), _ => Note {
     start: rng.below(3) * 30_000 + rng.below(2) * rng.below(3000),

@@ -4,7 +4,8 @@
 import math
 import random
 import sparktowers { Counts, Limits, Note, Part, Rig, Side, Spark }
-import ./scenes { Scene, Texture, perform, scene, with_pins }
+import ./outcome { perform }
+import ./scenes { Scene, Texture, scene, with_pins }
 
 const ticks = 65_536
 

@@ -1,10 +1,8 @@
 // Notes that are pinned to a tower, and the free notes around them.
 
-import codec
-import sha256
-import sparktowers { Note, Performance, Piece, Rig, Side }
+import sparktowers { Note, Performance, Piece, Side }
 import ../midi/helpers { held, midi_file }
-import ./scenes { Outcome, Texture, perform, scene, six_of }
+import ./outcome { Outcome, perform, six_of }
 
 // The note of each spark that a tower fired.
 fn fired_by(side: Side, outcome: Outcome) -> List<Size> {
@@ -23,22 +21,22 @@ test "one tower calls, and the other answers" {
     Note { start: 500_000, length: 500_000, key: 69, pin: :right },
   ]
 
-  pinned = perform(notes, Rig {})
+  pinned = perform(notes)
   expect fired_by(:left, pinned) == List.filled(220, 0)
   expect fired_by(:right, pinned) == List.filled(220, 1)
   expect six_of(pinned.tally.melody) == [440, 0, 0, 0, 0, 0]
 
-  free = perform(freed(notes), Rig {})
+  free = perform(freed(notes))
   expect fired_by(:left, free).size == 440 and fired_by(:right, free).is_empty()
 }
 
 test "two notes that are pinned together suffer, while the other tower is idle" {
   notes = [76, 72].map(key => Note { start: 0, length: 500_000, key, pin: :right })
-  pinned = perform(notes, Rig {})
+  pinned = perform(notes)
   expect notes_on(:left, pinned).is_empty()
   expect six_of(pinned.tally.melody) == [0, 592, 80, 592, 0, 0]
 
-  free = perform(freed(notes), Rig {})
+  free = perform(freed(notes))
   expect notes_on(:left, free) == [0] and notes_on(:right, free) == [1]
   expect six_of(free.tally.melody) == [592, 0, 0, 0, 0, 0]
 }
@@ -46,11 +44,11 @@ test "two notes that are pinned together suffer, while the other tower is idle" 
 test "a free note makes way for a pinned one that starts while it sounds" {
   free = Note { start: 0, length: 1_000_000, key: 69 }
   pinned = Note { start: 500_000, length: 500_000, key: 72, pin: :left }
-  during = perform([free, pinned], Rig {})
+  during = perform([free, pinned])
   expect notes_on(:right, during) == [0] and notes_on(:left, during) == [1]
   expect six_of(during.tally.melody) == [702, 0, 0, 0, 0, 0]
 
-  after = perform([free, Note { ..pinned, start: 1_000_000 }], Rig {})
+  after = perform([free, Note { ..pinned, start: 1_000_000 }])
   expect notes_on(:left, after) == [0, 1] and notes_on(:right, after).is_empty()
 }
 
@@ -64,7 +62,7 @@ test "free accompaniment weighs the pinned notes of both parts" {
     Note { start: 500_000, length: 500_000, key, part: :accompaniment, pin: :left },
   ]
 
-  outcome = perform(notes, Rig {})
+  outcome = perform(notes)
   expect notes_on(side, outcome).has(1)
   expect six_of(outcome.tally.melody) == [262, 0, 0, 0, 0, 0]
   expect six_of(outcome.tally.accompaniment) == counts
@@ -73,7 +71,7 @@ test "free accompaniment weighs the pinned notes of both parts" {
 test "a ninth pinned note is left out, though the other tower has room" {
   var notes = List.filled_by(9, at => Note { start: 0, length: 100_000, key: 36 + at, pin: :left })
   notes.push(Note { start: 0, length: 100_000, key: 45 })
-  outcome = perform(notes, Rig {})
+  outcome = perform(notes)
   expect Performance(notes).left_out == [8] and notes[8].pulse_count() == 11
   expect notes_on(:left, outcome) == [0, 1, 2, 3, 4, 5, 6, 7] and notes_on(:right, outcome) == [9]
   expect six_of(outcome.tally.melody) == [62, 28, 12, 0, 0, 16]
@@ -97,33 +95,11 @@ test "the bars follow the lines' pins, which outlast a change of part" {
 
   expect piece.lines.map(line => (line.role, line.pin))
     == [(:melody, :right), (:accompaniment, :right)]
-  expect notes_on(:left, perform(piece.notes(), Rig {})).is_empty()
+  expect notes_on(:left, perform(piece.notes())).is_empty()
   expect bar_counts(piece) == [[220, 0, 0, 0, 0, 0], [0, 55, 55, 0, 0, 0]]
 
   for track in [1, 2] { piece.pin(track, 1, none) }
   expect piece.lines == first.lines and piece.notes() == first.notes()
   expect piece.report() == first.report()
   expect piece.pin(2, 2, :left) fails :no_such_line(2, 2)
-}
-
-test "a pinned note never sparks on the other tower" (seed: u32) {
-  given = scene(seed, :pinned)
-  for spark in perform(given.notes, given.rig).sparks {
-    if given.notes[spark.note].pin is some(side) { expect spark.tower == side }
-  }
-}
-
-// A digest of every spark and count in 300 random scenes.
-fn digest_of(texture: Texture) -> Text {
-  var hash = sha256.Sha256.new()
-  for seed in 0..300 {
-    given = scene(u32(seed), texture)
-    hash.add("{perform(given.notes, given.rig)}")
-  }
-
-  codec.hex(hash.digest()[..8])
-}
-
-test "scores with no pinned notes play as they always have" {
-  expect [digest_of(:crowded), digest_of(:sparse)] == ["e662ca1554ce4611", "6d75d3beb055b701"]
 }

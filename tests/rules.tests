@@ -2,7 +2,8 @@
 
 import random
 import sparktowers { Limits, Note, Part, Performance, Player, Rig, SampleRate, Side, Spark }
-import ./scenes { Texture, perform, scene }
+import ./outcome { perform }
+import ./scenes { Texture, scene }
 
 test "crowded scenes alter both parts in every way, and leave some pulses intact" {
   scenes = List.filled_by(100, seed => scene(u32(seed), :crowded))
@@ -94,67 +95,6 @@ test "no run of sparks takes more than the supply stores and gains meanwhile" (s
   }
 }
 
-// One note after another, far enough apart that no pulse is nudged.
-fn random_line(edit rng: random.Rng, part: Part) -> List<Note> {
-  var notes = List<Note>(), start = 0
-  for _ in 0..1 + rng.below(20) {
-    length = 1 + rng.below(if rng.below(4) == 0 { 40_000 } else { 8000 })
-    notes.push(Note { start, length, key: 60 + rng.below(40), velocity: 32 + rng.below(96), part })
-    start += length + 250 + rng.below(2) * rng.below(10_000)
-  }
-
-  notes
-}
-
-// What's asked for in the window that starts on each pulse.
-fn heats_asked(sparks: [Spark], window: Int) -> List<Int> {
-  sparks.map(first => {
-    sparks.filter(spark => 0 <= spark.due - first.due < window).sum(spark => spark.wanted_width)
-  })
-}
-
-test "heat costs a line no pulses, and narrows only its hot passages, in proportion" (seed: u32) {
-  var rng = random.new(seed)
-  notes = random_line(edit rng, each(Part.all))
-  window = 1 + rng.below(if rng.below(2) == 0 { 10_000 } else { 200_000 })
-  cool = Limits { window, allowance: 60_000_000 }
-  asked = perform(notes, Rig { left: cool, right: cool }).sparks
-  heats = heats_asked(asked, window)
-  hottest = heats.max() else panic("there's a note")
-  limits = Limits { window, allowance: hottest * (10 + rng.below(110)) / 100 }
-  sparks = perform(notes, Rig { left: limits, right: limits }).sparks
-  expect sparks.size == notes.sum(note => note.pulse_count())
-
-  hot_starts = List.filled_by(asked.size, at => at).filter(at => heats[at] > limits.allowance)
-  for spark in sparks {
-    expect spark.width >= min(spark.wanted_width, spark.wanted_width * limits.allowance / hottest)
-    expect spark.is_narrowed() == hot_starts.any(at => 0 <= spark.due - asked[at].due < window)
-  }
-}
-
-test "heat costs accompaniment no pulses, wherever the melody falls, if it leaves some" (
-  seed: u32,
-) {
-  var rng = random.new(seed)
-  melody = random_line(edit rng, :melody)
-  accompaniment = random_line(edit rng, :accompaniment)
-  window = 1 + rng.below(if rng.below(2) == 0 { 10_000 } else { 200_000 })
-  hottest = [melody, accompaniment].map(line => {
-    heats_asked(perform(line, Rig {}).sparks, window).max() else panic("there's a note")
-  })
-
-  // Every note goes to the left tower. With no rest, a nudge always finds a pulse its place.
-  allowance = hottest[0] + hottest[1] * (10 + rng.below(110)) / 100
-  rig = Rig {
-    left: Limits { rest: 0, window, allowance },
-    right: Limits { window: 60_000_000, allowance: 1 },
-  }
-
-  outcome = perform(melody + accompaniment, rig)
-  expect outcome.sparks.all(spark => spark.tower is :left)
-  expect outcome.tally.accompaniment.dropped == 0
-}
-
 test "every pulse is counted once" (seed: u32) {
   given = scene(seed, each(Texture.all))
   outcome = perform(given.notes, given.rig)
@@ -192,12 +132,9 @@ test "any rig gets through thousands of sparks of any score" (notes: List<Note>,
   expect if performance.next_start() is none { counted == asked } else { counted < asked }
 }
 
-test "a nudge can carry one more of a note's pulses into a window" {
-  notes = [
-    Note { start: 0, length: 200_000, key: 62 },
-    Note { start: 0, length: 100_000, key: 76, part: :accompaniment },
-    Note { start: 0, length: 100_000, key: 54 },
-  ]
-
-  expect perform(notes, Rig {}).sparks.size == 59 + 66 + 19
+test "a pinned note never sparks on the other tower" (seed: u32) {
+  given = scene(seed, :pinned)
+  for spark in perform(given.notes, given.rig).sparks {
+    if given.notes[spark.note].pin is some(side) { expect spark.tower == side }
+  }
 }

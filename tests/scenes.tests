@@ -1,7 +1,7 @@
 // Random scores and rigs.
 
 import random
-import sparktowers { Counts, Limits, Note, Performance, Rig, Side, Spark, Supply, Tally }
+import sparktowers { Limits, Note, Rig, Side, Supply }
 
 pub data Scene { notes: List<Note>, rig: Rig }
 
@@ -89,32 +89,4 @@ fn sparse_scene(seed: u32) -> Scene {
 
   supply = Supply { recharge: 20 + rng.below(200) }
   Scene { notes, rig: Rig { left: limits, right: limits, supply } }
-}
-
-pub data Outcome { sparks: List<Spark>, tally: Tally }
-
-pub fn perform(notes: [Note], rig: Rig) -> Outcome {
-  var performance = Performance(notes, rig), sparks = List<Spark>()
-  while performance.next() is some(spark) { sparks.push(spark) }
-  Outcome { sparks, tally: performance.tally() }
-}
-
-pub fn six_of(counts: Counts) -> List<Int> {
-  [counts.intact, counts.altered, counts.nudged, counts.narrowed, counts.weakened, counts.dropped]
-}
-
-// When each pulse that was never fired was due, in order.
-pub fn drops_in(notes: [Note], sparks: [Spark]) -> List<Int> {
-  fired = Set.of(sparks.map(spark => (spark.note, spark.due)))
-  var drops = List<Int>()
-  for number, note in notes {
-    hertz = 440.0 * (F64(note.key - 69) / 12.0).exp2()
-    period = (65_536e6 / hertz).ceil().to_int() else panic("it's finite")
-    for beat in 0..(note.length * 65_536).ceil_div(period) {
-      due = note.start + beat * period / 65_536
-      if not fired.has((number, due)) { drops.push(due) }
-    }
-  }
-
-  drops.sorted()
 }

@@ -1,7 +1,7 @@
 // Who waits when pulses meet on a tower, and what that does to the pulses after them.
 
 import sparktowers { Key, Limits, Note, Part, Rig }
-import ./scenes { Outcome, drops_in, perform, six_of }
+import ./outcome { Outcome, drops_in, perform, six_of }
 
 const long_rest = Rig { left: Limits { rest: 1000 }, right: Limits { rest: 1000 } }
 
@@ -15,13 +15,13 @@ fn times_of(note: Size, outcome: Outcome) -> List<(Int, Int)> {
   outcome.sparks.filter(spark => spark.note == note).map(spark => (spark.due, spark.start))
 }
 
-test "a pulse is dropped if a nudge would hold up the next of its note" {
+test "a melody pulse is dropped if a nudge would hold up the next of its note" {
   outcome = after_a_click(Note { start: each(550, 1063), length: 200_000, key: 81 })
   expect six_of(outcome.tally.melody) == [176, 1, 0, 0, 0, 1]
   expect times_of(1, outcome)[0].0 > 1100
 }
 
-test "so is a pulse of accompaniment" {
+test "a pulse of accompaniment is dropped if a nudge would hold up the next of its note" {
   outcome = after_a_click(Note { start: 550, length: 200_000, key: 81, part: :accompaniment })
   expect six_of(outcome.tally.accompaniment) == [175, 1, 0, 0, 0, 1]
 }
@@ -51,7 +51,7 @@ test "a nudged pulse only has to fit at the width that it gets" {
 }
 
 fn chord(keys: [Key], part: Part = :melody) -> Outcome {
-  perform(keys.map(key => Note { start: 0, length: 1_000_000, key, part }), Rig {})
+  perform(keys.map(key => Note { start: 0, length: 1_000_000, key, part }))
 }
 
 test "the first note of an octave goes first at every tie" {
@@ -67,4 +67,14 @@ test "a high note only loses the pulses that are due just after its octave's" {
   drops = drops_in([Note { start: 0, length: 1_000_000, key: 102 }], outcome.sparks)
   expect outcome.tally.melody.dropped == 17 and drops.size == 17
   expect drops.all(due => lower_dues.has(due - 1))
+}
+
+test "a nudge can carry one more of a note's pulses into a window" {
+  notes = [
+    Note { start: 0, length: 200_000, key: 62 },
+    Note { start: 0, length: 100_000, key: 76, part: :accompaniment },
+    Note { start: 0, length: 100_000, key: 54 },
+  ]
+
+  expect perform(notes).sparks.size == 59 + 66 + 19
 }

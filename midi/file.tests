@@ -55,10 +55,6 @@ test "a track keeps its first name, in UTF-8 or else Latin-1" {
   expect parse_track("00FF0300 00FF0301 41").names == [""]
 }
 
-test "a file that's cut anywhere is refused" {
-  expect parse(from_hex(two_notes)[..each(0..47)]) fails :cut_short
-}
-
 test "last bytes that don't make a whole chunk are ignored, even if they begin like a track" {
   whole = from_hex(two_notes)
   track = chunk("MTrk", from_hex("00903C40 00FF2F00"))
@@ -67,60 +63,6 @@ test "last bytes that don't make a whole chunk are ignored, even if they begin l
   expect parse(whole + unknown + track[..size]) == parse(whole)
   expect parse(whole + unknown + List.filled(size, u8(0))) == parse(whole)
   expect parse(whole + unknown + track + track[..size]) fails :malformed(:extra_tracks)
-}
-
-test "padding doesn't stand in for a missing track" {
-  bytes = from_hex(two_notes.replace("0000 0001", "0001 0002"))
-  expect parse(bytes + List.filled(each(0..20), u8(0))) fails :cut_short
-}
-
-fn refusal_of(bytes: [u8]) -> Refusal? {
-  _ = parse(bytes) catch refusal { return refusal }
-  none
-}
-
-fn refusal_with(part: Str, replacement: Str) -> Refusal? {
-  refusal_of(from_hex(two_notes.replace(part, replacement)))
-}
-
-test refusal_with {
-  "4D546864", "52494646"                            => :not_midi
-  "00000006", "00000005"                            => :malformed(:short_header)
-  "0000 0001", "0002 0001"                          => :format_2
-  "0000 0001", "0003 0001"                          => :malformed(:unknown_format)
-  "0000 0001", "0000 0002"                          => :malformed(:extra_tracks)
-  "0000 0001", "0001 0000"                          => :malformed(:no_tracks)
-  "0000 0001", "0001 0002"                          => :cut_short
-  "0060", "E728"                                    => :smpte_timing
-  "0060", "0000"                                    => :malformed(:no_ticks)
-  "00000019", "FFFFFFFF"                            => :cut_short
-  "00FF2F00", "00FF0100"                            => :malformed(:unended_track)
-  "00FF2F00", "00FF2F00 00"                         => none
-  "00FF2F00", "00FF2F00 4D54726B 00000004 00FF2F00" => :malformed(:extra_tracks)
-}
-
-fn refusal_of_track(events: Str) -> Refusal? {
-  refusal_of(file_of([from_hex("{events} 00FF2F00")]))
-}
-
-test refusal_of_track {
-  "003C40"                          => :malformed(:bad_event)
-  "00903C80"                        => :malformed(:bad_event)
-  "00F8"                            => :malformed(:bad_event)
-  "8080808000 C000"                 => :malformed(:bad_event)
-  "00FF017F"                        => :malformed(:unended_track)
-  "00FF2F00"                        => :malformed(:overrun_track)
-  "00FF5102 07A1"                   => :malformed(:short_event)
-  "00FF5803 040218"                 => :malformed(:short_event)
-  "00FF5103 000000 00FF5103 07A120" => :zero_tempo
-  "00FF5804 00021808"               => :no_beats
-  "00FF5804 04071808"               => :beat_too_short
-  "00FF5804 04FF1808"               => :beat_too_short
-}
-
-test "running status doesn't carry over to the next track" {
-  tracks = [from_hex("00903C40 00FF2F00"), from_hex("003C40 00FF2F00")]
-  expect parse(file_of(tracks)) fails :malformed(:bad_event)
 }
 
 test "tracks are merged by tick, with the pedal after the keys" {

@@ -1,6 +1,7 @@
-// Writes MIDI files for tests.
+// Writes MIDI files for tests, and lists the notes that they're read as.
 
 import codec
+import ./piece { Piece }
 
 pub fn from_hex(text: Str) -> List<u8> {
   codec.from_hex(text.replace(" ", "")) else panic("it's hex")
@@ -78,4 +79,9 @@ fn quantity(number: Int) -> List<u8> {
   }
 
   bytes
+}
+
+// The key, start and length of each note in a file.
+pub fn times_in(file: [u8]) -> List<(Int, Int, Int)> {
+  Piece.read(file).notes().map(note => (Int(note.key), Int(note.start), Int(note.length)))
 }

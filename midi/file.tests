@@ -1,4 +1,5 @@
 import ./helpers { chunk, file_of, from_hex, two_notes }
+import ./sequence { Action, Signature, TempoChange }
 
 fn parse_track(events: Str) -> Sequence { parse(file_of([from_hex("{events} 00FF2F00")])) }
 

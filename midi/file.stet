@@ -3,7 +3,7 @@
 import cursor { Cursor }
 import ./decoder { Decoder }
 import ./refusal { Refusal }
-import ./sequence { Gesture, Sequence, TicksPerQuarter, Track, place_in_tick }
+import ./sequence { Gesture, Sequence, TicksPerQuarter, Track }
 import ./taps { mark_taps }
 import ./tempo { are_in_order }
 
@@ -35,7 +35,7 @@ pub fn parse(bytes: [u8]) -> Sequence fails Refusal {
   // The sorts are stable, so ties stay in the file's order.
   sequence.tempos.sort_by_int(change => change.tick)
   sequence.signatures.sort_by_int(signature => signature.tick)
-  sequence.gestures.sort_by_int(gesture => 3 * gesture.tick + place_in_tick(gesture.action))
+  sequence.gestures.sort_by_int(gesture => gesture.position())
 
   sequence
 }

@@ -2,7 +2,7 @@
 // notes.
 
 import ../engine/score { Key, Velocity }
-import ./sequence { Channel, Gesture, Tick, Track }
+import ./sequence { Channel, Gesture, Tick, Track, channel_count }
 
 // One key of one line.
 pub data LineKey { track: Track, channel: Channel, key: Key }
@@ -13,17 +13,22 @@ pub data Stroke { line_key: LineKey, velocity: Velocity, start: Tick, end: Tick 
 // `presses` is how many note-offs it would take to bring the key up. At 0, the pedal has the note.
 data Sounding { velocity: Velocity, start: Tick, presses: Size }
 
-// `caught` has each key that came up while it was down, though some may have been pressed again.
-data Pedal { is_down: Bool = false, caught: List<LineKey> = [] }
+// What a channel's lines share. Each list may also have keys that have been moved again since.
+data ChannelState {
+  is_pedal_down: Bool = false,
+
+  // The keys that have come up while the pedal was down.
+  caught: List<LineKey> = [],
+
+  // The keys that have been pressed since they were last all brought up.
+  pressed: List<LineKey> = [],
+}
 
 data Keyboard {
   sounding: Map<LineKey, Sounding> = Map(),
-  pedals: List<Pedal> = List.filled(16, Pedal {}),
-
-  // The keys that each channel has had pressed since they were last all brought up.
-  pressed: List<List<LineKey>> = List.filled(16, []),
+  channels: List<ChannelState> = List.filled(channel_count, ChannelState {}),
   strokes: List<Stroke> = [],
-} where pedals.size == 16 and pressed.size == 16
+} where channels.size == channel_count
 
 // Whether a note starts with a note-on of its own, and ends with some gesture or with the piece.
 pub spec fn Stroke.is_from(self, gestures: [Gesture], end: Tick) -> Bool {
@@ -68,7 +73,7 @@ pub fn strokes_of(gestures: [Gesture], end: Tick) -> List<Stroke> {
         keyboard.press(LineKey { track, channel, key }, velocity, tick)
         keyboard.release(LineKey { track, channel, key }, tick)
       }
-      :pedal_down => keyboard.pedals[channel - 1].is_down = true
+      :pedal_down => keyboard.state_of(channel).is_pedal_down = true
       :pedal_up => keyboard.lift_pedal(channel, tick)
       :all_notes_off => keyboard.release_all(channel, tick)
       :all_sound_off => {
@@ -87,8 +92,10 @@ pub fn strokes_of(gestures: [Gesture], end: Tick) -> List<Stroke> {
   keyboard.strokes
 }
 
+fn Keyboard.state_of(self, channel: Channel) -> edit ChannelState { @channels[channel - 1] }
+
 fn Keyboard.press(edit self, line_key: LineKey, velocity: Velocity, now: Tick) {
-  @pressed[line_key.channel - 1].push(line_key)
+  @state_of(line_key.channel).pressed.push(line_key)
   if edit @sounding.get(line_key) is some(note) {
     @strokes.push(note.ended(line_key, now))
     note = Sounding { velocity, start: now, presses: note.presses + 1 }
@@ -105,7 +112,7 @@ fn Keyboard.release(edit self, line_key: LineKey, now: Tick) {
 }
 
 fn Keyboard.release_all(edit self, channel: Channel, now: Tick) {
-  for line_key in replace(edit @pressed[channel - 1], []) {
+  for line_key in replace(edit @state_of(channel).pressed, []) {
     if edit @sounding.get(line_key) is some(note) and note.presses > 0 {
       note.presses = 0
       @come_up(line_key, now)
@@ -114,18 +121,18 @@ fn Keyboard.release_all(edit self, channel: Channel, now: Tick) {
 }
 
 fn Keyboard.come_up(edit self, line_key: LineKey, now: Tick) {
-  edit pedal = @pedals[line_key.channel - 1]
-  if pedal.is_down { pedal.caught.push(line_key) } else { @silence(line_key, now) }
+  edit state = @state_of(line_key.channel)
+  if state.is_pedal_down { state.caught.push(line_key) } else { @silence(line_key, now) }
 }
 
 fn Keyboard.lift_pedal(edit self, channel: Channel, now: Tick) {
-  @pedals[channel - 1].is_down = false
+  @state_of(channel).is_pedal_down = false
   @silence_caught(channel, now)
 }
 
 // Ends the notes that only the pedal was holding.
 fn Keyboard.silence_caught(edit self, channel: Channel, now: Tick) {
-  for line_key in replace(edit @pedals[channel - 1].caught, []) {
+  for line_key in replace(edit @state_of(channel).caught, []) {
     if @sounding.get(line_key)?.presses == 0 { @silence(line_key, now) }
   }
 }

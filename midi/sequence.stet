@@ -13,9 +13,11 @@ pub type Tick = Int where 0 <= it <= day * 32_767
 // In microseconds per quarter note.
 pub type Tempo = Int where 1 <= it <= 0xFF_FFFF
 
+pub const channel_count = 16
+
 // Both count from 1.
 pub type Track = Int where 1 <= it <= 65_535
-pub type Channel = Int where 1 <= it <= 16
+pub type Channel = Int where 1 <= it <= channel_count
 
 // A time signature's upper number, and its beat as a count of 64th notes.
 pub type Beats = Int where 1 <= it <= 255
@@ -24,7 +26,7 @@ pub type Beat = Int where 1 <= it <= 64
 pub data TempoChange { tick: Tick, tempo: Tempo }
 pub data Signature { tick: Tick, beats: Beats, beat: Beat }
 
-// Something that the player's hands or foot did.
+// Something that starts, holds or ends a channel's notes: a key, the pedal or a controller.
 pub data Gesture { tick: Tick, track: Track, channel: Channel, action: Action }
 
 pub type Action =
@@ -36,14 +38,19 @@ pub type Action =
   | all_notes_off
   | all_sound_off
 
-// Where an action goes among those at its tick.
-pub table place_in_tick(action: Action) -> Int {
-  :all_notes_off or :all_sound_off          => 0
-  :press(_, _) or :release(_) or :tap(_, _) => 1
-  :pedal_down or :pedal_up                  => 2
+// The actions at one tick are taken in these stages, in this order.
+type Stage = endings | keys | pedals
+
+table stage_of(action: Action) -> Stage {
+  :all_notes_off or :all_sound_off          => :endings
+  :press(_, _) or :release(_) or :tap(_, _) => :keys
+  :pedal_down or :pedal_up                  => :pedals
 }
 
-// Events go by tick. At one tick, they go by `place_in_tick`, then by track, and then as written.
+// Orders gestures by tick and then by stage. It's one number, as those are the quickest to sort.
+pub fn Gesture.position(self) -> Int { @tick * Stage.all.size + Int(stage_of(@action)) }
+
+// Events go by tick. At one tick, they go by `Stage`, then by track, and then as written.
 pub data Sequence {
   ticks_per_quarter: TicksPerQuarter,
   names: List<Text?> = [],  // One for each track.

@@ -1,5 +1,7 @@
 // Plays a score through, and says how each bar fared.
 
+part proofs/report
+
 import ./performance { Performance, next_to_come }
 import ./rig { Rig }
 import ./score {
@@ -173,18 +175,4 @@ fn Ledger.report(self, bar: Size) -> PartReport {
   counts = @counts[bar]
   pulses = counts.intact + counts.altered
   PartReport { counts, average_length: if pulses == 0 { 0.0 } else { @lengths[bar] / F64(pulses) } }
-}
-
-proof fn leave_out_the_other_part(bars: [Counts], earlier: [Spark], spark: Spark, part: Part) {
-  require describe(bars, earlier, part), spark.part != part
-
-  claim describe(bars, earlier + [spark], part)
-}
-
-// Counts of the same sparks, out of as many pulses, are the same.
-pub proof fn have_one_total(bars: [Counts], total: Counts, sparks: [Spark], part: Part) {
-  require describe(bars, sparks, part), total.describe(sparks, part)
-  require bars.sum(counts => counts.total()) == total.total()
-
-  claim add_up_to(bars, total)
 }

@@ -1,6 +1,8 @@
 // Turns places in a piece into microseconds. Time is added up exactly, and only rounded at the end,
 // so that it can't drift however often the tempo changes.
 
+part proofs/tempo
+
 import ../engine/score { Micros }
 import ./refusal { Refusal }
 import ./sequence { TempoChange, Tick, TicksPerQuarter, day }
@@ -86,20 +88,4 @@ fn time_after(changes: [TempoChange], times: [i128], passed: Size, step: Step) -
   if passed == 0 { return i128(step) * first_tempo }
   latest = changes[passed - 1]
   times[passed - 1] + i128(step - step_of(latest.tick)) * i128(latest.tempo)
-}
-
-// Time passes at one tempo from a change until the next.
-proof fn keeps_its_tempo(changes: [TempoChange], passed: Size, step: Int) {
-  require are_in_order(changes), passed <= changes.size
-
-  spec from = if passed == 0 { 0 } else { changes[passed - 1].tick * 16 }
-  spec tempo = if passed == 0 { 500_000 } else { changes[passed - 1].tempo }
-
-  require from <= step, passed == changes.size or step <= changes[passed].tick * 16
-
-  claim exact_time(changes, step) == exact_time(changes, from) + (step - from) * tempo
-
-  decreases step - from
-
-  if step > from { keeps_its_tempo(changes, passed, step - 1) }
 }

@@ -21,7 +21,17 @@ pub data Division {
   left_out: List<Numbered>,
 }
 
-pub spec fn Division.notes(self) -> [Note] { unnumbered(@left + @right + @left_out) }
+pub spec fn Division.all(self) -> [Numbered] { @left + @right + @left_out }
+pub spec fn Division.notes(self) -> [Note] { unnumbered(@all()) }
+
+// Whether it has each of these notes that sounds just once, and each tower can play those it has.
+pub spec fn Division.shares_out(self, part: [Numbered]) -> Bool {
+  is_permutation(@all(), part.filter(each => each.note.length > 0))
+    and fit_the_voices(@left)
+    and fit_the_voices(@right)
+    and keep_their_pins(@left, :left)
+    and keep_their_pins(@right, :right)
+}
 
 pub fn divide(notes: [Note], rig: Rig) -> Division {
   claim are_in(result.left, notes) and are_in(result.right, notes)
@@ -40,26 +50,7 @@ pub fn divide(notes: [Note], rig: Rig) -> Division {
   }
 
   melody = divide_melody(numbered_part(notes, :melody), rig)
-  left = Diary(rig, :left, melody.left)
-  right = Diary(rig, :right, melody.right)
-  accompaniment =
-    divide_part(queue_of(numbered_part(notes, :accompaniment)), :accompaniment, left, right)
-  prove pulses_in(notes) == pulses_in_part(notes, :melody) + pulses_in_part(notes, :accompaniment)
-  proof parts_come_apart(melody.left, accompaniment.left)
-  proof parts_come_apart(melody.right, accompaniment.right)
-
-  // Adding up each list in turn keeps the proof short.
-  proof {
-    prove pulses_in(unnumbered(melody.left_out + accompaniment.left_out))
-      == pulses_in(unnumbered(melody.left_out)) + pulses_in(unnumbered(accompaniment.left_out))
-    prove pulses_in(unnumbered(melody.left + accompaniment.left))
-      == pulses_in(unnumbered(melody.left)) + pulses_in(unnumbered(accompaniment.left))
-    prove pulses_in(unnumbered(melody.right + accompaniment.right))
-      == pulses_in(unnumbered(melody.right)) + pulses_in(unnumbered(accompaniment.right))
-    prove pulses_in(melody.notes()) == pulses_in_part(notes, :melody)
-    prove pulses_in(accompaniment.notes()) == pulses_in_part(notes, :accompaniment)
-  }
-
+  accompaniment = divide_part(numbered_part(notes, :accompaniment), :accompaniment, rig, melody)
   spec parts = (melody, accompaniment)
   whole = Division {
     left: melody.left + accompaniment.left,
@@ -67,105 +58,70 @@ pub fn divide(notes: [Note], rig: Rig) -> Division {
     left_out: (melody.left_out + accompaniment.left_out).sorted_by(each => each.number),
   }
 
-  prove every time: Time {
-    pulses_before(whole.notes(), time) == pulses_before(notes, time)
-  } by {
-    parts_make_the_score(notes, time)
-    parts_make_the_whole(parts.0, parts.1, whole, time)
-  }
-
-  proof only_one_is_accompaniment(parts.0, parts.1, whole)
+  proof parts_make_the_whole(notes, parts.0, parts.1, whole)
+  proof has_every_pulse(whole, numbered(notes))
   whole
 }
 
 pub fn divide_melody(take melody: List<Numbered>, rig: Rig) -> Division {
   proved require every each in melody { each.note.part is :melody }
 
-  claim fit_the_voices(result.left) and fit_the_voices(result.right)
-  claim keep_their_pins(result.left, :left) and keep_their_pins(result.right, :right)
-  claim pulses_in(result.notes()) == pulses_in(unnumbered(old melody))
-  claim every time: Time {
-    pulses_before(result.notes(), time) == pulses_before(unnumbered(old melody), time)
+  claim result.shares_out(old melody)
+
+  divide_part(melody, :melody, rig, Division { left: [], right: [], left_out: [] })
+}
+
+// Divides one part's notes, around those that the towers have been given already.
+fn divide_part(take notes: List<Numbered>, part: Part, rig: Rig, booked: Division) -> Division {
+  proved require every each in notes { each.note.part == part }
+
+  claim result.shares_out(old notes)
+
+  queue = queue_of(notes)
+  var left = Diary(rig, :left, part, booked.left), right = Diary(rig, :right, part, booked.right)
+  var left_out = List<Numbered>()
+  for at, each in queue {
+    invariant is_permutation(left.given + right.given + left_out, queue[..at])
+    invariant left.now == right.now == if at == 0 { 0 } else { queue[at - 1].note.start }
+
+    note = each.note
+    left.move_to(note.start)
+    right.move_to(note.start)
+    match side_for(note, left, right, queue[at + 1..]) {
+      :left => left.give(each)
+      :right => right.give(each)
+      none => left_out.push(each)
+    }
   }
 
-  claim every each in result.left { (old melody).has(each) }
-  claim every each in result.right { (old melody).has(each) }
-  claim every each in result.left_out { (old melody).has(each) }
-
-  divide_part(queue_of(melody), :melody, Diary(rig, :left, []), Diary(rig, :right, []))
+  Division { left: left.given, right: right.given, left_out }
 }
 
 // The notes that sound, in order of their starts.
 fn queue_of(take notes: List<Numbered>) -> List<Numbered> {
+  claim is_permutation(result, (old notes).filter(each => each.note.length > 0))
   claim every at in 1..result.size { result[at - 1].note.start <= result[at].note.start }
-  claim every each in result { (old notes).has(each) }
-  claim pulses_in(unnumbered(result)) == pulses_in(unnumbered(old notes))
-  claim every time: Time {
-    pulses_before(unnumbered(result), time) == pulses_before(unnumbered(old notes), time)
-  }
 
   notes.retain(each => each.note.length > 0)
   notes.sort_by_int(each => each.note.start)
   notes
 }
 
-spec fn is_queue(queue: [Numbered], part: Part) -> Bool {
-  (every each in queue { each.note.part == part })
-    and every at in 1..queue.size { queue[at - 1].note.start <= queue[at].note.start }
-}
-
-fn divide_part(queue: [Numbered], part: Part, take left: Diary, take right: Diary) -> Division {
-  proved require is_queue(queue, part)
-
-  claim fit_the_voices(result.left) and fit_the_voices(result.right)
-  claim keep_their_pins(result.left, :left) and keep_their_pins(result.right, :right)
-  claim pulses_in(result.notes()) == pulses_in(unnumbered(queue))
-  claim every time: Time {
-    pulses_before(result.notes(), time) == pulses_before(unnumbered(queue), time)
+// The tower that gets a note, or none if it's left out.
+fn side_for(note: Note, left: Diary, right: Diary, waiting: [Numbered]) -> Side? {
+  claim if result is some(side) {
+    if side is :left { left.can_take(note) } else { right.can_take(note) }
   }
 
-  claim every each in result.left { queue.has(each) }
-  claim every each in result.right { queue.has(each) }
-  claim every each in result.left_out { queue.has(each) }
-
-  var division = Division { left: [], right: [], left_out: [] }
-  for at, each in queue {
-    spec now = if at == 0 { 0 } else { queue[at - 1].note.start }
-
-    invariant pulses_in(division.notes()) == pulses_in(unnumbered(queue[..at]))
-    invariant every time: Time {
-      pulses_before(division.notes(), time) == pulses_before(unnumbered(queue[..at]), time)
-    }
-
-    invariant every held in division.left { queue.has(held) }
-    invariant every held in division.right { queue.has(held) }
-    invariant every held in division.left_out { queue.has(held) }
-    invariant fit_the_voices(division.left) and fit_the_voices(division.right)
-    invariant keep_their_pins(division.left, :left) and keep_their_pins(division.right, :right)
-    invariant left.knows_of(division.left, part, now) and right.knows_of(division.right, part, now)
-
-    note = each.note
-    left.move_to(note.start)
-    right.move_to(note.start)
-    fits_left = note.can_play_on(:left) and left.has_voice_for(part)
-    fits_right = note.can_play_on(:right) and right.has_voice_for(part)
-    waiting = queue[at + 1..]
-    if fits_left
-        and (not fits_right
-          or is_at_most(left.strain_with(note, waiting), right.strain_with(note, waiting))) {
-      proof takes_a_free_voice(left, division.left, each)
-      left.sounding.push(note)
-      division.left.push(each)
-    } else if fits_right {
-      proof takes_a_free_voice(right, division.right, each)
-      right.sounding.push(note)
-      division.right.push(each)
-    } else {
-      division.left_out.push(each)
+  match (left.can_take(note), right.can_take(note)) {
+    (false, false) => none
+    (true, false) => :left
+    (false, true) => :right
+    (true, true) => {
+      is_easier = is_at_most(left.strain_with(note, waiting), right.strain_with(note, waiting))
+      if is_easier { :left } else { :right }
     }
   }
-
-  division
 }
 
 // Two strains that are equal can be rounded differently, as their notes are added in another order.
@@ -175,29 +131,35 @@ fn is_at_most(strain: F64, other: F64) -> Bool { strain <= other * (1.0 + 1e-10)
 type Diary {
   side: Side,
   limits: Limits,
-  sounding: List<Note>,
+  sounding: List<Note> = [],
 
   // Notes that the tower was given beforehand, in order. The first `started` have started.
   booked: List<Note>,
-  started: Size,
-}
+  started: Size = 0,
 
-fn Diary.new(rig: Rig, side: Side, booked: [Numbered]) -> Diary {
-  Diary {
-    side,
-    limits: rig.limits(side),
-    sounding: [],
-    booked: booked.map(each => each.note),
-    started: 0,
+  // The part that's being divided, and those of its notes that the tower has been given.
+  part: Part,
+  given: List<Numbered> = [],
+  now: ProofOnly<Int> = proof_only(0),
+}
+  claim fit_the_voices(@given) and keep_their_pins(@given, @side)
+
+  // From now on, none of those is missing from `sounding`.
+  claim every time: Int {
+    if time >= @now {
+      @given.count(each => time < each.note.end())
+        <= @sounding.count(note => note.part == @part and time < note.end())
+    }
   }
+
+fn Diary.new(rig: Rig, side: Side, part: Part, booked: [Numbered]) -> Diary {
+  Diary { side, limits: rig.limits(side), booked: booked.map(each => each.note), part }
 }
 
 fn Diary.move_to(edit self, now: Int) {
-  claim every part: Part {
-    every time: Int {
-      if time >= now { @voices_at(part, time) >= (old self).voices_at(part, time) }
-    }
-  }
+  proved require @now <= now
+
+  claim @now == now
 
   while @booked.get(@started) is some(note) and note.start <= now {
     @sounding.push(note)
@@ -205,10 +167,21 @@ fn Diary.move_to(edit self, now: Int) {
   }
 
   @sounding.retain(note => note.end() > now)
+  @now = proof_only(now)
 }
 
-fn Diary.has_voice_for(self, part: Part) -> Bool {
-  @sounding.count(note => note.part == part) < max_voices
+fn Diary.can_take(self, note: Note) -> Bool {
+  note.can_play_on(@side) and @sounding.count(other => other.part == @part) < max_voices
+}
+
+fn Diary.give(edit self, new: Numbered) {
+  proved require @can_take(new.note) and new.note.part == @part and new.note.start == @now
+
+  claim @given == old @given + [new]
+
+  proof takes_a_free_voice(self, new)
+  @sounding.push(new.note)
+  @given.push(new)
 }
 
 // The tower's strain if it took the note, added up over the note's length. Of the part's notes that
@@ -237,17 +210,4 @@ fn Diary.strain_during(self, note: Note, during: Note) -> F64 {
   overlap = min(note.end(), during.end()) - max(note.start, during.start)
   pulses = F64(overlap * ticks_per_micro) / F64(note.period())
   pulses * max(time_taken, time_to_cool)
-}
-
-spec fn Diary.voices_at(self, part: Part, time: Int) -> Int {
-  @sounding.count(note => note.part == part and time < note.end())
-}
-
-// Whether the diary has as many notes sounding as the tower does, from now on.
-spec fn Diary.knows_of(self, held: [Numbered], part: Part, now: Int) -> Bool {
-  every time: Int {
-    if time >= now {
-      held.count(each => time < each.note.end()) <= @voices_at(part, time)
-    }
-  }
 }

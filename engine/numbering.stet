@@ -11,6 +11,7 @@ pub spec fn numbered(notes: [Note]) -> [Numbered] {
 
   claim result.size == notes.size
   claim every number, each in result { each.number == number and each.note == notes[number] }
+  claim unnumbered(result) == notes
 
   last = notes.last() else return []
   numbered(notes[..notes.size - 1]) + [Numbered { number: notes.size - 1, note: last }]

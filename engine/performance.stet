@@ -177,7 +177,6 @@ pub fn Performance.new(notes: [Note], rig: Rig = Rig {}) -> Performance {
   }
 
   division = divide(notes, rig)
-  proof lists_add_up(alone)
   proof lists_add_up(division)
   prove every from: Time {
     every to in from..=last_time {

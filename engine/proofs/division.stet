@@ -2,12 +2,60 @@
 
 part of division
 
-proof fn takes_a_free_voice(diary: Diary, held: [Numbered], new: Numbered) {
-  require fit_the_voices(held),
-    diary.has_voice_for(new.note.part),
-    diary.knows_of(held, new.note.part, new.note.start)
+proof fn takes_a_free_voice(diary: Diary, new: Numbered) {
+  require diary.can_take(new.note), new.note.start == diary.now
 
-  claim fit_the_voices(held + [new])
+  claim fit_the_voices(diary.given + [new])
+}
+
+proof fn parts_make_the_whole(
+  notes: [Note],
+  melody: Division,
+  accompaniment: Division,
+  whole: Division,
+) {
+  require notes.size <= 1 << 56
+
+  spec all = numbered(notes)
+
+  require melody.shares_out(of_part(all, :melody))
+  require accompaniment.shares_out(of_part(all, :accompaniment))
+  require whole.left == melody.left + accompaniment.left
+  require whole.right == melody.right + accompaniment.right
+  require is_permutation(whole.left_out, melody.left_out + accompaniment.left_out)
+
+  claim is_permutation(whole.all(), all.filter(each => each.note.length > 0))
+  claim are_in(whole.left, notes) and are_in(whole.right, notes)
+  claim of_part(whole.left, :melody) == melody.left
+    and of_part(whole.right, :melody) == melody.right
+  claim of_part(whole.left, :accompaniment) == accompaniment.left
+    and of_part(whole.right, :accompaniment) == accompaniment.right
+
+  prove is_permutation(whole.all(), melody.all() + accompaniment.all())
+  prove every each in melody.all() { each.note.part is :melody and all.has(each) }
+  prove every each in accompaniment.all() { each.note.part is :accompaniment and all.has(each) }
+  parts_come_apart(melody.left, accompaniment.left)
+  parts_come_apart(melody.right, accompaniment.right)
+}
+
+// Neither the order of notes nor those of no length make any difference to their pulses.
+proof fn has_every_pulse(division: Division, notes: [Numbered]) {
+  spec kept = notes.filter(each => each.note.length > 0)
+
+  require is_permutation(division.all(), kept)
+
+  spec score = unnumbered(notes)
+  claim pulses_in(division.notes()) == pulses_in(score)
+  claim every part: Part {
+    pulses_in_part(division.notes(), part) == pulses_in_part(score, part)
+  }
+
+  claim every time: Time {
+    pulses_before(division.notes(), time) == pulses_before(score, time)
+  }
+
+  prove is_permutation(division.notes(), unnumbered(kept))
+  prove unnumbered(kept) == score.filter(note => note.length > 0)
 }
 
 proof fn parts_come_apart(melody: [Numbered], accompaniment: [Numbered]) {
@@ -18,38 +66,6 @@ proof fn parts_come_apart(melody: [Numbered], accompaniment: [Numbered]) {
   claim of_part(melody + accompaniment, :accompaniment) == accompaniment
 }
 
-proof fn parts_make_the_score(notes: [Note], time: Time) {
-  require notes.size <= 1 << 56
-
-  claim pulses_before(notes, time)
-    == pulses_before(unnumbered(of_part(numbered(notes), :melody)), time)
-      + pulses_before(unnumbered(of_part(numbered(notes), :accompaniment)), time)
-
-  prove unnumbered(numbered(notes)) == notes
-}
-
-proof fn parts_make_the_whole(first: Division, second: Division, whole: Division, time: Time) {
-  require whole.left == first.left + second.left, whole.right == first.right + second.right
-  require is_permutation(whole.left_out, first.left_out + second.left_out)
-
-  claim pulses_before(whole.notes(), time)
-    == pulses_before(first.notes(), time) + pulses_before(second.notes(), time)
-}
-
-proof fn only_one_is_accompaniment(first: Division, second: Division, whole: Division) {
-  require whole.left == first.left + second.left, whole.right == first.right + second.right
-  require is_permutation(whole.left_out, first.left_out + second.left_out)
-  require first.is_all(:melody), second.is_all(:accompaniment)
-
-  claim pulses_in_part(whole.notes(), :accompaniment) == pulses_in(second.notes())
-
-  prove is_permutation(whole.notes(), first.notes() + second.notes())
-  prove every note in first.notes() { note.part is :melody }
-  prove every note in second.notes() { note.part is :accompaniment }
-  prove pulses_in_part(first.notes(), :accompaniment) == 0
-  prove pulses_in_part(second.notes(), :accompaniment) == pulses_in(second.notes())
-}
-
 // Each count of a division's pulses is the sum of its three lists' counts.
 pub proof fn lists_add_up(division: Division) {
   spec all = division.notes()
@@ -57,7 +73,9 @@ pub proof fn lists_add_up(division: Division) {
   spec right = unnumbered(division.right)
   spec left_out = unnumbered(division.left_out)
 
-  claim pulses_in(left) >= 0 and pulses_in(right) >= 0 and pulses_in(left_out) >= 0
+  claim 0 <= pulses_in(unnumbered(of_part(division.left, :melody))) <= pulses_in(left)
+  claim 0 <= pulses_in(unnumbered(of_part(division.right, :melody))) <= pulses_in(right)
+  claim pulses_in(left_out) >= 0
   claim pulses_in(all) == pulses_in(left) + pulses_in(right) + pulses_in(left_out)
   claim every part: Part {
     pulses_in_part(all, part)
@@ -70,10 +88,4 @@ pub proof fn lists_add_up(division: Division) {
   }
 
   prove all == left + right + left_out
-}
-
-spec fn Division.is_all(self, part: Part) -> Bool {
-  (every each in @left { each.note.part == part })
-    and (every each in @right { each.note.part == part })
-    and every each in @left_out { each.note.part == part }
 }

@@ -249,25 +249,9 @@ pub fn Performance.next(edit self) -> Spark? {
   @now = pulse.start
   strength = @charge.draw(pulse.part, pulse.width)
   spark = spark_of(pulse, strength, side, tower.coil.limits)
-  proof keeps_the_melody(
-    (old @left).to_come(),
-    (old @right).to_come(),
-    @left.to_come(),
-    @right.to_come(),
-    pulse,
-    side,
-    old @charge.melody,
-    old @now,
-    @rig,
-  )
-  proof pays_for(spark, @sparks, (old @charge).total(), old @now, @charge.total(), @rig.supply)
-  proof sags_too(spark, @sparks, @rig.supply)
-  proof is_due_once(spark, @sparks, @score)
-  proof is_on_one_tower(spark, @sparks)
-  proof is_on_time(spark, pulse, tower.notes, @score, @rig)
-  proof is_over_in_time(spark, pulse, tower.notes, @score, @rig)
-  proof takes_its_turn(spark, pulse, @sparks, old @left, old @right, @left, @right)
-  proof is_where_it_is_pinned(spark, pulse, tower.notes, @score, @rig)
+  proof follows_the_score(spark, pulse, old self, @left, @right)
+  proof follows_the_supply(spark, old self, @charge)
+  proof keeps_the_melody(pulse, side, old self, @left.to_come(), @right.to_come())
   @counted.add(spark, @sparks)
   @sparks = proof_only(@sparks + [spark])
   spark

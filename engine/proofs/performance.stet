@@ -2,32 +2,65 @@
 
 part of performance
 
-proof fn is_on_time(spark: Spark, pulse: Pulse, notes: [Numbered], score: [Note], rig: Rig) {
-  require are_in(notes, score), pulse.is_from(notes, rig.limits(spark.tower))
-  require spark.note == pulse.request.note, spark.due == pulse.request.due
-  require spark.part == pulse.part, spark.start == pulse.start
+// The spark of a tower's upcoming pulse is true to its note, takes its turn and is counted once.
+// `left` and `right` are the towers once it has been fired.
+proof fn follows_the_score(
+  spark: Spark,
+  pulse: Pulse,
+  before: Performance,
+  left: Tower,
+  right: Tower,
+) {
+  spec score = before.score
+  spec rig = before.rig
+  spec tower = if spark.tower is :left { before.left } else { before.right }
 
-  claim spark.keeps_time(score, rig)
+  require tower.upcoming == pulse, is_spark_of(spark, pulse)
+  require if spark.tower is :left {
+    left.took_in_turn(pulse, tower) and identical(right, before.right)
+  } else {
+    right.took_in_turn(pulse, tower) and identical(left, before.left)
+  }
+
+  spec sparks = before.sparks + [spark]
+  claim spark.keeps_time(score, rig) and spark.clears_its_next_beat(score, rig)
+  claim spark.keeps_its_pin(score)
+  claim take_their_turns(sparks) and have_had_their_turns(sparks, left, right)
+  claim every side: Side {
+    bursts_on(side, sparks)
+      == bursts_on(side, before.sparks) + if side == spark.tower { [pulse.burst()] } else { [] }
+  }
+
+  claim every from: Time {
+    every to: Time {
+      unfired_between(score, sparks, from, to)
+        == unfired_between(score, before.sparks, from, to) - Int(from <= spark.due < to)
+    }
+  }
+
+  is_true_to_its_note(spark, pulse, tower.notes, score, rig)
 }
 
-proof fn is_over_in_time(spark: Spark, pulse: Pulse, notes: [Numbered], score: [Note], rig: Rig) {
-  require are_in(notes, score), pulse.is_from(notes, rig.limits(spark.tower))
-  require spark.note == pulse.request.note, spark.due == pulse.request.due
-  require spark.start == pulse.start, spark.width == pulse.width
-
-  claim spark.clears_its_next_beat(score, rig)
+spec fn is_spark_of(spark: Spark, pulse: Pulse) -> Bool {
+  spark.note == pulse.request.note
+    and spark.due == pulse.request.due
+    and spark.part == pulse.part
+    and spark.start == pulse.start
+    and spark.width == pulse.width
 }
 
-proof fn is_where_it_is_pinned(
+proof fn is_true_to_its_note(
   spark: Spark,
   pulse: Pulse,
   notes: [Numbered],
   score: [Note],
   rig: Rig,
 ) {
-  require are_in(notes, score), pulse.is_from(notes, rig.limits(spark.tower))
-  require keep_their_pins(notes, spark.tower), spark.note == pulse.request.note
+  require are_in(notes, score), keep_their_pins(notes, spark.tower)
+  require pulse.is_from(notes, rig.limits(spark.tower)), is_spark_of(spark, pulse)
 
+  claim spark.keeps_time(score, rig)
+  claim spark.clears_its_next_beat(score, rig)
   claim spark.keeps_its_pin(score)
 }
 
@@ -42,35 +75,6 @@ spec fn have_had_their_turns(sparks: [Spark], left: Tower, right: Tower) -> Bool
     } else {
       right.has_reached(spark.part, turn)
     }
-  }
-}
-
-proof fn takes_its_turn(
-  spark: Spark,
-  pulse: Pulse,
-  earlier: [Spark],
-  left: Tower,
-  right: Tower,
-  left_after: Tower,
-  right_after: Tower,
-) {
-  require take_their_turns(earlier), have_had_their_turns(earlier, left, right)
-  require spark.part == pulse.part, spark.due == pulse.request.due, spark.note == pulse.request.note
-  require if spark.tower is :left {
-    left_after.took_in_turn(pulse, left) and identical(right_after, right)
-  } else {
-    right_after.took_in_turn(pulse, right) and identical(left_after, left)
-  }
-
-  claim take_their_turns(earlier + [spark])
-  claim have_had_their_turns(earlier + [spark], left_after, right_after)
-}
-
-proof fn is_on_one_tower(spark: Spark, earlier: [Spark]) {
-  claim every side: Side {
-    bursts_on(side, earlier + [spark])
-      == bursts_on(side, earlier)
-        + if side == spark.tower { [Burst { start: spark.start, width: spark.width }] } else { [] }
   }
 }
 
@@ -120,16 +124,17 @@ spec fn recharged(stored: Int, micros: Int, rig: Rig) -> Size {
 // Firing the earliest pulse takes the melody's next spark if it's melody, and changes nothing if
 // not.
 proof fn keeps_the_melody(
-  left: [Pulse],
-  right: [Pulse],
-  left_after: [Pulse],
-  right_after: [Pulse],
   pulse: Pulse,
   side: Side,
-  stored: Size,
-  now: Int,
-  rig: Rig,
+  before: Performance,
+  left_after: [Pulse],
+  right_after: [Pulse],
 ) {
+  spec left = before.left.to_come()
+  spec right = before.right.to_come()
+  spec stored = before.charge.melody
+  spec now = before.now
+  spec rig = before.rig
   spec is_melody = pulse.part is :melody
 
   require left == if is_melody and side is :left { [pulse] + left_after } else { left_after }
@@ -179,31 +184,20 @@ spec fn is_left_over(stored: Int, sparks: [Spark], now: Int, supply: Supply) -> 
   }
 }
 
-proof fn pays_for(
-  spark: Spark,
-  earlier: [Spark],
-  before: Int,
-  then: Int,
-  after: Int,
-  supply: Supply,
-) {
-  spec charged = after + spark.width * spark.strength
+// `charge` is what's left once the spark has been powered.
+proof fn follows_the_supply(spark: Spark, before: Performance, charge: Charge) {
+  spec supply = before.rig.supply
+  spec charged = charge.total() + spark.width * spark.strength
+  spec as_melody =
+    strength_from(melody_reserve(before.sparks, spark.start, supply), spark.width, supply)
 
-  require are_paid_for(earlier, supply), is_left_over(before, earlier, then, supply), after >= 0
-  require charged <= 2 * supply.reserve * 1000,
-    charged <= before + (spark.start - then) * supply.recharge
+  require charged <= 2 * supply.reserve * 1000
+  require charged <= before.charge.total() + (spark.start - before.now) * supply.recharge
+  require spark.strength <= as_melody, spark.part is :accompaniment or spark.strength == as_melody
 
-  spec sparks = earlier + [spark]
-  claim are_paid_for(sparks, supply) and is_left_over(after, sparks, spark.start, supply)
-}
-
-proof fn sags_too(spark: Spark, earlier: [Spark], supply: Supply) {
-  spec as_melody = strength_from(melody_reserve(earlier, spark.start, supply), spark.width, supply)
-
-  require sag_with_the_melody(earlier, supply), spark.strength <= as_melody
-  require spark.part is :accompaniment or spark.strength == as_melody
-
-  claim sag_with_the_melody(earlier + [spark], supply)
+  spec sparks = before.sparks + [spark]
+  claim are_paid_for(sparks, supply) and is_left_over(charge.total(), sparks, spark.start, supply)
+  claim sag_with_the_melody(sparks, supply)
 }
 
 pub proof fn next_to_come(performance: Performance) {
@@ -214,15 +208,6 @@ proof fn only_add_up(notes: [Numbered], from: Time, to: Time) {
   require from <= to
 
   claim pulses_before(unnumbered(notes), from) <= pulses_before(unnumbered(notes), to)
-}
-
-proof fn is_due_once(spark: Spark, earlier: [Spark], score: [Note]) {
-  claim every from: Time {
-    every to: Time {
-      unfired_between(score, earlier + [spark], from, to)
-        == unfired_between(score, earlier, from, to) - Int(from <= spark.due < to)
-    }
-  }
 }
 
 // The count of altered pulses grows with time, until it's the whole tally's.

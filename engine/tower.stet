@@ -12,7 +12,7 @@ import ./numbering { Numbered, of_part, unnumbered }
 import ./pacer { Pacer }
 import ./pulse { Pulse, bursts_of, due_between }
 import ./rig { Limits, Width }
-import ./score { Part, Time, last_time, max_pulses, pulses_before, pulses_in, pulses_in_part }
+import ./score { Note, Part, Time, last_time, max_pulses, pulses_before, pulses_in, pulses_in_part }
 import ./train { Request, Turn }
 import ./trains { Trains, most_by_notes, room_for }
 import ./voices { fit_the_voices }

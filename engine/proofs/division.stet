@@ -44,18 +44,29 @@ proof fn has_every_pulse(division: Division, notes: [Numbered]) {
 
   require is_permutation(division.all(), kept)
 
+  spec held = division.notes()
   spec score = unnumbered(notes)
-  claim pulses_in(division.notes()) == pulses_in(score)
-  claim every part: Part {
-    pulses_in_part(division.notes(), part) == pulses_in_part(score, part)
-  }
+  claim pulses_in(held) == pulses_in(score)
+  claim every part: Part { pulses_in_part(held, part) == pulses_in_part(score, part) }
+  claim every time: Time { pulses_before(held, time) == pulses_before(score, time) }
 
-  claim every time: Time {
-    pulses_before(division.notes(), time) == pulses_before(score, time)
-  }
-
-  prove is_permutation(division.notes(), unnumbered(kept))
+  prove is_permutation(held, unnumbered(kept))
   prove unnumbered(kept) == score.filter(note => note.length > 0)
+  count_the_same(held, score, :melody, 0)
+  count_the_same(held, score, :accompaniment, 0)
+  prove every time: Time { pulses_before(held, time) == pulses_before(score, time) } by {
+    count_the_same(held, score, :melody, time)
+  }
+}
+
+proof fn count_the_same(held: [Note], score: [Note], part: Part, time: Time) {
+  spec kept = score.filter(note => note.length > 0)
+
+  require is_permutation(held, kept)
+
+  claim pulses_in(held) == pulses_in(kept) == pulses_in(score)
+  claim pulses_in_part(held, part) == pulses_in_part(kept, part) == pulses_in_part(score, part)
+  claim pulses_before(held, time) == pulses_before(kept, time) == pulses_before(score, time)
 }
 
 proof fn parts_come_apart(melody: [Numbered], accompaniment: [Numbered]) {

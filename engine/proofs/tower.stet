@@ -79,21 +79,32 @@ spec fn Tower.has_a_gap_for(self, pulse: Pulse) -> Bool {
 }
 
 proof fn parts_add_up(notes: [Numbered], limits: Limits) {
-  spec melody = of_part(notes, :melody)
-  spec accompaniment = of_part(notes, :accompaniment)
-  claim pulses_in(unnumbered(notes))
-    == pulses_in(unnumbered(melody)) + pulses_in(unnumbered(accompaniment))
-  claim pulses_in(unnumbered(accompaniment)) == pulses_in_part(unnumbered(notes), :accompaniment)
-  claim most_by_notes(notes, limits)
-    == most_by_notes(melody, limits) + most_by_notes(accompaniment, limits)
+  spec all = unnumbered(notes)
+  spec melody = unnumbered(of_part(notes, :melody))
+  spec accompaniment = unnumbered(of_part(notes, :accompaniment))
+  claim pulses_in(all) == pulses_in(melody) + pulses_in(accompaniment)
+  claim pulses_in(melody) >= 0
+    and pulses_in(accompaniment) == pulses_in_part(all, :accompaniment) >= 0
   claim every time: Time {
-    pulses_before(unnumbered(notes), time)
-      == pulses_before(unnumbered(melody), time) + pulses_before(unnumbered(accompaniment), time)
+    pulses_before(all, time) == pulses_before(melody, time) + pulses_before(accompaniment, time)
+  } by {
+    parts_split_the_pulses(all, time)
   }
 
-  claim pulses_in(unnumbered(melody)) >= 0
-    and pulses_in(unnumbered(accompaniment)) >= 0
-    and most_by_notes(accompaniment, limits) >= 0
+  spec most_accompaniment = most_by_notes(of_part(notes, :accompaniment), limits)
+  claim most_by_notes(notes, limits)
+    == most_by_notes(of_part(notes, :melody), limits) + most_accompaniment
+  claim most_accompaniment >= 0
+
+  // Counting is easier once the numbers are out of the way.
+  prove melody == all.filter(note => note.part is :melody)
+  prove accompaniment == all.filter(note => note.part is :accompaniment)
+}
+
+proof fn parts_split_the_pulses(notes: [Note], time: Time) {
+  claim pulses_before(notes, time)
+    == pulses_before(notes.filter(note => note.part is :melody), time)
+      + pulses_before(notes.filter(note => note.part is :accompaniment), time)
 }
 
 proof fn is_from_the_whole(pulse: Pulse, notes: [Numbered], limits: Limits) {

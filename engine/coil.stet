@@ -67,6 +67,7 @@ pub fn Coil.spare_heat(self) -> Size {
   claim if @is_cooled() {
     result + heat_between(@history(), @ready + 1 - @limits.window, @ready + 1) == @limits.allowance
   } by {
+    // `heat` is the sum of the recent pulses, and those are the window's.
     recent_fill_the_window(@cooled, @recent.items(), @ready, @limits.window)
   }
 

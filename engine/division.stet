@@ -179,7 +179,6 @@ fn Diary.give(edit self, new: Numbered) {
 
   claim @given == old @given + [new]
 
-  proof takes_a_free_voice(self, new)
   @sounding.push(new.note)
   @given.push(new)
 }

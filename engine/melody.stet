@@ -123,9 +123,23 @@ pub fn Melody.next(edit self) -> Pulse? {
   none
 }
 
-// Decides when and how wide the next pulse fires, or returns none if it's dropped.
+// Decides when the next pulse fires, and how wide. It returns none, so that the pulse is dropped,
+// if it can't wait for the tower, if there's no heat for it, or if it would hold up its note.
 fn Melody.place(edit self, request: Request) -> Pulse? {
   proved require @trains.peek() == request
+
+  claim never panics
+  claim terminates
+  claim @history() == (old self).history() and @limits() == (old self).limits()
+  claim if result is some(pulse) {
+    pulse.request == request and pulse.part is :melody and pulse.suits_its_request(@limits().rest)
+  }
+
+  claim if result is some(pulse) {
+    @rehearsal.is_cooled()
+      and @rehearsal.ready == pulse.start
+      and pulse.width <= @rehearsal.spare_heat()
+  }
 
   start = try request.earliest_start(@rehearsal.ready)
 

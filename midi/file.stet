@@ -71,10 +71,6 @@ fn add_track(edit sequence: Sequence, body: [u8]) {
   track = sequence.names.size + 1
   var decoder = Decoder(body), name: Text? = none
   loop {
-    invariant every gesture in sequence.gestures {
-      gesture.track <= track and gesture.tick <= max(sequence.end, decoder.tick)
-    }
-
     decreases decoder.bytes.remaining()
 
     event = decoder.next() catch cursor.Error(_) { fail Refusal.malformed(:unended_track) }

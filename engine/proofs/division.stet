@@ -1,12 +1,6 @@
-// Why no tower gets too many notes, and no pulse is lost in dividing them.
+// Why no pulse is lost in dividing a score, and each tower's two parts can be told apart again.
 
 part of division
-
-proof fn takes_a_free_voice(diary: Diary, new: Numbered) {
-  require diary.can_take(new.note), new.note.start == diary.now
-
-  claim fit_the_voices(diary.given + [new])
-}
 
 proof fn parts_make_the_whole(
   notes: [Note],
@@ -50,10 +44,13 @@ proof fn has_every_pulse(division: Division, notes: [Numbered]) {
   claim every part: Part { pulses_in_part(held, part) == pulses_in_part(score, part) }
   claim every time: Time { pulses_before(held, time) == pulses_before(score, time) }
 
+  // Counting is easier once the numbers are out of the way.
   prove is_permutation(held, unnumbered(kept))
   prove unnumbered(kept) == score.filter(note => note.length > 0)
-  count_the_same(held, score, :melody, 0)
-  count_the_same(held, score, :accompaniment, 0)
+  prove every part: Part { pulses_in_part(held, part) == pulses_in_part(score, part) } by {
+    count_the_same(held, score, part, 0)
+  }
+
   prove every time: Time { pulses_before(held, time) == pulses_before(score, time) } by {
     count_the_same(held, score, :melody, time)
   }

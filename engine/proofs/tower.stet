@@ -1,4 +1,4 @@
-// Why the interlock never refuses a pulse that the tower has scheduled.
+// Why the coil is always rested, and has the heat, for a pulse that the tower has scheduled.
 
 part of tower
 
@@ -135,7 +135,6 @@ proof fn fits_in(lookahead: Lookahead, new: Burst, accompaniment: Trains) {
   claim are_playable(fired + [new] + ahead, limits, lookahead.room())
 
   first_starts_earliest(fired, lookahead.to_come(), limits, lookahead.room())
-  unfold are_playable(fired + ahead, limits, lookahead.room())
   rests_between(fired, new, ahead, limits.rest)
   room_is_enough(fired + [new] + ahead, limits, lookahead.room(), most)
 }

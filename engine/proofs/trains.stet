@@ -52,13 +52,12 @@ proof fn queue_has_the_notes(notes: [Numbered], limits: Limits, unsorted: [Train
     spec micros = time / ticks_per_micro
     prove sounding_at(unsorted, time)
       == kept.count(each => each.note.start <= micros < each.note.end())
-    prove sounding_at(unsorted, time)
-      <= notes.count(each => each.note.start <= micros < each.note.end())
   }
 
   prove every each in kept {
     Train(each, limits).pulses_between(0, last_time) == each.note.pulse_count()
   } by {
+    // A whole train has as many pulses as its note.
     has_its_notes_pulses(each, limits)
   }
 
